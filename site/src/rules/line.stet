@@ -1,0 +1,126 @@
+// The line of jobs that want one person on one day. Each change returns a new line, and one that
+// isn't allowed returns the line as it was.
+import json { Json }
+import ./basics { Cents, JobId }
+
+// A booking keeps the day rate that was agreed, so a later raise doesn't change its fee.
+pub data Hold { job: JobId, role: Text = "", booked_rate: Cents? = none }
+
+pub fn Hold.is_booked(self) -> Bool { @booked_rate is not none }
+
+// A hold's rank is its place in the list, so the ranks can have no gap and no tie. There's a
+// deadline while the second hold is challenging the first.
+pub type Line { pub readonly holds: List<Hold> = [], pub readonly deadline: Moment? = none }
+  // Only the first hold can be booked.
+  claim every i in 1..@holds.size { not @holds[i].is_booked() }
+  // No job has two places.
+  // allow(slow-guard): only a handful of jobs ever want one person on one day.
+  claim every i in 0..@holds.size {
+    every j in 0..i { @holds[j].job != @holds[i].job }
+  }
+  // A challenge has two sides, and hasn't been answered.
+  claim @deadline is none or (@holds.size >= 2 and not @holds[0].is_booked())
+
+pub Line is Json
+
+pub fn Line.new() -> Line { Line {} }
+
+pub proof fn nobody_is_booked_twice(line: Line) {
+  claim every a in line.holds {
+    every b in line.holds {
+      if a.is_booked() and b.is_booked() { a.job == b.job }
+    }
+  }
+}
+
+pub fn Line.has(self, job: JobId) -> Bool { @holds.any(hold => hold.job == job) }
+
+// The first hold's place is 0.
+pub fn Line.place_of(self, job: JobId) -> Size? { @holds.find_where(hold => hold.job == job) }
+
+pub fn Line.hold_of(self, job: JobId) -> Hold? { @holds[try @place_of(job)] }
+
+pub fn Line.is_booked(self) -> Bool { @holds.size > 0 and @holds[0].is_booked() }
+
+pub fn Line.joined(self, job: JobId, role: Str) -> Line {
+  claim if @has(job) { result == self } else { result.holds == @holds + [Hold { job, role }] }
+  claim result.has(job) and result.deadline == @deadline
+
+  if @has(job) { return self }
+  Line { holds: @holds + [Hold { job, role }], deadline: @deadline }
+}
+
+pub fn Line.released(self, job: JobId) -> Line {
+  claim not result.has(job)
+
+  // Those ahead stay where they are, and each of those behind moves up by one.
+  claim match @place_of(job) {
+    some(place) => result.holds == @holds[..place] + @holds[place + 1..]
+    none => result == self
+  }
+
+  place = @place_of(job) else return self
+  var holds = @holds
+  _ = holds.remove(place)
+
+  // A challenge ends when either side leaves, and isn't handed on to whoever moves up.
+  Line { holds, deadline: if place <= 1 { none } else { @deadline } }
+}
+
+pub fn Line.can_book(self, job: JobId) -> Bool {
+  @holds.size > 0 and @holds[0].job == job and not @is_booked()
+}
+
+// Those behind a booking go on waiting, in case it's canceled.
+pub fn Line.booked(self, job: JobId, rate: Cents) -> Line {
+  claim if @can_book(job) {
+    result.holds == [Hold { ..@holds[0], booked_rate: rate }] + @holds[1..]
+  } else {
+    result == self
+  }
+
+  if not @can_book(job) { return self }
+  var holds = @holds
+  holds[0].booked_rate = rate
+  Line { holds, deadline: none }
+}
+
+pub fn Line.can_challenge(self, job: JobId) -> Bool {
+  @holds.size >= 2 and @holds[1].job == job and not @is_booked() and @deadline is none
+}
+
+pub fn Line.challenged(self, job: JobId, deadline: Moment) -> Line {
+  claim result.holds == @holds
+  claim result.deadline == if @can_challenge(job) { some(deadline) } else { @deadline }
+
+  if @can_challenge(job) { Line { holds: @holds, deadline } } else { self }
+}
+
+pub fn Line.is_challenged_by(self, job: JobId) -> Bool {
+  @deadline is not none and @holds[1].job == job
+}
+
+pub fn Line.withdrawn(self, job: JobId) -> Line {
+  claim result.holds == @holds and not result.is_challenged_by(job)
+
+  if @is_challenged_by(job) { Line { holds: @holds, deadline: none } } else { self }
+}
+
+pub fn Line.can_give_way(self, job: JobId) -> Bool {
+  @place_of(job) is some(place) and place + 1 < @holds.size and not @holds[place].is_booked()
+}
+
+// A hold may let the next one go ahead of it. That's the only way in which one passes another.
+pub fn Line.given_way(self, job: JobId) -> Line {
+  claim if @can_give_way(job) and @place_of(job) is some(place) {
+    result.holds == @holds[..place] + [@holds[place + 1], @holds[place]] + @holds[place + 2..]
+  } else {
+    result == self
+  }
+
+  place = @place_of(job) else return self
+  if not @can_give_way(job) { return self }
+  var holds = @holds
+  holds.swap(place, place + 1)
+  Line { holds, deadline: if place <= 1 { none } else { @deadline } }
+}
