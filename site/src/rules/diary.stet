@@ -1,0 +1,68 @@
+// Everyone's lines, on every day.
+import json { Json }
+import ./basics { Cents, Day, JobId, PersonId }
+import ./line { Line }
+
+// One person on one day.
+pub data Spot { person: PersonId, day: Day }
+
+// What a job can do in a line.
+pub type Step =
+  | hold(role: Text)
+  | book(rate: Cents)
+  | release
+  | challenge(deadline: Moment)
+  | withdraw
+  | give_way
+
+pub fn line_after(line: Line, job: JobId, step: Step) -> Line {
+  // Whatever one job does, the others keep their holds and their bookings, and gain none.
+  claim every hold in line.holds { hold.job == job or result.holds.has(hold) }
+  claim every hold in result.holds { hold.job == job or line.holds.has(hold) }
+  claim step is :hold(_) or line.has(job) or not result.has(job)
+
+  match step {
+    :hold(role) => line.joined(job, role)
+    :book(rate) => line.booked(job, rate)
+    :release => line.released(job)
+    :challenge(deadline) => line.challenged(job, deadline)
+    :withdraw => line.withdrawn(job)
+    :give_way => line.given_way(job)
+  }
+}
+
+pub type Diary { pub readonly lines: Map<Spot, Line> = Map() }
+
+pub Diary is Json
+
+pub fn Diary.new() -> Diary { Diary {} }
+
+pub fn Diary.at(self, spot: Spot) -> Line { @lines.get(spot) else Line() }
+
+fn Diary.put(edit self, spot: Spot, take line: Line) {
+  if line.holds.is_empty() { _ = @lines.swap_remove(spot) } else { @lines[spot] = line }
+}
+
+pub fn Diary.apply(edit self, spots: Set<Spot>, job: JobId, step: Step) {
+  claim every spot: Spot {
+    @at(spot) == if spots.has(spot) { line_after(old @at(spot), job, step) } else { old @at(spot) }
+  }
+
+  for spot in spots { @put(spot, line_after(@at(spot), job, step)) }
+}
+
+// Everywhere that the job has a hold or a booking.
+pub fn Diary.spots_of(self, job: JobId) -> List<Spot> {
+  claim every spot: Spot { result.has(spot) == @at(spot).has(job) }
+
+  var spots = List<Spot>()
+  for spot, line in @lines {
+    if line.has(job) { spots.push(spot) }
+  }
+
+  spots
+}
+
+pub fn spots_for(person: PersonId, days: [Day]) -> Set<Spot> {
+  Set.of(days.map(day => Spot { person, day }))
+}
