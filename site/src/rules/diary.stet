@@ -1,7 +1,7 @@
 // Everyone's lines, on every day.
 import json { Json }
 import ./basics { Cents, Day, JobId, PersonId }
-import ./line { Line }
+import ./line { Line, is_harmless }
 
 // One person on one day.
 pub data Spot { person: PersonId, day: Day }
@@ -48,7 +48,23 @@ pub fn Diary.apply(edit self, spots: Set<Spot>, job: JobId, step: Step) {
     @at(spot) == if spots.has(spot) { line_after(old @at(spot), job, step) } else { old @at(spot) }
   }
 
+  claim every spot: Spot {
+    if step is :release { is_harmless(old @at(spot), @at(spot), job) }
+  }
+
   for spot in spots { @put(spot, line_after(@at(spot), job, step)) }
+}
+
+// Gives the job a hold in each of these lines, for the role that goes with it.
+pub fn Diary.join(edit self, roles: Map<Spot, Text>, job: JobId) {
+  claim every spot: Spot {
+    before = old @at(spot)
+    @at(spot) == if roles.get(spot) is some(role) { before.joined(job, role) } else { before }
+  }
+
+  claim every spot: Spot { is_harmless(old @at(spot), @at(spot), job) }
+
+  for spot, role in roles { @put(spot, @at(spot).joined(job, role)) }
 }
 
 // Everywhere that the job has a hold or a booking.

@@ -33,6 +33,16 @@ pub proof fn nobody_is_booked_twice(line: Line) {
   }
 }
 
+// Every other job has its hold or its booking as before, in the same place or one further up, and
+// there's no booking that wasn't there already.
+pub spec fn is_harmless(before: Line, after: Line, job: JobId) -> Bool {
+  others_keep_up = every place, hold in before.holds {
+    hold.job == job or after.holds.get(place) == hold or after.holds.get(place - 1) == hold
+  }
+
+  others_keep_up and (not after.is_booked() or after.holds.first() == before.holds.first())
+}
+
 pub fn Line.has(self, job: JobId) -> Bool { @holds.any(hold => hold.job == job) }
 
 // The first hold's place is 0.
@@ -45,13 +55,14 @@ pub fn Line.is_booked(self) -> Bool { @holds.size > 0 and @holds[0].is_booked() 
 pub fn Line.joined(self, job: JobId, role: Str) -> Line {
   claim if @has(job) { result == self } else { result.holds == @holds + [Hold { job, role }] }
   claim result.has(job) and result.deadline == @deadline
+  claim is_harmless(self, result, job)
 
   if @has(job) { return self }
   Line { holds: @holds + [Hold { job, role }], deadline: @deadline }
 }
 
 pub fn Line.released(self, job: JobId) -> Line {
-  claim not result.has(job)
+  claim not result.has(job) and is_harmless(self, result, job)
 
   // Those ahead stay where they are, and each of those behind moves up by one.
   claim match @place_of(job) {
