@@ -1,0 +1,43 @@
+// What it costs to cancel a booking.
+import ./basics { Cents, Day, JobId }
+import ./diary { Diary, Spot }
+
+pub type Notice = Int where 0 <= it <= 365, "Give a number of days from 0 to 365."
+pub type Percent = Int where 0 <= it <= 100, "Give a percentage from 0 to 100."
+
+// A booked day costs the whole day rate if it's canceled with at most `full_within` days' notice,
+// and otherwise a part of it with at most `part_within`.
+pub data Terms { full_within: Notice = 1, part_within: Notice = 7, part_percent: Percent = 50 }
+
+// The notice is negative for a day that has passed. A part of a cent is dropped.
+pub fn Terms.fee(self, rate: Cents, notice: Int) -> Cents {
+  claim result <= rate
+  claim if notice <= @full_within { result == rate }
+  claim if @full_within < notice <= @part_within { 0 <= rate * @part_percent - result * 100 < 100 }
+  claim if notice > max(@full_within, @part_within) { result == 0 }
+
+  if notice <= @full_within { return rate }
+  if notice <= @part_within { rate * @part_percent / 100 } else { 0 }
+}
+
+pub proof fn more_notice_never_costs_more(terms: Terms, rate: Cents, less: Int, more: Int) {
+  claim if less <= more { terms.fee(rate, more) <= terms.fee(rate, less) }
+}
+
+// What one person is owed for one canceled day.
+pub data Fee { job: JobId, spot: Spot, canceled_on: Day, amount: Cents }
+
+// What the job would owe if it let go of this spot today.
+pub fn Terms.fee_at(self, diary: Diary, job: JobId, spot: Spot, today: Day) -> Fee? {
+  // A tentative hold is free to release, and nobody pays for another job's booking.
+  claim result is none or (diary.at(spot).is_booked() and diary.at(spot).holds[0].job == job)
+  claim if diary.at(spot).hold_of(job)?.booked_rate is some(rate) {
+    (result?.amount else 0) == @fee(rate, spot.day - today)
+  }
+
+  rate = try diary.at(spot).hold_of(job)?.booked_rate
+  amount = @fee(rate, spot.day - today)
+  if amount > 0 { Fee { job, spot, canceled_on: today, amount } } else { none }
+}
+
+pub fn total(fees: [Fee]) -> Int { fees.sum(fee => fee.amount) }
