@@ -63,6 +63,9 @@ pub fn Diary.join(edit self, roles: Map<Spot, Text>, job: JobId) {
   }
 
   claim every spot: Spot { is_harmless(old @at(spot), @at(spot), job) }
+  claim every spot: Spot {
+    every hold in @at(spot).holds { hold.job == job or old @at(spot).holds.has(hold) }
+  }
 
   for spot, role in roles { @put(spot, @at(spot).joined(job, role)) }
 }

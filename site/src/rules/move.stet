@@ -1,5 +1,5 @@
 // What happens to the lines when a job changes its days.
-import ./basics { Day, JobId }
+import ./basics { Day, JobId, PersonId }
 import ./diary { Diary, Spot }
 import ./line { is_harmless }
 
@@ -17,9 +17,18 @@ fn Move.days_replaced_by(self, new_day: Day) -> List<Day> {
   if @dropped().get(place) is some(day) { [day] } else { @from }
 }
 
+spec fn Move.is_on_crew(self, diary: Diary, person: PersonId) -> Bool {
+  any spot: Spot { spot.person == person and diary.at(spot).has(@job) }
+}
+
 // The role in which this person follows the job to this new day, or none if they don't.
 pub fn Move.role_on(self, diary: Diary, spot: Spot) -> Text? {
-  claim result is none or diary.spots_of(@job).any(held => held.person == spot.person)
+  claim result is none or @is_on_crew(diary, spot.person)
+
+  // Someone who was on every old day follows the job to every new one.
+  spec was_on_all = every day in @from { diary.at(Spot { person: spot.person, day }).has(@job) }
+  spec is_new_day = @to.has(spot.day) and not @from.has(spot.day)
+  claim if @from.size > 0 and was_on_all and is_new_day { result is not none }
 
   days = @days_replaced_by(spot.day)
   first = Spot { person: spot.person, day: try days.first() }
@@ -48,33 +57,43 @@ fn Move.arrivals(self, diary: Diary) -> Map<Spot, Text> {
   arrivals
 }
 
-pub fn Move.applied_to(self, diary: Diary) -> Diary {
+pub fn Move.apply_to(self, edit diary: Diary) {
+  spec before = old diary
+
   // The job leaves the lines on the days that it no longer has.
   claim every spot: Spot {
-    if not @to.has(spot.day) { result.at(spot) == diary.at(spot).released(@job) }
+    if not @to.has(spot.day) { diary.at(spot) == before.at(spot).released(@job) }
   }
 
   // On a day that it keeps, nothing changes: not its place, its booking or a challenge.
   claim every spot: Spot {
-    if @to.has(spot.day) and @from.has(spot.day) { result.at(spot) == diary.at(spot) }
+    if @to.has(spot.day) and @from.has(spot.day) { diary.at(spot) == before.at(spot) }
   }
 
   // On a new day, it joins the back of the line for each person who follows it there.
   claim every spot: Spot {
     if @to.has(spot.day) and not @from.has(spot.day) {
-      result.at(spot) == match @role_on(diary, spot) {
-        some(role) => diary.at(spot).joined(@job, role)
-        none => diary.at(spot)
+      diary.at(spot) == match @role_on(before, spot) {
+        some(role) => before.at(spot).joined(@job, role)
+        none => before.at(spot)
       }
     }
   }
 
   // Whatever the days, no other job is pushed back and nobody is newly booked.
-  claim every spot: Spot { is_harmless(diary.at(spot), result.at(spot), @job) }
+  claim every spot: Spot { is_harmless(before.at(spot), diary.at(spot), @job) }
+
+  // The only new holds are the job's own, on people whom it already held.
+  claim every spot: Spot {
+    every hold in diary.at(spot).holds { hold.job == @job or before.at(spot).holds.has(hold) }
+  }
+
+  claim every spot: Spot {
+    if diary.at(spot).has(@job) { @to.has(spot.day) and @is_on_crew(before, spot.person) }
+  }
 
   departures = diary.spots_of(@job).filter(spot => not @to.has(spot.day))
-  var moved = diary
-  moved.apply(Set.of(departures), @job, :release)
-  moved.join(@arrivals(diary), @job)
-  moved
+  arrivals = @arrivals(diary)
+  diary.apply(Set.of(departures), @job, :release)
+  diary.join(arrivals, @job)
 }

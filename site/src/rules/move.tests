@@ -21,6 +21,11 @@ fn held_on(days: [Day]) -> Diary {
   diary
 }
 
+fn Move.applied_to(self, take diary: Diary) -> Diary {
+  @apply_to(edit diary)
+  diary
+}
+
 test "a shoot that slips a day keeps its place where the days overlap, and queues on the new one" {
   var diary = held_on([1, 2, 3])
   diary.apply(spots_for(ana, [1, 2, 3]), ours, :book(500))

@@ -1,0 +1,127 @@
+// The whole register. Its fields can only be changed here, so no handler can break its rules.
+import json { Json }
+import ./basics { Cents, Day, JobId, PersonId }
+import ./diary { Diary, Spot, Step, line_after, spots_for }
+import ./fees { Fee, Terms }
+import ./move { Move }
+import ./records { Job, Person, in_order }
+
+pub type Book {
+  pub readonly people: Map<PersonId, Person> = Map(),
+  pub readonly jobs: Map<JobId, Job> = Map(),
+  pub readonly diary: Diary = Diary(),
+  pub readonly fees: List<Fee> = [],
+  pub terms: Terms = Terms {},
+  next_person: Int = 1,
+  next_job: Int = 1,
+}
+  // Every hold is on someone in the book, for a job that shoots on that day.
+  claim every spot, line in @diary.lines {
+    every hold in line.holds {
+      @people.has(spot.person) and shoots_on(@jobs, hold.job, spot.day)
+    }
+  }
+  claim every id, person in @people { person.id == id and Int(id) < @next_person }
+  claim every id, job in @jobs { job.id == id and Int(id) < @next_job }
+
+pub Book is Json
+
+fn shoots_on(jobs: Map<JobId, Job>, id: JobId, day: Day) -> Bool {
+  jobs.get(id) is some(job) and job.days.has(day)
+}
+
+pub fn Book.new() -> Book { Book {} }
+
+pub fn Book.add_person(
+  edit self,
+  name: Str,
+  role: Str,
+  rate: Cents,
+  contact: Str = "",
+) -> PersonId {
+  id = PersonId(@next_person)
+  @next_person += 1
+  @people[id] = Person { id, name, role, rate, contact }
+  id
+}
+
+pub fn Book.update_person(edit self, person: Person) {
+  if @people.has(person.id) { @people[person.id] = person }
+}
+
+pub fn Book.add_job(
+  edit self,
+  title: Str,
+  company: Str,
+  days: [Day],
+  is_outside: Bool = false,
+) -> JobId {
+  id = JobId(@next_job)
+  @next_job += 1
+  @jobs[id] = Job { id, title, company, is_outside, days: in_order(days) }
+  id
+}
+
+pub fn Book.add_role(edit self, id: JobId, role: Str) {
+  if edit @jobs.get(id) is some(job) and not job.is_outside and not job.roles.has(role) {
+    job.roles.push(role)
+  }
+}
+
+// Takes a step for a job in a person's lines, on those of these days that the job shoots.
+pub fn Book.act(edit self, job: JobId, person: PersonId, days: [Day], step: Step, today: Day) {
+  claim every spot: Spot {
+    is_asked = spot.person == person and days.has(spot.day)
+    is_possible = (old @people).has(person) and shoots_on(old @jobs, job, spot.day)
+    before = old @diary.at(spot)
+    @diary.at(spot) == if is_asked and is_possible { line_after(before, job, step) } else { before }
+  }
+
+  claim step is :release or @fees == old @fees
+
+  if not @people.has(person) { return }
+  shoot_days = days.filter(day => shoots_on(@jobs, job, day))
+  spots = spots_for(person, shoot_days)
+  if step is :hold(role) and not shoot_days.is_empty() { @add_role(job, role) }
+  if step is :release { @fees.append(@fees_for(job, spots, today)) }
+  @diary.apply(spots, job, step)
+}
+
+// Gives a job new days. `Move.apply_to` says what that does to the lines.
+pub fn Book.move_job(edit self, id: JobId, days: [Day], today: Day) {
+  spec before = old @diary
+
+  claim every day: Day {
+    if @jobs.has(id) { shoots_on(@jobs, id, day) == days.has(day) }
+  }
+
+  claim every spot: Spot {
+    is_kept = days.has(spot.day) and shoots_on(old @jobs, id, spot.day)
+    if is_kept { @diary.at(spot) == before.at(spot) }
+  }
+
+  // Nothing is charged for a day that's kept, or that wasn't booked.
+  claim every fee in @fees {
+    (old @fees).has(fee) or (not days.has(fee.spot.day) and before.at(fee.spot).is_booked())
+  }
+
+  job = copy (@jobs.get(id) else return)
+  move = Move { job: id, from: job.days, to: in_order(days) }
+  dropped = @diary.spots_of(id).filter(spot => not days.has(spot.day))
+  @fees.append(@fees_for(id, Set.of(dropped), today))
+  move.apply_to(edit @diary)
+  @jobs[id] = Job { ..job, days: move.to }
+}
+
+// What we'd owe for letting go of these spots today. Another company's fees aren't our business.
+pub fn Book.fees_for(self, job: JobId, spots: Set<Spot>, today: Day) -> List<Fee> {
+  claim every fee in result { spots.has(fee.spot) and @diary.at(fee.spot).is_booked() }
+
+  if @jobs.get(job)?.is_outside != false { return [] }
+  var owed = List<Fee>()
+  for spot in spots {
+    if @terms.fee_at(@diary, job, spot, today) is some(fee) { owed.push(fee) }
+  }
+
+  owed
+}

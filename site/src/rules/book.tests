@@ -1,0 +1,58 @@
+import ./fixtures {
+  acme, ana, confirm, harbor, hold, jobs_in_line, long_before, monday, small_book, tuesday,
+  wednesday,
+}
+
+fn with_ana_booked(job: JobId) -> Book {
+  var book = small_book()
+  hold(edit book, job, ana, [monday, tuesday])
+  confirm(edit book, job, ana, [monday, tuesday])
+  book
+}
+
+fn amounts(book: Book) -> List<Int> { book.fees.map(fee => Int(fee.amount)) }
+
+test "a job can only hold people on its own days, and learns their roles" {
+  var book = small_book()
+  hold(edit book, harbor, ana, [tuesday, wednesday])
+  hold(edit book, harbor, PersonId(99), [tuesday], role: "Ghost")
+  expect book.diary.spots_of(harbor) == [Spot { person: ana, day: tuesday }]
+  expect book.jobs[harbor].roles == ["Gaffer"]
+}
+
+test "a release is charged once, by each day's notice, at the rate that was booked" {
+  var book = with_ana_booked(harbor)
+  book.update_person(Person { ..book.people[ana], rate: 900_00 })
+  for _ in 0..2 {
+    book.act(harbor, ana, [monday, tuesday, tuesday], :release, monday - 1)
+  }
+
+  expect amounts(book) == [600_00, 300_00]
+}
+
+test "a move is charged only for the booked days that it drops" {
+  var book = with_ana_booked(harbor)
+  hold(edit book, acme, ana, [monday, wednesday])
+  book.move_job(harbor, [wednesday, tuesday, wednesday], monday - 2)
+  expect amounts(book) == [300_00]
+  expect book.jobs[harbor].days == [tuesday, wednesday]
+  expect jobs_in_line(book, ana, monday) == [acme]
+  expect jobs_in_line(book, ana, wednesday) == [acme, harbor]
+}
+
+test "we owe nothing when another company cancels, or when we cancel early" {
+  var theirs = with_ana_booked(acme), ours = with_ana_booked(harbor)
+  theirs.move_job(acme, [], monday)
+  ours.move_job(harbor, [], long_before)
+  expect theirs.fees.is_empty() and ours.fees.is_empty()
+}
+
+test "a book reads back from JSON, unless it's been edited to break a rule" {
+  var book = with_ana_booked(harbor)
+  hold(edit book, acme, ana, [monday])
+  text = json.encode(book)
+  expect json.try_decode<Book>(text) == book
+  expect json.try_decode<Book>(text.replace(`"job":2`, `"job":2,"booked_rate":5`)) is none
+  expect json.try_decode<Book>(text.replace(`"job":2`, `"job":1`)) is none
+  expect json.try_decode<Book>(text.replace(`"job":2`, `"job":7`)) is none
+}
