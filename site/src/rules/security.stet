@@ -1,0 +1,87 @@
+// How sure a shoot can be of its crew.
+import ./basics { Day, JobId, PersonId }
+import ./book { Book }
+import ./diary { Spot }
+import ./line { Line }
+import ./records { Job }
+
+// These go from worst to best. A blocked hold is waiting behind a booking, so it can't challenge.
+pub type Standing = unfilled | blocked | waiting | challenged | first | booked
+
+// Whether the job could book now, with nobody pressing it.
+pub fn Standing.is_secure(self) -> Bool { self is :first | :booked }
+
+pub fn standing_in(line: Line, job: JobId) -> Standing {
+  spec is_ahead = line.holds.first()?.job == job
+  claim (result is :unfilled) == not line.has(job)
+  claim (result is :booked) == (is_ahead and line.holds[0].is_booked())
+  claim result.is_secure() == (is_ahead and line.deadline is none)
+
+  place = line.place_of(job) else return :unfilled
+  if line.is_booked() {
+    return if place == 0 { :booked } else { :blocked }
+  }
+
+  if place > 0 { return :waiting }
+  if line.deadline is none { :first } else { :challenged }
+}
+
+// A hold only counts toward the role that it's for.
+fn standing_as(book: Book, job: JobId, role: Str, spot: Spot) -> Standing {
+  line = book.diary.lines.get(spot) else return :unfilled
+  if line.hold_of(job)?.role == role { standing_in(line, job) } else { :unfilled }
+}
+
+// On one day, a role is as safe as the best hold that it has on anyone.
+pub fn on_day(book: Book, job: JobId, role: Str, day: Day) -> Standing {
+  claim every person, _ in book.people {
+    Int(result) >= Int(standing_as(book, job, role, Spot { person, day }))
+  }
+
+  claim result is :unfilled
+    or any person: PersonId { result == standing_as(book, job, role, Spot { person, day }) }
+
+  var best = Standing.unfilled
+  for person, _ in book.people {
+    standing = standing_as(book, job, role, Spot { person, day })
+    if Int(standing) > Int(best) { best = standing }
+  }
+
+  best
+}
+
+// Over several days, a role is as safe as its worst day.
+pub fn over_days(book: Book, job: JobId, role: Str, days: [Day]) -> Standing {
+  claim every day in days { Int(result) <= Int(on_day(book, job, role, day)) }
+  claim if days.is_empty() {
+    result is :unfilled
+  } else {
+    any day in days { result == on_day(book, job, role, day) }
+  }
+
+  days.map(day => on_day(book, job, role, day)).min_by(standing => Int(standing)) else :unfilled
+}
+
+// A standing for each of a shoot's roles, in their order.
+pub data Security { standings: List<Standing> }
+
+// Days that have been shot don't count, unless they all have.
+pub fn security(book: Book, job: Job, today: Day) -> Security {
+  coming = job.days_from(today)
+  days: List<Day> = if coming.is_empty() { job.days } else { coming }
+  Security { standings: job.roles.map(role => over_days(book, job.id, role, days)) }
+}
+
+pub fn Security.secure_count(self) -> Int { @standings.count(standing => standing.is_secure()) }
+
+pub type Verdict = no_roles | short | at_risk | held | locked
+
+pub fn Security.verdict(self) -> Verdict {
+  worst = @standings.min_by(standing => Int(standing)) else return :no_roles
+  match worst {
+    :unfilled | :blocked => :short
+    :waiting | :challenged => :at_risk
+    :first => :held
+    :booked => :locked
+  }
+}
