@@ -1,0 +1,58 @@
+// What a change did, found by comparing the book before and after it. A preview makes the change
+// on a copy and compares in the same way, so it can't disagree with the real thing.
+import ./basics { Day, JobId, PersonId }
+import ./book { Book }
+import ./fees { Fee }
+import ./line { Line }
+
+// Where a job is in a line. The first hold has rank 1.
+pub type Place = absent | booked | held(rank: Int)
+
+pub fn place_in(line: Line, job: JobId) -> Place {
+  index = line.place_of(job) else return :absent
+  if line.holds[index].is_booked() { :booked } else { :held(index + 1) }
+}
+
+// One job's place with one person changed in the same way on each of these days.
+pub data Shift { job: JobId, person: PersonId, from: Place, to: Place, days: List<Day> }
+
+pub type Kind = left | joined | booked | promoted | gave_way
+
+pub fn Shift.kind(self) -> Kind {
+  match (@from, @to) {
+    (_, :absent) => :left
+    (:absent, _) => :joined
+    (_, :booked) => :booked
+    (:held(was), :held(now)) if now < was => :promoted
+    else => :gave_way
+  }
+}
+
+pub data Effects { shifts: List<Shift>, fees: List<Fee> }
+
+pub fn Effects.of_kind(self, kind: Kind) -> List<Shift> {
+  @shifts.filter(shift => shift.kind() == kind)
+}
+
+pub fn between(before: Book, after: Book) -> Effects {
+  // Fees are only ever added, at the end.
+  new_fees = after.fees[min(before.fees.size, after.fees.size)..]
+  Effects { shifts: shifts_between(before, after), fees: new_fees }
+}
+
+fn shifts_between(before: Book, after: Book) -> List<Shift> {
+  new_spots = after.diary.lines.keys().filter(spot => not before.diary.lines.has(spot))
+  spots = (before.diary.lines.keys() + new_spots).sorted_by(spot => (Int(spot.person), spot.day))
+  var shifts = Map<Shift, List<Day>>()
+  for spot in spots {
+    (was, now) = (before.diary.at(spot), after.diary.at(spot))
+    for job in Set.of((was.holds + now.holds).map(hold => hold.job)) {
+      (from, to) = (place_in(was, job), place_in(now, job))
+      if from == to { continue }
+      shifts.get_or_insert(Shift { job, person: spot.person, from, to, days: [] }, [])
+        .push(spot.day)
+    }
+  }
+
+  shifts.map((shift, days) => Shift { ..shift, days })
+}
