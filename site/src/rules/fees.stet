@@ -4,10 +4,16 @@ import ./diary { Diary, Spot }
 
 pub type Notice = Int where 0 <= it <= 365, "Give a number of days from 0 to 365."
 pub type Percent = Int where 0 <= it <= 100, "Give a percentage from 0 to 100."
+pub type Currency = usd | eur | gbp | cad | aud
 
 // A booked day costs the whole day rate if it's canceled with at most `full_within` days' notice,
 // and otherwise a part of it with at most `part_within`.
-pub data Terms { full_within: Notice = 1, part_within: Notice = 7, part_percent: Percent = 50 }
+pub data Terms {
+  full_within: Notice = 1,
+  part_within: Notice = 7,
+  part_percent: Percent = 50,
+  currency: Currency = :usd,
+}
 
 // The notice is negative for a day that has passed. A part of a cent is dropped.
 pub fn Terms.fee(self, rate: Cents, notice: Int) -> Cents {

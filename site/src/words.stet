@@ -1,0 +1,92 @@
+// How the page says dates, ranks, sums and changes.
+import locale
+import time { Date }
+import ./rules/basics { Day, JobId, PersonId }
+import ./rules/book { Book }
+import ./rules/effects { Effects, Place, Shift }
+import ./rules/fees { Fee }
+
+pub fn date(day: Day) -> Text { locale.date(Date.from_day_number(day), :month_and_day) }
+
+pub fn weekday(day: Day) -> Text { locale.date(Date.from_day_number(day), :short_weekday) }
+
+pub fn weekday_and_date(day: Day) -> Text { "{weekday(day)}, {date(day)}" }
+
+// Days that follow each other are joined, as in "Mar 1–3, Mar 8".
+pub fn dates(days: [Day]) -> Text {
+  var runs = List<(Day, Day)>()
+  for day in days.sorted() {
+    if runs.last()?.1 == day - 1 { runs[runs.size - 1].1 = day } else { runs.push((day, day)) }
+  }
+
+  runs.map(((first, last)) => span(first, last)).join(", ")
+}
+
+pub fn span(first: Day, last: Day) -> Text {
+  if first == last { return date(first) }
+  (from, to) = (Date.from_day_number(first), Date.from_day_number(last))
+  if from.year_month() != to.year_month() { return "{date(first)} – {date(last)}" }
+  if locale.is_month_first() { "{date(first)}–{to.day}" } else { "{from.day}–{date(last)}" }
+}
+
+pub fn ordinal(rank: Int) -> Text {
+  suffix = match rank % 10 {
+    _ if 11 <= rank % 100 <= 13 => "th"
+    1 => "st"
+    2 => "nd"
+    3 => "rd"
+    else => "th"
+  }
+
+  "{rank}{suffix}"
+}
+
+pub fn place(where_in_line: Place) -> Text {
+  match where_in_line {
+    :absent => "no hold"
+    :booked => "booking"
+    :held(rank) => "{ordinal(rank)} hold"
+  }
+}
+
+pub fn countdown(deadline: Moment, now: Moment) -> Text {
+  if now < deadline {
+    return "{minutes((deadline - now).ms().ceil_div(60_000))} left"
+  }
+
+  late = (now - deadline).ms() / 60_000
+  if late == 0 { "Time's up" } else { "{minutes(late)} overdue" }
+}
+
+fn minutes(count: Int) -> Text {
+  if count < 60 { return "{count}m" }
+  if count <= 48 * 60 { "{count / 60}h {(count % 60).zero_pad(2)}m" } else { "{count / 1440} days" }
+}
+
+pub fn money(book: Book, cents: Int) -> Text {
+  locale.money_minor(cents, book.terms.currency.name.upper_ascii())
+}
+
+pub fn person(book: Book, id: PersonId) -> Text { book.people.get(id)?.name else "Someone" }
+
+pub fn job(book: Book, id: JobId) -> Text { book.jobs.get(id)?.name() else "A job" }
+
+pub fn shift(book: Book, change: Shift) -> Text {
+  (name, who, when) = (job(book, change.job), person(book, change.person), dates(change.days))
+  match change.kind() {
+    :left => "{name} gives up its {place(change.from)} on {who}, {when}."
+    :joined => "{name} gets {place(change.to)} on {who}, {when}."
+    :booked => "{name} books {who}, {when}."
+    :promoted => "{name} moves up to {place(change.to)} on {who}, {when}."
+    :gave_way => "{name} drops to {place(change.to)} on {who}, {when}."
+  }
+}
+
+pub fn fee(book: Book, owed: Fee) -> Text {
+  "{person(book, owed.spot.person)} is owed {money(book, owed.amount)} for {date(owed.spot.day)}."
+}
+
+pub fn effects(book: Book, found: Effects) -> List<Text> {
+  shifts = found.shifts.sorted_by(it => Int(it.kind()))
+  shifts.map(it => shift(book, it)) + found.fees.map(it => fee(book, it))
+}

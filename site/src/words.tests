@@ -1,0 +1,38 @@
+import messages
+import ./rules/effects { between }
+import ./rules/fixtures { acme, ana, confirm, harbor, hold, monday, small_book, tuesday }
+
+with Intl = messages.English {}
+
+test "days are joined into runs" {
+  expect dates([monday + 7, monday, monday + 1, monday + 2]) == "Mar 1–3, Mar 8"
+  expect dates([monday - 1, monday]) == "Feb 28 – Mar 1"
+  expect dates([]) == ""
+}
+
+test "ranks are ordinals" {
+  expect [1, 2, 3, 4, 11, 12, 21].map(ordinal)
+    == ["1st", "2nd", "3rd", "4th", "11th", "12th", "21st"]
+}
+
+test "a countdown never says 0m while there's time left" {
+  now = Clock.now()
+  expect countdown(now + 24h, now) == "24h 00m left"
+  expect countdown(now + 1s, now) == "1m left"
+  expect countdown(now, now) == "Time's up"
+  expect countdown(now, now + 65m) == "1h 05m overdue"
+  expect countdown(now, now + 80h) == "3 days overdue"
+}
+
+test "a release is told with its promotion and its fee" {
+  var before = small_book()
+  for id in [harbor, acme] { hold(edit before, id, ana, [monday, tuesday]) }
+  confirm(edit before, harbor, ana, [monday, tuesday])
+  var after = copy before
+  after.act(harbor, ana, [monday, tuesday], :release, monday - 7)
+  expect effects(after, between(before, after)) == [
+    "Harbor gives up its booking on Ana, Mar 1–2.",
+    "Acme moves up to 1st hold on Ana, Mar 1–2.",
+    "Ana is owed $300.00 for Mar 1.",
+  ]
+}
