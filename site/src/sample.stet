@@ -30,6 +30,7 @@ pub fn book(today: Day, now: Moment) -> Book {
   queue(edit it, kofi, [harbor, redwing, parallax, field])
   queue(edit it, rosa, [harbor, blue_door, market])
   it.act(harbor, noor, [today + 4], :hold("Drone pilot"), today)
+  for day in run(today + 2, 2) { it.set_needed(harbor, "Drone pilot", day, false) }
 
   for (job, person) in [(harbor, ana), (harbor, priya), (market, jonas), (blue_door, rosa)] {
     on_every_day(edit it, job, person, :book(it.people[person].rate))

@@ -4,7 +4,7 @@ import ./basics { Cents, Day, JobId, PersonId }
 import ./diary { Diary, Spot, Step, line_after, spots_for }
 import ./fees { Fee, Terms }
 import ./move { Move }
-import ./records { Job, Person, in_order }
+import ./records { Job, Person, Role, in_order }
 
 pub type Book {
   pub readonly people: Map<PersonId, Person> = Map(),
@@ -63,9 +63,16 @@ pub fn Book.add_job(
 }
 
 pub fn Book.add_role(edit self, id: JobId, role: Str) {
-  if edit @jobs.get(id) is some(job) and not job.is_outside and not job.roles.has(role) {
-    job.roles.push(role)
+  if edit @jobs.get(id) is some(job) and not job.is_outside and job.role(role) is none {
+    job.roles.push(Role { name: role })
   }
+}
+
+pub fn Book.set_needed(edit self, id: JobId, name: Str, day: Day, is_needed: Bool) {
+  edit job = @jobs.get(id) else return
+  edit role = job.roles[job.roles.find_where(it => it.name == name) else return]
+  role.days_off.retain(other => other != day)
+  if not is_needed { role.days_off.push(day) }
 }
 
 // Takes a step for a job in a person's lines, on those of these days that the job shoots.
@@ -110,7 +117,7 @@ pub fn Book.move_job(edit self, id: JobId, days: [Day], today: Day) {
   dropped = @diary.spots_of(id).filter(spot => not days.has(spot.day))
   @fees.append(@fees_for(id, Set.of(dropped), today))
   move.apply_to(edit @diary)
-  @jobs[id] = Job { ..job, days: move.to }
+  @jobs[id] = Job { ..job, days: move.to, roles: job.roles.map(role => move.carry(role)) }
 }
 
 // What we'd owe for letting go of these spots today. Another company's fees aren't our business.

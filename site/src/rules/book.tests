@@ -17,7 +17,7 @@ test "a job can only hold people on its own days, and learns their roles" {
   hold(edit book, harbor, ana, [tuesday, wednesday])
   hold(edit book, harbor, PersonId(99), [tuesday], role: "Ghost")
   expect book.diary.spots_of(harbor) == [Spot { person: ana, day: tuesday }]
-  expect book.jobs[harbor].roles == ["Gaffer"]
+  expect book.jobs[harbor].roles == [Role { name: "Gaffer" }]
 }
 
 test "a release is charged once, by each day's notice, at the rate that was booked" {

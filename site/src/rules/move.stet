@@ -2,6 +2,7 @@
 import ./basics { Day, JobId, PersonId }
 import ./diary { Diary, Spot }
 import ./line { is_harmless }
+import ./records { Role }
 
 pub data Move { job: JobId, from: List<Day>, to: List<Day> }
 
@@ -15,6 +16,15 @@ pub fn Move.added(self) -> List<Day> { @to.filter(day => not @from.has(day)) }
 fn Move.days_replaced_by(self, new_day: Day) -> List<Day> {
   place = @added().find(new_day) else return []
   if @dropped().get(place) is some(day) { [day] } else { @from }
+}
+
+// A role's days off move with the shoot, as its people do.
+pub fn Move.carry(self, role: Role) -> Role {
+  days_off = @to.filter(day => {
+    role.days_off.has(day) or @days_replaced_by(day).any(it => role.days_off.has(it))
+  })
+
+  Role { name: role.name, days_off }
 }
 
 spec fn Move.is_on_crew(self, diary: Diary, person: PersonId) -> Bool {

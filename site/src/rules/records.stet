@@ -11,8 +11,13 @@ pub data Job {
   company: Text = "",
   is_outside: Bool = false,
   days: Days = [],
-  roles: List<Text> = [],
+  roles: List<Role> = [],
 }
+
+// A position that a shoot has to fill, on all of its days but `days_off`.
+pub data Role { key name: Text, days_off: List<Day> = [] }
+
+pub fn Role.needed_on(self, days: [Day]) -> List<Day> { days.filter(day => not @days_off.has(day)) }
 
 pub type Days = List<Day> where is_in_order(it), "must be in order, with no day twice"
 
@@ -39,5 +44,7 @@ pub fn in_order(days: [Day]) -> Days {
 pub fn Job.name(self) -> Str {
   if @is_outside { @company } else { @title }
 }
+
+pub fn Job.role(self, name: Str) -> Role? { @roles.first_where(role => role.name == name) }
 
 pub fn Job.days_from(self, today: Day) -> List<Day> { @days.filter(day => day >= today) }

@@ -3,7 +3,7 @@ import ./basics { Day, JobId, PersonId }
 import ./book { Book }
 import ./diary { Spot }
 import ./line { Line }
-import ./records { Job }
+import ./records { Job, Role }
 
 // These go from worst to best. A blocked hold is waiting behind a booking, so it can't challenge.
 pub type Standing = unfilled | blocked | waiting | challenged | first | booked
@@ -62,14 +62,20 @@ pub fn over_days(book: Book, job: JobId, role: Str, days: [Day]) -> Standing {
   days.map(day => on_day(book, job, role, day)).min_by(standing => Int(standing)) else :unfilled
 }
 
-// A standing for each of a shoot's roles, in their order.
-pub data Security { standings: List<Standing> }
-
-// Days that have been shot don't count, unless they all have.
-pub fn security(book: Book, job: Job, today: Day) -> Security {
+// Days that have been shot don't count, unless they all have. It's none if that leaves no day on
+// which the role is needed.
+pub fn of_role(book: Book, job: Job, role: Role, today: Day) -> Standing? {
   coming = job.days_from(today)
   days: List<Day> = if coming.is_empty() { job.days } else { coming }
-  Security { standings: job.roles.map(role => over_days(book, job.id, role, days)) }
+  needed = role.needed_on(days)
+  if needed.is_empty() { none } else { over_days(book, job.id, role.name, needed) }
+}
+
+// A standing for each role that a shoot needs, in their order.
+pub data Security { standings: List<Standing> }
+
+pub fn security(book: Book, job: Job, today: Day) -> Security {
+  Security { standings: job.roles.filter_map(role => of_role(book, job, role, today)) }
 }
 
 pub fn Security.secure_count(self) -> Int { @standings.count(standing => standing.is_secure()) }

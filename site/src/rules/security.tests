@@ -43,3 +43,14 @@ test "a gap on a day that's over stops counting, until the shoot has wrapped" {
   expect gaffer(book, today: tuesday).0 == :first
   expect gaffer(book, today: thursday).0 == :unfilled
 }
+
+test "a role isn't short on a day when it's not needed, even after a move" {
+  var book = small_book()
+  hold(edit book, harbor, ana, [tuesday])
+  book.set_needed(harbor, "Gaffer", monday, false)
+  expect gaffer(book) == (:first, :held)
+  book.move_job(harbor, [monday + 7, tuesday + 7], monday)
+  expect gaffer(book) == (:first, :held)
+  book.set_needed(harbor, "Gaffer", monday + 7, true)
+  expect gaffer(book) == (:unfilled, :short)
+}

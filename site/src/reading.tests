@@ -1,0 +1,13 @@
+// Ways for the page tests to read the screen. Their clock starts at 9:00 on Monday, March 1, 2027.
+import test_tabs { BrowserTab, css }
+
+// What each bar in a person's row on the board says, without the person's name.
+pub fn holds_on(tab: BrowserTab, name: Str) -> List<Text> {
+  bars = `.chart-row[aria-label="` + name + `"] .hold`
+
+  // The row's first child is its background.
+  List.filled_by(tab.count(css(bars)), i => {
+    label = tab.attribute(css("{bars}:nth-child({i + 2})"), "aria-label") else ""
+    label.replace(" on {name}", "")
+  })
+}

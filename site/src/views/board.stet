@@ -1,0 +1,32 @@
+// The first screen: everyone's holds over two weeks.
+import icons { Icon }
+import ../clock
+import ../rules/timeline { Stretch }
+import ../words
+import ./chart { Chart, Legend }
+import ./layout { Layout }
+
+const days_shown = 14
+
+view Board() at "/" in Layout {
+  var weeks_ahead = 0
+  live window = Stretch { first: clock.today + 7 * @weeks_ahead, length: days_shown }
+
+  <title>"Crew Holds Book"</title>
+  <header class="heading">
+    <h1>{words.span(@window.first, @window.first + days_shown - 1)}</h1>
+    <div class="row pager">
+      <button class="icon ghost" aria-label="Previous week" on.click={@weeks_ahead -= 1}>
+        <Icon name={icons.chevron_left}/>
+      </button>
+      <button class="ghost" disabled={@weeks_ahead == 0} on.click={@weeks_ahead = 0}>
+        "Today"
+      </button>
+      <button class="icon ghost" aria-label="Next week" on.click={@weeks_ahead += 1}>
+        <Icon name={icons.chevron_right}/>
+      </button>
+    </div>
+  </header>
+  <Chart window={@window}/>
+  <Legend/>
+}

@@ -1,0 +1,119 @@
+// The wall chart. Each person has a row, in which the holds are stacked in their order.
+import avatar { Avatar }
+import icons { Icon }
+import locale
+import time { Date }
+import ../clock
+import ../rules/basics { Day }
+import ../rules/records { Person }
+import ../rules/security { security }
+import ../rules/timeline { Bar, Stretch, Strip }
+import ../store
+import ../words
+import ./marks { Rank, hue }
+
+pub view Chart(window: Stretch) {
+  <section class="chart" aria-label="Holds by day" style.--days={window.length}>
+    <div class="chart-row days">
+      <div class="who"></div>
+      <div class="track">
+        for day in window.days() {
+          <div class="day" class.today={day == clock.today}>
+            <small>{words.weekday(day)}</small>
+            <b>"{Date.from_day_number(day).day}"</b>
+          </div>
+        }
+      </div>
+    </div>
+    <div class="chart-row shoots">
+      <div class="who"><span class="eyebrow">"Our shoots"</span></div>
+      <div class="track">
+        for strip in timeline.strips(store.book, window) key (strip.job, strip.over.first) {
+          <ShootStrip strip={strip} window={window}/>
+        }
+      </div>
+    </div>
+    for person in by_role(store.book.people.values()) {
+      <PersonRow person={person} window={window}/>
+    }
+  </section>
+}
+
+// People who could stand in for each other are drawn together.
+fn by_role(take people: List<Person>) -> List<Person> {
+  locale.sort_by(edit people, person => "{person.role} {person.name}")
+  people
+}
+
+fn is_weekend(day: Day) -> Bool { Date.from_day_number(day).weekday() >= 6 }
+
+view ShootStrip(strip: Strip, window: Stretch) {
+  job = store.book.jobs.get(strip.job) else return
+  secure = security(store.book, job, clock.today).secure_count()
+
+  <div
+    class="strip"
+    data-hue={hue(job.id)}
+    data-tip="{job.title}: {secure} of {job.roles.size} roles secure"
+    style.grid-row={strip.lane}
+    style.grid-column="{strip.over.first - window.first + 1} / span {strip.over.length}"
+  >
+    <b>{job.title}</b>
+    <small>"{secure} of {job.roles.size} secure"</small>
+  </div>
+}
+
+view PersonRow(person: Person, window: Stretch) {
+  <div class="chart-row" role="group" aria-label={person.name}>
+    <div class="who">
+      <Avatar name={person.name} class="wide-only"/>
+      <div><b>{person.name}</b><small>{person.role}</small></div>
+    </div>
+    <div class="track">
+      <div class="cells">
+        for day in window.days() { <div class.weekend={is_weekend(day)}></div> }
+      </div>
+      for bar in timeline.bars(store.book, person.id, window) key (bar.job, bar.over.first) {
+        <HoldBar bar={bar} person={person} window={window}/>
+      }
+    </div>
+  </div>
+}
+
+view HoldBar(bar: Bar, person: Person, window: Stretch) {
+  name = words.job(store.book, bar.job)
+  place = words.place(if bar.standing is :booked { :booked } else { :held(bar.rank) })
+  label = "{name}: {place} on {person.name}, {words.dates(bar.over.days())}"
+
+  <div
+    class="hold"
+    aria-label={label}
+    data-tip={label}
+    data-hue={hue(bar.job)}
+    data-standing={bar.standing}
+    style.grid-row={bar.rank}
+    style.grid-column="{bar.over.first - window.first + 1} / span {bar.over.length}"
+  >
+    <Rank rank={bar.rank} is_booked={bar.standing is :booked}/>
+    <span>{name}</span>
+    if bar.standing is :challenged { <Icon name={icons.alarm_clock}/> }
+    if bar.is_challenging { <Icon name={icons.zap}/> }
+  </div>
+}
+
+pub view Legend() {
+  <ul class="legend" aria-label="Key" data-hue="1">
+    <li class="hold" data-standing="booked"><Rank rank={1} is_booked={true}/>"Booked"</li>
+    <li class="hold" data-standing="first"><Rank rank={1} is_booked={false}/>"First hold"</li>
+    <li class="hold" data-standing="challenged">
+      <Rank rank={1} is_booked={false}/>"Challenged"<Icon name={icons.alarm_clock}/>
+    </li>
+    <li class="hold" data-standing="waiting"><Rank rank={2} is_booked={false}/>"Waiting"</li>
+    <li class="hold" data-standing="blocked">
+      <Rank rank={2} is_booked={false}/>"Behind a booking"
+    </li>
+    <li class="hold" data-standing="first" data-hue="0">
+      <Rank rank={1} is_booked={false}/>"Another company"
+    </li>
+  </ul>
+}
