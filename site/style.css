@@ -4,23 +4,25 @@
 
 :root {
   --font-heading: "Iowan Old Style", Charter, Georgia, "Liberation Serif", serif;
+  --edge: clamp(12px, 2vw, 28px);
   --paper: light-dark(#f6f2ea, #151311);
 }
 
 /* The frame. The stripes along the top are a clapperboard's. */
 body, .shell { background: var(--paper) }
 .masthead {
-  padding-top: 7px;
+  padding: 7px max(var(--edge), (100% - 92rem) / 2 + var(--edge)) 0;
   background:
     repeating-linear-gradient(115deg, #1c1917 0 22px, #f6f2ea 22px 44px) top / 100% 7px no-repeat,
     var(--card);
 }
 .brand { font: 700 1.2rem var(--font-heading) }
-main { display: grid; grid-template-columns: minmax(0, 1fr); gap: 16px; align-content: start; width: 100%; max-width: 92rem; margin-inline: auto; padding: 20px clamp(12px, 2vw, 28px) 48px }
+main { display: grid; grid-template-columns: minmax(0, 1fr); gap: 16px; align-content: start; width: 100%; max-width: 92rem; margin-inline: auto; padding: 20px var(--edge) 48px }
+main :is(h1, h2, h3, p) { margin: 0 }
 h1 { font-size: 1.9rem }
 h2 { font-size: 1.3rem }
 .heading { display: flex; flex-wrap: wrap; align-items: center; gap: 8px 16px }
-.pager { --gap: 0px }
+.pager, .tools { --gap: 0px }
 .eyebrow { color: var(--muted-foreground); font: 600 0.72rem var(--font-sans); letter-spacing: 0.07em; text-transform: uppercase }
 
 /* A job's color. Outside jobs are gray, and red is kept for what needs attention. */
@@ -60,3 +62,16 @@ h2 { font-size: 1.3rem }
 .hold:is([data-standing="waiting"], [data-standing="blocked"]) { border-style: dashed; background: var(--card); font-weight: 500 }
 .hold:is([data-standing="waiting"], [data-standing="blocked"]) .rank { background: var(--job-tint); color: var(--job) }
 .hold[data-standing="blocked"] { background: repeating-linear-gradient(135deg, var(--card) 0 4px, var(--job-tint) 4px 7px) }
+button.hold:hover { filter: brightness(0.94) }
+
+/* Dialogs. */
+.modal { width: min(36rem, 100vw - 16px); max-width: none }
+.modal.roomy { width: min(62rem, 100vw - 16px) }
+.modal-heading { display: flex; align-items: start; justify-content: space-between; gap: 12px }
+.modal-heading h2 { font-size: 1.4rem }
+
+.day-lines { display: grid; margin: 0; padding: 0; list-style: none }
+.day-lines > li { display: grid; grid-template-columns: 8.5rem minmax(0, 1fr); align-items: center; margin: 0; padding-block: 7px; border-bottom: 1px solid var(--border) }
+.line { display: flex; flex-wrap: wrap; gap: 4px }
+.choices { display: grid; grid-template-columns: 7.5rem minmax(0, 1fr); align-items: baseline; gap: 10px 1rem; outline: none }
+.choices p, .choices label { margin: 0; color: var(--muted-foreground); font-weight: 400 }

@@ -4,7 +4,10 @@ import time
 import ./rules/basics { Day }
 
 pub var now = Clock.now()
-pub live today: Day = (locale.local_date(@now) else time.date(@now)).day_number()
+pub live today = day_of(@now)
+
+// The day is the one on the coordinator's own calendar, and not in UTC.
+pub fn day_of(at: Moment) -> Day { (locale.local_date(at) else time.date(at)).day_number() }
 
 pub fn tick() { @now = Clock.now() }
 

@@ -1,14 +1,69 @@
-// The book that's open, which is kept in this browser.
+// The book that's open, which is kept in this browser, with its log and its undo history.
 import json { Json }
 import storage
+import extra/undo
+import widgets/toasts
 import ./clock
 import ./rules/book { Book }
+import ./rules/effects { Effects }
 import ./sample
+import ./words
 
-pub data Saved { book: Book, is_sample: Bool = false }
+// A browser gives a site only a few megabytes, so the oldest entries are dropped.
+pub const max_log_entries = 500
+
+pub data Entry { at: Moment, summary: Text, details: List<Text> }
+pub data Saved { book: Book, log: List<Entry> = [], is_sample: Bool = false }
 pub Saved is Json
 
 var first_visit = Saved { book: sample.book(clock.today, clock.now), is_sample: true }
-live slot = storage.slot("book", @first_visit)
+var history = undo.History<Saved>.new(max_steps: 50)
 
+// Undo puts back a whole book, which would erase what another tab has done since.
+live slot = storage.slot("book", @first_visit, on.outside_change: @history.clear())
+
+pub live saved = @slot.value
 pub live book = @slot.value.book
+pub live can_undo = @history.can_undo()
+pub live can_redo = @history.can_redo()
+
+// Every change goes through here, so that it's logged, announced and can be undone.
+pub fn change(summary: Str, make_change: fn(edit Book)) {
+  @slot.read_again()
+  before = copy @slot.value
+  var after = copy before
+  make_change(edit after.book)
+  if after.book == before.book { return }
+
+  clock.tick()
+  found = effects.between(before.book, after.book)
+  after.log.insert(0, Entry { at: clock.now, summary, details: words.effects(after.book, found) })
+  after.log.truncate(max_log_entries)
+  toasts.show("{summary}.{promotions(after.book, found)}")
+  @history.record(before)
+  @slot.set(after)
+}
+
+fn promotions(changed: Book, found: Effects) -> Text {
+  match found.of_kind(:promoted) {
+    [] => ""
+    [only] => " {words.shift(changed, only)}"
+    several => " {several.size} waiting holds move up."
+  }
+}
+
+pub fn undo_change() {
+  @slot.read_again()
+  var value = copy @slot.value
+  if not @history.undo(edit value) { return }
+  @slot.set(value)
+  toasts.show("Undone.")
+}
+
+pub fn redo_change() {
+  @slot.read_again()
+  var value = copy @slot.value
+  if not @history.redo(edit value) { return }
+  @slot.set(value)
+  toasts.show("Redone.")
+}

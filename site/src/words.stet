@@ -5,6 +5,8 @@ import ./rules/basics { Day, JobId, PersonId }
 import ./rules/book { Book }
 import ./rules/effects { Effects, Place, Shift }
 import ./rules/fees { Fee }
+import ./rules/records { Person }
+import ./rules/security { Standing }
 
 pub fn date(day: Day) -> Text { locale.date(Date.from_day_number(day), :month_and_day) }
 
@@ -49,6 +51,15 @@ pub fn place(where_in_line: Place) -> Text {
   }
 }
 
+pub table standing(of: Standing) -> Str {
+  :unfilled   => "Nobody held"
+  :blocked    => "Behind a booking"
+  :waiting    => "Waiting"
+  :challenged => "Challenged"
+  :first      => "First hold"
+  :booked     => "Booked"
+}
+
 pub fn countdown(deadline: Moment, now: Moment) -> Text {
   if now < deadline {
     return "{minutes((deadline - now).ms().ceil_div(60_000))} left"
@@ -65,6 +76,17 @@ fn minutes(count: Int) -> Text {
 
 pub fn money(book: Book, cents: Int) -> Text {
   locale.money_minor(cents, book.terms.currency.name.upper_ascii())
+}
+
+pub fn cost(book: Book, cents: Int) -> Text {
+  if cents == 0 { "There's no fee." } else { "Cancellation fees come to {money(book, cents)}." }
+}
+
+// Joins whichever of these aren't empty.
+pub fn facts(parts: [Text]) -> Text { parts.filter(part => not part.is_empty()).join(" · ") }
+
+pub fn about(book: Book, who: Person) -> Text {
+  facts([who.role, "{money(book, who.rate)} a day", who.contact])
 }
 
 pub fn person(book: Book, id: PersonId) -> Text { book.people.get(id)?.name else "Someone" }

@@ -1,16 +1,16 @@
 // The wall chart. Each person has a row, in which the holds are stacked in their order.
 import avatar { Avatar }
-import icons { Icon }
 import locale
 import time { Date }
 import ../clock
+import ../dialogs
 import ../rules/basics { Day }
 import ../rules/records { Person }
-import ../rules/security { security }
+import ../rules/security { Standing, security }
 import ../rules/timeline { Bar, Stretch, Strip }
 import ../store
 import ../words
-import ./marks { Rank, hue }
+import ./marks { HoldFace, hue }
 
 pub view Chart(window: Stretch) {
   <section class="chart" aria-label="Holds by day" style.--days={window.length}>
@@ -85,8 +85,9 @@ view HoldBar(bar: Bar, person: Person, window: Stretch) {
   place = words.place(if bar.standing is :booked { :booked } else { :held(bar.rank) })
   label = "{name}: {place} on {person.name}, {words.dates(bar.over.days())}"
 
-  <div
-    class="hold"
+  <button
+    class="plain hold"
+    on.click={dialogs.open(:hold(bar.job, person.id))}
     aria-label={label}
     data-tip={label}
     data-hue={hue(bar.job)}
@@ -94,26 +95,23 @@ view HoldBar(bar: Bar, person: Person, window: Stretch) {
     style.grid-row={bar.rank}
     style.grid-column="{bar.over.first - window.first + 1} / span {bar.over.length}"
   >
-    <Rank rank={bar.rank} is_booked={bar.standing is :booked}/>
-    <span>{name}</span>
-    if bar.standing is :challenged { <Icon name={icons.alarm_clock}/> }
-    if bar.is_challenging { <Icon name={icons.zap}/> }
-  </div>
+    <HoldFace
+      name={name}
+      rank={bar.rank}
+      standing={bar.standing}
+      is_challenging={bar.is_challenging}
+    />
+  </button>
 }
 
 pub view Legend() {
   <ul class="legend" aria-label="Key" data-hue="1">
-    <li class="hold" data-standing="booked"><Rank rank={1} is_booked={true}/>"Booked"</li>
-    <li class="hold" data-standing="first"><Rank rank={1} is_booked={false}/>"First hold"</li>
-    <li class="hold" data-standing="challenged">
-      <Rank rank={1} is_booked={false}/>"Challenged"<Icon name={icons.alarm_clock}/>
-    </li>
-    <li class="hold" data-standing="waiting"><Rank rank={2} is_booked={false}/>"Waiting"</li>
-    <li class="hold" data-standing="blocked">
-      <Rank rank={2} is_booked={false}/>"Behind a booking"
-    </li>
-    <li class="hold" data-standing="first" data-hue="0">
-      <Rank rank={1} is_booked={false}/>"Another company"
-    </li>
+    for standing in Standing.all.reversed() if standing is not :unfilled {
+      rank = if standing is :waiting | :blocked { 2 } else { 1 }
+      <li class="hold" data-standing={standing}>
+        <HoldFace name={words.standing(standing)} rank={rank} standing={standing}/>
+      </li>
+    }
+    <li class="hold" data-hue="0"><HoldFace name="Another company" rank={1} standing={:first}/></li>
   </ul>
 }

@@ -1,12 +1,32 @@
 // The frame around every screen.
 import icons { Icon }
 import router
+import widgets/dialog
+import widgets/shortcuts { Command }
+import widgets/toasts
 import widgets/tooltips
+import ../dialogs
+import ../store
+import ./hold_dialog { HoldDialog }
+
+type Shortcut = undo | redo
+
+const commands = [
+  Command { id: Shortcut.undo, label: "Undo", keys: "mod+z" },
+  Command { id: Shortcut.redo, label: "Redo", keys: "mod+shift+z" },
+]
 
 pub view Layout(children: view()) {
   live section = router.segments().first() else ""
+  var keys = shortcuts.Listener()
 
-  <div class="shell">
+  <div
+    class="shell"
+    on.keydown={match @keys.press(event, commands) else return {
+      :undo => store.undo_change()
+      :redo => store.redo_change()
+    }}
+  >
     <header class="masthead">
       <a class="brand" href="/"><Icon name={icons.clapperboard}/>"Crew Holds Book"</a>
       <nav>
@@ -14,8 +34,42 @@ pub view Layout(children: view()) {
           <Icon name={icons.chart_gantt}/>"Board"
         </a>
       </nav>
+      <div class="row tools">
+        <button
+          class="icon ghost"
+          aria-label="Undo"
+          data-tip="Undo"
+          disabled={not store.can_undo}
+          on.click={store.undo_change()}
+        >
+          <Icon name={icons.undo_2}/>
+        </button>
+        <button
+          class="icon ghost"
+          aria-label="Redo"
+          data-tip="Redo"
+          disabled={not store.can_redo}
+          on.click={store.redo_change()}
+        >
+          <Icon name={icons.redo_2}/>
+        </button>
+      </div>
     </header>
     <main>children()</main>
+    if dialogs.current is some(kind) { <OpenDialog kind={kind}/> }
+    <dialog.ConfirmDialog/>
+    <toasts.ToastList/>
     <tooltips.Tooltips/>
   </div>
+}
+
+// Nothing is drawn if what the dialog is about has gone, as when another tab removes it.
+view OpenDialog(kind: dialogs.Kind) {
+  match kind {
+    :hold(job_id, person_id) => {
+      job = store.book.jobs.get(job_id) else return
+      person = store.book.people.get(person_id) else return
+      <HoldDialog key={(job_id, person_id)} job={job} person={person}/>
+    }
+  }
 }

@@ -1,7 +1,10 @@
 // The small signs that mean the same on every screen.
 import icons { Icon }
 import ../rules/basics { JobId }
+import ../rules/line { Line }
+import ../rules/security { Standing, standing_in }
 import ../store
+import ../words
 
 // Each of our shoots has one of six colors, in turn. Outside jobs are all gray, which is 0.
 pub fn hue(job: JobId) -> Int {
@@ -9,8 +12,29 @@ pub fn hue(job: JobId) -> Int {
   ours.find_where(it => it.id == job).map(index => index % 6 + 1) else 0
 }
 
-pub view Rank(rank: Int, is_booked: Bool) {
+// What goes inside an element of the class "hold".
+pub view HoldFace(name: Str, rank: Int, standing: Standing, is_challenging: Bool = false) {
   <b class="rank">
-    if is_booked { <Icon name={icons.check}/> } else { "{rank}" }
+    if standing is :booked { <Icon name={icons.check}/> } else { "{rank}" }
   </b>
+  <span>{name}</span>
+  if standing is :challenged { <Icon name={icons.alarm_clock}/> }
+  if is_challenging { <Icon name={icons.zap}/> }
+}
+
+pub view LineOfHolds(line: Line) {
+  <div class="line">
+    for place, hold in line.holds key hold.job {
+      standing = standing_in(line, hold.job)
+      <div class="hold" data-hue={hue(hold.job)} data-standing={standing}>
+        <HoldFace
+          name={words.job(store.book, hold.job)}
+          rank={place + 1}
+          standing={standing}
+          is_challenging={line.is_challenged_by(hold.job)}
+        />
+        <i class="sr-only">{words.standing(standing)}</i>
+      </div>
+    }
+  </div>
 }

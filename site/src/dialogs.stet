@@ -1,0 +1,10 @@
+// Which dialog is open. Any screen can open one, and the layout draws it.
+import ./rules/basics { JobId, PersonId }
+
+pub type Kind = hold(job: JobId, person: PersonId)
+
+pub var current: Kind? = none
+
+pub fn open(kind: Kind) { @current = kind }
+
+pub fn close() { @current = none }

@@ -1,0 +1,73 @@
+// What a coordinator can do with a job's hold on someone.
+import widgets/dialog
+import ./clock
+import ./rules/basics { Day, JobId, PersonId }
+import ./rules/diary { Spot, Step, spots_for }
+import ./rules/fees
+import ./rules/line { Line }
+import ./rules/security { standing_in }
+import ./store
+import ./words
+
+// Some days of one job's hold on one person.
+pub data HeldDays { job: JobId, person: PersonId, days: List<Day> }
+
+pub fn HeldDays.only(self, keeps: fn(Line) -> Bool) -> HeldDays {
+  days = @days.filter(day => keeps(store.book.diary.at(Spot { person: @person, day })))
+  HeldDays { ..self, days }
+}
+
+pub fn HeldDays.from(self, first: Day) -> HeldDays {
+  HeldDays { ..self, days: @days.filter(day => day >= first) }
+}
+
+pub fn HeldDays.fee(self) -> Int {
+  fees.total(store.book.fees_for(@job, spots_for(@person, @days), clock.today))
+}
+
+fn take_step(held: HeldDays, step: Step, verb: Str) {
+  summary = "{words.job(store.book, held.job)} {verb} {words.person(store.book, held.person)}"
+  store.change(summary, it => it.act(held.job, held.person, held.days, step, clock.today))
+}
+
+pub fn book(held: HeldDays) {
+  rate = store.book.people.get(held.person)?.rate else return
+  take_step(held, :book(rate), "booked")
+}
+
+pub fn challenge(held: HeldDays, deadline: Moment) {
+  take_step(held, :challenge(deadline), "challenged for")
+}
+
+pub fn withdraw(held: HeldDays) { take_step(held, :withdraw, "withdrew its challenge for") }
+
+pub fn give_way(held: HeldDays) { take_step(held, :give_way, "gave way on") }
+
+// A tentative hold goes at once, since that's free and can be undone. A booking is asked about.
+pub action release(held: HeldDays) {
+  skip if running
+
+  loop {
+    booked = held.only(line => standing_in(line, held.job) is :booked)
+    if booked.days.is_empty() { break }
+    quoted = held.fee()
+    if not await agrees_to_cancel(booked, quoted) { return }
+
+    // Midnight or another tab may have changed the fee while the question was open.
+    if held.fee() == quoted { break }
+  }
+
+  take_step(held, :release, "released")
+}
+
+fn agrees_to_cancel(booked: HeldDays, fee: Int) -> Bool {
+  title = "Cancel {words.person(store.book, booked.person)}'s booking?"
+  detail = "It's for {words.dates(booked.days)}. {words.cost(store.book, fee)}"
+  await dialog.confirm(
+    title,
+    detail: detail,
+    accept: "Cancel booking",
+    decline: "Keep it",
+    is_destructive: true,
+  )
+}

@@ -1,0 +1,81 @@
+import test_tabs { css, open_tab, wait }
+import ./reading { holds_on }
+
+with test_tabs
+
+test "only the days with first hold are booked, and the booking outlasts a reload" {
+  tab = open_tab("/")
+  tab.click("Field Notes: 1st hold on Ana Okafor, Mar 13")
+  expect tab.texts(css(".line span"))
+    == ["Parallax", "Field Notes", "Parallax", "Field Notes", "Field Notes"]
+  expect tab.is_visible("Confirm the first hold on Mar 13.")
+  tab.click("Book")
+  expect tab.is_disabled("Book")
+  tab.reload()
+  expect holds_on(tab, "Ana Okafor")[4..]
+    == ["Field Notes: 2nd hold, Mar 11–12", "Field Notes: booking, Mar 13"]
+}
+
+test "a hold behind a booking can only be released" {
+  tab = open_tab("/")
+  tab.click("Night Market: 2nd hold on Rosa Delgado, Mar 8–9")
+  expect tab.texts(css(".choices button:enabled")) == ["Release"]
+  tab.click("Release")
+  expect tab.count(css(".modal")) == 0
+}
+
+test "canceling one booked day quotes its fee, promotes the next hold, and can be undone" {
+  tab = open_tab("/")
+  before = holds_on(tab, "Ana Okafor")
+  tab.click("Harbor Lights: booking on Ana Okafor, Mar 3–5")
+  expect tab.is_visible("Let go of Mar 3–5. Cancellation fees come to $2,100.00.")
+  tab.click("Release")
+  tab.click("Keep it")
+  tab.click("Thu, Mar 4")
+  tab.click("Fri, Mar 5")
+  tab.click("Release")
+  expect tab.is_visible("It's for Mar 3. Cancellation fees come to $700.00.")
+  tab.click("Cancel booking")
+  expect tab.has_text(css(".toast"), "Redwing moves up to 1st hold on Ana Okafor, Mar 3.")
+  tab.click("Close")
+  after = holds_on(tab, "Ana Okafor")
+  expect after[..2] == ["Redwing: 1st hold, Mar 2–3", "Harbor Lights: booking, Mar 4–5"]
+  tab.click("Undo")
+  expect holds_on(tab, "Ana Okafor") == before and tab.is_disabled("Undo")
+  tab.press("ctrl+shift+z")
+  expect holds_on(tab, "Ana Okafor") == after
+}
+
+test "a fee that rises while its question is open is asked about again" {
+  tab = open_tab("/")
+  tab.click("Harbor Lights: booking on Ana Okafor, Mar 3–5")
+  tab.click("Release")
+  wait(901m)
+  tab.click("Cancel booking")
+  expect tab.is_visible("It's for Mar 3–5. Cancellation fees come to $2,800.00.")
+}
+
+test "giving way swaps two holds" {
+  tab = open_tab("/")
+  tab.click("Parallax: 1st hold on Ana Okafor, Mar 10–12")
+  tab.click("Give way")
+  tab.click("Close")
+  expect holds_on(tab, "Ana Okafor")[4..]
+    == ["Field Notes: 1st hold, Mar 11–13", "Parallax: 2nd hold, Mar 11–12"]
+}
+
+test "two tabs can't book one person for two jobs, or undo each other's work" {
+  (first, second) = (open_tab("/"), open_tab("/"))
+  first.click("Parallax: 1st hold on Ana Okafor, Mar 10–12")
+  second.click("Field Notes: 1st hold on Ana Okafor, Mar 13")
+  first.click("Give way")
+  second.click("Book")
+  first.click("Book")
+  second.click("Close")
+  expect second.is_disabled("Undo")
+  expect holds_on(second, "Ana Okafor")[3..] == [
+    "Parallax: booking, Mar 10",
+    "Field Notes: booking, Mar 11–13",
+    "Parallax: 2nd hold, Mar 11–12",
+  ]
+}
