@@ -22,6 +22,7 @@ main :is(h1, h2, h3, p) { margin: 0 }
 h1 { font-size: 1.9rem }
 h2 { font-size: 1.3rem }
 .heading { display: flex; flex-wrap: wrap; align-items: center; gap: 8px 16px }
+.cards { display: grid; grid-template-columns: repeat(auto-fill, minmax(min(25rem, 100%), 1fr)); gap: 12px; outline: none }
 .pager, .tools { --gap: 0px }
 .eyebrow { color: var(--muted-foreground); font: 600 0.72rem var(--font-sans); letter-spacing: 0.07em; text-transform: uppercase }
 

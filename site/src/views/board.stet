@@ -1,8 +1,11 @@
 // The first screen: everyone's holds over two weeks.
 import icons { Icon }
 import ../clock
+import ../rules/challenges { open_challenges }
 import ../rules/timeline { Stretch }
+import ../store
 import ../words
+import ./challenge_cards { ChallengeCards }
 import ./chart { Chart, Legend }
 import ./layout { Layout }
 
@@ -11,8 +14,12 @@ const days_shown = 14
 view Board() at "/" in Layout {
   var weeks_ahead = 0
   live window = Stretch { first: clock.today + 7 * @weeks_ahead, length: days_shown }
+  live overdue =
+    open_challenges(store.book.diary, clock.today).count(it => it.is_overdue(clock.now))
+  live alarm = if @overdue > 0 { "({@overdue} overdue) " } else { "" }
 
-  <title>"Crew Holds Book"</title>
+  <title>"{@alarm}Crew Holds Book"</title>
+  <ChallengeCards/>
   <header class="heading">
     <h1>{words.span(@window.first, @window.first + days_shown - 1)}</h1>
     <div class="row pager">
