@@ -76,3 +76,17 @@ button.hold:hover { filter: brightness(0.94) }
 .line { display: flex; flex-wrap: wrap; gap: 4px }
 .choices { display: grid; grid-template-columns: 7.5rem minmax(0, 1fr); align-items: baseline; gap: 10px 1rem; outline: none }
 .choices p, .choices label { margin: 0; color: var(--muted-foreground); font-weight: 400 }
+
+/* How secure a role is, as a dot beside a word or as a segment of a meter. */
+[data-standing="booked"] { --signal: light-dark(#17794a, #3dbb7c) }
+[data-standing="first"] { --signal: light-dark(#84cba2, #2f7350) }
+[data-standing="challenged"] { --signal: #e8802b }
+[data-standing="waiting"] { --signal: #ecc04e }
+[data-standing="blocked"] { --signal: #d3453b }
+[data-standing="unfilled"] { --signal: light-dark(#d8d2c8, #4a453f) }
+.standing { color: var(--muted-foreground); white-space: nowrap }
+.standing::before { content: ""; display: inline-block; width: 9px; height: 9px; margin-inline-end: 6px; border-radius: 50%; background: var(--signal) }
+.meter { display: flex; align-items: center; gap: 12px; font-weight: 600 }
+.meter > div { display: flex; flex: 1; gap: 3px }
+.meter i { flex: 1; height: 14px; border-radius: 2px; background: var(--signal); transform: skewX(-20deg) }
+.figure { margin: 0; font: 700 1.5rem var(--font-heading); font-variant-numeric: lining-nums }

@@ -2,6 +2,8 @@
 import calls { CallError }
 import ./views/board
 import ./views/layout { Layout }
+import ./views/shoot
+import ./views/shoots
 
 view NotFound(error: CallError) at else in Layout {
   <title>"Not found · Crew Holds Book"</title>

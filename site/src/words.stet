@@ -5,7 +5,7 @@ import ./rules/basics { Day, JobId, PersonId }
 import ./rules/book { Book }
 import ./rules/effects { Effects, Place, Shift }
 import ./rules/fees { Fee }
-import ./rules/records { Person }
+import ./rules/records { Job, Person }
 import ./rules/security { Standing }
 
 pub fn date(day: Day) -> Text { locale.date(Date.from_day_number(day), :month_and_day) }
@@ -85,8 +85,13 @@ pub fn cost(book: Book, cents: Int) -> Text {
 // Joins whichever of these aren't empty.
 pub fn facts(parts: [Text]) -> Text { parts.filter(part => not part.is_empty()).join(" · ") }
 
-pub fn about(book: Book, who: Person) -> Text {
+pub fn about_person(book: Book, who: Person) -> Text {
   facts([who.role, "{money(book, who.rate)} a day", who.contact])
+}
+
+pub fn about_job(it: Job) -> Text {
+  when: Text = if it.days.is_empty() { "Called off" } else { dates(it.days) }
+  facts([if it.is_outside { it.title } else { it.company }, when])
 }
 
 pub fn person(book: Book, id: PersonId) -> Text { book.people.get(id)?.name else "Someone" }

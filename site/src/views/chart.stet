@@ -49,18 +49,20 @@ fn is_weekend(day: Day) -> Bool { Date.from_day_number(day).weekday() >= 6 }
 
 view ShootStrip(strip: Strip, window: Stretch) {
   job = store.book.jobs.get(strip.job) else return
-  secure = security(store.book, job, clock.today).secure_count()
+  found = security(store.book, job, clock.today)
+  secure = "{found.secure_count()} of {found.standings.size} secure"
 
-  <div
+  <a
+    href="/shoots/{Int(job.id)}"
     class="strip"
     data-hue={hue(job.id)}
-    data-tip="{job.title}: {secure} of {job.roles.size} roles secure"
+    data-tip="{job.title}: {secure}"
     style.grid-row={strip.lane}
     style.grid-column="{strip.over.first - window.first + 1} / span {strip.over.length}"
   >
     <b>{job.title}</b>
-    <small>"{secure} of {job.roles.size} secure"</small>
-  </div>
+    <small>{secure}</small>
+  </a>
 }
 
 view PersonRow(person: Person, window: Stretch) {

@@ -21,7 +21,7 @@ pub view HoldDialog(job: Job, person: Person) {
     dialogs.close()
   }
 
-  <Modal title="{person.name} for {job.name()}" subtitle={words.about(store.book, person)}>
+  <Modal title="{person.name} for {job.name()}" subtitle={words.about_person(store.book, person)}>
     <ul class="day-lines">
       for day in @held.days {
         <li>

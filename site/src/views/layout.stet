@@ -33,6 +33,9 @@ pub view Layout(children: view()) {
         <a href="/" aria-current={if @section == "" { "page" }}>
           <Icon name={icons.chart_gantt}/>"Board"
         </a>
+        <a href="/shoots" aria-current={if @section == "shoots" { "page" }}>
+          <Icon name={icons.video}/>"Shoots"
+        </a>
       </nav>
       <div class="row tools">
         <button

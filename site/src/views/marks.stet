@@ -2,7 +2,7 @@
 import icons { Icon }
 import ../rules/basics { JobId }
 import ../rules/line { Line }
-import ../rules/security { Standing, standing_in }
+import ../rules/security { Security, Standing, Verdict, standing_in }
 import ../store
 import ../words
 
@@ -36,5 +36,33 @@ pub view LineOfHolds(line: Line) {
         <i class="sr-only">{words.standing(standing)}</i>
       </div>
     }
+  </div>
+}
+
+table verdict_style(verdict: Verdict) -> (Str, Literal) {
+  :no_roles => ("No roles yet", "badge")
+  :short    => ("Short of crew", "badge danger")
+  :at_risk  => ("At risk", "badge warning")
+  :held     => ("Ready to book", "badge success")
+  :locked   => ("Fully booked", "badge success")
+}
+
+pub view VerdictBadge(verdict: Verdict) {
+  (label, classes) = verdict_style(verdict)
+
+  <span class="verdict"><span class={classes}>{label}</span></span>
+}
+
+// It has a segment for each role, with the safest first.
+pub view Meter(security: Security) {
+  <div class="meter">
+    <div aria-hidden="true">
+      for i, standing in security.standings.sorted_by(it => -Int(it)) key i {
+        <i data-standing={standing}></i>
+      }
+    </div>
+    <small>
+      "{security.secure_count()} of {security.standings.size.with_noun("role", "roles")} secure"
+    </small>
   </div>
 }

@@ -1,0 +1,26 @@
+// Who a job is holding, and what they cost.
+import ./basics { Day, JobId }
+import ./book { Book }
+import ./fees
+import ./records { Person }
+
+// Everyone whom the job holds in this role, or in any role if it's none.
+pub fn held_by(book: Book, job: JobId, role: Str?) -> List<Person> {
+  spots = book.diary.spots_of(job)
+    .filter(spot => role is none or book.diary.at(spot).hold_of(job)?.role == role)
+  book.people.values().filter(person => spots.any(spot => spot.person == person.id))
+}
+
+pub fn booked_pay(book: Book, job: JobId) -> Int {
+  book.diary.spots_of(job).sum(spot => book.diary.at(spot).hold_of(job)?.booked_rate else 0)
+}
+
+// Days that are over have been worked, so calling a job off leaves them alone.
+pub fn cost_to_call_off(book: Book, job: JobId, today: Day) -> Int {
+  coming = book.diary.spots_of(job).filter(spot => spot.day >= today)
+  fees.total(book.fees_for(job, Set.of(coming), today))
+}
+
+pub fn fees_so_far(book: Book, job: JobId) -> Int {
+  fees.total(book.fees.filter(fee => fee.job == job))
+}

@@ -1,0 +1,89 @@
+// A job's roles, with everyone who's held for each and where the job stands with them day by day.
+import avatar { Avatar }
+import ../clock
+import ../dialogs
+import ../rules/basics { Day }
+import ../rules/crew
+import ../rules/diary { Spot }
+import ../rules/records { Job, Person, Role }
+import ../rules/security { standing_in }
+import ../store
+import ../words
+import ./marks { HoldFace, hue }
+
+pub view CrewSheet(job: Job) {
+  <section class="card crew-sheet" aria-label="Crew" style.--days={job.days.size}>
+    <div class="role-row">
+      <div></div>
+      <div class="candidate">
+        <div></div>
+        for day in job.days { <span class="eyebrow">{words.weekday_and_date(day)}</span> }
+      </div>
+    </div>
+    if job.is_outside {
+      <div class="role-row"><b>"On hold"</b><Candidates job={job} role={none}/></div>
+    }
+    for role in job.roles { <RoleRow job={job} role={role}/> }
+  </section>
+}
+
+view RoleRow(job: Job, role: Role) {
+  <div class="role-row" role="group" aria-label={role.name}>
+    <div class="role-name">
+      <b>{role.name}</b>
+      if security.of_role(store.book, job, role, clock.today) is some(standing) {
+        <small class="standing" data-standing={standing}>{words.standing(standing)}</small>
+      } else {
+        <small class="muted">"Not needed"</small>
+      }
+    </div>
+    <Candidates job={job} role={role}/>
+  </div>
+}
+
+view Candidates(job: Job, role: Role?) {
+  people = crew.held_by(store.book, job.id, role?.name)
+
+  <div data-hue={hue(job.id)}>
+    if people.is_empty() { <p class="muted">"Nobody is on hold yet."</p> }
+    for person in people {
+      <button
+        class="plain candidate"
+        aria-label="Hold on {person.name}"
+        on.click={dialogs.open(:hold(job.id, person.id))}
+      >
+        <span class="name"><Avatar name={person.name}/>{person.name}</span>
+        for day in job.days {
+          <DayCell job={job} role={role} person={person} day={day}/>
+        }
+      </button>
+    }
+  </div>
+}
+
+view DayCell(job: Job, role: Role?, person: Person, day: Day) {
+  line = store.book.diary.at(Spot { person: person.id, day })
+
+  if line.place_of(job.id) is some(place)
+      and (role is none or line.holds[place].role == role?.name) {
+    standing = standing_in(line, job.id)
+    leader = words.job(store.book, line.holds[0].job)
+    text: Text = match standing {
+      :waiting => "Behind {leader}"
+      :blocked => "Booked by {leader}"
+      else => words.standing(standing)
+    }
+    <span class="cell hold" data-standing={standing}>
+      <HoldFace
+        name={text}
+        rank={place + 1}
+        standing={standing}
+        is_challenging={line.is_challenged_by(job.id)}
+      />
+    </span>
+  } else {
+    <small class="cell muted">
+      if role?.days_off.has(day) == true { "Not needed" } else { "No hold" }
+    </small>
+  }
+}

@@ -1,0 +1,58 @@
+// One job's page.
+import ../clock
+import ../rules/basics { JobId }
+import ../rules/crew
+import ../rules/records { Job }
+import ../rules/security { security }
+import ../store
+import ../words
+import ./crew_sheet { CrewSheet }
+import ./layout { Layout }
+import ./marks { Meter, VerdictBadge, hue }
+
+view Shoot(id: Int) at "/shoots/{id}" in Layout {
+  if store.book.jobs.get(JobId(id)) is some(job) {
+    <title>"{job.name()} · Crew Holds Book"</title>
+    <Heading job={job}/>
+    if not job.is_outside { <Summary job={job}/> }
+    if not job.days.is_empty() { <CrewSheet job={job}/> }
+  } else {
+    <p class="card empty">"That shoot isn't in the book."<a href="/shoots">"See all shoots"</a></p>
+  }
+}
+
+view Heading(job: Job) {
+  <header class="heading" data-hue={hue(job.id)}>
+    <hgroup>
+      <h1>{job.name()}</h1>
+      <p>{words.about_job(job)}</p>
+    </hgroup>
+  </header>
+}
+
+view Summary(job: Job) {
+  found = security(store.book, job, clock.today)
+
+  <section class="card summary" aria-label="Summary">
+    if not job.days.is_empty() {
+      <div>
+        <VerdictBadge verdict={found.verdict()}/>
+        <Meter security={found}/>
+      </div>
+    }
+    <dl>
+      <Sum label="Booked pay" cents={crew.booked_pay(store.book, job.id)}/>
+      <Sum
+        label="To call off today"
+        cents={crew.cost_to_call_off(store.book, job.id, clock.today)}
+      />
+      <Sum label="Fees so far" cents={crew.fees_so_far(store.book, job.id)}/>
+    </dl>
+  </section>
+}
+
+view Sum(label: Str, cents: Int) {
+  <div>
+    <dt class="eyebrow">{label}</dt><dd class="figure">{words.money(store.book, cents)}</dd>
+  </div>
+}
