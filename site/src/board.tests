@@ -1,5 +1,5 @@
 import test_tabs { css, open_tab, wait }
-import ./reading { holds_on }
+import ./reading { holds_on, open_an_hour_before_midnight }
 
 with test_tabs
 
@@ -20,11 +20,11 @@ test "the board draws each hold at its rank and over its days" {
 }
 
 test "the board pages by the week, and follows the date past midnight" {
-  tab = open_tab("/")
+  tab = open_an_hour_before_midnight()
   tab.click("Next week")
   expect tab.texts(css("h1")) == ["Mar 8–21"]
   expect tab.texts(css(".strip b")) == ["Night Market", "Field Notes"]
   tab.click("Today")
-  wait(901m)
+  wait(61m)
   expect tab.texts(css("h1")) == ["Mar 2–15"]
 }

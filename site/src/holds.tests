@@ -1,5 +1,5 @@
 import test_tabs { css, open_tab, wait }
-import ./reading { holds_on }
+import ./reading { holds_on, open_an_hour_before_midnight }
 
 with test_tabs
 
@@ -47,10 +47,10 @@ test "canceling one booked day quotes its fee, promotes the next hold, and can b
 }
 
 test "a fee that rises while its question is open is asked about again" {
-  tab = open_tab("/")
+  tab = open_an_hour_before_midnight()
   tab.click("Harbor Lights: booking on Ana Okafor, Mar 3–5")
   tab.click("Release")
-  wait(901m)
+  wait(61m)
   tab.click("Cancel booking")
   expect tab.is_visible("It's for Mar 3–5. Cancellation fees come to $2,800.00.")
 }

@@ -1,5 +1,13 @@
 // Ways for the page tests to read the screen. Their clock starts at 9:00 on Monday, March 1, 2027.
-import test_tabs { BrowserTab, css }
+import test_tabs { BrowserTab, css, open_blank_tab }
+
+// It's 11 at night there, while the date in UTC has 15 hours to go.
+pub fn open_an_hour_before_midnight() -> BrowserTab {
+  tab = open_blank_tab()
+  tab.set_time_zone("Pacific/Kiritimati")
+  tab.visit("/")
+  tab
+}
 
 // What each bar in a person's row on the board says, without the person's name.
 pub fn holds_on(tab: BrowserTab, name: Str) -> List<Text> {

@@ -7,7 +7,7 @@ import widgets/toasts
 import widgets/tooltips
 import ../dialogs
 import ../store
-import ./hold_dialog { HoldDialog }
+import ./open_dialog { OpenDialog }
 
 type Shortcut = undo | redo
 
@@ -64,15 +64,4 @@ pub view Layout(children: view()) {
     <toasts.ToastList/>
     <tooltips.Tooltips/>
   </div>
-}
-
-// Nothing is drawn if what the dialog is about has gone, as when another tab removes it.
-view OpenDialog(kind: dialogs.Kind) {
-  match kind {
-    :hold(job_id, person_id) => {
-      job = store.book.jobs.get(job_id) else return
-      person = store.book.people.get(person_id) else return
-      <HoldDialog key={(job_id, person_id)} job={job} person={person}/>
-    }
-  }
 }

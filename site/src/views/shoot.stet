@@ -1,5 +1,7 @@
 // One job's page.
+import icons { Icon }
 import ../clock
+import ../dialogs
 import ../rules/basics { JobId }
 import ../rules/crew
 import ../rules/records { Job }
@@ -27,6 +29,16 @@ view Heading(job: Job) {
       <h1>{job.name()}</h1>
       <p>{words.about_job(job)}</p>
     </hgroup>
+    <div class="row end">
+      if not job.days_from(clock.today).is_empty() {
+        <button class="ghost" on.click={dialogs.open(:call_off(job.id))}>
+          <Icon name={icons.ban}/>"Call off"
+        </button>
+      }
+      <button class="primary" on.click={dialogs.open(:move(job.id))}>
+        <Icon name={icons.calendar_range}/>"Move"
+      </button>
+    </div>
   </header>
 }
 

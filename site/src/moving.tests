@@ -1,0 +1,77 @@
+import test_tabs { BrowserTab, css, open_tab, wait }
+import ./reading { holds_on }
+
+with test_tabs
+
+// Harbor Lights is on March 3 to 5, and this picks March 4 to 6.
+fn slip_harbor_by_a_day() -> BrowserTab {
+  tab = open_tab("/shoots/1")
+  tab.click("Move")
+  expect tab.is_disabled("Move to these days")
+  tab.click("Mar 3")
+  tab.click("Mar 6")
+  tab
+}
+
+test "the preview lists the places lost and gained, and the fees" {
+  tab = slip_harbor_by_a_day()
+
+  // The rows are Ana, Priya, Marco, Kofi and Rosa. Noor's only day is kept.
+  expect tab.texts(css(".loses"))
+    == ["Booking", "Booking", "2nd hold", "1st hold", "1st hold"].map(it => "{it}, Mar 3")
+  expect tab.texts(css(".joins"))
+    == ["1st", "1st", "2nd", "1st", "2nd"].map(it => "{it} hold, Mar 6")
+  expect tab.texts(css(".promoted"))
+    == ["Redwing moves up to 1st hold", "Redwing moves up to 1st hold"]
+  expect tab.texts(css(".taken")) == ["Booked elsewhere on Mar 6"]
+  expect tab.texts(css(".fee")) == ["$700.00", "$450.00"]
+  expect tab.texts(css(".preview .figure")) == ["$1,150.00"]
+  expect tab.texts(css(".preview .meter small")) == ["4 of 6 roles secure", "3 of 6 roles secure"]
+  expect tab.is_visible("Every place and booking on Mar 4–5 is kept.")
+  tab.click("Cancel")
+  expect tab.is_disabled("Undo")
+}
+
+test "the move does what its preview said" {
+  tab = slip_harbor_by_a_day()
+  tab.click("Move to these days")
+  expect tab.texts(css(".figure")) == ["$4,600.00", "$2,300.00", "$1,150.00"]
+  expect tab.is_visible("3 of 6 roles secure")
+  tab.click("Board")
+  expect holds_on(tab, "Ana Okafor")[..4] == [
+    "Redwing: 1st hold, Mar 2–3",
+    "Harbor Lights: booking, Mar 4–5",
+    "Redwing: 2nd hold, Mar 4",
+    "Harbor Lights: 1st hold, Mar 6",
+  ]
+}
+
+test "a shoot that's called off keeps its fees, and can be given new days" {
+  tab = open_tab("/shoots/1")
+  tab.click("Call off")
+  expect tab.texts(css(".preview .figure")) == ["$3,450.00"]
+  tab.click("Call off and release everyone")
+  expect tab.is_visible("Tern Line Ferries · Called off")
+  tab.click("Move")
+  tab.click("Previous month")
+  expect tab.is_disabled("Feb 28")
+  for _ in 0..2 { tab.click("Next month") }
+  tab.click("Apr 1")
+  tab.click("Move to these days")
+  expect tab.texts(css(".figure")) == ["$0.00", "$0.00", "$3,450.00"]
+  expect tab.is_visible("0 of 6 roles secure")
+}
+
+test "calling off a shoot that's under way doesn't cancel the days that were worked" {
+  tab = slip_harbor_by_a_day()
+  tab.click("Move to these days")
+  tab.close()
+  wait(4 * 24h)
+  later = open_tab("/shoots/1")
+  later.click("Hold on Ana Okafor")
+  expect not later.is_checked("Thu, Mar 4") and later.is_checked("Fri, Mar 5")
+  later.click("Close")
+  later.click("Call off")
+  later.click("Call off and release everyone")
+  expect later.texts(css(".figure")) == ["$2,300.00", "$0.00", "$3,450.00"]
+}

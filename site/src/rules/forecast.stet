@@ -1,0 +1,17 @@
+// What would come of moving a job, found by moving it in a copy of the book.
+import ./basics { Day, JobId }
+import ./book { Book }
+import ./effects { Effects }
+import ./security { Security, security }
+
+pub data Forecast { effects: Effects, security: Security }
+
+pub fn of_move(book: Book, job: JobId, days: [Day], today: Day) -> Forecast {
+  var moved = copy book
+  moved.move_job(job, days, today)
+  Forecast {
+    effects: effects.between(book, moved),
+    security: moved.jobs.get(job).map(it => security(moved, it, today))
+      else Security { standings: [] },
+  }
+}

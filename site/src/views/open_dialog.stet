@@ -1,0 +1,17 @@
+// Draws the dialog that's open, unless what it's about has gone, as when another tab removes it.
+import ../dialogs
+import ../store
+import ./hold_dialog { HoldDialog }
+import ./move_dialog { CallOffDialog, MoveDialog }
+
+pub view OpenDialog(kind: dialogs.Kind) {
+  match kind {
+    :hold(job_id, person_id) => {
+      job = store.book.jobs.get(job_id) else return
+      person = store.book.people.get(person_id) else return
+      <HoldDialog key={(job_id, person_id)} job={job} person={person}/>
+    }
+    :move(id) => if store.book.jobs.get(id) is some(job) { <MoveDialog key={id} job={job}/> }
+    :call_off(id) => if store.book.jobs.get(id) is some(job) { <CallOffDialog job={job}/> }
+  }
+}
