@@ -75,3 +75,16 @@ test "calling off a shoot that's under way doesn't cancel the days that were wor
   later.click("Call off and release everyone")
   expect later.texts(css(".figure")) == ["$2,300.00", "$0.00", "$3,450.00"]
 }
+
+test "each start date shows its prospects, and picking one slides the whole shoot" {
+  tab = open_tab("/shoots/1")
+  tab.click("Move")
+  expect tab.is_visible("Start Mar 3: 4 of 6 secure, $0.00 in fees")
+  expect tab.is_visible("Start Mar 4: 3 of 6 secure, $1,150.00 in fees")
+  tab.click("Start Mar 15: 6 of 6 secure, $3,450.00 in fees")
+  expect tab.count(css(".starts [aria-pressed=true] [data-standing=first]")) == 6
+  tab.click("Move to these days")
+  tab.click("Board")
+  tab.click("Next week")
+  expect holds_on(tab, "Noor Haddad") == ["Harbor Lights: 1st hold, Mar 17"]
+}

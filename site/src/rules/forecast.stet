@@ -15,3 +15,10 @@ pub fn of_move(book: Book, job: JobId, days: [Day], today: Day) -> Forecast {
       else Security { standings: [] },
   }
 }
+
+// The same pattern of days, with the first that's still to come on `start`. Days that are over
+// stay.
+pub fn starting_on(days: [Day], start: Day, today: Day) -> List<Day> {
+  first = days.filter(day => day >= today).min() else return days
+  days.map(day => if day < today { day } else { day - first + start })
+}

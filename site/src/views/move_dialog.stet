@@ -9,6 +9,7 @@ import ./day_picker { DayPicker }
 import ./marks { hue }
 import ./modal { Modal }
 import ./move_preview { MovePreview }
+import ./outlook { Outlook }
 
 fn move(job: Job, days: [Day], summary: Str) {
   store.change(summary, it => it.move_job(job.id, days, clock.today))
@@ -21,6 +22,7 @@ pub view MoveDialog(job: Job) {
 
   <Modal title="Move {job.name()}" subtitle={words.about_job(job)} is_wide={true}>
     <div class="mover" data-hue={hue(job.id)}>
+      <Outlook job={job} days={edit @days}/>
       <DayPicker picked={edit @days} current={job.days}/>
       if @is_changed {
         <MovePreview job={job} days={@days}/>
