@@ -34,3 +34,40 @@ test "an outside job lists its people, but no money" {
   tab.visit("/shoots/99")
   expect tab.is_visible("See all shoots")
 }
+
+test "a new shoot needs a title and a day, and then takes roles" {
+  tab = open_tab("/shoots")
+  tab.click("New shoot")
+  tab.click("Save")
+  expect tab.texts(css(".problem")) == ["Give the shoot a title."]
+  tab.type("Title", " Low Tide ")
+  tab.click("Save")
+  expect tab.texts(css(".problem")) == ["Pick at least one day."]
+  for day in ["Mar 22", "Mar 18", "Mar 19"] { tab.click(day) }
+  tab.click("Save")
+  expect tab.texts(css("hgroup > *")) == ["Low Tide", "Mar 18–19, Mar 22"]
+  tab.type("Role to fill", "gaffer")
+  tab.press("enter")
+  expect tab.texts(css(".role-name > *")) == ["Gaffer", "Nobody held"]
+  tab.type("Role to fill", "GAFFER ")
+  expect tab.is_disabled("Add role")
+  tab.click("Options for Gaffer")
+  tab.click("Remove role")
+  expect tab.is_visible("No roles yet")
+  tab.click("Edit")
+  tab.click("Remove")
+  expect tab.count(css(".shoot")) == 3
+}
+
+test "a shoot or a role that has holds can be changed, but not removed" {
+  tab = open_tab("/shoots/1")
+  tab.click("Edit")
+  expect not tab.is_visible("Remove")
+  tab.type("Title", "Harbor Nights")
+  tab.click("Save")
+  expect tab.texts(css("h1")) == ["Harbor Nights"]
+  tab.click("Options for Drone pilot")
+  expect not tab.is_visible("Remove role")
+  tab.click("Needed on Mar 3")
+  expect tab.is_visible("Short of crew")
+}

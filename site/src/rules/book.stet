@@ -62,10 +62,34 @@ pub fn Book.add_job(
   id
 }
 
+pub fn Book.rename_job(edit self, id: JobId, title: Str, company: Str) {
+  edit job = @jobs.get(id) else return
+  job.title = title
+  job.company = company
+}
+
+pub fn Book.can_remove_job(self, id: JobId) -> Bool {
+  @diary.spots_of(id).is_empty() and not @fees.any(fee => fee.job == id)
+}
+
+pub fn Book.remove_job(edit self, id: JobId) {
+  if @can_remove_job(id) { @jobs.retain((other, _) => other != id) }
+}
+
 pub fn Book.add_role(edit self, id: JobId, role: Str) {
   if edit @jobs.get(id) is some(job) and not job.is_outside and job.role(role) is none {
     job.roles.push(Role { name: role })
   }
+}
+
+pub fn Book.can_remove_role(self, id: JobId, name: Str) -> Bool {
+  not @diary.lines.any((_, line) => line.hold_of(id)?.role == name)
+}
+
+pub fn Book.remove_role(edit self, id: JobId, name: Str) {
+  if not @can_remove_role(id, name) { return }
+  edit job = @jobs.get(id) else return
+  job.roles.retain(role => role.name != name)
 }
 
 pub fn Book.set_needed(edit self, id: JobId, name: Str, day: Day, is_needed: Bool) {

@@ -10,6 +10,7 @@ import ../rules/security { standing_in }
 import ../store
 import ../words
 import ./marks { HoldFace, hue }
+import ./role_controls { RoleMenu }
 
 pub view CrewSheet(job: Job) {
   <section class="card crew-sheet" aria-label="Crew" style.--days={job.days.size}>
@@ -22,6 +23,9 @@ pub view CrewSheet(job: Job) {
     </div>
     if job.is_outside {
       <div class="role-row"><b>"On hold"</b><Candidates job={job} role={none}/></div>
+    }
+    if not job.is_outside and job.roles.is_empty() {
+      <p class="empty">"Add the roles that this shoot needs, and then hold people for them."</p>
     }
     for role in job.roles { <RoleRow job={job} role={role}/> }
   </section>
@@ -38,6 +42,7 @@ view RoleRow(job: Job, role: Role) {
       }
     </div>
     <Candidates job={job} role={role}/>
+    <div class="row tools"><RoleMenu job={job} role={role}/></div>
   </div>
 }
 

@@ -23,3 +23,13 @@ pub view Modal(title: Str, subtitle: Str = "", is_wide: Bool = false, children: 
     children()
   </dialog.AlertDialog>
 }
+
+// `children` are any other buttons.
+pub view FormFooter(submit: Str, problem: Str?, children: view()) {
+  if problem is some(text) { <p class="danger problem" role="alert">{text}</p> }
+  <footer>
+    children()
+    <button type="button" class="end" on.click={dialogs.close()}>"Cancel"</button>
+    <button class="primary">{submit}</button>
+  </footer>
+}

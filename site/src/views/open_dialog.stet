@@ -2,6 +2,7 @@
 import ../dialogs
 import ../store
 import ./hold_dialog { HoldDialog }
+import ./job_form { JobForm }
 import ./move_dialog { CallOffDialog, MoveDialog }
 
 pub view OpenDialog(kind: dialogs.Kind) {
@@ -10,6 +11,10 @@ pub view OpenDialog(kind: dialogs.Kind) {
       job = store.book.jobs.get(job_id) else return
       person = store.book.people.get(person_id) else return
       <HoldDialog key={(job_id, person_id)} job={job} person={person}/>
+    }
+    :new_job(is_outside) => <JobForm key={is_outside} job={none} is_outside={is_outside}/>
+    :edit_job(id) => if store.book.jobs.get(id) is some(job) {
+      <JobForm key={id} job={job} is_outside={job.is_outside}/>
     }
     :move(id) => if store.book.jobs.get(id) is some(job) { <MoveDialog key={id} job={job}/> }
     :call_off(id) => if store.book.jobs.get(id) is some(job) { <CallOffDialog job={job}/> }

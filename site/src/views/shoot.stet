@@ -11,6 +11,7 @@ import ../words
 import ./crew_sheet { CrewSheet }
 import ./layout { Layout }
 import ./marks { Meter, VerdictBadge, hue }
+import ./role_controls { NewRole }
 
 view Shoot(id: Int) at "/shoots/{id}" in Layout {
   if store.book.jobs.get(JobId(id)) is some(job) {
@@ -18,6 +19,7 @@ view Shoot(id: Int) at "/shoots/{id}" in Layout {
     <Heading job={job}/>
     if not job.is_outside { <Summary job={job}/> }
     if not job.days.is_empty() { <CrewSheet job={job}/> }
+    if not job.days.is_empty() and not job.is_outside { <NewRole key={id} job={job}/> }
   } else {
     <p class="card empty">"That shoot isn't in the book."<a href="/shoots">"See all shoots"</a></p>
   }
@@ -30,6 +32,9 @@ view Heading(job: Job) {
       <p>{words.about_job(job)}</p>
     </hgroup>
     <div class="row end">
+      <button class="ghost" on.click={dialogs.open(:edit_job(job.id))}>
+        <Icon name={icons.pencil}/>"Edit"
+      </button>
       if not job.days_from(clock.today).is_empty() {
         <button class="ghost" on.click={dialogs.open(:call_off(job.id))}>
           <Icon name={icons.ban}/>"Call off"

@@ -1,5 +1,7 @@
 // Every job, with how secure each of our own is.
+import icons { Icon }
 import ../clock
+import ../dialogs
 import ../rules/crew
 import ../rules/records { Job }
 import ../rules/security
@@ -16,6 +18,12 @@ view Shoots() at "/shoots" in Layout {
   <title>"Shoots · Crew Holds Book"</title>
   <header class="heading">
     <h1>"Shoots"</h1>
+    <div class="row end">
+      <button class="ghost" on.click={dialogs.open(:new_job(true))}>"New outside job"</button>
+      <button class="primary" on.click={dialogs.open(:new_job(false))}>
+        <Icon name={icons.plus}/>"New shoot"
+      </button>
+    </div>
   </header>
   if @ours.is_empty() { <p class="card empty">"No shoots are coming up."</p> }
   <div class="cards">

@@ -1,0 +1,35 @@
+// The names that people type for roles and companies, and the ones to offer them.
+import unicode
+import ./rules/book { Book }
+
+const usual_roles: List<Text> = [
+  "Director", "Producer", "First AD", "Cinematographer", "First AC", "Gaffer", "Key grip",
+  "Sound mixer", "Art director", "Wardrobe", "Hair and makeup", "Runner",
+]
+
+pub fn roles(book: Book) -> List<Text> {
+  of_people = book.people.values().map(person => person.role)
+  of_jobs = book.jobs.values().flat_map(job => job.roles.map(role => role.name))
+  without_repeats(of_people + of_jobs + usual_roles)
+}
+
+pub fn companies(book: Book, are_outside: Bool) -> List<Text> {
+  jobs = book.jobs.values().filter(job => job.is_outside == are_outside)
+  without_repeats(jobs.map(job => job.company))
+}
+
+fn without_repeats(names: [Text]) -> List<Text> {
+  var seen = Set<Text>(), kept = List<Text>()
+  for name in names {
+    if not name.is_empty() and seen.add(unicode.name_key(name)) { kept.push(name) }
+  }
+
+  kept
+}
+
+pub fn are_same(a: Str, b: Str) -> Bool { unicode.name_key(a) == unicode.name_key(b) }
+
+// "gaffer " is the Gaffer that's already known, and not a second role.
+pub fn as_known(typed: Str, known: [Text]) -> Text {
+  known.first_where(name => are_same(name, typed)) else unicode.trim(typed)
+}
