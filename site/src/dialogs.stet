@@ -1,8 +1,17 @@
 // Which dialog is open. Any screen can open one, and the layout draws it.
-import ./rules/basics { JobId, PersonId }
+import ./rules/basics { Day, JobId, PersonId }
+
+// What's already known about a new hold, from where it was asked for.
+pub data HoldDraft {
+  job: JobId? = none,
+  person: PersonId? = none,
+  role: Text? = none,
+  day: Day? = none,
+}
 
 pub type Kind =
   | hold(job: JobId, person: PersonId)
+  | new_hold(HoldDraft)
   | move(JobId)
   | call_off(JobId)
   | new_job(is_outside: Bool)

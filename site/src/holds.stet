@@ -13,7 +13,7 @@ import ./words
 pub data HeldDays { job: JobId, person: PersonId, days: List<Day> }
 
 pub fn HeldDays.only(self, keeps: fn(Line) -> Bool) -> HeldDays {
-  days = @days.filter(day => keeps(store.book.diary.at(Spot { person: @person, day })))
+  days = @days.filter(day => keeps(store.book.line(@person, day)))
   HeldDays { ..self, days }
 }
 
@@ -29,6 +29,8 @@ fn take_step(held: HeldDays, step: Step, verb: Str) {
   summary = "{words.job(store.book, held.job)} {verb} {words.person(store.book, held.person)}"
   store.change(summary, it => it.act(held.job, held.person, held.days, step, clock.today))
 }
+
+pub fn place(held: HeldDays, role: Str) { take_step(held, :hold(role), "put a hold on") }
 
 pub fn book(held: HeldDays) {
   rate = store.book.people.get(held.person)?.rate else return

@@ -1,6 +1,7 @@
 // The names that people type for roles and companies, and the ones to offer them.
 import unicode
 import ./rules/book { Book }
+import ./rules/records { Job }
 
 const usual_roles: List<Text> = [
   "Director", "Producer", "First AD", "Cinematographer", "First AC", "Gaffer", "Key grip",
@@ -11,6 +12,10 @@ pub fn roles(book: Book) -> List<Text> {
   of_people = book.people.values().map(person => person.role)
   of_jobs = book.jobs.values().flat_map(job => job.roles.map(role => role.name))
   without_repeats(of_people + of_jobs + usual_roles)
+}
+
+pub fn roles_for(book: Book, job: Job) -> List<Text> {
+  without_repeats(job.roles.map(role => role.name) + roles(book))
 }
 
 pub fn companies(book: Book, are_outside: Bool) -> List<Text> {

@@ -3,6 +3,7 @@ import json { Json }
 import ./basics { Cents, Day, JobId, PersonId }
 import ./diary { Diary, Spot, Step, line_after, spots_for }
 import ./fees { Fee, Terms }
+import ./line { Line }
 import ./move { Move }
 import ./records { Job, Person, Role, in_order }
 
@@ -31,6 +32,8 @@ fn shoots_on(jobs: Map<JobId, Job>, id: JobId, day: Day) -> Bool {
 }
 
 pub fn Book.new() -> Book { Book {} }
+
+pub fn Book.line(self, person: PersonId, day: Day) -> Line { @diary.at(Spot { person, day }) }
 
 pub fn Book.add_person(
   edit self,

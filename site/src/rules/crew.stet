@@ -2,7 +2,13 @@
 import ./basics { Day, JobId }
 import ./book { Book }
 import ./fees
-import ./records { Person }
+import ./records { Job, Person }
+
+// The jobs that have days to come: ours and then the outside ones, each with the soonest first.
+pub fn coming_jobs(book: Book, today: Day) -> List<Job> {
+  coming = book.jobs.values().filter(job => not job.days_from(today).is_empty())
+  coming.sorted_by(job => (job.is_outside, job.days))
+}
 
 // Everyone whom the job holds in this role, or in any role if it's none.
 pub fn held_by(book: Book, job: JobId, role: Str?) -> List<Person> {

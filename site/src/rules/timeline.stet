@@ -16,7 +16,7 @@ pub data Bar { job: JobId, rank: Int, standing: Standing, is_challenging: Bool, 
 pub fn bars(book: Book, person: PersonId, window: Stretch) -> List<Bar> {
   var found = List<Bar>()
   for day in window.days() {
-    line = book.diary.at(Spot { person, day })
+    line = book.line(person, day)
     for place, hold in line.holds {
       bar = Bar {
         job: hold.job,

@@ -1,7 +1,9 @@
 // The first screen: everyone's holds over two weeks.
 import icons { Icon }
 import ../clock
+import ../dialogs { HoldDraft }
 import ../rules/challenges { open_challenges }
+import ../rules/crew
 import ../rules/timeline { Stretch }
 import ../store
 import ../words
@@ -33,7 +35,14 @@ view Board() at "/" in Layout {
         <Icon name={icons.chevron_right}/>
       </button>
     </div>
+    <button class="primary end" disabled={store.book.people.size == 0} on.click={add_hold()}>
+      <Icon name={icons.plus}/>"Add hold"
+    </button>
   </header>
   <Chart window={@window}/>
   <Legend/>
+}
+
+fn add_hold() {
+  dialogs.open(:new_hold(HoldDraft { job: crew.coming_jobs(store.book, clock.today).first()?.id }))
 }

@@ -22,6 +22,9 @@
 .cells { position: absolute; inset: 0 }
 .cells > * { border-inline-start: 1px solid color-mix(in srgb, var(--border) 60%, transparent); border-radius: 0 }
 .cells > .weekend { background: var(--muted) }
+.cells > button { justify-content: center; height: auto; opacity: 1; text-align: center }
+.cells > :hover:enabled { background: var(--selected) }
+.cells > :hover:enabled::after { content: "+"; color: var(--primary-text); font-size: 1.2rem }
 
 .day { display: grid; justify-items: center; line-height: 1.3 }
 .day b { padding-inline: 8px; border-radius: 99px; font-size: 1rem }

@@ -3,7 +3,7 @@ import avatar { Avatar }
 import locale
 import time { Date }
 import ../clock
-import ../dialogs
+import ../dialogs { HoldDraft }
 import ../rules/basics { Day }
 import ../rules/records { Person }
 import ../rules/security { Standing, security }
@@ -73,13 +73,31 @@ view PersonRow(person: Person, window: Stretch) {
     </div>
     <div class="track">
       <div class="cells">
-        for day in window.days() { <div class.weekend={is_weekend(day)}></div> }
+        for day in window.days() {
+          // The keyboard has "Add hold", which saves it a stop on every square.
+          <button
+            class="plain"
+            class.weekend={is_weekend(day)}
+            tabindex="-1"
+            aria-label="Hold {person.name} on {words.date(day)}"
+            disabled={day < clock.today}
+            on.click={start_hold(person, day)}
+          ></button>
+        }
       </div>
       for bar in timeline.bars(store.book, person.id, window) key (bar.job, bar.over.first) {
         <HoldBar bar={bar} person={person} window={window}/>
       }
     </div>
   </div>
+}
+
+// The likely job is a shoot of ours that day which doesn't have this person yet.
+fn start_hold(person: Person, day: Day) {
+  line = store.book.line(person.id, day)
+  jobs = store.book.jobs.values()
+  job = jobs.first_where(it => not it.is_outside and it.days.has(day) and not line.has(it.id))
+  dialogs.open(:new_hold(HoldDraft { job: job?.id, person: person.id, day }))
 }
 
 view HoldBar(bar: Bar, person: Person, window: Stretch) {

@@ -1,7 +1,8 @@
 // A job's roles, with everyone who's held for each and where the job stands with them day by day.
 import avatar { Avatar }
+import icons { Icon }
 import ../clock
-import ../dialogs
+import ../dialogs { HoldDraft }
 import ../rules/basics { Day }
 import ../rules/crew
 import ../rules/diary { Spot }
@@ -22,7 +23,9 @@ pub view CrewSheet(job: Job) {
       </div>
     </div>
     if job.is_outside {
-      <div class="role-row"><b>"On hold"</b><Candidates job={job} role={none}/></div>
+      <div class="role-row">
+        <b>"On hold"</b><Candidates job={job} role={none}/><AddHold job={job} role={none}/>
+      </div>
     }
     if not job.is_outside and job.roles.is_empty() {
       <p class="empty">"Add the roles that this shoot needs, and then hold people for them."</p>
@@ -42,8 +45,24 @@ view RoleRow(job: Job, role: Role) {
       }
     </div>
     <Candidates job={job} role={role}/>
-    <div class="row tools"><RoleMenu job={job} role={role}/></div>
+    <div class="row tools">
+      <AddHold job={job} role={role.name}/><RoleMenu job={job} role={role}/>
+    </div>
   </div>
+}
+
+view AddHold(job: Job, role: Str?) {
+  label: Text = if role is some(name) { "Hold someone as {name}" } else { "Hold someone" }
+
+  <button
+    class="icon"
+    aria-label={label}
+    data-tip={label}
+    disabled={job.days_from(clock.today).is_empty()}
+    on.click={dialogs.open(:new_hold(HoldDraft { job: job.id, role }))}
+  >
+    <Icon name={icons.user_plus}/>
+  </button>
 }
 
 view Candidates(job: Job, role: Role?) {
@@ -67,7 +86,7 @@ view Candidates(job: Job, role: Role?) {
 }
 
 view DayCell(job: Job, role: Role?, person: Person, day: Day) {
-  line = store.book.diary.at(Spot { person: person.id, day })
+  line = store.book.line(person.id, day)
 
   if line.place_of(job.id) is some(place)
       and (role is none or line.holds[place].role == role?.name) {

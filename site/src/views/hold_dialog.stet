@@ -35,7 +35,7 @@ pub view HoldDialog(job: Job, person: Person) {
             />
             {words.weekday_and_date(day)}
           </label>
-          <LineOfHolds line={store.book.diary.at(Spot { person: person.id, day })}/>
+          <LineOfHolds line={store.book.line(person.id, day)}/>
         </li>
       }
     </ul>

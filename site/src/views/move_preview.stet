@@ -99,8 +99,7 @@ fn place_and_days(shift: Shift) -> Text {
 }
 
 view Arrival(shift: Shift) {
-  taken =
-    shift.days.filter(day => store.book.diary.at(Spot { person: shift.person, day }).is_booked())
+  taken = shift.days.filter(day => store.book.line(shift.person, day).is_booked())
 
   <div class="joins" class.success={shift.to == :held(1)} class.warning={shift.to != :held(1)}>
     {place_and_days(shift)}

@@ -2,6 +2,7 @@
 import ../dialogs
 import ../store
 import ./hold_dialog { HoldDialog }
+import ./hold_form { HoldForm }
 import ./job_form { JobForm }
 import ./move_dialog { CallOffDialog, MoveDialog }
 
@@ -12,6 +13,7 @@ pub view OpenDialog(kind: dialogs.Kind) {
       person = store.book.people.get(person_id) else return
       <HoldDialog key={(job_id, person_id)} job={job} person={person}/>
     }
+    :new_hold(draft) => <HoldForm key={(draft.job, draft.person)} draft={draft}/>
     :new_job(is_outside) => <JobForm key={is_outside} job={none} is_outside={is_outside}/>
     :edit_job(id) => if store.book.jobs.get(id) is some(job) {
       <JobForm key={id} job={job} is_outside={job.is_outside}/>

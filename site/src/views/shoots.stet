@@ -12,7 +12,7 @@ import ./marks { Meter, VerdictBadge, hue }
 
 view Shoots() at "/shoots" in Layout {
   live jobs = store.book.jobs.values().sorted_by(job => job.days)
-  live coming = @jobs.filter(job => not job.days_from(clock.today).is_empty())
+  live coming = crew.coming_jobs(store.book, clock.today)
   live ours = @coming.filter(job => not job.is_outside)
 
   <title>"Shoots · Crew Holds Book"</title>
