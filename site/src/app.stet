@@ -2,6 +2,7 @@
 import calls { CallError }
 import ./views/board
 import ./views/layout { Layout }
+import ./views/people
 import ./views/shoot
 import ./views/shoots
 

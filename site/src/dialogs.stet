@@ -16,6 +16,8 @@ pub type Kind =
   | call_off(JobId)
   | new_job(is_outside: Bool)
   | edit_job(JobId)
+  | new_person
+  | edit_person(PersonId)
 
 pub var current: Kind? = none
 

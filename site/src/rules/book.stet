@@ -52,6 +52,15 @@ pub fn Book.update_person(edit self, person: Person) {
   if @people.has(person.id) { @people[person.id] = person }
 }
 
+pub fn Book.can_remove_person(self, id: PersonId) -> Bool {
+  not @diary.lines.any((spot, _) => spot.person == id)
+    and not @fees.any(fee => fee.spot.person == id)
+}
+
+pub fn Book.remove_person(edit self, id: PersonId) {
+  if @can_remove_person(id) { @people.retain((other, _) => other != id) }
+}
+
 pub fn Book.add_job(
   edit self,
   title: Str,

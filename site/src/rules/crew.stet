@@ -1,5 +1,5 @@
 // Who a job is holding, and what they cost.
-import ./basics { Day, JobId }
+import ./basics { Day, JobId, PersonId }
 import ./book { Book }
 import ./fees
 import ./records { Job, Person }
@@ -29,4 +29,15 @@ pub fn cost_to_call_off(book: Book, job: JobId, today: Day) -> Int {
 
 pub fn fees_so_far(book: Book, job: JobId) -> Int {
   fees.total(book.fees.filter(fee => fee.job == job))
+}
+
+// How many days someone is booked for from today on, and how many others have a hold.
+pub fn days_booked_and_held(book: Book, person: PersonId, today: Day) -> (Int, Int) {
+  var booked = 0, held = 0
+  for spot, line in book.diary.lines {
+    if spot.person != person or spot.day < today { continue }
+    if line.is_booked() { booked += 1 } else { held += 1 }
+  }
+
+  (booked, held)
 }

@@ -36,6 +36,9 @@ pub view Layout(children: view()) {
         <a href="/shoots" aria-current={if @section == "shoots" { "page" }}>
           <Icon name={icons.video}/>"Shoots"
         </a>
+        <a href="/crew" aria-current={if @section == "crew" { "page" }}>
+          <Icon name={icons.users}/>"Crew"
+        </a>
       </nav>
       <div class="row tools">
         <button

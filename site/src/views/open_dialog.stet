@@ -5,6 +5,7 @@ import ./hold_dialog { HoldDialog }
 import ./hold_form { HoldForm }
 import ./job_form { JobForm }
 import ./move_dialog { CallOffDialog, MoveDialog }
+import ./person_form { PersonForm }
 
 pub view OpenDialog(kind: dialogs.Kind) {
   match kind {
@@ -14,6 +15,10 @@ pub view OpenDialog(kind: dialogs.Kind) {
       <HoldDialog key={(job_id, person_id)} job={job} person={person}/>
     }
     :new_hold(draft) => <HoldForm key={(draft.job, draft.person)} draft={draft}/>
+    :new_person => <PersonForm key={0} person={none}/>
+    :edit_person(id) => if store.book.people.get(id) is some(person) {
+      <PersonForm key={id} person={person}/>
+    }
     :new_job(is_outside) => <JobForm key={is_outside} job={none} is_outside={is_outside}/>
     :edit_job(id) => if store.book.jobs.get(id) is some(job) {
       <JobForm key={id} job={job} is_outside={job.is_outside}/>

@@ -1,0 +1,41 @@
+import test_tabs { css, open_tab }
+
+with test_tabs
+
+test "the register counts each day once, as booked or as held" {
+  tab = open_tab("/crew")
+  expect tab.texts(css("tbody b"))[0] == "Ana Okafor"
+  expect tab.texts(css("tbody tr:first-child > *"))[1..6]
+    == ["Cinematographer", "555-0101", "$1,400.00", "3", "5"]
+}
+
+test "a new person needs a name of their own and a rate" {
+  tab = open_tab("/crew")
+  tab.click("Add person")
+  tab.click("Save")
+  expect tab.is_visible("Give their name.")
+  tab.type("Full name", " ana okafor")
+  expect tab.is_visible("Someone of that name is in the book already.")
+  tab.type("Full name", "Abe Stone")
+  tab.type("Usual role", "key grip")
+  tab.type("Rate for a day", "-5")
+  tab.click("Save")
+  expect tab.has_text(css(".problem"), "Give a day rate")
+  tab.type("Rate for a day", "512.50")
+  tab.click("Save")
+  expect tab.texts(css("tbody tr:first-child > *"))[1..6] == ["Key grip", "", "$512.50", "0", "0"]
+  tab.click("Edit Abe Stone")
+  tab.click("Remove")
+  expect tab.count(css("tbody b")) == 8
+}
+
+test "someone with holds can't be removed, and a raise leaves their bookings alone" {
+  tab = open_tab("/crew")
+  tab.click("Edit Ana Okafor")
+  expect not tab.is_visible("Remove")
+  tab.type("Rate for a day", "2000")
+  tab.click("Save")
+  expect tab.is_visible("$2,000.00")
+  tab.visit("/shoots/1")
+  expect tab.texts(css(".figure"))[0] == "$6,900.00"
+}
