@@ -1,7 +1,9 @@
 // The screens. Each one names its own address.
 import calls { CallError }
 import ./views/board
+import ./views/fees_owed
 import ./views/layout { Layout }
+import ./views/log
 import ./views/people
 import ./views/shoot
 import ./views/shoots

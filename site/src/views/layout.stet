@@ -39,6 +39,12 @@ pub view Layout(children: view()) {
         <a href="/crew" aria-current={if @section == "crew" { "page" }}>
           <Icon name={icons.users}/>"Crew"
         </a>
+        <a href="/fees" aria-current={if @section == "fees" { "page" }}>
+          <Icon name={icons.receipt}/>"Fees"
+        </a>
+        <a href="/log" aria-current={if @section == "log" { "page" }}>
+          <Icon name={icons.scroll_text}/>"Log"
+        </a>
       </nav>
       <div class="row tools">
         <button

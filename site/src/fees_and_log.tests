@@ -1,0 +1,44 @@
+import test_tabs { css, open_tab }
+
+with test_tabs
+
+test "new terms set the next fees, which are listed and logged" {
+  tab = open_tab("/fees")
+  expect tab.is_visible("No cancellation has cost anything yet.")
+  tab.type("Notice for the whole rate", "2")
+  tab.type("Notice for a part", "3")
+  tab.type("Percentage", "25")
+  tab.type("Currency", "GBP")
+  tab.click("Save terms")
+
+  // Ana is booked for 2, 3 and 4 days from now.
+  tab.visit("/shoots/1")
+  tab.click("Hold on Ana Okafor")
+  tab.click("Release")
+  tab.click("Cancel booking")
+  tab.visit("/fees")
+  expect tab.texts(css(".figure")) == ["£1,750.00 in all"]
+  expect tab.texts(css("tbody tr > *")).chunks(5).map(row => row.join(" | ")) == [
+    "Ana Okafor | Harbor Lights | Mar 4, 2027 | Mar 1, 2027 | £350.00",
+    "Ana Okafor | Harbor Lights | Mar 3, 2027 | Mar 1, 2027 | £1,400.00",
+  ]
+
+  tab.click("Log")
+  expect tab.texts(css("li b")) == ["Harbor Lights released Ana Okafor", "The terms were changed"]
+  tab.type("Search the log", "redwing")
+  expect tab.texts(css("li div > *")) == [
+    "Harbor Lights released Ana Okafor",
+    "Harbor Lights gives up its booking on Ana Okafor, Mar 3–5.",
+    "Redwing moves up to 1st hold on Ana Okafor, Mar 3–4.",
+    "Ana Okafor is owed £1,400.00 for Mar 3.",
+    "Ana Okafor is owed £350.00 for Mar 4.",
+  ]
+}
+
+test "a part can't be more than the whole" {
+  tab = open_tab("/fees")
+  tab.type("Notice for a part", "3")
+  tab.type("Percentage", "150")
+  tab.press("enter")
+  expect tab.is_disabled("Undo")
+}
