@@ -24,6 +24,7 @@ h2 { font-size: 1.3rem }
 .heading { display: flex; flex-wrap: wrap; align-items: center; gap: 8px 16px }
 .cards { display: grid; grid-template-columns: repeat(auto-fill, minmax(min(25rem, 100%), 1fr)); gap: 12px; outline: none }
 .heading .search { width: 13rem }
+.notice:not(.danger) { color: var(--muted-foreground) }
 .pager, .tools { --gap: 0px }
 .eyebrow { color: var(--muted-foreground); font: 600 0.72rem var(--font-sans); letter-spacing: 0.07em; text-transform: uppercase }
 

@@ -1,5 +1,7 @@
 // The screens. Each one names its own address.
 import calls { CallError }
+import widgets/dialog
+import ./store
 import ./views/board
 import ./views/fees_owed
 import ./views/layout { Layout }
@@ -7,6 +9,9 @@ import ./views/log
 import ./views/people
 import ./views/shoot
 import ./views/shoots
+
+// The whole book is never replaced without a yes.
+claim before store.replace_all(_) { dialog.confirm returned true }
 
 view NotFound(error: CallError) at else in Layout {
   <title>"Not found · Crew Holds Book"</title>

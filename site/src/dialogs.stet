@@ -18,6 +18,7 @@ pub type Kind =
   | edit_job(JobId)
   | new_person
   | edit_person(PersonId)
+  | restore
 
 pub var current: Kind? = none
 

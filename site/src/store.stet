@@ -9,6 +9,8 @@ import ./rules/effects { Effects }
 import ./sample
 import ./words
 
+const storage_key = "book"
+
 // A browser gives a site only a few megabytes, so the oldest entries are dropped.
 pub const max_log_entries = 500
 
@@ -16,16 +18,29 @@ pub data Entry { at: Moment, summary: Text, details: List<Text> }
 pub data Saved { book: Book, log: List<Entry> = [], is_sample: Bool = false }
 pub Saved is Json
 
-var first_visit = Saved { book: sample.book(clock.today, clock.now), is_sample: true }
+var first_visit = fresh_sample()
 var history = undo.History<Saved>.new(max_steps: 50)
 
 // Undo puts back a whole book, which would erase what another tab has done since.
-live slot = storage.slot("book", @first_visit, on.outside_change: @history.clear())
+live slot = storage.slot(storage_key, @first_visit, on.outside_change: @history.clear())
 
 pub live saved = @slot.value
 pub live book = @slot.value.book
 pub live can_undo = @history.can_undo()
 pub live can_redo = @history.can_redo()
+pub live is_unreadable = @slot.is_unreadable
+
+pub fn fresh_sample() -> Saved {
+  Saved { book: sample.book(clock.today, clock.now), is_sample: true }
+}
+
+pub fn saved_text() -> Text { Storage.get(:local, storage_key) else "" }
+
+pub fn replace_all(next: Saved) {
+  @slot.read_again()
+  @history.record(@slot.value)
+  @slot.set(next)
+}
 
 // Every change goes through here, so that it's logged, announced and can be undone.
 pub fn change(summary: Str, make_change: fn(edit Book)) {

@@ -9,6 +9,7 @@ import ../store
 import ../words
 import ./challenge_cards { ChallengeCards }
 import ./chart { Chart, Legend }
+import ./first_steps { FirstSteps }
 import ./layout { Layout }
 
 const days_shown = 14
@@ -21,6 +22,7 @@ view Board() at "/" in Layout {
   live alarm = if @overdue > 0 { "({@overdue} overdue) " } else { "" }
 
   <title>"{@alarm}Crew Holds Book"</title>
+  <FirstSteps on.add_hold={add_hold()}/>
   <ChallengeCards/>
   <header class="heading">
     <h1>{words.span(@window.first, @window.first + days_shown - 1)}</h1>

@@ -7,6 +7,7 @@ import widgets/toasts
 import widgets/tooltips
 import ../dialogs
 import ../store
+import ./book_menu { BookMenu, BookNotice }
 import ./open_dialog { OpenDialog }
 
 type Shortcut = undo | redo
@@ -65,9 +66,10 @@ pub view Layout(children: view()) {
         >
           <Icon name={icons.redo_2}/>
         </button>
+        <BookMenu/>
       </div>
     </header>
-    <main>children()</main>
+    <main><BookNotice/>children()</main>
     if dialogs.current is some(kind) { <OpenDialog kind={kind}/> }
     <dialog.ConfirmDialog/>
     <toasts.ToastList/>

@@ -1,6 +1,7 @@
 // Draws the dialog that's open, unless what it's about has gone, as when another tab removes it.
 import ../dialogs
 import ../store
+import ./book_menu { RestoreDialog }
 import ./hold_dialog { HoldDialog }
 import ./hold_form { HoldForm }
 import ./job_form { JobForm }
@@ -23,6 +24,7 @@ pub view OpenDialog(kind: dialogs.Kind) {
     :edit_job(id) => if store.book.jobs.get(id) is some(job) {
       <JobForm key={id} job={job} is_outside={job.is_outside}/>
     }
+    :restore => <RestoreDialog/>
     :move(id) => if store.book.jobs.get(id) is some(job) { <MoveDialog key={id} job={job}/> }
     :call_off(id) => if store.book.jobs.get(id) is some(job) { <CallOffDialog job={job}/> }
   }

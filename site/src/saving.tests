@@ -1,0 +1,60 @@
+import test_tabs { BrowserTab, css, open_tab, role }
+import ./reading { holds_on }
+
+with test_tabs
+
+fn choose_backup(tab: BrowserTab, text: Str) {
+  tab.click("More")
+  tab.click("Restore a backup")
+  tab.add_file("book.json", "application/json", text.bytes)
+  tab.drop_files(css(".drop-zone"), ["book.json"])
+}
+
+fn backup(tab: BrowserTab) -> Text {
+  tab.click("More")
+  tab.click("Download a backup")
+  tab.downloads()[0].text()
+}
+
+test "an empty book leads to its first hold, and a backup brings the old one back" {
+  tab = open_tab("/")
+  (text, before) = (backup(tab), holds_on(tab, "Kofi Mensah"))
+  tab.click("Start your own book")
+  tab.click("Replace")
+  expect tab.is_disabled("Add hold") and not tab.is_visible("Start your own book")
+  tab.click("Add person")
+  for (field, typed) in [
+    ("Full name", "Io Park"), ("Usual role", "Editor"), ("Rate for a day", "500"),
+  ] {
+    tab.type(field, typed)
+  }
+
+  tab.click("Save")
+  tab.click("New shoot")
+  tab.type("Title", "Pilot")
+  for target in ["Mar 2", "Save", "Board", "Hold Io Park on Mar 2", "Place hold"] {
+    tab.click(target)
+  }
+
+  expect holds_on(tab, "Io Park") == ["Pilot: 1st hold, Mar 2"]
+
+  choose_backup(tab, text)
+  tab.click("Replace")
+  expect holds_on(tab, "Kofi Mensah") == before and tab.count(role(:timer)) == 2
+  tab.click("Undo")
+  expect holds_on(tab, "Io Park").size == 1
+}
+
+test "a backup that books someone twice is refused" {
+  tab = open_tab("/")
+  choose_backup(tab, backup(tab).replace(`"job":4,`, `"job":4,"booked_rate":1,`))
+  expect tab.has_text(css(".problem"), "Nothing has changed.")
+}
+
+test "a saved book that can't be read is reported, and can be downloaded" {
+  tab = open_tab("/")
+  tab.store(:local, "book", "damaged")
+  tab.reload()
+  tab.click("Download what was saved")
+  expect tab.downloads()[0].text() == "damaged"
+}

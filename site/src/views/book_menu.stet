@@ -1,0 +1,89 @@
+// What can be done with the book as a whole: backing it up, restoring it and starting over.
+import browser
+import icons { Icon }
+import json
+import time { Date }
+import uploads
+import widgets/dialog
+import widgets/menus
+import ../clock
+import ../dialogs
+import ../rules/book { Book }
+import ../store { Saved }
+import ./modal { Modal }
+
+pub view BookMenu() {
+  <menus.Menu class="icon ghost" aria-label="More">
+    view label() { <Icon name={icons.ellipsis_vertical}/> }
+    <menus.MenuItem on.click={download(json.encode(store.saved))}>
+      "Download a backup"
+    </menus.MenuItem>
+    <menus.MenuItem on.click={dialogs.open(:restore)}>"Restore a backup"</menus.MenuItem>
+    <menus.MenuItem on.click={start_empty()}>"Start an empty book"</menus.MenuItem>
+    <menus.MenuItem on.click={ask_to_replace("Load the sample?", store.fresh_sample())}>
+      "Load the sample"
+    </menus.MenuItem>
+  </menus.Menu>
+}
+
+fn download(text: Str) {
+  Files.download(File([text], "crew-holds-{Date.from_day_number(clock.today)}.json"))
+}
+
+fn start_empty() {
+  ask_to_replace("Start an empty book?", Saved { book: Book() })
+}
+
+action ask_to_replace(question: Text, next: Saved) {
+  skip if running
+
+  detail =
+    "This replaces everything in the book that's open. You can undo it until you leave the page."
+  if await dialog.confirm(question, detail: detail, accept: "Replace", is_destructive: true) {
+    dialogs.close()
+    store.replace_all(next)
+  }
+}
+
+pub view RestoreDialog() {
+  var is_refused = false
+
+  action read(file: File) {
+    restart if running
+
+    found = json.try_decode<Saved>((await Files.read_text(file)) else "")
+    @is_refused = found is none
+    if found is some(next) { ask_to_replace("Restore {Files.name(file)}?", next) }
+  }
+
+  <Modal title="Restore a backup">
+    <uploads.DropZone class="empty" on.files={read(value.first() else return)}>
+      <uploads.FileButton accept=".json" on.files={read(value.first() else return)}>
+        "Choose a file"
+      </uploads.FileButton>
+      "or drop one here"
+    </uploads.DropZone>
+    if @is_refused {
+      <p class="danger problem" role="alert">
+        "That isn't a backup, or it breaks the book's rules. Nothing has changed."
+      </p>
+    }
+  </Modal>
+}
+
+// Says so when the book on the screen isn't the person's own.
+pub view BookNotice() {
+  if store.is_unreadable {
+    <p class="notice danger" role="alert">
+      "The book saved in this browser can't be read, so this is the sample. "
+      <button class="link" on.click={download(store.saved_text())}>
+        "Download what was saved"
+      </button>
+    </p>
+  } else if store.saved.is_sample {
+    <p class="notice">
+      "This is a sample. Click a hold to book, challenge or release it, or open a shoot and try moving it. "
+      <button class="link" on.click={start_empty()}>"Start your own book"</button>
+    </p>
+  }
+}
