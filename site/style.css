@@ -18,11 +18,12 @@ body, .shell { background: var(--paper) }
 }
 .brand { font: 700 1.2rem var(--font-heading) }
 main { display: grid; grid-template-columns: minmax(0, 1fr); gap: 16px; align-content: start; width: 100%; max-width: 92rem; margin-inline: auto; padding: 20px var(--edge) 48px }
-main :is(h1, h2, h3, p) { margin: 0 }
+main :is(h1, h2, h3, p) { margin-block: 0 }
+h1, h2, p { overflow-wrap: anywhere }
 h1 { font-size: 1.9rem }
-h2 { font-size: 1.3rem }
+h2 { font: 700 1.4rem var(--font-heading) }
 .heading { display: flex; flex-wrap: wrap; align-items: center; gap: 8px 16px }
-.cards { display: grid; grid-template-columns: repeat(auto-fill, minmax(min(25rem, 100%), 1fr)); gap: 12px; outline: none }
+.cards { display: grid; grid-template-columns: repeat(auto-fill, minmax(min(22rem, 100%), 1fr)); gap: 12px; outline: none }
 .heading .search { width: 13rem }
 .notice:not(.danger) { color: var(--muted-foreground) }
 .pager, .tools { --gap: 0px }
@@ -67,16 +68,19 @@ h2 { font-size: 1.3rem }
 .hold[data-standing="blocked"] { background: repeating-linear-gradient(135deg, var(--card) 0 4px, var(--job-tint) 4px 7px) }
 button.hold:hover { filter: brightness(0.94) }
 
-/* Dialogs. */
-.modal { width: min(36rem, 100vw - 16px); max-width: none }
+/* Dialogs hang from the top, so their controls hold still while a preview grows. */
+.modal { margin-top: 4dvh; max-height: 92dvh; width: min(36rem, 100vw - 16px); max-width: none }
 .modal.roomy { width: min(62rem, 100vw - 16px) }
 .modal-heading { display: flex; align-items: start; justify-content: space-between; gap: 12px }
-.modal-heading h2 { font-size: 1.4rem }
+.modal-heading h2 { font: 700 1.5rem var(--font-heading) }
+.modal footer > .end { margin-inline-start: auto }
+.problem { margin: 0 }
 
 .day-lines { display: grid; margin: 0; padding: 0; list-style: none }
 .day-lines > li { display: grid; grid-template-columns: 8.5rem minmax(0, 1fr); align-items: center; margin: 0; padding-block: 7px; border-bottom: 1px solid var(--border) }
+form .day-lines > :last-child { border-bottom: 0 }
 .line { display: flex; flex-wrap: wrap; gap: 4px }
-.choices { display: grid; grid-template-columns: 7.5rem minmax(0, 1fr); align-items: baseline; gap: 10px 1rem; outline: none }
+.choices { display: grid; margin-top: 18px; grid-template-columns: 7.5rem minmax(0, 1fr); align-items: baseline; gap: 10px 1rem; outline: none }
 .choices p, .choices label { margin: 0; color: var(--muted-foreground); font-weight: 400 }
 
 /* How secure a role is, as a dot beside a word or as a segment of a meter. */
@@ -91,4 +95,5 @@ button.hold:hover { filter: brightness(0.94) }
 .meter { display: flex; align-items: center; gap: 12px; font-weight: 600 }
 .meter > div { display: flex; flex: 1; gap: 3px }
 .meter i { flex: 1; height: 14px; border-radius: 2px; background: var(--signal); transform: skewX(-20deg) }
-.figure { margin: 0; font: 700 1.5rem var(--font-heading); font-variant-numeric: lining-nums }
+dd.figure { margin: 0 }
+.figure { font: 700 1.5rem var(--font-heading); font-variant-numeric: lining-nums }

@@ -88,3 +88,15 @@ test "each start date shows its prospects, and picking one slides the whole shoo
   tab.click("Next week")
   expect holds_on(tab, "Noor Haddad") == ["Harbor Lights: 1st hold, Mar 17"]
 }
+
+test "the calendar follows a start date into its month" {
+  tab = open_tab("/shoots/1")
+  tab.click("Move")
+  tab.click("Next month")
+  tab.click("Start Mar 15: 6 of 6 secure, $3,450.00 in fees")
+  expect tab.texts(css(".month b")) == ["March 2027"]
+
+  // The week starts on Sunday, and March 1 is a Monday.
+  expect tab.texts(css(".picker .grid > small"))[0] == "Sun"
+  expect tab.attribute(css(".picker .grid > :nth-child(9)"), "aria-label") == "Mar 1"
+}

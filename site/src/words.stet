@@ -98,6 +98,25 @@ pub fn person(book: Book, id: PersonId) -> Text { book.people.get(id)?.name else
 
 pub fn job(book: Book, id: JobId) -> Text { book.jobs.get(id)?.name() else "A job" }
 
+// For a bar that's one day wide: "Harbor Lights" is "HL", and "Redwing" is "Red".
+pub fn short_name(name: Str) -> Text {
+  parts = name.split(' ').list().filter(part => not part.is_empty())
+  if parts.size == 1 {
+    first_chars(name, 3)
+  } else {
+    parts.map(part => first_chars(part, 1)).join("")
+  }
+}
+
+fn first_chars(text: Str, count: Int) -> Text {
+  var start = ""
+  for char in text.chars {
+    if start.char_count() < count { start.push_char(char) }
+  }
+
+  start
+}
+
 pub fn shift(book: Book, change: Shift) -> Text {
   (name, who, when) = (job(book, change.job), person(book, change.person), dates(change.days))
   match change.kind() {

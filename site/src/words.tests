@@ -36,3 +36,7 @@ test "a release is told with its promotion and its fee" {
     "Ana is owed $300.00 for Mar 1.",
   ]
 }
+
+test "a name is shortened without cutting a character" {
+  expect short_name("Harbor  Lights") == "HL" and short_name("Éclair") == "Écl"
+}

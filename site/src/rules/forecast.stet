@@ -9,11 +9,8 @@ pub data Forecast { effects: Effects, security: Security }
 pub fn of_move(book: Book, job: JobId, days: [Day], today: Day) -> Forecast {
   var moved = copy book
   moved.move_job(job, days, today)
-  Forecast {
-    effects: effects.between(book, moved),
-    security: moved.jobs.get(job).map(it => security(moved, it, today))
-      else Security { standings: [] },
-  }
+  after = moved.jobs.get(job) else panic("only a job in the book can be moved")
+  Forecast { effects: effects.between(book, moved), security: security(moved, after, today) }
 }
 
 // The same pattern of days, with the first that's still to come on `start`. Days that are over

@@ -96,8 +96,8 @@ view PersonRow(person: Person, window: Stretch) {
 fn start_hold(person: Person, day: Day) {
   line = store.book.line(person.id, day)
   jobs = store.book.jobs.values()
-  job = jobs.first_where(it => not it.is_outside and it.days.has(day) and not line.has(it.id))
-  dialogs.open(:new_hold(HoldDraft { job: job?.id, person: person.id, day }))
+  job = jobs.first_where(it => not it.is_outside and it.days.has(day) and not line.has(it.id))?.id
+  dialogs.open(:new_hold(HoldDraft { job, person: person.id, day }))
 }
 
 view HoldBar(bar: Bar, person: Person, window: Stretch) {
@@ -116,7 +116,7 @@ view HoldBar(bar: Bar, person: Person, window: Stretch) {
     style.grid-column="{bar.over.first - window.first + 1} / span {bar.over.length}"
   >
     <HoldFace
-      name={name}
+      name={if bar.over.length == 1 { words.short_name(name) } else { name }}
       rank={bar.rank}
       standing={bar.standing}
       is_challenging={bar.is_challenging}

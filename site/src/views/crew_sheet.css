@@ -10,7 +10,9 @@ button.candidate:hover { background: var(--muted) }
 @media (width < 700px) {
   .role-row { grid-template-columns: 1fr auto; min-width: calc(8rem + var(--days) * 4.5rem); padding-inline: 10px }
   .role-row > :nth-child(2) { grid-area: 2 / 1 / auto / -1 }
-  .candidate { grid-template-columns: 6rem repeat(var(--days), minmax(0, 1fr)); gap: 3px; padding-inline: 0 }
+  .candidate { grid-template-columns: 4.5rem repeat(var(--days), minmax(0, 1fr)); gap: 3px; padding-inline: 0 }
   .name :global(.avatar) { display: none }
+  .hold { gap: 3px; height: auto; min-height: 32px; padding: 2px 3px; font-size: 0.7rem; line-height: 1.1 }
+  .hold > :global(span) { white-space: normal }
   .eyebrow { letter-spacing: 0; text-transform: none }
 }

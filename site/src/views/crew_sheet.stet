@@ -44,7 +44,7 @@ view RoleRow(job: Job, role: Role) {
         <small class="muted">"Not needed"</small>
       }
     </div>
-    <Candidates job={job} role={role}/>
+    <Candidates job={job} role={copy role}/>
     <div class="row tools">
       <AddHold job={job} role={role.name}/><RoleMenu job={job} role={role}/>
     </div>

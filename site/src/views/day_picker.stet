@@ -10,13 +10,24 @@ import ../words
 // can be picked.
 pub view DayPicker(edit picked: List<Day>, current: [Day] = []) {
   var month = Date.from_day_number(@picked.min() else clock.today).with_day(1)
+  var picked_by_hand = List<Day>()
   live blanks = (@month.weekday() - locale.first_weekday()).floor_mod(7)
   live first = @month.day_number()
+
+  // When the whole shoot is slid into another month, the calendar goes with it.
+  task follow_picked_days {
+    restart on @picked
+
+    if @picked == @picked_by_hand { return }
+    start = @picked.filter(day => day >= clock.today).min() else return
+    @month = Date.from_day_number(start).with_day(1)
+  }
 
   fn turn(months: Int) { @month = @month.plus_months(months) else return }
 
   fn toggle(day: Day) {
     if @picked.has(day) { @picked.retain(other => other != day) } else { @picked.push(day) }
+    @picked_by_hand = @picked
   }
 
   <div class="picker" role="group" aria-label="Days">

@@ -84,20 +84,21 @@ view TermsForm(saved: Terms) {
             inputmode="numeric"
             value={edit @full_within}
           />
-          "days' notice"
+          <span>"days' notice"</span>
         </span>
       </label>
       <label>
         "Part of it, with at most"
         <span class="input">
           <input aria-label="Notice for a part" inputmode="numeric" value={edit @part_within}/>
-          "days' notice"
+          <span>"days' notice"</span>
         </span>
       </label>
       <label>
         "That part is"
         <span class="input">
-          <input aria-label="Percentage" inputmode="numeric" value={edit @part_percent}/>"%"
+          <input aria-label="Percentage" inputmode="numeric" value={edit @part_percent}/>
+          <span>"%"</span>
         </span>
       </label>
       <label>

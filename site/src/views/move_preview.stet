@@ -57,10 +57,10 @@ view People(job: Job, found: Effects) {
   })
 
   live columns = [
-    column("name", "Person"),
+    column("name", "Person", sortable: false, width: 140),
     column("loses", "Gives up", cell_class: "wrap", has_data: false),
     column("joins", "Joins as", cell_class: "wrap", has_data: false),
-    column("fee", "Fee", hidden: job.is_outside),
+    column("fee", "Fee", sortable: false, hidden: job.is_outside, width: 100),
   ]
   live table = data_table.table(@rows, row => "{row.id}", @columns, is_paged: false)
 
@@ -79,8 +79,10 @@ view People(job: Job, found: Effects) {
             </small>
           }
         }
-        "joins" => for i, shift in shifts_of(found, person, :joined) key i {
-          <Arrival shift={shift}/>
+        "joins" => {
+          arrivals = shifts_of(found, person, :joined)
+          if arrivals.is_empty() { <span class="muted">"No new day"</span> }
+          for i, shift in arrivals key i { <Arrival shift={shift}/> }
         }
         else => if row.fee > 0 {
           <b class="fee danger">{words.money(store.book, row.fee)}</b>
