@@ -1,10 +1,13 @@
 // What a coordinator can do with a job's hold on someone.
+import locale
 import widgets/dialog
 import ./clock
 import ./rules/basics { Day, JobId, PersonId }
+import ./rules/crew
 import ./rules/diary { Spot, Step, spots_for }
 import ./rules/fees
 import ./rules/line { Line }
+import ./rules/records { Job }
 import ./rules/security { standing_in }
 import ./store
 import ./words
@@ -35,6 +38,25 @@ pub fn place(held: HeldDays, role: Str) { take_step(held, :hold(role), "put a ho
 pub fn book(held: HeldDays) {
   rate = store.book.people.get(held.person)?.rate else return
   take_step(held, :book(rate), "booked")
+}
+
+// When a job confirms, every role that has a clear first hold is booked in one step.
+pub action book_crew(job: Job) {
+  skip if running
+
+  ready = crew.ready_to_book(store.book, job, clock.today)
+  who = locale.list(ready.map(((person, _)) => person.name))
+  pay = ready.sum(((person, days)) => person.rate * days.size)
+  detail = "This books {who}, for {words.money(store.book, pay)}."
+  if not await dialog.confirm("Confirm {job.title}?", detail: detail, accept: "Book them") {
+    return
+  }
+
+  store.change("{job.title} booked its first holds", it => {
+    for (person, days) in ready {
+      it.act(job.id, person.id, days, :book(person.rate), clock.today)
+    }
+  })
 }
 
 pub fn challenge(held: HeldDays, deadline: Moment) {

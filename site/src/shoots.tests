@@ -71,3 +71,16 @@ test "a shoot or a role that has holds can be changed, but not removed" {
   tab.click("Needed on Mar 3")
   expect tab.is_visible("Short of crew")
 }
+
+test "confirming a shoot books its clear first holds, which answers a challenge" {
+  tab = open_tab("/shoots/1")
+  expect tab.count(css(".challenge")) == 2
+  tab.click("Book first holds")
+  expect tab.is_visible("This books Kofi Mensah, Rosa Delgado, and Noor Haddad, for $4,850.00.")
+  tab.click("Book them")
+  expect tab.texts(css(".role-name .standing"))
+    == ["Booked", "Booked", "Waiting", "Booked", "Booked", "Booked"]
+  expect tab.count(css(".challenge")) == 1 and tab.is_disabled("Book first holds")
+  tab.visit("/shoots/2")
+  expect tab.count(css(".challenge")) == 0
+}

@@ -41,3 +41,31 @@ pub fn days_booked_and_held(book: Book, person: PersonId, today: Day) -> (Int, I
 
   (booked, held)
 }
+
+// Those whom a shoot can book outright, each with their days.
+pub fn ready_to_book(book: Book, job: Job, today: Day) -> List<(Person, List<Day>)> {
+  job.roles.filter_map(role => {
+    days = role.needed_on(job.days_from(today))
+    person = try clear_choice(book, job.id, role.name, days)
+    unbooked = days.filter(day => book.line(person.id, day).can_book(job.id))
+    if unbooked.is_empty() { none } else { (person, unbooked) }
+  })
+}
+
+// The one person with whom the job is first, in this role, on all of these days. If there are two,
+// or someone else is booked for it, the choice is the coordinator's.
+fn clear_choice(book: Book, job: JobId, role: Str, days: [Day]) -> Person? {
+  var choice: Person? = none
+  for person in held_by(book, job, role) {
+    firsts = days.filter_map(day => book.line(person.id, day).holds.first())
+    ours = firsts.filter(hold => hold.job == job and hold.role == role)
+    if ours.size == days.size {
+      if choice is not none { return none }
+      choice = person
+    } else if ours.any(hold => hold.is_booked()) {
+      return none
+    }
+  }
+
+  choice
+}

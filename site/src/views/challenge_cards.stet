@@ -6,9 +6,12 @@ import ../holds { HeldDays }
 import ../rules/challenges { Challenge, open_challenges }
 import ../store
 import ../words
+import ../rules/basics
 
-pub view ChallengeCards() {
+// With `about`, they're only those in which that job is one of the sides.
+pub view ChallengeCards(about: basics.JobId? = none) {
   live open = open_challenges(store.book.diary, clock.today)
+    .filter(it => about is none or about == it.holder or about == it.challenger)
 
   if @open.is_empty() { return }
   <section class="cards" aria-label="Challenges" tabindex="-1">

@@ -2,12 +2,14 @@
 import icons { Icon }
 import ../clock
 import ../dialogs
+import ../holds
 import ../rules/basics { JobId }
 import ../rules/crew
 import ../rules/records { Job }
 import ../rules/security { security }
 import ../store
 import ../words
+import ./challenge_cards { ChallengeCards }
 import ./crew_sheet { CrewSheet }
 import ./layout { Layout }
 import ./marks { Meter, VerdictBadge, hue }
@@ -18,6 +20,7 @@ view Shoot(id: Int) at "/shoots/{id}" in Layout {
     <title>"{job.name()} · Crew Holds Book"</title>
     <Heading job={job}/>
     if not job.is_outside { <Summary job={job}/> }
+    <ChallengeCards about={job.id}/>
     if not job.days.is_empty() { <CrewSheet job={job}/> }
     if not job.days.is_empty() and not job.is_outside { <NewRole key={id} job={job}/> }
   } else {
@@ -40,6 +43,13 @@ view Heading(job: Job) {
           <Icon name={icons.ban}/>"Call off"
         </button>
       }
+      <button
+        disabled={crew.ready_to_book(store.book, job, clock.today).is_empty()}
+        hidden={job.is_outside}
+        on.click={holds.book_crew(job)}
+      >
+        <Icon name={icons.check_check}/>"Book first holds"
+      </button>
       <button class="primary" on.click={dialogs.open(:move(job.id))}>
         <Icon name={icons.calendar_range}/>"Move"
       </button>

@@ -1,0 +1,17 @@
+import ./fixtures { ana, ben, confirm, harbor, hold, monday, small_book, tuesday }
+
+fn ready(book: Book) -> List<(PersonId, List<Day>)> {
+  ready_to_book(book, book.jobs[harbor], monday).map(((person, days)) => (person.id, days))
+}
+
+test "booking a whole crew never takes two people for one role" {
+  var book = small_book()
+  hold(edit book, harbor, ana, [monday, tuesday])
+  hold(edit book, harbor, ben, [monday])
+  expect ready(book) == [(ana, [monday, tuesday])]
+  hold(edit book, harbor, ben, [tuesday])
+  expect ready(book).is_empty()
+  book.act(harbor, ben, [tuesday], :release, monday)
+  confirm(edit book, harbor, ben, [monday])
+  expect ready(book).is_empty()
+}
