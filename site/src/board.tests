@@ -28,3 +28,11 @@ test "the board pages by the week, and follows the date past midnight" {
   wait(61m)
   expect tab.texts(css("h1")) == ["Mar 2–15"]
 }
+
+test "the board narrows to a role" {
+  tab = open_tab("/")
+  tab.type("Find crew", "gaff")
+  expect tab.texts(css(".who b")) == ["Marco Bellini", "Tess Lindqvist"]
+  tab.type("Find crew", "juggler")
+  expect tab.is_visible("Nobody has that name or role.")
+}

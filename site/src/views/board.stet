@@ -1,5 +1,6 @@
 // The first screen: everyone's holds over two weeks.
 import icons { Icon }
+import text_search
 import ../clock
 import ../dialogs { HoldDraft }
 import ../rules/challenges { open_challenges }
@@ -14,9 +15,11 @@ import ./layout { Layout }
 
 const days_shown = 14
 
-view Board() at "/" in Layout {
+view Board(edit search: Text = "") at "/" in Layout {
   var weeks_ahead = 0
   live window = Stretch { first: clock.today + 7 * @weeks_ahead, length: days_shown }
+  live people = store.book.people.values()
+    .filter(it => text_search.contains("{it.name} {it.role}", @search.trim()))
   live overdue =
     open_challenges(store.book.diary, clock.today).count(it => it.is_overdue(clock.now))
   live alarm = if @overdue > 0 { "({@overdue} overdue) " } else { "" }
@@ -37,11 +40,21 @@ view Board() at "/" in Layout {
         <Icon name={icons.chevron_right}/>
       </button>
     </div>
-    <button class="primary end" disabled={store.book.people.size == 0} on.click={add_hold()}>
+    <input
+      class="end search"
+      type="search"
+      aria-label="Find crew"
+      placeholder="Name or role"
+      value={edit @search}
+    />
+    <button class="primary" disabled={store.book.people.size == 0} on.click={add_hold()}>
       <Icon name={icons.plus}/>"Add hold"
     </button>
   </header>
-  <Chart window={@window}/>
+  <Chart window={@window} people={@people}/>
+  if @people.is_empty() and not @search.is_blank() {
+    <p class="muted">"Nobody has that name or role."</p>
+  }
   <Legend/>
 }
 

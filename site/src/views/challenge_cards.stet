@@ -6,10 +6,10 @@ import ../holds { HeldDays }
 import ../rules/challenges { Challenge, open_challenges }
 import ../store
 import ../words
-import ../rules/basics
+import ../rules/basics { JobId }
 
 // With `about`, they're only those in which that job is one of the sides.
-pub view ChallengeCards(about: basics.JobId? = none) {
+pub view ChallengeCards(about: JobId? = none) {
   live open = open_challenges(store.book.diary, clock.today)
     .filter(it => about is none or about == it.holder or about == it.challenger)
 

@@ -12,7 +12,7 @@ import ../store
 import ../words
 import ./marks { HoldFace, hue }
 
-pub view Chart(window: Stretch) {
+pub view Chart(window: Stretch, people: [Person]) {
   <section class="chart" aria-label="Holds by day" style.--days={window.length}>
     <div class="chart-row days">
       <div class="who"></div>
@@ -33,7 +33,7 @@ pub view Chart(window: Stretch) {
         }
       </div>
     </div>
-    for person in by_role(store.book.people.values()) {
+    for person in by_role(people) {
       <PersonRow person={person} window={window}/>
     }
   </section>
