@@ -22,3 +22,12 @@ test "every screen fits a phone" {
     expect not tab.overflows_horizontally(css("html"))
   }
 }
+
+test "going back closes a dialog" {
+  tab = open_tab("/shoots")
+  tab.click("Harbor Lights")
+  tab.click("Edit")
+  expect tab.count(css(".modal")) == 1
+  tab.back()
+  expect tab.count(css(".modal")) == 0
+}

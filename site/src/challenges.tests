@@ -1,4 +1,4 @@
-import test_tabs { css, open_tab, role, wait }
+import test_tabs { browser_only, css, open_tab, role, wait }
 import ./reading { holds_on }
 
 with test_tabs
@@ -41,4 +41,11 @@ test "a new challenge needs a deadline that's still to come" {
   expect tab.is_disabled("Challenge")
   tab.reload()
   expect tab.texts(role(:timer)) == ["3h 20m left", "5h 30m left", "9h 00m left"]
+}
+
+test "a double click answers only one challenge" {
+  browser_only()
+  tab = open_tab("/")
+  tab.double_click("Harbor Lights books")
+  expect tab.texts(role(:timer)) == ["9h 00m left"]
 }

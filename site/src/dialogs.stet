@@ -1,4 +1,5 @@
 // Which dialog is open. Any screen can open one, and the layout draws it.
+import router
 import ./rules/basics { Day, JobId, PersonId }
 
 // What's already known about a new hold, from where it was asked for.
@@ -25,3 +26,10 @@ pub var current: Kind? = none
 pub fn open(kind: Kind) { @current = kind }
 
 pub fn close() { @current = none }
+
+// A dialog belongs to the screen that opened it, so Back closes it.
+task close_on_leaving {
+  restart on router.segments()
+
+  close()
+}

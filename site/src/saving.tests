@@ -58,3 +58,13 @@ test "a saved book that can't be read is reported, and can be downloaded" {
   tab.click("Download what was saved")
   expect tab.downloads()[0].text() == "damaged"
 }
+
+test "when storage is full, the page says so and keeps the changes for a backup" {
+  tab = open_tab("/")
+  tab.set_storage_full(true)
+  tab.click("Harbor Lights books")
+  tab.click("Redwing books")
+  expect tab.count(role(:timer)) == 0
+  tab.click("Download them now")
+  expect not tab.downloads()[0].text().contains("deadline")
+}

@@ -22,12 +22,14 @@ var first_visit = fresh_sample()
 var history = undo.History<Saved>.new(max_steps: 50)
 
 // Undo puts back a whole book, which would erase what another tab has done since.
-live slot = storage.slot(storage_key, @first_visit, on.outside_change: @history.clear())
+live slot =
+  storage.slot(storage_key, @first_visit, shows_notice: false, on.outside_change: @history.clear())
 
 pub live saved = @slot.value
 pub live book = @slot.value.book
 pub live can_undo = @history.can_undo()
 pub live can_redo = @history.can_redo()
+pub live has_save_failed = @slot.has_failed
 pub live is_unreadable = @slot.is_unreadable
 
 pub fn fresh_sample() -> Saved {

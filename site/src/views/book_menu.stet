@@ -71,9 +71,16 @@ pub view RestoreDialog() {
   </Modal>
 }
 
-// Says so when the book on the screen isn't the person's own.
+// Says so when the book on the screen isn't the person's own, or isn't being saved.
 pub view BookNotice() {
-  if store.is_unreadable {
+  if store.has_save_failed {
+    <p class="notice danger" role="alert">
+      "This browser couldn't save your latest changes. "
+      <button class="link" on.click={download(json.encode(store.saved))}>
+        "Download them now"
+      </button>
+    </p>
+  } else if store.is_unreadable {
     <p class="notice danger" role="alert">
       "The book saved in this browser can't be read, so this is the sample. "
       <button class="link" on.click={download(store.saved_text())}>
