@@ -1,4 +1,4 @@
-import test_tabs { browser_only, css, open_tab, role, wait }
+import test_tabs { css, open_tab, role, wait }
 import ./reading { holds_on }
 
 with test_tabs
@@ -44,8 +44,9 @@ test "a new challenge needs a deadline that's still to come" {
 }
 
 test "a double click answers only one challenge" {
-  browser_only()
   tab = open_tab("/")
+  under_pointer = tab.bounding_box("Harbor Lights books")
   tab.double_click("Harbor Lights books")
+  expect tab.bounding_box("Redwing books").overlaps(under_pointer)
   expect tab.texts(role(:timer)) == ["9h 00m left"]
 }

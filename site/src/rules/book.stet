@@ -3,7 +3,7 @@ import json { Json }
 import ./basics { Cents, Day, JobId, PersonId }
 import ./diary { Diary, Spot, Step, line_after, spots_for }
 import ./fees { Fee, Terms }
-import ./line { Line }
+import ./line { Line, is_harmless }
 import ./move { Move }
 import ./records { Job, Person, Role, in_order }
 
@@ -143,6 +143,10 @@ pub fn Book.move_job(edit self, id: JobId, days: [Day], today: Day) {
     if is_kept { @diary.at(spot) == before.at(spot) }
   }
 
+  claim every spot: Spot {
+    if @jobs.has(id) { is_harmless(before.at(spot), @diary.at(spot), id) }
+  }
+
   // Nothing is charged for a day that's kept, or that wasn't booked.
   claim every fee in @fees {
     (old @fees).has(fee) or (not days.has(fee.spot.day) and before.at(fee.spot).is_booked())
@@ -153,6 +157,12 @@ pub fn Book.move_job(edit self, id: JobId, days: [Day], today: Day) {
   dropped = @diary.spots_of(id).filter(spot => not days.has(spot.day))
   @fees.append(@fees_for(id, Set.of(dropped), today))
   move.apply_to(edit @diary)
+  prove every spot, line in @diary.lines {
+    every hold in line.holds {
+      if hold.job == id { move.to.has(spot.day) } else { shoots_on(@jobs, hold.job, spot.day) }
+    }
+  }
+
   @jobs[id] = Job { ..job, days: move.to, roles: job.roles.map(role => move.carry(role)) }
 }
 
