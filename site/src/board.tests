@@ -16,6 +16,7 @@ test "the board draws each hold at its rank and over its days" {
 
   bar = css(`[aria-label="Harbor Lights: 2nd hold on Marco Bellini, Mar 3–4"]`)
   expect tab.attribute(bar, "style") == "grid-area: 2 / 3 / auto / span 2;"
+  expect tab.attribute(css(".strip:last-child"), "style") == "grid-area: 1 / 11 / auto / span 3;"
   expect tab.texts(css(".strip small")) == ["4 of 6 secure", "3 of 4 secure", "3 of 4 secure"]
 }
 

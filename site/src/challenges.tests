@@ -6,6 +6,8 @@ with test_tabs
 test "a challenge counts down, and is flagged but not settled when its time is up" {
   tab = open_tab("/")
   expect tab.texts(role(:timer)) == ["3h 20m left", "9h 00m left"]
+  expect tab.texts(css(".challenge small")).map(it => it.replace("\u{202f}", " "))
+    == ["Due Mon, Mar 1, 12:20 PM", "Due Mon, Mar 1, 6:00 PM"]
   before = holds_on(tab, "Kofi Mensah")
   wait(205m + 15s)
   expect tab.texts(role(:timer)) == ["5m overdue", "5h 35m left"]
@@ -22,6 +24,7 @@ test "booking answers a challenge, and withdrawing leaves the line as it was" {
   tab.click("Harbor Lights books")
   expect holds_on(tab, "Kofi Mensah")[1..3]
     == ["Harbor Lights: booking, Mar 3–4", "Redwing: 2nd hold, Mar 3–4"]
+  wait(1s)
   tab.click("Withdraw")
   expect holds_on(tab, "Marco Bellini")[..2]
     == ["Redwing: 1st hold, Mar 2–4", "Harbor Lights: 2nd hold, Mar 3–4"]
@@ -46,7 +49,12 @@ test "a new challenge needs a deadline that's still to come" {
 test "a double click answers only one challenge" {
   tab = open_tab("/")
   under_pointer = tab.bounding_box("Harbor Lights books")
-  tab.double_click("Harbor Lights books")
+  tab.point_at("Harbor Lights books", 20.0, 10.0)
+  for _ in 0..2 {
+    tab.pointer_down()
+    tab.pointer_up()
+  }
+
   expect tab.bounding_box("Redwing books").overlaps(under_pointer)
   expect tab.texts(role(:timer)) == ["9h 00m left"]
 }

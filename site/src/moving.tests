@@ -60,6 +60,10 @@ test "a shoot that's called off keeps its fees, and can be given new days" {
   tab.click("Move to these days")
   expect tab.texts(css(".figure")) == ["$0.00", "$0.00", "$3,450.00"]
   expect tab.is_visible("0 of 6 roles secure")
+
+  // Night Market has Jonas booked for 7 and 8 days from now, and has canceled nobody.
+  tab.visit("/shoots/2")
+  expect tab.texts(css(".figure")) == ["$2,500.00", "$625.00", "$0.00"]
 }
 
 test "calling off a shoot that's under way doesn't cancel the days that were worked" {
@@ -74,6 +78,10 @@ test "calling off a shoot that's under way doesn't cancel the days that were wor
   later.click("Call off")
   later.click("Call off and release everyone")
   expect later.texts(css(".figure")) == ["$2,300.00", "$0.00", "$3,450.00"]
+
+  // Ana's only booking is over now, which leaves her holds on March 10 to 13.
+  later.click("Crew")
+  expect later.texts(css("tbody tr:first-child > *"))[4..6] == ["0", "4"]
 }
 
 test "each start date shows its prospects, and picking one slides the whole shoot" {

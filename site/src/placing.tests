@@ -60,3 +60,11 @@ test "another company's booking is recorded in one go, but not over someone else
   expect holds_on(tab, "Noor Haddad")
     == ["Harbor Lights: 1st hold, Mar 5", "Moth Films: booking, Mar 6"]
 }
+
+test "a hold starts with only the days on which its role is needed" {
+  tab = open_tab("/shoots/1")
+  tab.click("Hold someone as Drone pilot")
+  tab.type("Person", "Tess Lindqvist · Gaffer · free")
+  expect tab.value("Role") == "Drone pilot"
+  expect not tab.is_checked("Thu, Mar 4") and tab.is_checked("Fri, Mar 5")
+}

@@ -1,4 +1,4 @@
-import test_tabs { BrowserTab, css, open_tab, role }
+import test_tabs { BrowserTab, css, open_tab, role, wait }
 import ./reading { holds_on }
 
 with test_tabs
@@ -63,6 +63,7 @@ test "when storage is full, the page says so and keeps the changes for a backup"
   tab = open_tab("/")
   tab.set_storage_full(true)
   tab.click("Harbor Lights books")
+  wait(1s)
   tab.click("Redwing books")
   expect tab.count(role(:timer)) == 0
   tab.click("Download them now")

@@ -55,10 +55,20 @@ view ChallengeCard(challenge: Challenge) {
   </article>
 }
 
-// The next card slides under the pointer once this one is answered, so the second half of a double
-// click is ignored.
+// The next card slides under the pointer once one is answered, so the buttons pause for long enough
+// to miss the second half of a double click or tap.
+action pause_answers() {
+  skip if running
+
+  await sleep(500ms)
+}
+
 view Answer(on.choose, children: view(), ...button) {
-  <button class="small" on.click={if event.click_count < 2 { on.choose() }} ...>
-    children()
-  </button>
+  fn choose() {
+    if pause_answers.running { return }
+    pause_answers()
+    on.choose()
+  }
+
+  <button class="small" on.click={choose()} ...>children()</button>
 }
