@@ -45,9 +45,9 @@
 .legend { display: flex; flex-wrap: wrap; gap: 8px; margin: 0; padding: 0 }
 
 /* In a narrow window the days scroll sideways, under names that stay put. */
-@media screen and (width < 1000px) {
+@media screen and (width < 1150px) {
   .chart { --who: 8.5rem; overflow-x: auto }
-  .chart-row { min-width: 60rem }
+  .chart-row { min-width: 67rem }
   .days { position: static }
   .who { position: sticky; left: 0; z-index: 2; padding-left: 10px; background: var(--card); border-right: 1px solid var(--border) }
   .who :global(.avatar) { display: none }

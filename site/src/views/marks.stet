@@ -55,6 +55,7 @@ pub view VerdictBadge(verdict: Verdict) {
 
 // It has a segment for each role, with the safest first.
 pub view Meter(security: Security) {
+  if security.standings.is_empty() { return }
   <div class="meter">
     <div aria-hidden="true">
       for i, standing in security.standings.sorted_by(it => -Int(it)) key i {
