@@ -26,7 +26,7 @@ These are proved, for the code in site/src/rules.
 - **Nobody is booked for two jobs on one day.** Only the first hold can be booked.
 - **Holds keep an unbroken order.** A new hold joins the back, and no job is in a line twice. A release moves each hold behind it up one place, and giving way swaps a hold with the next.
 - **A moved shoot joins the back of the line only on its new days.** On a day that it keeps, the lines don't change, and on a day that it drops, it leaves them. Everyone who was on all its old days follows it. A move pushes no other job back, and books nobody.
-- Only the second hold can challenge, and only while the first isn't booked.
+- Only the second hold can challenge, and only while the first isn't booked. Challenging again doesn't change a deadline.
 - Every hold is on someone in the book, on a day that its job shoots.
 - One day's fee follows the terms, is never more than the day rate, and never rises with more notice. A move charges nothing for a day that's kept or wasn't booked.
 - On one day, a role is rated by its best hold, and over several, by its worst day.
@@ -36,7 +36,7 @@ It's also proved, given Stet's experimental model of a page, that restoring a ba
 These are only tested.
 
 - That each canceled booking is charged exactly once, and which new days go to someone who was on part of a shoot. Both are compared with a plain model, on generated histories.
-- Which days count toward a role's rating, a shoot's verdict, and whom "Book first holds" chooses.
+- Which holds and days count toward a role's rating, a shoot's verdict, and whom "Book first holds" chooses.
 - That a challenge ends when either side leaves or gives way, and the countdowns.
 - That a preview matches its move, that each button does what it says, and all that's drawn.
 - Saving, undo, two tabs at once, and refusing a backup that breaks a rule.

@@ -103,6 +103,7 @@ pub fn Line.can_challenge(self, job: JobId) -> Bool {
 pub fn Line.challenged(self, job: JobId, deadline: Moment) -> Line {
   claim result.holds == @holds
   claim result.deadline == if @can_challenge(job) { some(deadline) } else { @deadline }
+  claim result.deadline == @deadline or (@holds.get(1)?.job == job and @deadline is none)
 
   if @can_challenge(job) { Line { holds: @holds, deadline } } else { self }
 }
