@@ -1,7 +1,7 @@
 // Everyone's lines, on every day.
 import json { Json }
 import ./basics { Cents, Day, JobId, PersonId }
-import ./line { Line, is_harmless }
+import ./line { Line, has_same_sides, is_harmless }
 
 // One person on one day.
 pub data Spot { person: PersonId, day: Day }
@@ -20,6 +20,19 @@ pub fn line_after(line: Line, job: JobId, step: Step) -> Line {
   claim every hold in line.holds { hold.job == job or result.holds.has(hold) }
   claim every hold in result.holds { hold.job == job or line.holds.has(hold) }
   claim step is :hold(_) or line.has(job) or not result.has(job)
+
+  // A booking can only be lost by releasing it, which is the step that's charged for.
+  claim if line.is_booked() and step is not :release { result.holds.first() == line.holds.first() }
+
+  // A challenge keeps its deadline until one of its two sides ends it. Nobody else can.
+  spec is_withdrawn = step is :withdraw and line.place_of(job) == 1
+  claim if line.deadline is not none {
+    result.deadline
+      == if has_same_sides(line, result) and not is_withdrawn { line.deadline } else { none }
+  }
+
+  claim if line.place_of(job) is not some(0 | 1) { result.deadline == line.deadline }
+  claim if line.deadline is none and step is not :challenge(_) { result.deadline is none }
 
   match step {
     :hold(role) => line.joined(job, role)

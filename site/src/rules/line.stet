@@ -43,14 +43,35 @@ pub spec fn is_harmless(before: Line, after: Line, job: JobId) -> Bool {
   others_keep_up and (not after.is_booked() or after.holds.first() == before.holds.first())
 }
 
-pub fn Line.has(self, job: JobId) -> Bool { @holds.any(hold => hold.job == job) }
+// The first two holds are the same in both, so neither has left, booked or given way.
+pub spec fn has_same_sides(before: Line, after: Line) -> Bool {
+  after.holds.get(0) == before.holds.get(0) and after.holds.get(1) == before.holds.get(1)
+}
+
+pub fn Line.has(self, job: JobId) -> Bool {
+  claim result == any hold in @holds { hold.job == job }
+
+  @holds.any(hold => hold.job == job)
+}
 
 // The first hold's place is 0.
-pub fn Line.place_of(self, job: JobId) -> Size? { @holds.find_where(hold => hold.job == job) }
+pub fn Line.place_of(self, job: JobId) -> Size? {
+  claim if result is some(place) { @holds.get(place)?.job == job } else { not @has(job) }
 
-pub fn Line.hold_of(self, job: JobId) -> Hold? { @holds[try @place_of(job)] }
+  @holds.find_where(hold => hold.job == job)
+}
 
-pub fn Line.is_booked(self) -> Bool { @holds.size > 0 and @holds[0].is_booked() }
+pub fn Line.hold_of(self, job: JobId) -> Hold? {
+  claim if result is some(hold) { hold.job == job and @holds.has(hold) } else { not @has(job) }
+
+  @holds[try @place_of(job)]
+}
+
+pub fn Line.is_booked(self) -> Bool {
+  claim result == any hold in @holds { hold.booked_rate is not none }
+
+  @holds.size > 0 and @holds[0].is_booked()
+}
 
 pub fn Line.joined(self, job: JobId, role: Str) -> Line {
   claim if @has(job) { result == self } else { result.holds == @holds + [Hold { job, role }] }
@@ -70,15 +91,18 @@ pub fn Line.released(self, job: JobId) -> Line {
     none => result == self
   }
 
+  // A challenge ends when either side leaves, and isn't handed on to whoever moves up.
+  claim result.deadline == if has_same_sides(self, result) { @deadline } else { none }
+
   place = @place_of(job) else return self
   var holds = @holds
   _ = holds.remove(place)
-
-  // A challenge ends when either side leaves, and isn't handed on to whoever moves up.
   Line { holds, deadline: if place <= 1 { none } else { @deadline } }
 }
 
 pub fn Line.can_book(self, job: JobId) -> Bool {
+  claim result == (@place_of(job) == 0 and not @is_booked())
+
   @holds.size > 0 and @holds[0].job == job and not @is_booked()
 }
 
@@ -97,6 +121,8 @@ pub fn Line.booked(self, job: JobId, rate: Cents) -> Line {
 }
 
 pub fn Line.can_challenge(self, job: JobId) -> Bool {
+  claim result == (@place_of(job) == 1 and not @is_booked() and @deadline is none)
+
   @holds.size >= 2 and @holds[1].job == job and not @is_booked() and @deadline is none
 }
 
@@ -109,16 +135,21 @@ pub fn Line.challenged(self, job: JobId, deadline: Moment) -> Line {
 }
 
 pub fn Line.is_challenged_by(self, job: JobId) -> Bool {
+  claim result == (@place_of(job) == 1 and @deadline is not none)
+
   @deadline is not none and @holds[1].job == job
 }
 
 pub fn Line.withdrawn(self, job: JobId) -> Line {
-  claim result.holds == @holds and not result.is_challenged_by(job)
+  claim result.holds == @holds
+  claim result.deadline == if @place_of(job) == 1 { none } else { @deadline }
 
   if @is_challenged_by(job) { Line { holds: @holds, deadline: none } } else { self }
 }
 
 pub fn Line.can_give_way(self, job: JobId) -> Bool {
+  claim result == (@hold_of(job)?.is_booked() == false and @holds.last()?.job != job)
+
   @place_of(job) is some(place) and place + 1 < @holds.size and not @holds[place].is_booked()
 }
 
@@ -129,6 +160,8 @@ pub fn Line.given_way(self, job: JobId) -> Line {
   } else {
     result == self
   }
+
+  claim result.deadline == if has_same_sides(self, result) { @deadline } else { none }
 
   place = @place_of(job) else return self
   if not @can_give_way(job) { return self }

@@ -54,3 +54,10 @@ test "a hold can give way to the next, unless it's booked or last" {
   expect order(line.given_way(JobId(3))) == [1, 2, 3]
   expect order(line.booked(JobId(1), 500).given_way(JobId(1))) == [1, 2, 3]
 }
+
+test "a challenge outlasts the third hold giving way to the fourth" {
+  line = line_of([1, 2, 3, 4]).challenged(JobId(2), noon)
+  after = line.given_way(JobId(3))
+  expect order(after) == [1, 2, 4, 3] and after.deadline == noon
+  expect line.given_way(JobId(1)).deadline is none
+}
