@@ -130,13 +130,36 @@ pub fn Book.act(edit self, job: JobId, person: PersonId, days: [Day], step: Step
   @diary.apply(spots, job, step)
 }
 
-// Gives a job new days. `Move.apply_to` says what that does to the lines.
+// Gives a job new days, and takes its crew along.
 pub fn Book.move_job(edit self, id: JobId, days: [Day], today: Day) {
   spec before = old @diary
+  spec change = Move { job: id, from: (old @jobs).get(id)?.days else [], to: in_order(days) }
 
+  claim if not (old @jobs).has(id) { identical(self, old self) }
   claim every day: Day {
-    if @jobs.has(id) { shoots_on(@jobs, id, day) == days.has(day) }
+    if (old @jobs).has(id) { shoots_on(@jobs, id, day) == days.has(day) }
   }
+
+  claim every other: JobId { other == id or @jobs.get(other) == (old @jobs).get(other) }
+
+  // On a day that it drops, the job leaves every line.
+  claim every spot: Spot {
+    if not days.has(spot.day) { @diary.at(spot) == before.at(spot).released(id) }
+  }
+
+  // On a new day, it joins the back of the line for just those who follow it.
+  claim every spot: Spot {
+    if change.is_new_day(spot.day) { change.joins_at_the_back(before, @diary, spot) }
+  }
+
+  // Nobody who was on the whole shoot is left behind, and nobody turns up in a new role.
+  claim every spot: Spot {
+    if change.was_on_every_day(before, spot.person) and days.has(spot.day) {
+      @diary.at(spot).has(id)
+    }
+  }
+
+  claim every spot: Spot { change.keeps_to_old_roles(before, @diary, spot) }
 
   claim every spot: Spot {
     is_kept = days.has(spot.day) and shoots_on(old @jobs, id, spot.day)

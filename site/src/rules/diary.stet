@@ -1,7 +1,7 @@
 // Everyone's lines, on every day.
 import json { Json }
 import ./basics { Cents, Day, JobId, PersonId }
-import ./line { Line, has_same_sides, is_harmless }
+import ./line { Hold, Line, has_same_sides, is_harmless }
 
 // One person on one day.
 pub data Spot { person: PersonId, day: Day }
@@ -52,6 +52,11 @@ pub fn Diary.new() -> Diary { Diary {} }
 
 pub fn Diary.at(self, spot: Spot) -> Line { @lines.get(spot) else Line() }
 
+// The role in which the job holds this person on this day, if it does.
+pub spec fn Diary.role_of(self, job: JobId, person: PersonId, day: Day) -> Text? {
+  @at(Spot { person, day }).hold_of(job)?.role
+}
+
 fn Diary.put(edit self, spot: Spot, take line: Line) {
   if line.holds.is_empty() { _ = @lines.swap_remove(spot) } else { @lines[spot] = line }
 }
@@ -71,8 +76,12 @@ pub fn Diary.apply(edit self, spots: Set<Spot>, job: JobId, step: Step) {
 // Gives the job a hold in each of these lines, for the role that goes with it.
 pub fn Diary.join(edit self, roles: Map<Spot, Text>, job: JobId) {
   claim every spot: Spot {
-    before = old @at(spot)
-    @at(spot) == if roles.get(spot) is some(role) { before.joined(job, role) } else { before }
+    (was, now) = (old @at(spot), @at(spot))
+    if roles.get(spot) is some(role) and not was.has(job) {
+      now.holds == was.holds + [Hold { job, role }] and now.deadline == was.deadline
+    } else {
+      now == was
+    }
   }
 
   claim every spot: Spot { is_harmless(old @at(spot), @at(spot), job) }

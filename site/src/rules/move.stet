@@ -1,7 +1,7 @@
 // What happens to the lines when a job changes its days.
 import ./basics { Day, JobId, PersonId }
 import ./diary { Diary, Spot }
-import ./line { is_harmless }
+import ./line { Hold, is_harmless }
 import ./records { Role }
 
 pub data Move { job: JobId, from: List<Day>, to: List<Day> }
@@ -31,14 +31,33 @@ spec fn Move.is_on_crew(self, diary: Diary, person: PersonId) -> Bool {
   any spot: Spot { spot.person == person and diary.at(spot).has(@job) }
 }
 
+pub spec fn Move.is_new_day(self, day: Day) -> Bool { @to.has(day) and not @from.has(day) }
+
+pub spec fn Move.was_on_every_day(self, diary: Diary, person: PersonId) -> Bool {
+  @from.size > 0 and every day in @from { diary.at(Spot { person, day }).has(@job) }
+}
+
+// Who should follow the job to a new day, and as what. This is for the claims, so it uses none of
+// the helpers above.
+pub spec fn Move.role_due(self, diary: Diary, spot: Spot) -> Text? {
+  place = try @to.filter(day => not @from.has(day)).find(spot.day)
+  match @from.filter(day => not @to.has(day)).get(place) {
+    some(day) => diary.role_of(@job, spot.person, day)
+    none if @was_on_every_day(diary, spot.person) => diary.role_of(@job, spot.person, @from[0])
+    none => none
+  }
+}
+
 // The role in which this person follows the job to this new day, or none if they don't.
 pub fn Move.role_on(self, diary: Diary, spot: Spot) -> Text? {
+  claim result == @role_due(diary, spot)
   claim result is none or @is_on_crew(diary, spot.person)
 
+  // Nobody follows in a role that they didn't have with this job.
+  claim result is none or any day in @from { diary.role_of(@job, spot.person, day) == result }
+
   // Someone who was on every old day follows the job to every new one.
-  spec was_on_all = every day in @from { diary.at(Spot { person: spot.person, day }).has(@job) }
-  spec is_new_day = @to.has(spot.day) and not @from.has(spot.day)
-  claim if @from.size > 0 and was_on_all and is_new_day { result is not none }
+  claim if @is_new_day(spot.day) and @was_on_every_day(diary, spot.person) { result is not none }
 
   days = @days_replaced_by(spot.day)
   first = Spot { person: spot.person, day: try days.first() }
@@ -49,8 +68,7 @@ pub fn Move.role_on(self, diary: Diary, spot: Spot) -> Text? {
 // The lines that the job joins, each with its role there.
 fn Move.arrivals(self, diary: Diary) -> Map<Spot, Text> {
   claim every spot: Spot {
-    is_new_day = @to.has(spot.day) and not @from.has(spot.day)
-    result.get(spot) == if is_new_day { @role_on(diary, spot) } else { none }
+    result.get(spot) == if @is_new_day(spot.day) { @role_on(diary, spot) } else { none }
   }
 
   added = @added()
@@ -67,7 +85,27 @@ fn Move.arrivals(self, diary: Diary) -> Map<Spot, Text> {
   arrivals
 }
 
+// If the person follows the job here, it has a tentative hold behind all the others. Nothing else
+// about the line has changed.
+pub spec fn Move.joins_at_the_back(self, before: Diary, after: Diary, spot: Spot) -> Bool {
+  (was, now) = (before.at(spot), after.at(spot))
+  now.deadline == was.deadline and match @role_due(before, spot) {
+    some(role) => now.holds == was.holds + [Hold { job: @job, role }]
+    none => now.holds == was.holds
+  }
+}
+
+// If the job holds the person here, it's in a role that they had with it before.
+pub spec fn Move.keeps_to_old_roles(self, before: Diary, after: Diary, spot: Spot) -> Bool {
+  role = after.role_of(@job, spot.person, spot.day)
+  role is none or any day in @from { before.role_of(@job, spot.person, day) == role }
+}
+
 pub fn Move.apply_to(self, edit diary: Diary) {
+  proved require every spot: Spot {
+    if diary.at(spot).has(@job) { @from.has(spot.day) }
+  }
+
   spec before = old diary
 
   // The job leaves the lines on the days that it no longer has.
@@ -80,14 +118,13 @@ pub fn Move.apply_to(self, edit diary: Diary) {
     if @to.has(spot.day) and @from.has(spot.day) { diary.at(spot) == before.at(spot) }
   }
 
-  // On a new day, it joins the back of the line for each person who follows it there.
   claim every spot: Spot {
-    if @to.has(spot.day) and not @from.has(spot.day) {
-      diary.at(spot) == match @role_on(before, spot) {
-        some(role) => before.at(spot).joined(@job, role)
-        none => before.at(spot)
-      }
-    }
+    if @is_new_day(spot.day) { @joins_at_the_back(before, diary, spot) }
+  }
+
+  claim every spot: Spot { @keeps_to_old_roles(before, diary, spot) }
+  claim every spot: Spot {
+    if @was_on_every_day(before, spot.person) and @to.has(spot.day) { diary.at(spot).has(@job) }
   }
 
   // Whatever the days, no other job is pushed back and nobody is newly booked.

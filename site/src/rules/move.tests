@@ -57,3 +57,14 @@ test "an extra day is only for those who were on every day" {
 test "a move to no days lets everyone go" {
   expect Move { job: ours, from: [1, 2], to: [] }.applied_to(held_on([1, 2])) == Diary()
 }
+
+test "someone on second hold follows in the job's own role, and each day keeps its own" {
+  var diary = Diary()
+  diary.apply(spots_for(ana, [1, 2]), theirs, :hold("Grip"))
+  diary.apply(spots_for(ana, [1]), ours, :hold("Gaffer"))
+  diary.apply(spots_for(ana, [2]), ours, :hold("Driver"))
+  moved = Move { job: ours, from: [1, 2], to: [3, 4, 5] }.applied_to(diary)
+  days: List<Day> = [3, 4, 5]
+  expect days.filter_map(day => moved.at(Spot { person: ana, day }).hold_of(ours)?.role)
+    == ["Gaffer", "Driver", "Gaffer"]
+}
