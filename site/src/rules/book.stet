@@ -31,6 +31,25 @@ fn shoots_on(jobs: Map<JobId, Job>, id: JobId, day: Day) -> Bool {
   jobs.get(id) is some(job) and job.days.has(day)
 }
 
+// The fee for canceling the job's booking here today. The list is empty if there's no booking, if
+// it's another company's, or if the notice is long enough.
+spec fn Book.fee_due(self, job: JobId, spot: Spot, today: Day) -> [Fee] {
+  rate = @diary.at(spot).hold_of(job)?.booked_rate else return []
+  amount = @terms.fee(rate, spot.day - today)
+  is_ours = @jobs.get(job)?.is_outside == false
+  if is_ours and amount > 0 { [Fee { job, spot, canceled_on: today, amount }] } else { [] }
+}
+
+// The earlier fees are all still there, in their order. After them comes one for each booking that
+// the job has lost, and nothing else.
+spec fn is_charged_exactly(before: Book, after: Book, job: JobId, today: Day) -> Bool {
+  count = before.fees.size
+  after.fees.size >= count and after.fees[..count] == before.fees and every spot: Spot {
+    after.fees[count..].filter(fee => fee.spot == spot)
+      == if after.diary.at(spot).is_booked_by(job) { [] } else { before.fee_due(job, spot, today) }
+  }
+}
+
 pub fn Book.new() -> Book { Book {} }
 
 pub fn Book.line(self, person: PersonId, day: Day) -> Line { @diary.at(Spot { person, day }) }
@@ -120,6 +139,7 @@ pub fn Book.act(edit self, job: JobId, person: PersonId, days: [Day], step: Step
     @diary.at(spot) == if is_asked and is_possible { line_after(before, job, step) } else { before }
   }
 
+  claim is_charged_exactly(old self, self, job, today)
   claim step is :release or @fees == old @fees
 
   if not @people.has(person) { return }
@@ -170,6 +190,8 @@ pub fn Book.move_job(edit self, id: JobId, days: [Day], today: Day) {
     if @jobs.has(id) { is_harmless(before.at(spot), @diary.at(spot), id) }
   }
 
+  claim is_charged_exactly(old self, self, id, today)
+
   // Nothing is charged for a day that's kept, or that wasn't booked.
   claim every fee in @fees {
     (old @fees).has(fee) or (not days.has(fee.spot.day) and before.at(fee.spot).is_booked())
@@ -191,6 +213,11 @@ pub fn Book.move_job(edit self, id: JobId, days: [Day], today: Day) {
 
 // What we'd owe for letting go of these spots today. Another company's fees aren't our business.
 pub fn Book.fees_for(self, job: JobId, spots: Set<Spot>, today: Day) -> List<Fee> {
+  claim every spot: Spot {
+    result.filter(fee => fee.spot == spot)
+      == if spots.has(spot) { @fee_due(job, spot, today) } else { [] }
+  }
+
   claim every fee in result { spots.has(fee.spot) and @diary.at(fee.spot).is_booked() }
 
   if @jobs.get(job)?.is_outside != false { return [] }

@@ -70,6 +70,12 @@ pub fn Diary.apply(edit self, spots: Set<Spot>, job: JobId, step: Step) {
     if step is :release { is_harmless(old @at(spot), @at(spot), job) }
   }
 
+  claim every spot: Spot {
+    if old @at(spot).is_booked_by(job) {
+      @at(spot).is_booked_by(job) == not (step is :release and spots.has(spot))
+    }
+  }
+
   for spot in spots { @put(spot, line_after(@at(spot), job, step)) }
 }
 

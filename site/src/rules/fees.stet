@@ -38,7 +38,8 @@ pub fn Terms.fee_at(self, diary: Diary, job: JobId, spot: Spot, today: Day) -> F
   // A tentative hold is free to release, and nobody pays for another job's booking.
   claim result is none or (diary.at(spot).is_booked() and diary.at(spot).holds[0].job == job)
   claim if diary.at(spot).hold_of(job)?.booked_rate is some(rate) {
-    (result?.amount else 0) == @fee(rate, spot.day - today)
+    amount = @fee(rate, spot.day - today)
+    result == if amount > 0 { some(Fee { job, spot, canceled_on: today, amount }) } else { none }
   }
 
   rate = try diary.at(spot).hold_of(job)?.booked_rate

@@ -73,6 +73,8 @@ pub fn Line.is_booked(self) -> Bool {
   @holds.size > 0 and @holds[0].is_booked()
 }
 
+pub spec fn Line.is_booked_by(self, job: JobId) -> Bool { @is_booked() and @holds[0].job == job }
+
 pub fn Line.joined(self, job: JobId, role: Str) -> Line {
   claim if @has(job) { result == self } else { result.holds == @holds + [Hold { job, role }] }
   claim result.has(job) and result.deadline == @deadline
