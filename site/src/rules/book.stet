@@ -22,6 +22,13 @@ pub type Book {
       @people.has(spot.person) and shoots_on(@jobs, hold.job, spot.day)
     }
   }
+  // Every fee is owed to someone in the book, by a job in the book.
+  claim every fee in @fees { @people.has(fee.spot.person) and @jobs.has(fee.job) }
+  // Our shoots list the role of each of their holds, so no hold is missing from a crew sheet.
+  // allow(slow-guard): a shoot has a few dozen roles at most.
+  claim every _, line in @diary.lines {
+    every hold in line.holds { has_room_for(@jobs, hold.job, hold.role) }
+  }
   claim every id, person in @people { person.id == id and Int(id) < @next_person }
   claim every id, job in @jobs { job.id == id and Int(id) < @next_job }
 
@@ -29,6 +36,15 @@ pub Book is Json
 
 fn shoots_on(jobs: Map<JobId, Job>, id: JobId, day: Day) -> Bool {
   jobs.get(id) is some(job) and job.days.has(day)
+}
+
+fn has_room_for(jobs: Map<JobId, Job>, id: JobId, name: Str) -> Bool {
+  jobs.get(id) is some(job) and (job.is_outside or job.roles.any(role => role.name == name))
+}
+
+// No line and no fee has changed, and nor have the terms.
+spec fn keeps_holds_and_fees(before: Book, after: Book) -> Bool {
+  identical(after.diary, before.diary) and after.fees == before.fees and after.terms == before.terms
 }
 
 // The fee for canceling the job's booking here today. The list is empty if there's no booking, if
@@ -61,6 +77,9 @@ pub fn Book.add_person(
   rate: Cents,
   contact: Str = "",
 ) -> PersonId {
+  claim keeps_holds_and_fees(old self, self)
+  claim not (old @people).has(result) and @people.has(result)
+
   id = PersonId(@next_person)
   @next_person += 1
   @people[id] = Person { id, name, role, rate, contact }
@@ -68,15 +87,27 @@ pub fn Book.add_person(
 }
 
 pub fn Book.update_person(edit self, person: Person) {
+  claim keeps_holds_and_fees(old self, self)
+
   if @people.has(person.id) { @people[person.id] = person }
 }
 
 pub fn Book.can_remove_person(self, id: PersonId) -> Bool {
+  spec is_held = any spot: Spot { spot.person == id and @diary.at(spot).holds.size > 0 }
+  spec is_owed = any fee in @fees { fee.spot.person == id }
+  claim result == not (is_held or is_owed)
+
   not @diary.lines.any((spot, _) => spot.person == id)
     and not @fees.any(fee => fee.spot.person == id)
 }
 
 pub fn Book.remove_person(edit self, id: PersonId) {
+  claim keeps_holds_and_fees(old self, self)
+  claim every other: PersonId {
+    is_removed = other == id and (old self).can_remove_person(id)
+    @people.get(other) == if is_removed { none } else { (old @people).get(other) }
+  }
+
   if @can_remove_person(id) { @people.retain((other, _) => other != id) }
 }
 
@@ -87,6 +118,9 @@ pub fn Book.add_job(
   days: [Day],
   is_outside: Bool = false,
 ) -> JobId {
+  claim keeps_holds_and_fees(old self, self)
+  claim not (old @jobs).has(result) and @jobs.has(result)
+
   id = JobId(@next_job)
   @next_job += 1
   @jobs[id] = Job { id, title, company, is_outside, days: in_order(days) }
@@ -94,36 +128,56 @@ pub fn Book.add_job(
 }
 
 pub fn Book.rename_job(edit self, id: JobId, title: Str, company: Str) {
+  claim keeps_holds_and_fees(old self, self)
+
   edit job = @jobs.get(id) else return
   job.title = title
   job.company = company
 }
 
 pub fn Book.can_remove_job(self, id: JobId) -> Bool {
+  spec has_holds = any spot: Spot { @diary.at(spot).has(id) }
+  spec has_fees = any fee in @fees { fee.job == id }
+  claim result == not (has_holds or has_fees)
+
   @diary.spots_of(id).is_empty() and not @fees.any(fee => fee.job == id)
 }
 
 pub fn Book.remove_job(edit self, id: JobId) {
+  claim keeps_holds_and_fees(old self, self)
+  claim every other: JobId {
+    is_removed = other == id and (old self).can_remove_job(id)
+    @jobs.get(other) == if is_removed { none } else { (old @jobs).get(other) }
+  }
+
   if @can_remove_job(id) { @jobs.retain((other, _) => other != id) }
 }
 
 pub fn Book.add_role(edit self, id: JobId, role: Str) {
+  claim keeps_holds_and_fees(old self, self)
+
   if edit @jobs.get(id) is some(job) and not job.is_outside and job.role(role) is none {
     job.roles.push(Role { name: role })
   }
 }
 
 pub fn Book.can_remove_role(self, id: JobId, name: Str) -> Bool {
+  claim result == not any spot: Spot { @diary.at(spot).hold_of(id)?.role == name }
+
   not @diary.lines.any((_, line) => line.hold_of(id)?.role == name)
 }
 
 pub fn Book.remove_role(edit self, id: JobId, name: Str) {
+  claim keeps_holds_and_fees(old self, self)
+
   if not @can_remove_role(id, name) { return }
   edit job = @jobs.get(id) else return
   job.roles.retain(role => role.name != name)
 }
 
 pub fn Book.set_needed(edit self, id: JobId, name: Str, day: Day, is_needed: Bool) {
+  claim keeps_holds_and_fees(old self, self)
+
   edit job = @jobs.get(id) else return
   edit role = job.roles[job.roles.find_where(it => it.name == name) else return]
   role.days_off.retain(other => other != day)
@@ -202,13 +256,33 @@ pub fn Book.move_job(edit self, id: JobId, days: [Day], today: Day) {
   dropped = @diary.spots_of(id).filter(spot => not days.has(spot.day))
   @fees.append(@fees_for(id, Set.of(dropped), today))
   move.apply_to(edit @diary)
-  prove every spot, line in @diary.lines {
+  @jobs[id] = Job { ..job, days: move.to, roles: job.roles.map(role => move.carry(role)) }
+  proof holds_still_fit(old self, move, @diary, @jobs)
+}
+
+// The book's claims about holds are true again once a moved job has its new days and its roles.
+proof fn holds_still_fit(before: Book, move: Move, diary: Diary, jobs: Map<JobId, Job>) {
+  require every spot: Spot { move.adds_only_its_own(before.diary, diary, spot) }
+  require every spot: Spot { move.keeps_to_old_roles(before.diary, diary, spot) }
+  require every other: JobId {
+    other == move.job or jobs.get(other) == before.jobs.get(other)
+  }
+
+  require before.jobs.get(move.job) is some(was)
+    and jobs.get(move.job) is some(now)
+    and now.days == move.to
+    and now.is_outside == was.is_outside
+    and every role in was.roles { now.roles.any(carried => carried.name == role.name) }
+
+  claim every spot, line in diary.lines {
     every hold in line.holds {
-      if hold.job == id { move.to.has(spot.day) } else { shoots_on(@jobs, hold.job, spot.day) }
+      before.people.has(spot.person) and shoots_on(jobs, hold.job, spot.day)
     }
   }
 
-  @jobs[id] = Job { ..job, days: move.to, roles: job.roles.map(role => move.carry(role)) }
+  claim every _, line in diary.lines {
+    every hold in line.holds { has_room_for(jobs, hold.job, hold.role) }
+  }
 }
 
 // What we'd owe for letting go of these spots today. Another company's fees aren't our business.

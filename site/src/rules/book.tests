@@ -1,5 +1,5 @@
 import ./fixtures {
-  acme, ana, confirm, harbor, hold, jobs_in_line, long_before, monday, small_book, tuesday,
+  acme, ana, ben, confirm, harbor, hold, jobs_in_line, long_before, monday, small_book, tuesday,
   wednesday,
 }
 
@@ -45,6 +45,31 @@ test "we owe nothing when another company cancels, or when we cancel early" {
   theirs.move_job(acme, [], monday)
   ours.move_job(harbor, [], long_before)
   expect theirs.fees.is_empty() and ours.fees.is_empty()
+}
+
+test "someone who's owed a fee can't be removed, and nor can the job that owes it" {
+  var book = with_ana_booked(harbor)
+  book.move_job(harbor, [], monday)
+  expect book.diary == Diary() and amounts(book) == [600_00, 600_00]
+  for person in [ana, ben] { book.remove_person(person) }
+  for job in [harbor, acme] { book.remove_job(job) }
+  expect book.people.keys() == [ana] and book.jobs.keys() == [harbor]
+}
+
+test "a backup can't have a stray fee, an unlisted role, an empty line or a repeated day" {
+  var book = with_ana_booked(harbor)
+  book.move_job(harbor, [tuesday], monday)
+  text = json.encode(book)
+  expect json.try_decode<Book>(text) == book
+  (part, edited) = each(
+    (`"spot":{"person":1`, `"spot":{"person":7`),
+    (`"fees":[{"job":1`, `"fees":[{"job":7`),
+    (`{"name":"Gaffer"`, `{"name":"Grip"`),
+    (`[{"job":1,"role":"Gaffer","booked_rate":60000}]`, "[]"),
+    (`"days":[20879]`, `"days":[20879,20879]`),
+  )
+
+  expect json.try_decode<Book>(text.replace(part, edited)) is none
 }
 
 test "a book reads back from JSON, unless it's been edited to break a rule" {

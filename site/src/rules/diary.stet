@@ -45,6 +45,8 @@ pub fn line_after(line: Line, job: JobId, step: Step) -> Line {
 }
 
 pub type Diary { pub readonly lines: Map<Spot, Line> = Map() }
+  // A line that's listed has someone in it, so it counts as a day on hold.
+  claim every _, line in @lines { not line.holds.is_empty() }
 
 pub Diary is Json
 

@@ -20,6 +20,8 @@ fn Move.days_replaced_by(self, new_day: Day) -> List<Day> {
 
 // A role's days off move with the shoot, as its people do.
 pub fn Move.carry(self, role: Role) -> Role {
+  claim result.name == role.name
+
   days_off = @to.filter(day => {
     role.days_off.has(day) or @days_replaced_by(day).any(it => role.days_off.has(it))
   })
@@ -101,6 +103,17 @@ pub spec fn Move.keeps_to_old_roles(self, before: Diary, after: Diary, spot: Spo
   role is none or any day in @from { before.role_of(@job, spot.person, day) == role }
 }
 
+// The only new hold here is the job's own, on one of its days and on someone whom it already held.
+pub spec fn Move.adds_only_its_own(self, before: Diary, after: Diary, spot: Spot) -> Bool {
+  every hold in after.at(spot).holds {
+    if hold.job == @job {
+      @to.has(spot.day) and @is_on_crew(before, spot.person)
+    } else {
+      before.at(spot).holds.has(hold)
+    }
+  }
+}
+
 pub fn Move.apply_to(self, edit diary: Diary) {
   proved require every spot: Spot {
     if diary.at(spot).has(@job) { @from.has(spot.day) }
@@ -130,13 +143,11 @@ pub fn Move.apply_to(self, edit diary: Diary) {
   // Whatever the days, no other job is pushed back and nobody is newly booked.
   claim every spot: Spot { is_harmless(before.at(spot), diary.at(spot), @job) }
 
-  // The only new holds are the job's own, on people whom it already held.
-  claim every spot: Spot {
-    every hold in diary.at(spot).holds { hold.job == @job or before.at(spot).holds.has(hold) }
-  }
+  claim every spot: Spot { @adds_only_its_own(before, diary, spot) }
 
+  // It's still booked on just those of its booked days that it keeps.
   claim every spot: Spot {
-    if diary.at(spot).has(@job) { @to.has(spot.day) and @is_on_crew(before, spot.person) }
+    diary.at(spot).is_booked_by(@job) == (before.at(spot).is_booked_by(@job) and @to.has(spot.day))
   }
 
   departures = diary.spots_of(@job).filter(spot => not @to.has(spot.day))
