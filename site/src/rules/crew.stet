@@ -12,6 +12,13 @@ pub fn coming_jobs(book: Book, today: Day) -> List<Job> {
 
 // Everyone whom the job holds in this role, or in any role if it's none.
 pub fn held_by(book: Book, job: JobId, role: Str?) -> List<Person> {
+  claim every person in result { book.people.get(person.id) == person }
+  claim every id, person in book.people {
+    result.has(person) == any day: Day {
+      book.diary.role_of(job, id, day) is some(held_as) and (role is none or role == held_as)
+    }
+  }
+
   spots = book.diary.spots_of(job)
     .filter(spot => role is none or book.diary.at(spot).hold_of(job)?.role == role)
   book.people.values().filter(person => spots.any(spot => spot.person == person.id))
@@ -42,8 +49,30 @@ pub fn days_booked_and_held(book: Book, person: PersonId, today: Day) -> (Int, I
   (booked, held)
 }
 
+// The job's hold on this person is first, for a role that's needed on a day that isn't over, and
+// nobody is booked for that role on that day yet.
+spec fn is_safe_to_book(book: Book, job: Job, person: PersonId, day: Day, today: Day) -> Bool {
+  day >= today and book.line(person, day).can_book(job.id) and any role in job.roles {
+    book.diary.role_of(job.id, person, day) == role.name
+      and not role.days_off.has(day)
+      and every other: PersonId { not is_booked_as(book, job.id, role.name, other, day) }
+  }
+}
+
+spec fn is_booked_as(book: Book, job: JobId, role: Str, person: PersonId, day: Day) -> Bool {
+  book.line(person, day).is_booked_by(job) and book.diary.role_of(job, person, day) == role
+}
+
+spec fn is_first_as(book: Book, job: JobId, role: Str, person: PersonId, day: Day) -> Bool {
+  book.line(person, day).holds.first() is some(hold) and hold.job == job and hold.role == role
+}
+
 // Those whom a shoot can book outright, each with their days.
 pub fn ready_to_book(book: Book, job: Job, today: Day) -> List<(Person, List<Day>)> {
+  claim every ready in result {
+    every day in ready.1 { is_safe_to_book(book, job, ready.0.id, day, today) }
+  }
+
   job.roles.filter_map(role => {
     days = role.needed_on(job.days_from(today))
     person = try clear_choice(book, job.id, role.name, days)
@@ -55,8 +84,25 @@ pub fn ready_to_book(book: Book, job: Job, today: Day) -> List<(Person, List<Day
 // The one person with whom the job is first, in this role, on all of these days. If there are two,
 // or someone else is booked for it, the choice is the coordinator's.
 fn clear_choice(book: Book, job: JobId, role: Str, days: [Day]) -> Person? {
+  claim if result is some(chosen) {
+    every day in days { is_first_as(book, job, role, chosen.id, day) }
+  }
+
+  claim if result is some(chosen) {
+    every other: PersonId {
+      every day in days {
+        other == chosen.id or not is_booked_as(book, job, role, other, day)
+      }
+    }
+  }
+
   var choice: Person? = none
-  for person in held_by(book, job, role) {
+  people = held_by(book, job, role)
+  for at, person in people {
+    invariant every other in people[..at] {
+      choice == other or every day in days { not is_booked_as(book, job, role, other.id, day) }
+    }
+
     firsts = days.filter_map(day => book.line(person.id, day).holds.first())
     ours = firsts.filter(hold => hold.job == job and hold.role == role)
     if ours.size == days.size {

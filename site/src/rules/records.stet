@@ -17,7 +17,13 @@ pub data Job {
 // A position that a shoot has to fill, on all of its days but `days_off`.
 pub data Role { key name: Text, days_off: List<Day> = [] }
 
-pub fn Role.needed_on(self, days: [Day]) -> List<Day> { days.filter(day => not @days_off.has(day)) }
+pub fn Role.needed_on(self, days: [Day]) -> List<Day> {
+  claim every day: Day {
+    result.has(day) == (days.has(day) and not @days_off.has(day))
+  }
+
+  days.filter(day => not @days_off.has(day))
+}
 
 pub type Days = List<Day> where is_in_order(it), "must be in order, with no day twice"
 
@@ -47,4 +53,8 @@ pub fn Job.name(self) -> Str {
 
 pub fn Job.role(self, name: Str) -> Role? { @roles.first_where(role => role.name == name) }
 
-pub fn Job.days_from(self, today: Day) -> List<Day> { @days.filter(day => day >= today) }
+pub fn Job.days_from(self, today: Day) -> List<Day> {
+  claim every day: Day { result.has(day) == (@days.has(day) and day >= today) }
+
+  @days.filter(day => day >= today)
+}

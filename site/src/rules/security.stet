@@ -15,6 +15,8 @@ pub fn standing_in(line: Line, job: JobId) -> Standing {
   spec is_ahead = line.holds.first()?.job == job
   claim (result is :unfilled) == not line.has(job)
   claim (result is :booked) == (is_ahead and line.holds[0].is_booked())
+  claim (result is :blocked) == (line.has(job) and not is_ahead and line.is_booked())
+  claim (result is :challenged) == (is_ahead and line.deadline is not none)
   claim result.is_secure() == (is_ahead and line.deadline is none)
 
   place = line.place_of(job) else return :unfilled
@@ -28,6 +30,9 @@ pub fn standing_in(line: Line, job: JobId) -> Standing {
 
 // A hold only counts toward the role that it's for.
 fn standing_as(book: Book, job: JobId, role: Str, spot: Spot) -> Standing {
+  spec is_in_role = book.diary.role_of(job, spot.person, spot.day) == role
+  claim result == if is_in_role { standing_in(book.diary.at(spot), job) } else { :unfilled }
+
   line = book.diary.lines.get(spot) else return :unfilled
   if line.hold_of(job)?.role == role { standing_in(line, job) } else { :unfilled }
 }
@@ -62,9 +67,24 @@ pub fn over_days(book: Book, job: JobId, role: Str, days: [Day]) -> Standing {
   days.map(day => on_day(book, job, role, day)).min_by(standing => Int(standing)) else :unfilled
 }
 
-// Days that have been shot don't count, unless they all have. It's none if that leaves no day on
-// which the role is needed.
+// Days that have been shot don't count, unless they all have, and nor do a role's days off.
+spec fn counts(day: Day, job: Job, role: Role, today: Day) -> Bool {
+  has_wrapped = every other in job.days { other < today }
+  (day >= today or has_wrapped) and not role.days_off.has(day)
+}
+
+// It's none if no day counts.
 pub fn of_role(book: Book, job: Job, role: Role, today: Day) -> Standing? {
+  claim every day in job.days {
+    if counts(day, job, role, today) {
+      result is some(worst) and Int(worst) <= Int(on_day(book, job.id, role.name, day))
+    }
+  }
+
+  claim result is none or any day in job.days {
+    counts(day, job, role, today) and result == on_day(book, job.id, role.name, day)
+  }
+
   coming = job.days_from(today)
   days: List<Day> = if coming.is_empty() { job.days } else { coming }
   needed = role.needed_on(days)
@@ -75,6 +95,24 @@ pub fn of_role(book: Book, job: Job, role: Role, today: Day) -> Standing? {
 pub data Security { standings: List<Standing> }
 
 pub fn security(book: Book, job: Job, today: Day) -> Security {
+  // A shoot only looks secure if, on each day that counts, every role has someone whom it has
+  // booked or could book unchallenged.
+  claim if result.verdict() is :held | :locked {
+    every role in job.roles {
+      every day in job.days {
+        if counts(day, job, role, today) {
+          any person: PersonId {
+            line = book.line(person, day)
+            line.holds.first() is some(hold)
+              and hold.job == job.id
+              and hold.role == role.name
+              and line.deadline is none
+          }
+        }
+      }
+    }
+  }
+
   Security { standings: job.roles.filter_map(role => of_role(book, job, role, today)) }
 }
 
@@ -83,6 +121,12 @@ pub fn Security.secure_count(self) -> Int { @standings.count(standing => standin
 pub type Verdict = no_roles | short | at_risk | held | locked
 
 pub fn Security.verdict(self) -> Verdict {
+  claim (result is :no_roles) == @standings.is_empty()
+  claim (result is :short) == any standing in @standings { standing is :unfilled | :blocked }
+  claim (result is :no_roles | :held | :locked)
+    == every standing in @standings { standing is :first | :booked }
+  claim (result is :no_roles | :locked) == every standing in @standings { standing is :booked }
+
   worst = @standings.min_by(standing => Int(standing)) else return :no_roles
   match worst {
     :unfilled | :blocked => :short
