@@ -178,7 +178,8 @@ pub fn Book.remove_role(edit self, id: JobId, name: Str) {
 pub fn Book.set_needed(edit self, id: JobId, name: Str, day: Day, is_needed: Bool) {
   claim keeps_holds_and_fees(old self, self)
 
-  edit job = @jobs.get(id) else return
+  if not shoots_on(@jobs, id, day) { return }
+  edit job = @jobs[id]
   edit role = job.roles[job.roles.find_where(it => it.name == name) else return]
   role.days_off.retain(other => other != day)
   if not is_needed { role.days_off.push(day) }

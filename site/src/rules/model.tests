@@ -1,98 +1,137 @@
-// Compares the book with a plain model, in which each hold is a numbered ticket and its rank comes
-// only from its number.
-import ./basics { Day, JobId, PersonId }
-import ./book { Book }
-import ./fees
-import ./fixtures { monday, small_book }
+// A plain model of the book, written from README.md, which calls none of the real rules. Each hold
+// is a ticket in one long list, and its rank comes only from how many are ahead of it. Days are
+// counted from the first Monday, and people and jobs from 1.
 
-type Id = Int where 1 <= it <= 2
-type Offset = Int where 0 <= it <= 3
-type Verb = hold | hold_and_book | book | release
-type Event = act(Verb, job: Id, person: Id, skipped: Offset?) | move(job: Id, days: List<Offset>)
+pub data Ticket { job: Int, person: Int, day: Int, role: Text, booked_rate: Int? = none }
+pub data Dispute { person: Int, day: Int, holder: Int, challenger: Int, due_in_hours: Int }
+pub data Debt { job: Int, person: Int, day: Int, canceled_on: Int, amount: Int }
+pub data Post { job: Int, role: Text, days_off: List<Int> = [] }
 
-type Ticket { job: Int, person: Int, day: Int, is_booked: Bool = false }
+pub const all_people: List<Int> = [1, 2, 3]
+pub const all_jobs: List<Int> = [1, 2, 3, 4]
+pub const all_days: List<Int> = [0, 1, 2, 3, 4]
 
-// Tickets are in the order in which they were taken. Job 1 is ours, and job 2 is outside.
-type Model { tickets: List<Ticket> = [], days: List<List<Int>>, owed: Int = 0 }
+pub fn is_ours(job: Int) -> Bool { job == 1 or job == 3 }
 
-const offsets: List<Int> = [0, 1, 2, 3]
+pub data Model {
+  days: Map<Int, List<Int>>,
+  rates: Map<Int, Int>,
+  tickets: List<Ticket> = [],
+  disputes: List<Dispute> = [],
+  debts: List<Debt> = [],
+  posts: List<Post> = [],
+  today: Int = 0,
+  full_within: Int = 1,
+  part_within: Int = 7,
+  part_percent: Int = 50,
+}
 
-fn Model.line(self, person: Int, day: Int) -> List<Ticket> {
+pub fn Model.line(self, person: Int, day: Int) -> List<Ticket> {
   @tickets.filter(it => it.person == person and it.day == day)
+}
+
+pub fn Model.dispute(self, person: Int, day: Int) -> Dispute? {
+  @disputes.first_where(it => it.person == person and it.day == day)
 }
 
 fn Model.find(self, job: Int, person: Int, day: Int) -> Size? {
   @tickets.find_where(it => (it.job, it.person, it.day) == (job, person, day))
 }
 
-fn Model.act(edit self, verb: Verb, job: Int, person: Int, day: Int) {
-  if not @days[job - 1].has(day) { return }
-  if verb is :hold | :hold_and_book and @find(job, person, day) is none {
-    @tickets.push(Ticket { job, person, day })
+pub fn Model.hold(edit self, job: Int, person: Int, day: Int, role: Str) {
+  if not @days[job].has(day) { return }
+  if is_ours(job) and not @posts.any(it => it.job == job and it.role == role) {
+    @posts.push(Post { job, role })
   }
 
+  if @find(job, person, day) is none { @tickets.push(Ticket { job, person, day, role }) }
+}
+
+pub fn Model.book(edit self, job: Int, person: Int, day: Int) {
   at = @find(job, person, day) else return
-  if verb is :book | :hold_and_book and @line(person, day)[0].job == job {
-    @tickets[at].is_booked = true
+  if @line(person, day)[0].job == job and @tickets[at].booked_rate is none {
+    @tickets[at].booked_rate = @rates[person]
   }
 
-  if verb is :release and @tickets.remove(at).is_booked and job == 1 {
-    rate = if person == 1 { 600_00 } else { 450_00 }
-    @owed += if day <= 1 { rate } else { rate / 2 }
+  @end_settled_disputes()
+}
+
+pub fn Model.release(edit self, job: Int, person: Int, day: Int) {
+  ticket = @tickets.remove(@find(job, person, day) else return)
+  amount = @fee(ticket)
+  if amount > 0 { @debts.push(Debt { job, person, day, canceled_on: @today, amount }) }
+  @end_settled_disputes()
+}
+
+pub fn Model.fee(self, ticket: Ticket) -> Int {
+  rate = ticket.booked_rate else return 0
+  if not is_ours(ticket.job) { return 0 }
+  if @today + @full_within >= ticket.day { return rate }
+  if @today + @part_within >= ticket.day { rate * @part_percent / 100 } else { 0 }
+}
+
+pub fn Model.challenge(edit self, job: Int, person: Int, day: Int, due_in_hours: Int) {
+  [first, second, ..] = @line(person, day) else return
+  if second.job == job and first.booked_rate is none and @dispute(person, day) is none {
+    @disputes.push(Dispute { person, day, holder: first.job, challenger: job, due_in_hours })
   }
 }
 
-fn Model.move(edit self, job: Int, to: [Int]) {
-  from = copy @days[job - 1]
+pub fn Model.withdraw(edit self, job: Int, person: Int, day: Int) {
+  @disputes.retain(it => (it.challenger, it.person, it.day) != (job, person, day))
+}
+
+pub fn Model.give_way(edit self, job: Int, person: Int, day: Int) {
+  at = @find(job, person, day) else return
+  gap = @tickets[at + 1..].find_where(it => it.person == person and it.day == day) else return
+  if @tickets[at].booked_rate is none { @tickets.swap(at, at + 1 + gap) }
+  @end_settled_disputes()
+}
+
+fn Model.end_settled_disputes(edit self) {
+  @disputes = @disputes.filter(it => {
+    [first, second, ..] = @line(it.person, it.day) else return false
+    first.job == it.holder and second.job == it.challenger and first.booked_rate is none
+  })
+}
+
+pub fn Model.move(edit self, job: Int, to: [Int]) {
+  from = copy @days[job]
   dropped = from.filter(day => not to.has(day))
-  for person in [1, 2] {
-    for i, day in to.filter(day => not from.has(day)) {
-      needs: List<Int> = if i < dropped.size { [dropped[i]] } else { from }
-      if needs.size > 0 and needs.all(it => @find(job, person, it) is not none) {
-        @tickets.push(Ticket { job, person, day })
+  for i, day in to.filter(day => not from.has(day)) {
+    needs: List<Int> = if i < dropped.size { [dropped[i]] } else { from }
+    for person in all_people {
+      found = needs.filter_map(it => @find(job, person, it))
+      if needs.size > 0 and found.size == needs.size {
+        @tickets.push(Ticket { job, person, day, role: @tickets[found[0]].role })
       }
     }
 
-    for day in dropped { @act(:release, job, person, day) }
+    for edit post in @posts {
+      if post.job == job and needs.any(it => post.days_off.has(it)) { post.days_off.push(day) }
+    }
   }
 
-  @days[job - 1] = to
+  for day in dropped {
+    for person in all_people { @release(job, person, day) }
+    for edit post in @posts {
+      if post.job == job { post.days_off.retain(it => it != day) }
+    }
+  }
+
+  @days[job] = to
 }
 
-fn play(event: Event, edit book: Book, edit model: Model) {
-  match event {
-    :act(verb, job, person, skipped) => {
-      chosen = offsets.filter(day => skipped is not some(it) or it != day)
-      (id, who, days) = (JobId(job), PersonId(person), as_days(chosen))
-      if verb is :hold | :hold_and_book { book.act(id, who, days, :hold("Gaffer"), monday) }
-      if verb is :book | :hold_and_book {
-        book.act(id, who, days, :book(book.people[who].rate), monday)
-      }
-
-      if verb is :release { book.act(id, who, days, :release, monday) }
-      for day in chosen { model.act(verb, job, person, day) }
-    }
-    :move(job, days) => {
-      picked = days.map(day => Int(day))
-      book.move_job(JobId(job), as_days(picked), monday)
-      model.move(job, offsets.filter(day => picked.has(day)))
-    }
+pub fn Model.set_needed(edit self, job: Int, role: Str, day: Int, is_needed: Bool) {
+  if not @days[job].has(day) { return }
+  for edit post in @posts {
+    if post.job != job or post.role != role { continue }
+    post.days_off.retain(it => it != day)
+    if not is_needed { post.days_off.push(day) }
   }
 }
 
-fn as_days(chosen: [Int]) -> List<Day> { chosen.map(offset => monday + offset) }
-
-test "every line and the total of the fees match the model" (events: List<Event>) {
-  var book = small_book(), model = Model { days: [[0, 1], offsets] }
-  for event in events {
-    play(event, edit book, edit model)
-    expect fees.total(book.fees) == model.owed
-    for person in [1, 2] {
-      for day in offsets {
-        holds = book.line(PersonId(person), monday + day).holds
-        expect holds.map(it => (Int(it.job), it.is_booked()))
-          == model.line(person, day).map(it => (it.job, it.is_booked))
-      }
-    }
-  }
+pub fn Model.remove_role(edit self, job: Int, role: Str) {
+  if @tickets.any(it => it.job == job and it.role == role) { return }
+  @posts.retain(it => it.job != job or it.role != role)
 }

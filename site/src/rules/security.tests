@@ -54,3 +54,12 @@ test "a role isn't short on a day when it's not needed, even after a move" {
   book.set_needed(harbor, "Gaffer", monday + 7, true)
   expect gaffer(book) == (:unfilled, :short)
 }
+
+test "a role can't be given a day off on a day that the shoot has left" {
+  var book = small_book()
+  hold(edit book, harbor, ana, [monday])
+  book.move_job(harbor, [], monday)
+  book.set_needed(harbor, "Gaffer", monday, false)
+  book.move_job(harbor, [monday], monday)
+  expect gaffer(book) == (:unfilled, :short)
+}
