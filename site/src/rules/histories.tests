@@ -9,16 +9,16 @@ import ./fixtures { monday, small_book }
 import ./model { Debt, Model, Post, Ticket, all_days, all_jobs, all_people }
 import ./records { Person }
 
-const start = time.parse("2027-03-01T00:00:00Z") else panic("a valid time")
+pub const start = time.parse("2027-03-01T00:00:00Z") else panic("a valid time")
 
-type JobNumber = Int where 1 <= it <= 4
-type PersonNumber = Int where 1 <= it <= 3
-type Offset = Int where 0 <= it <= 4
-type Today = Int where -9 <= it <= 5
-type Hours = Int where 1 <= it <= 3
-type Trade = gaffer | grip
+pub type JobNumber = Int where 1 <= it <= 4
+pub type PersonNumber = Int where 1 <= it <= 3
+pub type Offset = Int where 0 <= it <= 4
+pub type Today = Int where -9 <= it <= 5
+pub type Hours = Int where 1 <= it <= 3
+pub type Trade = gaffer | grip
 
-type Verb =
+pub type Verb =
   | hold(Trade)
   | hold_and_book(Trade)
   | book
@@ -27,7 +27,7 @@ type Verb =
   | withdraw
   | give_way
 
-type Event =
+pub type Event =
   | act(Verb, job: JobNumber, person: PersonNumber, skipped: List<Offset>)
   | move(job: JobNumber, days: List<Offset>)
   | set_needed(job: JobNumber, Trade, day: Offset, is_needed: Bool)
@@ -36,9 +36,9 @@ type Event =
   | set_terms(Terms)
   | set_date(Today)
 
-type Pair { book: Book, model: Model }
+pub data Pair { book: Book, model: Model }
 
-fn Pair.new() -> Pair {
+pub fn Pair.new() -> Pair {
   var book = small_book()
   _ = book.add_person("Cy", "Grip", 333_33)
   _ = book.add_job("Market", "Juno", as_days([0, 1, 2]))
@@ -53,13 +53,13 @@ fn Pair.new() -> Pair {
   Pair { book, model }
 }
 
-fn as_days(offsets: [Int]) -> List<Day> { offsets.map(offset => monday + offset) }
+pub fn as_days(offsets: [Int]) -> List<Day> { offsets.map(offset => monday + offset) }
 
-fn as_offsets(days: [Day]) -> List<Int> { days.map(day => day - monday) }
+pub fn as_offsets(days: [Day]) -> List<Int> { days.map(day => day - monday) }
 
-fn Pair.today(self) -> Day { monday + @model.today }
+pub fn Pair.today(self) -> Day { monday + @model.today }
 
-fn Pair.play(edit self, event: Event) {
+pub fn Pair.play(edit self, event: Event) {
   match event {
     :act(verb, job, person, skipped) =>
       @act(verb, job, person, all_days.filter(day => not skipped.any(it => it == day)))
@@ -166,7 +166,7 @@ test "every line, challenge, role and fee matches the model" (events: List<Event
 
 // Generated lists are short, and seldom build up a line. These histories are long, and favor holds,
 // most of all on the first person.
-fn busy_history(seed: Int) -> List<Event> {
+pub fn busy_history(seed: Int) -> List<Event> {
   var rng = random.new(seed), events = List<Event>()
   for _ in 0..100 { events.push(draw_event(edit rng)) }
   events

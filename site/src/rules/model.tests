@@ -59,7 +59,10 @@ pub fn Model.book(edit self, job: Int, person: Int, day: Int) {
 pub fn Model.release(edit self, job: Int, person: Int, day: Int) {
   ticket = @tickets.remove(@find(job, person, day) else return)
   amount = @fee(ticket)
-  if amount > 0 { @debts.push(Debt { job, person, day, canceled_on: @today, amount }) }
+  if amount > 0 {
+    @debts.push(Debt { job, person, day, canceled_on: @today, amount })
+  }
+
   @end_settled_disputes()
 }
 
@@ -134,4 +137,47 @@ pub fn Model.set_needed(edit self, job: Int, role: Str, day: Int, is_needed: Boo
 pub fn Model.remove_role(edit self, job: Int, role: Str) {
   if @tickets.any(it => it.job == job and it.role == role) { return }
   @posts.retain(it => it.job != job or it.role != role)
+}
+
+pub fn Model.rank(self, ticket: Ticket) -> Int {
+  1 + (@line(ticket.person, ticket.day).find(ticket) else panic("it's one of the tickets"))
+}
+
+pub fn Model.tickets_for(self, post: Post, day: Int) -> List<Ticket> {
+  @tickets.filter(it => (it.job, it.role, it.day) == (post.job, post.role, day))
+}
+
+// From worst to best.
+const standings: List<Text> = ["unfilled", "blocked", "waiting", "challenged", "first", "booked"]
+
+pub fn Model.standing(self, ticket: Ticket) -> Text {
+  if ticket.booked_rate is not none { return "booked" }
+  if @line(ticket.person, ticket.day).any(it => it.booked_rate is not none) { return "blocked" }
+  if @rank(ticket) > 1 { return "waiting" }
+  if @dispute(ticket.person, ticket.day) is none { "first" } else { "challenged" }
+}
+
+// The best standing that the role has, or betters, on every day that counts.
+pub fn Model.rating(self, post: Post) -> Text? {
+  has_wrapped = @days[post.job].all(day => day < @today)
+  days =
+    @days[post.job].filter(day => (has_wrapped or day >= @today) and not post.days_off.has(day))
+  if days.is_empty() { return none }
+  for level in reverse 1..standings.size {
+    if days.all(day => @tickets_for(post, day).any(it => standings[level..].has(@standing(it)))) {
+      return standings[level]
+    }
+  }
+
+  "unfilled"
+}
+
+// The tickets that "Book first holds" would book for this role.
+pub fn Model.bookable(self, post: Post) -> List<Ticket> {
+  days = @days[post.job].filter(day => day >= @today and not post.days_off.has(day))
+  firsts = days.flat_map(day => @tickets_for(post, day)).filter(it => @rank(it) == 1)
+  [only] =
+    all_people.filter(person => firsts.count(it => it.person == person) == days.size) else return []
+  if firsts.any(it => it.person != only and it.booked_rate is not none) { return [] }
+  firsts.filter(it => it.person == only and it.booked_rate is none)
 }
