@@ -13,6 +13,10 @@ import ./views/shoots
 // The whole book is never replaced without a yes.
 claim before store.replace_all(_) { dialog.confirm returned true }
 
+// Nothing is saved without first reading what another tab may have saved.
+claim before store.save(_) { store.catch_up called }
+claim never uses Storage.set except [store.save]
+
 view NotFound(error: CallError) at else in Layout {
   <title>"Not found · Crew Holds Book"</title>
   <div class="empty">

@@ -38,15 +38,20 @@ pub fn fresh_sample() -> Saved {
 
 pub fn saved_text() -> Text { Storage.get(:local, storage_key) else "" }
 
+// A tab that's frozen in the background isn't told when another saves.
+fn catch_up() { @slot.read_again() }
+
+fn save(next: Saved) { @slot.set(next) }
+
 pub fn replace_all(next: Saved) {
-  @slot.read_again()
+  catch_up()
   @history.record(@slot.value)
-  @slot.set(next)
+  save(next)
 }
 
 // Every change goes through here, so that it's logged, announced and can be undone.
 pub fn change(summary: Str, make_change: fn(edit Book)) {
-  @slot.read_again()
+  catch_up()
   before = copy @slot.value
   var after = copy before
   make_change(edit after.book)
@@ -58,7 +63,7 @@ pub fn change(summary: Str, make_change: fn(edit Book)) {
   after.log.truncate(max_log_entries)
   toasts.show("{summary}.{promotions(after.book, found)}")
   @history.record(before)
-  @slot.set(after)
+  save(after)
 }
 
 fn promotions(changed: Book, found: Effects) -> Text {
@@ -70,17 +75,17 @@ fn promotions(changed: Book, found: Effects) -> Text {
 }
 
 pub fn undo_change() {
-  @slot.read_again()
+  catch_up()
   var value = copy @slot.value
   if not @history.undo(edit value) { return }
-  @slot.set(value)
+  save(value)
   toasts.show("Undone.")
 }
 
 pub fn redo_change() {
-  @slot.read_again()
+  catch_up()
   var value = copy @slot.value
   if not @history.redo(edit value) { return }
-  @slot.set(value)
+  save(value)
   toasts.show("Redone.")
 }

@@ -1,0 +1,68 @@
+// What happens when the saved book isn't the one on the screen.
+import json
+import test_tabs { BrowserTab, css, open_tab }
+import ./store { Saved }
+
+with test_tabs
+
+fn saved_book(tab: BrowserTab) -> Saved {
+  text = tab.stored(:local, "book") else panic("the page has saved a change")
+  json.try_decode<Saved>(text) else panic("the page can read what it saved")
+}
+
+// Another tab saves, and this one isn't told, as when it's frozen in the background.
+fn change_unheard(tab: BrowserTab, make_change: fn(edit Saved)) -> Saved {
+  var theirs = saved_book(tab)
+  make_change(edit theirs)
+  tab.store(:local, "book", json.encode(theirs), is_heard: false)
+  theirs
+}
+
+fn add_io_unheard(tab: BrowserTab) -> Saved {
+  change_unheard(tab, it => _ = it.book.add_person("Io Park", "Editor", 500_00))
+}
+
+// The board, once Harbor Lights has answered the challenge for Kofi.
+fn open_with_a_change() -> BrowserTab {
+  tab = open_tab("/")
+  tab.click("Harbor Lights books")
+  tab
+}
+
+test "undo doesn't erase a change that this tab missed" {
+  tab = open_with_a_change()
+  theirs = add_io_unheard(tab)
+  tab.click("Undo")
+  expect saved_book(tab) == theirs and tab.is_disabled("Undo")
+}
+
+test "redo doesn't erase a change that this tab missed" {
+  tab = open_with_a_change()
+  tab.click("Undo")
+  theirs = add_io_unheard(tab)
+  tab.click("Redo")
+  expect saved_book(tab) == theirs and tab.is_disabled("Redo")
+  expect tab.texts(css(".who b")).has("Io Park")
+}
+
+test "a change builds on one that this tab missed, and undoing it goes back to that" {
+  tab = open_with_a_change()
+  theirs = add_io_unheard(tab)
+  tab.click("Parallax: 1st hold on Ana Okafor, Mar 10–12")
+  tab.click("Give way")
+  tab.click("Close")
+  after = saved_book(tab)
+  expect after.book.people == theirs.book.people and after.book.diary != theirs.book.diary
+  tab.click("Undo")
+  expect saved_book(tab) == theirs and tab.is_disabled("Undo")
+}
+
+test "undoing a fresh start brings back a change that this tab missed" {
+  tab = open_with_a_change()
+  theirs = add_io_unheard(tab)
+  tab.click("Start your own book")
+  tab.click("Replace")
+  expect saved_book(tab).book.people.size == 0
+  tab.click("Undo")
+  expect saved_book(tab) == theirs
+}
