@@ -1,6 +1,7 @@
 // The book that's open, which is kept in this browser, with its log and its undo history.
 import json { Json }
 import storage
+import tab
 import extra/undo
 import widgets/toasts
 import ./clock
@@ -40,6 +41,13 @@ pub fn saved_text() -> Text { Storage.get(:local, storage_key) else "" }
 
 // A tab that's frozen in the background isn't told when another saves.
 fn catch_up() { @slot.read_again() }
+
+// Otherwise it would quote fees, and preview moves, from a book that's out of date.
+task catch_up_when_shown {
+  run while tab.visible
+
+  catch_up()
+}
 
 fn save(next: Saved) { @slot.set(next) }
 

@@ -1,6 +1,8 @@
 // What happens when the saved book isn't the one on the screen.
 import json
 import test_tabs { BrowserTab, css, open_tab }
+import ./rules/basics { JobId, PersonId }
+import ./rules/fixtures { monday }
 import ./store { Saved }
 
 with test_tabs
@@ -65,4 +67,27 @@ test "undoing a fresh start brings back a change that this tab missed" {
   expect saved_book(tab).book.people.size == 0
   tab.click("Undo")
   expect saved_book(tab) == theirs
+}
+
+test "a tab that missed a booking while it was hidden asks before canceling it" {
+  tab = open_with_a_change()
+  tab.click("Harbor Lights: 1st hold on Rosa Delgado, Mar 3–5")
+  tab.hide()
+  (harbor, rosa) = (JobId(1), PersonId(7))
+  theirs = change_unheard(tab, it => it.book.act(harbor, rosa, [monday + 2], :book(550_00), monday))
+  tab.show()
+  tab.click("Release")
+  expect tab.is_visible("It's for Mar 3. Cancellation fees come to $275.00.")
+  expect saved_book(tab) == theirs
+}
+
+test "coming back to a tab keeps its undo history, and the changes that it couldn't save" {
+  tab = open_tab("/")
+  tab.set_storage_full(each(false, true))
+  tab.click("Harbor Lights books")
+  tab.hide()
+  tab.show()
+  expect tab.count(css(".challenge")) == 1
+  tab.click("Undo")
+  expect tab.count(css(".challenge")) == 2
 }
