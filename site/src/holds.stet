@@ -1,13 +1,14 @@
 // What a coordinator can do with a job's hold on someone.
 import locale
 import widgets/dialog
+import widgets/toasts
 import ./clock
 import ./rules/basics { Day, JobId, PersonId }
 import ./rules/crew
 import ./rules/diary { Spot, Step, spots_for }
 import ./rules/fees
 import ./rules/line { Line }
-import ./rules/records { Job }
+import ./rules/records { Job, Person }
 import ./rules/security { standing_in }
 import ./store
 import ./words
@@ -44,19 +45,35 @@ pub fn book(held: HeldDays) {
 pub action book_crew(job: Job) {
   skip if running
 
-  ready = crew.ready_to_book(store.book, job, clock.today)
-  who = locale.list(ready.map(((person, _)) => person.name))
-  pay = ready.sum(((person, days)) => person.rate * days.size)
-  detail = "This books {who}, for {words.money(store.book, pay)}."
-  if not await dialog.confirm("Confirm {job.title}?", detail: detail, accept: "Book them") {
+  var ready = ready_now(job.id)
+  while not ready.is_empty() {
+    if not await agrees_to_book(job.title, ready) { return }
+
+    // Midnight or another tab may have changed the choice while the question was open.
+    agreed = replace(edit ready, ready_now(job.id))
+    if ready != agreed { continue }
+    store.change("{job.title} booked its first holds", it => {
+      for (person, days) in agreed {
+        it.act(job.id, person.id, days, :book(person.rate), clock.today)
+      }
+    })
+
     return
   }
 
-  store.change("{job.title} booked its first holds", it => {
-    for (person, days) in ready {
-      it.act(job.id, person.id, days, :book(person.rate), clock.today)
-    }
-  })
+  toasts.show("{job.title} has no first holds left to book.")
+}
+
+fn ready_now(id: JobId) -> List<(Person, List<Day>)> {
+  job = store.book.jobs.get(id) else return []
+  crew.ready_to_book(store.book, job, clock.today)
+}
+
+fn agrees_to_book(title: Str, ready: [(Person, List<Day>)]) -> Bool {
+  who = locale.list(ready.map(((person, _)) => person.name))
+  pay = ready.sum(((person, days)) => person.rate * days.size)
+  detail = "This books {who}, for {words.money(store.book, pay)}."
+  await dialog.confirm("Confirm {title}?", detail: detail, accept: "Book them")
 }
 
 pub fn challenge(held: HeldDays, deadline: Moment) {

@@ -1,4 +1,5 @@
-import test_tabs { css, open_tab }
+import test_tabs { css, open_tab, wait }
+import ./reading { open_an_hour_before_midnight }
 
 with test_tabs
 
@@ -83,4 +84,29 @@ test "confirming a shoot books its clear first holds, which answers a challenge"
   expect tab.count(css(".challenge")) == 1 and tab.is_disabled("Book first holds")
   tab.visit("/shoots/2")
   expect tab.count(css(".challenge")) == 0
+}
+
+test "confirming a shoot that's under way leaves out a day that ends while it's being asked" {
+  earlier = open_an_hour_before_midnight()
+  earlier.click("Redwing books")
+  earlier.close()
+  wait(2 * 24h)
+
+  // It's the first of Harbor's three days. Kofi costs $700 a day, Rosa $550, and Noor's day $1,100.
+  tab = open_an_hour_before_midnight()
+  tab.visit("/shoots/1")
+  tab.click("Book first holds")
+  expect tab.is_visible("This books Kofi Mensah, Rosa Delgado, and Noor Haddad, for $4,850.00.")
+  wait(61m)
+  tab.click("Book them")
+  expect tab.is_visible("This books Kofi Mensah, Rosa Delgado, and Noor Haddad, for $3,600.00.")
+  tab.click("Book them")
+  expect tab.texts(css(".figure"))[0] == "$10,500.00"
+}
+
+test "saying no to confirming a shoot books nobody" {
+  tab = open_tab("/shoots/1")
+  tab.click("Book first holds")
+  tab.click("Cancel")
+  expect tab.texts(css(".figure"))[0] == "$6,900.00" and tab.is_disabled("Undo")
 }

@@ -91,3 +91,26 @@ test "coming back to a tab keeps its undo history, and the changes that it could
   tab.click("Undo")
   expect tab.count(css(".challenge")) == 2
 }
+
+test "booking first holds asks again if another tab has filled one of the roles" {
+  (first, second) = (open_tab("/shoots/1"), open_tab("/shoots/1"))
+  first.click("Book first holds")
+  second.click("Hold someone as Sound mixer")
+  second.type("Person", "Tess Lindqvist · Gaffer · free")
+  second.click("Place hold")
+  second.click("Hold on Tess Lindqvist")
+  second.click("Book")
+  first.click("Book them")
+  expect first.is_visible("This books Rosa Delgado and Noor Haddad, for $2,750.00.")
+  first.click("Book them")
+  expect first.texts(css(".figure"))[0] == "$11,510.00"
+}
+
+test "booking first holds says so if another tab has called the shoot off" {
+  (first, second) = (open_tab("/shoots/1"), open_tab("/shoots/1"))
+  first.click("Book first holds")
+  second.click("Call off")
+  second.click("Call off and release everyone")
+  first.click("Book them")
+  expect first.has_text(css(".toast"), "Harbor Lights has no first holds left to book.")
+}
