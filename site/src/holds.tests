@@ -1,5 +1,5 @@
 import test_tabs { css, open_tab, wait }
-import ./reading { holds_on, open_an_hour_before_midnight }
+import ./reading { holds_on, open_an_hour_before_midnight, open_days_later }
 
 with test_tabs
 
@@ -78,4 +78,23 @@ test "two tabs can't book one person for two jobs, or undo each other's work" {
     "Field Notes: booking, Mar 11–13",
     "Parallax: 2nd hold, Mar 11–12",
   ]
+}
+
+test "a day that's over can be canceled once it's ticked, at the whole rate" {
+  tab = open_days_later(3, "/shoots/1")
+  tab.click("Hold on Ana Okafor")
+  for day in ["Wed, Mar 3", "Thu, Mar 4", "Fri, Mar 5"] { tab.click(day) }
+  tab.click("Release")
+  expect tab.is_visible("It's for Mar 3. Cancellation fees come to $1,400.00.")
+  tab.click("Cancel booking")
+  tab.click("Close")
+  expect tab.texts(css(".figure"))[2] == "$1,400.00"
+}
+
+test "a day that's over can't be challenged for" {
+  tab = open_days_later(3, "/shoots/1")
+  tab.click("Hold on Marco Bellini")
+  tab.click("Wed, Mar 3")
+  tab.click("Withdraw the challenge")
+  expect tab.has_text(css(".choices label"), "must book or release Mar 4 by")
 }

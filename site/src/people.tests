@@ -39,3 +39,12 @@ test "someone with holds can't be removed, and a raise leaves their bookings alo
   tab.visit("/shoots/1")
   expect tab.texts(css(".figure"))[0] == "$6,900.00"
 }
+
+test "nobody can be renamed to someone else" {
+  tab = open_tab("/crew")
+  tab.click("Edit Jonas Weir")
+  tab.type("Full name", "ANA OKAFOR")
+  tab.click("Save")
+  expect tab.is_visible("Someone of that name is in the book already.")
+  expect tab.is_disabled("Undo")
+}

@@ -1,5 +1,5 @@
 import test_tabs { css, open_tab }
-import ./reading { holds_on }
+import ./reading { holds_on, open_days_later }
 
 with test_tabs
 
@@ -67,4 +67,14 @@ test "a hold starts with only the days on which its role is needed" {
   tab.type("Person", "Tess Lindqvist · Gaffer · free")
   expect tab.value("Role") == "Drone pilot"
   expect not tab.is_checked("Thu, Mar 4") and tab.is_checked("Fri, Mar 5")
+}
+
+test "on a shoot's last day, a new hold is for that day alone" {
+  tab = open_days_later(4, "/")
+  tab.click("Add hold")
+  tab.type("For", "Harbor Lights, Mar 3–5")
+  tab.type("Person", "Tess Lindqvist · Gaffer · free")
+  tab.click("Place hold")
+  tab.click("Previous week")
+  expect holds_on(tab, "Tess Lindqvist")[0] == "Harbor Lights: 1st hold, Mar 5"
 }

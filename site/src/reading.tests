@@ -1,5 +1,5 @@
 // Ways for the page tests to read the screen. Their clock starts at 9:00 on Monday, March 1, 2027.
-import test_tabs { BrowserTab, css, open_blank_tab }
+import test_tabs { BrowserTab, css, open_blank_tab, open_tab, wait }
 
 // It's 11 at night there, while the date in UTC has 15 hours to go.
 pub fn open_an_hour_before_midnight() -> BrowserTab {
@@ -7,6 +7,15 @@ pub fn open_an_hour_before_midnight() -> BrowserTab {
   tab.set_time_zone("Pacific/Kiritimati")
   tab.visit("/")
   tab
+}
+
+// The sample is saved on March 1, and opened again at this address some days later.
+pub fn open_days_later(days: Int, address: Str) -> BrowserTab {
+  first = open_tab("/")
+  first.click("Harbor Lights books")
+  first.close()
+  wait(days * 24h)
+  open_tab(address)
 }
 
 // What each bar in a person's row on the board says, without the person's name.

@@ -69,3 +69,16 @@ test "when storage is full, the page says so and keeps the changes for a backup"
   tab.click("Download them now")
   expect not tab.downloads()[0].text().contains("deadline")
 }
+
+test "the book is only replaced after a yes" {
+  tab = open_tab("/")
+  tab.click("Start your own book")
+  tab.click("Cancel")
+  expect tab.count(css(".who b")) == 8
+  tab.click("Start your own book")
+  tab.click("Replace")
+  for (answer, people) in [("Cancel", 0), ("Replace", 8)] {
+    for target in ["More", "Load the sample", answer] { tab.click(target) }
+    expect tab.count(css(".who b")) == people
+  }
+}

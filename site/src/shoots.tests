@@ -110,3 +110,22 @@ test "saying no to confirming a shoot books nobody" {
   tab.click("Cancel")
   expect tab.texts(css(".figure"))[0] == "$6,900.00" and tab.is_disabled("Undo")
 }
+
+test "a role that's given a day off is no longer rated on it" {
+  tab = open_tab("/shoots/1")
+  for day in ["Mar 3", "Mar 4"] {
+    if not tab.is_visible("Needed on {day}") { tab.click("Options for Gaffer") }
+    expect tab.texts(css("[aria-label=Gaffer] .standing")) == ["Waiting"]
+    tab.click("Needed on {day}")
+  }
+
+  expect tab.texts(css("[aria-label=Gaffer] .standing")) == ["First hold"]
+}
+
+test "a shoot's client can be changed" {
+  tab = open_tab("/shoots/1")
+  tab.click("Edit")
+  tab.type("Client", "Gull Line")
+  tab.click("Save")
+  expect tab.texts(css("hgroup > *")) == ["Harbor Lights", "Gull Line · Mar 3–5"]
+}

@@ -1,9 +1,9 @@
 // What happens when the saved book isn't the one on the screen.
 import json
-import test_tabs { BrowserTab, css, open_tab }
+import test_tabs { BrowserTab, css, open_tab, wait }
 import ./rules/basics { JobId, PersonId }
 import ./rules/fixtures { monday }
-import ./store { Saved }
+import ./store { Entry, Saved }
 
 with test_tabs
 
@@ -113,4 +113,29 @@ test "booking first holds says so if another tab has called the shoot off" {
   second.click("Call off and release everyone")
   first.click("Book them")
   expect first.has_text(css(".toast"), "Harbor Lights has no first holds left to book.")
+}
+
+test "a step that the other tab has made impossible isn't logged as done" {
+  tab = open_with_a_change()
+  (redwing, marco) = (JobId(4), PersonId(4))
+  theirs = change_unheard(
+    tab,
+    it => it.book.act(redwing, marco, [monday + 2, monday + 3], :release, monday),
+  )
+  wait(1s)
+  tab.click("Redwing books")
+  expect saved_book(tab) == theirs and tab.count(css(".challenge")) == 0
+}
+
+test "a full log drops its oldest entry" {
+  tab = open_with_a_change()
+  _ = change_unheard(tab, it => {
+    entry = copy it.log[0]
+    it.log = List.filled_by(500, i => Entry { ..entry, summary: "Entry {i}" })
+  })
+
+  wait(1s)
+  tab.click("Redwing books")
+  log = saved_book(tab).log.map(entry => entry.summary)
+  expect log.size == 500 and log[0] == "Redwing booked Marco Bellini" and log[499] == "Entry 498"
 }
