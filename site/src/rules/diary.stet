@@ -78,6 +78,15 @@ pub fn Diary.apply(edit self, spots: Set<Spot>, job: JobId, step: Step) {
     }
   }
 
+  // No hold changes its role, and the only new ones are those that the job asked for.
+  claim every spot: Spot {
+    every hold in @at(spot).holds {
+      is_asked_for = hold.job == job and step == :hold(hold.role) and spots.has(spot)
+      is_asked_for
+        or any was in old @at(spot).holds { was.job == hold.job and was.role == hold.role }
+    }
+  }
+
   for spot in spots { @put(spot, line_after(@at(spot), job, step)) }
 }
 

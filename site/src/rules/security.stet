@@ -95,6 +95,8 @@ pub fn of_role(book: Book, job: Job, role: Role, today: Day) -> Standing? {
 pub data Security { standings: List<Standing> }
 
 pub fn security(book: Book, job: Job, today: Day) -> Security {
+  claim result.standings == job.roles.filter_map(role => of_role(book, job, role, today))
+
   // A shoot only looks secure if, on each day that counts, every role has someone whom it has
   // booked or could book unchallenged.
   claim if result.verdict() is :held | :locked {
