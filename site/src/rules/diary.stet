@@ -16,6 +16,25 @@ pub type Step =
   | give_way
 
 pub fn line_after(line: Line, job: JobId, step: Step) -> Line {
+  // Each step that's allowed does what it's named for.
+  claim match step {
+    :hold(role) => line.has(job) or result.holds == line.holds + [Hold { job, role }]
+    :book(rate) => not line.can_book(job) or result.hold_of(job)?.booked_rate == rate
+    :release => not result.has(job) and is_harmless(line, result, job)
+    :challenge(deadline) => not line.can_challenge(job) or result.deadline == deadline
+    :withdraw => not result.is_challenged_by(job)
+    :give_way => if line.can_give_way(job) and line.place_of(job) is some(place) {
+      result.holds.get(place + 1) == line.holds[place]
+    }
+  }
+
+  // No hold passes another unless that one gives way.
+  claim step is :give_way
+    or result.holds.filter(hold => hold.job != job) == line.holds.filter(hold => hold.job != job)
+  claim if step is not :give_way | :release and line.has(job) {
+    result.place_of(job) == line.place_of(job)
+  }
+
   // Whatever one job does, the others keep their holds and their bookings, and gain none.
   claim every hold in line.holds { hold.job == job or result.holds.has(hold) }
   claim every hold in result.holds { hold.job == job or line.holds.has(hold) }
