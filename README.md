@@ -21,25 +21,45 @@ A first visit opens a sample. "Start your own book" clears it.
 
 ## The rules
 
-These are proved, for the code in site/src/rules.
+These are proved, for the code in site/src/rules, as far as the functions that the page calls, such as `Book.act` and `Book.move_job`.
 
 - **Nobody is booked for two jobs on one day.** Only the first hold can be booked.
 - **Holds keep an unbroken order.** A new hold joins the back, and no job is in a line twice. A release moves each hold behind it up one place, and giving way swaps a hold with the next.
-- **A moved shoot joins the back of the line only on its new days.** On a day that it keeps, the lines don't change, and on a day that it drops, it leaves them. Everyone who was on all its old days follows it. A move pushes no other job back, and books nobody.
-- Only the second hold can challenge, and only while the first isn't booked. Challenging again doesn't change a deadline.
-- Every hold is on someone in the book, on a day that its job shoots.
-- One day's fee follows the terms, is never more than the day rate, and never rises with more notice. A move charges nothing for a day that's kept or wasn't booked.
-- On one day, a role is rated by its best hold, and over several, by its worst day.
+- **A moved shoot joins the back of the line only on its new days.** On a day that it keeps, the lines don't change, and on a day that it drops, it leaves them. A move pushes no other job back, and books nobody.
+- Everyone who was on all of a moved shoot's days follows it. Someone who was on part of it follows to just the days that replace theirs, and nobody follows in a role that they didn't have with that job.
+- Only the second hold can challenge, and only while the first isn't booked. The deadline then stands, whatever any other job does, until one of the two leaves or gives way, the first books, or the second withdraws.
+- Every hold is on someone in the book, on a day that its job shoots, and if the shoot is ours, in a role that it lists.
+- One day's fee follows the terms, is never more than the day rate, and never rises with more notice.
+- When a release or a move cancels a booking of ours, that fee is charged exactly once. Nothing else is charged, and no later step, move or edit changes an earlier fee.
+- A person or a job can be removed only if it has no holds and no fees, and a role only if it has no holds. Editing people, jobs and roles changes no hold.
+- On one day, a role is rated by its best hold in that role, and overall by its worst day. Its days off don't count, and nor do days that are over, until all of them are. A shoot is "Ready to book" or "Fully booked" only if every role has a booking or an unchallenged first hold on each day that counts.
+- "Book first holds" offers only first holds, on days that aren't over, where the role is needed and nobody is booked for it yet.
 
-It's also proved, given Stet's experimental model of a page, that restoring a backup, loading the sample or starting over comes only after a yes.
+Two more are proved, given Stet's experimental model of a page.
 
-These are only tested.
+- Restoring a backup, loading the sample or starting over comes only after a yes.
+- Every save comes after a call of `catch_up`. That this picks up another tab's changes is only tested.
 
-- That each canceled booking is charged exactly once, and which new days go to someone who was on part of a shoot. Both are compared with a plain model, on generated histories.
-- Which holds and days count toward a role's rating, a shoot's verdict, and whom "Book first holds" chooses.
-- That a challenge ends when either side leaves or gives way, and the countdowns.
-- That a preview matches its move, that each button does what it says, and all that's drawn.
-- Saving, undo, two tabs at once, and refusing a backup that breaks a rule.
+The proofs stop at the views and handlers, so they don't say that the page passes the right job, days, rate or date, or draws the answer. Undo, restoring and starting over put back a whole book, with whatever fees it had. A few one-line lookups (`Diary.at`, `Book.line`, `shoots_on` and `has_room_for`) are shared by the claims and the code, so only the tests would catch a slip in one.
+
+These are only tested, against a plain model on generated histories. The model has four jobs and three people, and covers every step, moves, roles, raises, new terms and days that are over.
+
+- That "Book first holds" offers everyone whom it should, and never two people for one role.
+- Adding and removing roles, setting their days off, and how those follow a move.
+- The list of challenges, the board's bars, each sum of money and count of days, and that a preview matches its move.
+- That every book reads back from what's saved.
+
+These are only tested, by examples.
+
+- That each button does what it says, the countdowns, the log, and all that's drawn.
+- That canceling a booking and "Book first holds" ask again if the fee or the choice changed while the question was open.
+- Saving, undo, two tabs at once, and a tab that missed another's change.
+
+These are checked at run time.
+
+- A saved book or a backup is refused as it's read if it double-books someone, has a job in a line twice, or has a hold or a fee that doesn't fit its people, jobs, days and roles.
+- A job's days are in order, with none twice.
+- Two people can't have the same name. Only the form checks that, so a backup that was edited by hand could.
 
 ## Where the brief was silent
 
@@ -47,16 +67,16 @@ These are only tested.
 - A role is *secure* if it's booked or has an unchallenged first hold, on every remaining day when it's needed. Several people in one role are alternatives, so two runners are two roles.
 - Holds go on waiting behind a booking, and move up if it's canceled.
 - To begin with, canceling a booked day costs the whole rate with at most 1 day's notice, and half with at most 7. It uses the rate at booking and the terms at cancellation. Holds are free to release, and other companies' fees aren't tracked.
-- In a move, dropped days pair off with new days in order, so someone who was held for one day still is. An extra day goes to those who were on every day. New days are always tentative.
+- In a move, dropped days pair off with new days in order, so someone who was held for one day still is. An extra day goes to those who were on every day, in their first day's role. New days are always tentative.
 - Calling a shoot off leaves the days that are over.
 - If holds were entered in the wrong order, "Give way" mends it.
-- Two people can't have the same name. A person, role or job with holds or fees can't be removed.
+- Two people can't have the same name. A person or job with holds or fees can't be removed, and nor can a role with holds.
 
 Browsers don't lock their storage, so if two tabs save within a few milliseconds of each other, one change can be lost. The rules hold either way.
 
 ## The code
 
-site/src/rules has no vars or views. Start with line.stet, and go on to diary.stet, move.stet and book.stet. site/src/store.stet saves each change, site/src/views draws the screens, and the page tests are in site/src.
+site/src/rules has no vars or views. Start with line.stet, and go on to diary.stet, move.stet and book.stet. site/src/store.stet saves each change, site/src/views draws the screens, and the page tests are in site/src. The plain model is rules/model.tests, which histories.tests and figures.tests compare with the book.
 
 It uses Stet's look, icons, avatar, dialog, toasts, menus, tooltips, shortcuts, combobox, uploads, extra/data_table and extra/undo. These parts were left:
 
