@@ -139,3 +139,15 @@ test "a full log drops its oldest entry" {
   log = saved_book(tab).log.map(entry => entry.summary)
   expect log.size == 500 and log[0] == "Redwing booked Marco Bellini" and log[499] == "Entry 498"
 }
+
+test "a tab that once couldn't save doesn't erase what another has saved since" {
+  (first, second) = (open_tab("/"), open_tab("/"))
+  first.set_storage_full(true)
+  first.click("Harbor Lights books")
+  first.set_storage_full(false)
+  second.click("Redwing books")
+  wait(1s)
+  first.click("Withdraw")
+  expect saved_book(first).log.map(entry => entry.summary) == ["Redwing booked Marco Bellini"]
+  expect first.is_visible("Download them now")
+}
