@@ -1,5 +1,7 @@
 // Ways for the page tests to read the screen. Their clock starts at 9:00 on Monday, March 1, 2027.
+import json
 import test_tabs { BrowserTab, css, open_blank_tab, open_tab, wait }
+import ./store { Saved }
 
 // It's 11 at night there, while the date in UTC has 15 hours to go.
 pub fn open_an_hour_before_midnight() -> BrowserTab {
@@ -27,4 +29,9 @@ pub fn holds_on(tab: BrowserTab, name: Str) -> List<Text> {
     label = tab.attribute(css("{bars}:nth-child({i + 2})"), "aria-label") else ""
     label.replace(" on {name}", "")
   })
+}
+
+pub fn saved_book(tab: BrowserTab) -> Saved {
+  text = tab.stored(:local, "book") else panic("the page has saved a change")
+  json.try_decode<Saved>(text) else panic("the page can read what it saved")
 }

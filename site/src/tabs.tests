@@ -1,16 +1,12 @@
 // What happens when the saved book isn't the one on the screen.
 import json
 import test_tabs { BrowserTab, css, open_tab, wait }
+import ./reading { saved_book }
 import ./rules/basics { JobId, PersonId }
 import ./rules/fixtures { monday }
 import ./store { Entry, Saved }
 
 with test_tabs
-
-fn saved_book(tab: BrowserTab) -> Saved {
-  text = tab.stored(:local, "book") else panic("the page has saved a change")
-  json.try_decode<Saved>(text) else panic("the page can read what it saved")
-}
 
 // Another tab saves, and this one isn't told, as when it's frozen in the background.
 fn change_unheard(tab: BrowserTab, make_change: fn(edit Saved)) -> Saved {
