@@ -34,11 +34,12 @@ fn saved_roles(tab: BrowserTab) -> List<Text> {
 
 fn shown_roles(tab: BrowserTab) -> List<Text> { tab.texts(css(".role-name b")) }
 
-test "what's been saved stays, unless the tab that made it takes it back" (seed: Int) {
+test "what's been saved stays, unless the tab that made it takes it back" {
+  set_time_limit(120s)
   tabs = [open_tab("/shoots/1"), open_tab("/shoots/1")]
   tabs[0].click("Harbor Lights books")
   tabs[0].reload()
-  var rng = random.new(seed), undone = List<Text>()
+  var rng = random.new(each(0..6)), undone = List<Text>()
   for turn in 0..16 {
     (side, move) = (rng.below(2), moves[rng.below(moves.size)])
     (tab, role) = (tabs[side], "Tab {side}, turn {turn}")

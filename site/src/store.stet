@@ -49,7 +49,9 @@ task catch_up_when_shown {
   catch_up()
 }
 
-fn save(next: Saved) { @slot.set(next) }
+// After a failed save, the slot stops following other tabs. `set` would then erase their work,
+// where `change` goes on failing.
+fn save(next: Saved) { @slot.change(it => it = copy next) }
 
 pub fn replace_all(next: Saved) {
   catch_up()

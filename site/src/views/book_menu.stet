@@ -75,7 +75,7 @@ pub view RestoreDialog() {
 pub view BookNotice() {
   if store.has_save_failed {
     <p class="notice danger" role="alert">
-      "This browser couldn't save your latest changes. "
+      "This browser couldn't save your latest changes. If another tab has saved since, this one can't until it's reloaded. "
       <button class="link" on.click={download(json.encode(store.saved))}>
         "Download them now"
       </button>
