@@ -82,3 +82,16 @@ test "the book is only replaced after a yes" {
     expect tab.count(css(".who b")) == people
   }
 }
+
+test "the browser asks before changes that aren't saved are left, but not between screens" {
+  tab = open_tab("/")
+  is_full = each(true, false)
+  tab.set_storage_full(is_full)
+  tab.click("Harbor Lights books")
+  tab.click("Log")
+  expect tab.texts(css("li b")) == ["Harbor Lights booked Kofi Mensah"]
+  tab.back()
+  expect tab.count(role(:timer)) == 1 and tab.browser_messages() == []
+  tab.reload()
+  expect tab.browser_messages() == if is_full { ["Leave site?"] } else { [] }
+}
