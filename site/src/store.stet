@@ -1,5 +1,6 @@
 // The book that's open, which is kept in this browser, with its log and its undo history.
 import json { Json }
+import router
 import storage
 import tab
 import extra/undo
@@ -32,6 +33,15 @@ pub live can_undo = @history.can_undo()
 pub live can_redo = @history.can_redo()
 pub live has_save_failed = @slot.has_failed
 pub live is_unreadable = @slot.is_unreadable
+
+live leaving = router.hold_before_leaving(@has_save_failed, "Leave without saving?")
+
+// Changes that aren't saved go with the page, but not with a move to another of its screens.
+task allow_other_screens {
+  run while @leaving.is_held
+
+  @leaving.go_on()
+}
 
 pub fn fresh_sample() -> Saved {
   Saved { book: sample.book(clock.today, clock.now), is_sample: true }
