@@ -95,3 +95,11 @@ test "the browser asks before changes that aren't saved are left, but not betwee
   tab.reload()
   expect tab.browser_messages() == if is_full { ["Leave site?"] } else { [] }
 }
+
+test "a click in the sample doesn't replace a saved book that can't be read" {
+  tab = open_tab("/")
+  tab.store(:local, "book", "damaged")
+  tab.reload()
+  tab.click("Harbor Lights books")
+  expect tab.stored(:local, "book") == "damaged" and tab.is_visible("Download what was saved")
+}
