@@ -59,6 +59,8 @@ task catch_up_when_shown {
   catch_up()
 }
 
+fn may_change() -> Bool { not @slot.is_unreadable }
+
 // After a failed save, the slot stops following other tabs. `set` would then erase their work,
 // where `change` goes on failing.
 fn save(next: Saved) { @slot.change(it => it = copy next) }
