@@ -13,8 +13,11 @@ import ./views/shoots
 // The whole book is never replaced without a yes.
 claim before store.replace_all(_) { dialog.confirm returned true }
 
-// Nor is one that can't be read, which any save would replace with the sample that stands in for it.
-claim before store.save(_) { store.may_change returned true or dialog.confirm returned true }
+// Nor is one that can't be read, which any save would replace with the sample that stands in for
+// it.
+claim before store.save(_) {
+  store.may_change returned true or dialog.confirm returned true
+}
 
 // Nothing is saved without first reading what another tab may have saved.
 claim before store.save(_) { store.catch_up called }

@@ -29,12 +29,12 @@ pub fn HeldDays.fee(self) -> Int {
   fees.total(store.book.fees_for(@job, spots_for(@person, @days), clock.today))
 }
 
-fn take_step(held: HeldDays, step: Step, verb: Str) {
+fn take_step(held: HeldDays, step: Step, verb: Str) -> ignorable Bool {
   summary = "{words.job(store.book, held.job)} {verb} {words.person(store.book, held.person)}"
   store.change(summary, it => it.act(held.job, held.person, held.days, step, clock.today))
 }
 
-pub fn place(held: HeldDays, role: Str) { take_step(held, :hold(role), "put a hold on") }
+pub fn place(held: HeldDays, role: Str) -> Bool { take_step(held, :hold(role), "put a hold on") }
 
 pub fn book(held: HeldDays) {
   rate = store.book.people.get(held.person)?.rate else return

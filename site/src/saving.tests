@@ -103,3 +103,19 @@ test "a click in the sample doesn't replace a saved book that can't be read" {
   tab.click("Harbor Lights books")
   expect tab.stored(:local, "book") == "damaged" and tab.is_visible("Download what was saved")
 }
+
+test "a saved book that can't be read gives way to a new one after a yes" {
+  tab = open_tab("/shoots")
+  tab.store(:local, "book", "damaged")
+  tab.click("New shoot")
+  tab.type("Title", "Pilot")
+  for target in ["Mar 2", "Save"] { tab.click(target) }
+  expect tab.value("Title") == "Pilot" and tab.address() == "/shoots"
+  for target in ["Cancel", "More", "Start an empty book"] { tab.click(target) }
+  expect tab.has_text(css("dialog"), "download it first")
+  for target in ["Replace", "New shoot", "Mar 2"] { tab.click(target) }
+  tab.type("Title", "Pilot")
+  tab.click("Save")
+  tab.reload()
+  expect tab.texts(css("h1")) == ["Pilot"] and tab.count(css(".notice")) == 0
+}

@@ -59,7 +59,16 @@ task catch_up_when_shown {
   catch_up()
 }
 
-fn may_change() -> Bool { not @slot.is_unreadable }
+// Whether the book on the screen may be changed. If it may not, this says why.
+fn may_change() -> Bool {
+  catch_up()
+  if @slot.is_unreadable {
+    toasts.show("Nothing was changed, since the saved book can't be read.", kind: :warning)
+    return false
+  }
+
+  true
+}
 
 // After a failed save, the slot stops following other tabs. `set` would then erase their work,
 // where `change` goes on failing.
@@ -71,13 +80,14 @@ pub fn replace_all(next: Saved) {
   save(next)
 }
 
-// Every change goes through here, so that it's logged, announced and can be undone.
-pub fn change(summary: Str, make_change: fn(edit Book)) {
-  catch_up()
+// Every change goes through here, so that it's logged, announced and can be undone. It returns
+// false if it's refused, so that a form can stay open with what was typed.
+pub fn change(summary: Str, make_change: fn(edit Book)) -> ignorable Bool {
+  if not may_change() { return false }
   before = copy @slot.value
   var after = copy before
   make_change(edit after.book)
-  if after.book == before.book { return }
+  if after.book == before.book { return true }
 
   clock.tick()
   found = effects.between(before.book, after.book)
@@ -86,6 +96,7 @@ pub fn change(summary: Str, make_change: fn(edit Book)) {
   toasts.show("{summary}.{promotions(after.book, found)}")
   @history.record(before)
   save(after)
+  true
 }
 
 fn promotions(changed: Book, found: Effects) -> Text {
@@ -97,7 +108,7 @@ fn promotions(changed: Book, found: Effects) -> Text {
 }
 
 pub fn undo_change() {
-  catch_up()
+  if not may_change() { return }
   var value = copy @slot.value
   if not @history.undo(edit value) { return }
   save(value)
@@ -105,7 +116,7 @@ pub fn undo_change() {
 }
 
 pub fn redo_change() {
-  catch_up()
+  if not may_change() { return }
   var value = copy @slot.value
   if not @history.redo(edit value) { return }
   save(value)

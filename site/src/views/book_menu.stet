@@ -37,8 +37,12 @@ fn start_empty() {
 action ask_to_replace(question: Text, next: Saved) {
   skip if running
 
-  detail =
-    "This replaces everything in the book that's open. You can undo it until you leave the page."
+  detail = if store.is_unreadable {
+    "This replaces the saved book that can't be read. Undo won't bring that back, so download it first."
+  } else {
+    "This replaces everything in the book that's open. You can undo it until you leave the page, or another tab saves."
+  }
+
   if await dialog.confirm(question, detail: detail, accept: "Replace", is_destructive: true) {
     dialogs.close()
     store.replace_all(next)
@@ -82,7 +86,7 @@ pub view BookNotice() {
     </p>
   } else if store.is_unreadable {
     <p class="notice danger" role="alert">
-      "The book saved in this browser can't be read, so this is the sample. "
+      "The book saved in this browser can't be read, so this is the sample, and it can't be changed. To go on, restore a backup or start an empty book from the ⋮ menu. "
       <button class="link" on.click={download(store.saved_text())}>
         "Download what was saved"
       </button>

@@ -93,8 +93,7 @@ view HoldDays(job: Job, person: Person?, first_role: Str?) {
       @problem = "Say which role the hold is for."
     } else if @days.is_empty() {
       @problem = "Tick at least one day that isn't held yet."
-    } else {
-      holds.place(HeldDays { ..held, days: @days }, @role)
+    } else if holds.place(HeldDays { ..held, days: @days }, @role) {
       dialogs.close()
     }
   }

@@ -3,7 +3,7 @@ import router
 import unicode
 import ../dialogs
 import ../names
-import ../rules/basics { Day }
+import ../rules/basics { Day, JobId }
 import ../rules/records { Job }
 import ../store
 import ./day_picker { DayPicker }
@@ -29,18 +29,18 @@ pub view JobForm(job: Job?, is_outside: Bool) {
     @was_sent = true
     if @problem is not none { return }
     (new_title, new_company) = (unicode.trim(@title), unicode.trim(@company))
-    if job is some(edited) {
+    var added: JobId? = none
+    is_done = if job is some(edited) {
       store.change("{@name} was edited", it => it.rename_job(edited.id, new_title, new_company))
     } else {
-      var id = 0
       store.change(
         "{@name} was added",
-        it => id = Int(it.add_job(new_title, new_company, @days, is_outside)),
+        it => added = it.add_job(new_title, new_company, @days, is_outside),
       )
-      router.push("/shoots/{id}")
     }
 
-    dialogs.close()
+    if added is some(id) { router.push("/shoots/{Int(id)}") }
+    if is_done { dialogs.close() }
   }
 
   <Modal title="{if job is none { "New" } else { "Edit" }} {if is_outside { "outside job" } else { "shoot" }}">
@@ -63,7 +63,7 @@ pub view JobForm(job: Job?, is_outside: Bool) {
 }
 
 fn remove(job: Job) {
-  store.change("{job.name()} was removed", it => it.remove_job(job.id))
+  if not store.change("{job.name()} was removed", it => it.remove_job(job.id)) { return }
   dialogs.close()
   router.push("/shoots")
 }

@@ -12,8 +12,7 @@ import ./move_preview { MovePreview }
 import ./outlook { Outlook }
 
 fn move(job: Job, days: [Day], summary: Str) {
-  store.change(summary, it => it.move_job(job.id, days, clock.today))
-  dialogs.close()
+  if store.change(summary, it => it.move_job(job.id, days, clock.today)) { dialogs.close() }
 }
 
 pub view MoveDialog(job: Job) {

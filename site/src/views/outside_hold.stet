@@ -32,13 +32,14 @@ pub view OutsideHold(person: Person?, first_day: Day?) {
     @was_sent = true
     who = person else return
     if @problem is not none { return }
-    store.change("{@name} {if @is_booked { "booked" } else { "put a hold on" }} {who.name}", it => {
+    summary = "{@name} {if @is_booked { "booked" } else { "put a hold on" }} {who.name}"
+    is_done = store.change(summary, it => {
       job = it.add_job("", @name, @days, is_outside: true)
       it.act(job, who.id, @days, :hold(""), clock.today)
       if @is_booked { it.act(job, who.id, @days, :book(who.rate), clock.today) }
     })
 
-    dialogs.close()
+    if is_done { dialogs.close() }
   }
 
   <form on.submit={save()}>

@@ -38,7 +38,7 @@ pub view PersonForm(person: Person?) {
     if @problem is not none { return }
     (new_name, new_contact) = (unicode.trim(@name), unicode.trim(@contact))
     new_role = names.as_known(@role, names.roles(store.book))
-    if person is some(saved) {
+    is_done = if person is some(saved) {
       edited = Person {
         id: saved.id,
         name: new_name,
@@ -55,7 +55,7 @@ pub view PersonForm(person: Person?) {
       )
     }
 
-    dialogs.close()
+    if is_done { dialogs.close() }
   }
 
   <Modal title={if person is none { "New person" } else { "Edit person" }}>
@@ -78,6 +78,7 @@ pub view PersonForm(person: Person?) {
 }
 
 fn remove(person: Person) {
-  store.change("{person.name} was removed", it => it.remove_person(person.id))
-  dialogs.close()
+  if store.change("{person.name} was removed", it => it.remove_person(person.id)) {
+    dialogs.close()
+  }
 }

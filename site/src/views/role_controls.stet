@@ -14,8 +14,8 @@ pub view NewRole(job: Job) {
   live is_taken = job.roles.any(role => names.are_same(role.name, @name))
 
   fn add() {
-    store.change("{job.title} needs a new role: {@name}", it => it.add_role(job.id, @name))
-    @typed = ""
+    summary = "{job.title} needs a new role: {@name}"
+    if store.change(summary, it => it.add_role(job.id, @name)) { @typed = "" }
   }
 
   <form class="new-role" on.submit={add()}>
