@@ -1,5 +1,7 @@
 import test_tabs { css, open_tab, wait }
-import ./reading { holds_on, open_an_hour_before_midnight, open_days_later }
+import ./reading {
+  holds_on, open_an_hour_before_midnight, open_days_later, open_just_before_midnight,
+}
 
 with test_tabs
 
@@ -51,6 +53,15 @@ test "a fee that rises while its question is open is asked about again" {
   tab.click("Harbor Lights: booking on Ana Okafor, Mar 3–5")
   tab.click("Release")
   wait(61m)
+  tab.click("Cancel booking")
+  expect tab.is_visible("It's for Mar 3–5. Cancellation fees come to $2,800.00.")
+}
+
+test "a booking that's canceled just after midnight isn't charged as if it were yesterday" {
+  tab = open_just_before_midnight("/")
+  tab.click("Harbor Lights: booking on Ana Okafor, Mar 3–5")
+  tab.click("Release")
+  wait(6s)
   tab.click("Cancel booking")
   expect tab.is_visible("It's for Mar 3–5. Cancellation fees come to $2,800.00.")
 }

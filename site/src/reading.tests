@@ -35,3 +35,11 @@ pub fn saved_book(tab: BrowserTab) -> Saved {
   text = tab.stored(:local, "book") else panic("the page has saved a change")
   json.try_decode<Saved>(text) else panic("the page can read what it saved")
 }
+
+// Four seconds before midnight, the page looks at the clock. It won't again for another ten.
+pub fn open_just_before_midnight(address: Str) -> BrowserTab {
+  tab = open_an_hour_before_midnight()
+  wait(60m - 4s)
+  tab.visit(address)
+  tab
+}
