@@ -1,0 +1,68 @@
+// Whatever happens between a quote and the click that accepts it, the fees that are run up are
+// the last ones that the page showed, and they're dated the day of the click.
+import json
+import test_tabs { BrowserTab, css, wait }
+import ./reading { open_just_before_midnight, saved_book }
+import ./rules/basics { JobId, PersonId }
+import ./rules/fees
+import ./rules/fixtures { monday, tuesday }
+
+with test_tabs
+
+table Way  | steps: List<Text>                 | quote: Str           | accept: Str {
+  release  | ["Hold on Ana Okafor", "Release"] | "dialog:not(.modal)" | "Cancel booking"
+  move     | ["Move", "Mar 3", "Mar 6"]        | ".preview .figure"   | "Move to these days"
+  call_off | ["Call off"]                      | ".preview .figure"   | "Call off and release everyone"
+}
+
+type Surprise = nothing | midnight | new_terms(is_heard: Bool) | rebooked(is_heard: Bool)
+
+fn Surprise.happen(self, tab: BrowserTab) {
+  var theirs = saved_book(tab)
+  (harbor, redwing, ana) = (JobId(1), JobId(4), PersonId(1))
+  match self {
+    :nothing => {}
+    :midnight => wait(6s)
+    :new_terms(is_heard) => {
+      theirs.book.terms.part_percent = 80
+      tab.store(:local, "book", json.encode(theirs), is_heard: is_heard)
+    }
+    :rebooked(is_heard) => {
+      theirs.book.act(harbor, ana, [monday + 2], :release, monday - 30)
+      theirs.book.act(harbor, ana, [monday + 2], :hold("Cinematographer"), monday)
+      theirs.book.act(redwing, ana, [monday + 2], :give_way, monday)
+      theirs.book.act(harbor, ana, [monday + 2], :book(2000_00), monday)
+      tab.store(:local, "book", json.encode(theirs), is_heard: is_heard)
+    }
+  }
+}
+
+test "the fees that are charged are the last that were quoted, as of that day" {
+  set_time_limit(120s)
+  way = each(Way.all)
+  surprise = each(
+    Surprise.nothing,
+    :midnight,
+    :new_terms(true),
+    :new_terms(false),
+    :rebooked(true),
+    :rebooked(false),
+  )
+  tab = open_just_before_midnight("/shoots/1")
+  tab.click("Redwing books")
+  for target in way.steps { tab.click(target) }
+  surprise.happen(tab)
+
+  // The page may ask once more, but not for ever.
+  var quoted = ""
+  for _ in 0..2 {
+    if not saved_book(tab).book.fees.is_empty() { break }
+    quoted = tab.texts(css(way.quote)).join(" ")
+    tab.click(way.accept)
+  }
+
+  charged = saved_book(tab).book.fees
+  expect quoted.contains("${(fees.total(charged) / 100).with_commas()}.00")
+  expect not charged.is_empty()
+  expect charged.all(fee => fee.canceled_on == if surprise is :midnight { tuesday } else { monday })
+}
