@@ -50,6 +50,7 @@ pub action book_crew(job: Job) {
     if not await agrees_to_book(job.title, ready) { return }
 
     // Midnight or another tab may have changed the choice while the question was open.
+    store.catch_up()
     agreed = replace(edit ready, ready_now(job.id))
     if ready != agreed { continue }
     store.change("{job.title} booked its first holds", it => {
@@ -95,6 +96,7 @@ pub action release(held: HeldDays) {
     if not await agrees_to_cancel(booked, quoted) { return }
 
     // Midnight or another tab may have changed the fee while the question was open.
+    store.catch_up()
     if held.fee() == quoted { break }
   }
 

@@ -1,7 +1,7 @@
 // Whatever happens between a quote and the click that accepts it, the fees that are run up are
 // the last ones that the page showed, and they're dated the day of the click.
 import json
-import test_tabs { BrowserTab, css, wait }
+import test_tabs { BrowserTab, css, open_tab, wait }
 import ./reading { open_just_before_midnight, saved_book }
 import ./rules/basics { JobId, PersonId }
 import ./rules/fees
@@ -48,7 +48,12 @@ test "the fees that are charged are the last that were quoted, as of that day" {
     :rebooked(true),
     :rebooked(false),
   )
-  tab = open_just_before_midnight("/shoots/1")
+  tab = if surprise is :midnight {
+    open_just_before_midnight("/shoots/1")
+  } else {
+    open_tab("/shoots/1")
+  }
+
   tab.click("Redwing books")
   for target in way.steps { tab.click(target) }
   surprise.happen(tab)

@@ -49,8 +49,11 @@ pub fn fresh_sample() -> Saved {
 
 pub fn saved_text() -> Text { Storage.get(:local, storage_key) else "" }
 
-// A tab that's frozen in the background isn't told when another saves.
-fn catch_up() { @slot.read_again() }
+// A tab that's frozen in the background isn't told when another saves, and its clock falls behind.
+pub fn catch_up() {
+  @slot.read_again()
+  clock.tick()
+}
 
 // Otherwise it would quote fees, and preview moves, from a book that's out of date.
 task catch_up_when_shown {
@@ -59,15 +62,23 @@ task catch_up_when_shown {
   catch_up()
 }
 
-// Whether the book on the screen may be changed. If it may not, this says why.
+// Whether the book may be changed. If it may not, this says why. Every fee, preview and check came
+// from the book and the date on the screen, so a change only goes ahead if those are still right.
 fn may_change() -> Bool {
+  (shown_book, shown_day) = (copy @book, clock.today)
   catch_up()
-  if @slot.is_unreadable {
-    toasts.show("Nothing was changed, since the saved book can't be read.", kind: :warning)
-    return false
+  reason = if @slot.is_unreadable {
+    "the saved book can't be read"
+  } else if @book != shown_book {
+    "another tab has just changed the book. Look it over and try again"
+  } else if clock.today != shown_day {
+    "a new day has begun. Look it over and try again"
+  } else {
+    return true
   }
 
-  true
+  toasts.show("That wasn't done, since {reason}.", kind: :warning)
+  false
 }
 
 // After a failed save, the slot stops following other tabs. `set` would then erase their work,
@@ -89,7 +100,6 @@ pub fn change(summary: Str, make_change: fn(edit Book)) -> ignorable Bool {
   make_change(edit after.book)
   if after.book == before.book { return true }
 
-  clock.tick()
   found = effects.between(before.book, after.book)
   after.log.insert(0, Entry { at: clock.now, summary, details: words.effects(after.book, found) })
   after.log.truncate(max_log_entries)

@@ -43,10 +43,13 @@ test "redo doesn't erase a change that this tab missed" {
   expect tab.texts(css(".who b")).has("Io Park")
 }
 
-test "a change builds on one that this tab missed, and undoing it goes back to that" {
+test "a change is refused until one that this tab missed is shown, and then builds on it" {
   tab = open_with_a_change()
   theirs = add_io_unheard(tab)
   tab.click("Parallax: 1st hold on Ana Okafor, Mar 10–12")
+  tab.click("Give way")
+  expect saved_book(tab) == theirs and tab.has_text(css(".toast"), "another tab has just changed")
+  wait(1s)
   tab.click("Give way")
   tab.click("Close")
   after = saved_book(tab)
@@ -146,4 +149,16 @@ test "a tab that once couldn't save doesn't erase what another has saved since" 
   first.click("Withdraw")
   expect saved_book(first).log.map(entry => entry.summary) == ["Redwing booked Marco Bellini"]
   expect first.is_visible("Download them now")
+}
+
+test "a form that's refused keeps what was typed, and is checked against the newer book" {
+  tab = open_with_a_change()
+  tab.click("Crew")
+  tab.click("Add person")
+  tab.type("Full name", "Io Park")
+  tab.type("Rate for a day", "450")
+  theirs = add_io_unheard(tab)
+  tab.click("Save")
+  expect saved_book(tab) == theirs and tab.value("Full name") == "Io Park"
+  expect tab.is_visible("Someone of that name is in the book already.")
 }
