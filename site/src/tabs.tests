@@ -162,3 +162,15 @@ test "a form that's refused keeps what was typed, and is checked against the new
   expect saved_book(tab) == theirs and tab.value("Full name") == "Io Park"
   expect tab.is_visible("Someone of that name is in the book already.")
 }
+
+test "canceling a booking asks again if another tab has booked more of its days" {
+  (first, second) = (open_tab("/shoots/3"), open_tab("/shoots/3"))
+  for target in ["Hold on Priya Raman", "Thu, Mar 11", "Book", "Thu, Mar 11", "Release"] {
+    first.click(target)
+  }
+
+  expect first.is_visible("It's for Mar 12–13. There's no fee.")
+  for target in ["Hold on Priya Raman", "Book"] { second.click(target) }
+  first.click("Cancel booking")
+  expect first.is_visible("It's for Mar 11–13. There's no fee.")
+}
