@@ -1,9 +1,10 @@
-// Whatever happens between a quote and the click that accepts it, the fees that are run up are
-// the last ones that the page showed, and they're dated the day of the click.
+// Whatever happens between a quote and the click that accepts it, the bookings that go and the
+// fees that are run up are the last ones that the page showed.
 import json
 import test_tabs { BrowserTab, css, open_tab, wait }
 import ./reading { open_just_before_midnight, saved_book }
 import ./rules/basics { JobId, PersonId }
+import ./rules/diary { Step }
 import ./rules/fees
 import ./rules/fixtures { monday, tuesday }
 
@@ -70,4 +71,36 @@ test "the fees that are charged are the last that were quoted, as of that day" {
   expect quoted.contains("${(fees.total(charged) / 100).with_commas()}.00")
   expect not charged.is_empty()
   expect charged.all(fee => fee.canceled_on == if surprise is :midnight { tuesday } else { monday })
+}
+
+test "the bookings that are canceled are the last that were asked about" {
+  set_time_limit(120s)
+  (field_notes, priya) = (JobId(3), PersonId(3))
+  tab = open_tab("/shoots/3")
+  for target in ["Hold on Priya Raman", "Fri, Mar 12", "Book", "Fri, Mar 12", "Release"] {
+    tab.click(target)
+  }
+
+  // She's booked on March 11 and 13, and held on the 12th. Canceling is free on all three.
+  var theirs = saved_book(tab)
+  (step, day) = (each(Step.book(900_00), :release), each(11..=13))
+  theirs.book.act(field_notes, priya, [monday + day - 1], step, monday)
+  tab.store(:local, "book", json.encode(theirs), is_heard: each(true, false))
+
+  var asked = ""
+  for _ in 0..2 {
+    if saved_book(tab) != theirs { break }
+    asked = tab.texts(css(Way.release.quote)).join(" ")
+    tab.click("Cancel booking")
+  }
+
+  canceled = match (step, day) {
+    (:book(_), 12) => "Mar 11–13"
+    (:release, 11) => "Mar 13"
+    (:release, 13) => "Mar 11"
+    else => "Mar 11, Mar 13"
+  }
+
+  expect asked.contains("It's for {canceled}. ")
+  expect saved_book(tab).book.diary.spots_of(field_notes).all(spot => spot.person != priya)
 }
