@@ -85,27 +85,35 @@ pub fn withdraw(held: HeldDays) { take_step(held, :withdraw, "withdrew its chall
 
 pub fn give_way(held: HeldDays) { take_step(held, :give_way, "gave way on") }
 
+// All that the question about canceling a booking says.
+data Cancellation { name: Text, days: List<Day>, fee: Int }
+
+// It's none if none of these days is booked.
+fn HeldDays.cancellation(self) -> Cancellation? {
+  days = @only(line => standing_in(line, @job) is :booked).days
+  if days.is_empty() { return none }
+  Cancellation { name: words.person(store.book, @person), days, fee: @fee() }
+}
+
 // A tentative hold goes at once, since that's free and can be undone. A booking is asked about.
 pub action release(held: HeldDays) {
   skip if running
 
   loop {
-    booked = held.only(line => standing_in(line, held.job) is :booked)
-    if booked.days.is_empty() { break }
-    quoted = held.fee()
-    if not await agrees_to_cancel(booked, quoted) { return }
+    asked = held.cancellation() else break
+    if not await agrees_to_cancel(asked) { return }
 
-    // Midnight or another tab may have changed the fee while the question was open.
+    // Midnight or another tab may have changed the days or the fee while the question was open.
     store.catch_up()
-    if held.fee() == quoted { break }
+    if held.cancellation() == asked { break }
   }
 
   take_step(held, :release, "released")
 }
 
-fn agrees_to_cancel(booked: HeldDays, fee: Int) -> Bool {
-  title = "Cancel {words.person(store.book, booked.person)}'s booking?"
-  detail = "It's for {words.dates(booked.days)}. {words.cost(store.book, fee)}"
+fn agrees_to_cancel(asked: Cancellation) -> Bool {
+  title = "Cancel {asked.name}'s booking?"
+  detail = "It's for {words.dates(asked.days)}. {words.cost(store.book, asked.fee)}"
   await dialog.confirm(
     title,
     detail: detail,
