@@ -174,3 +174,13 @@ test "canceling a booking asks again if another tab has booked more of its days"
   first.click("Cancel booking")
   expect first.is_visible("It's for Mar 11–13. There's no fee.")
 }
+
+test "saving someone's phone number doesn't take back a raise from another tab" {
+  (first, second) = (open_tab("/crew"), open_tab("/crew"))
+  for tab in [first, second] { tab.click("Edit Ana Okafor") }
+  first.type("Phone or email", "555-0199")
+  second.type("Rate for a day", "2000")
+  for tab in [second, first] { tab.click("Save") }
+  ana = saved_book(first).book.people[PersonId(1)]
+  expect (ana.contact, ana.rate) == ("555-0199", 2000_00)
+}
