@@ -35,6 +35,14 @@ test "new terms set the next fees, which are listed and logged" {
   ]
 }
 
+test "undoing new terms puts the old ones back in their form" {
+  tab = open_tab("/fees")
+  tab.type("Percentage", "25")
+  tab.click("Save terms")
+  tab.click("Undo")
+  expect tab.value("Percentage") == "50" and tab.is_disabled("Save terms")
+}
+
 test "a part can't be more than the whole" {
   tab = open_tab("/fees")
   tab.type("Notice for a part", "3")

@@ -6,6 +6,7 @@ import extra/data_table { DataTable, column }
 import ../rules/fees { Currency, Fee, Notice, Percent, Terms }
 import ../store
 import ../words
+import ./drafts { follow }
 import ./layout { Layout }
 
 data Row { number: Int, person: Text, shoot: Text, day: Date, canceled: Date, amount: Int }
@@ -50,7 +51,7 @@ view FeesOwed() at "/fees" in Layout {
       }
     </DataTable>
   </div>
-  <TermsForm key={store.book.terms} saved={store.book.terms}/>
+  <TermsForm saved={store.book.terms}/>
 }
 
 view TermsForm(saved: Terms) {
@@ -58,11 +59,22 @@ view TermsForm(saved: Terms) {
   var part_within: Notice = saved.part_within
   var part_percent: Percent = saved.part_percent
   var currency = saved.currency
+  var seen = saved
   live terms = Terms {
     full_within: @full_within,
     part_within: @part_within,
     part_percent: @part_percent,
     currency: @currency,
+  }
+
+  task follow_saved_terms {
+    restart on saved
+
+    was = replace(edit @seen, saved)
+    follow(edit @full_within, was.full_within, saved.full_within)
+    follow(edit @part_within, was.part_within, saved.part_within)
+    follow(edit @part_percent, was.part_percent, saved.part_percent)
+    follow(edit @currency, was.currency, saved.currency)
   }
 
   <form

@@ -7,6 +7,7 @@ import ../rules/basics { Day, JobId }
 import ../rules/records { Job }
 import ../store
 import ./day_picker { DayPicker }
+import ./drafts { follow }
 import ./modal { FormFooter, Modal }
 import ./name_field { NameField }
 
@@ -15,6 +16,7 @@ pub view JobForm(job: Job?, is_outside: Bool) {
   var company: Text = job?.company else ""
   var days = List<Day>()
   var was_sent = false
+  var seen = copy job
   live companies = names.companies(store.book, is_outside)
   live name: Text = unicode.trim(if is_outside { @company } else { @title })
   live problem: Text? = if @name.is_empty() {
@@ -23,6 +25,14 @@ pub view JobForm(job: Job?, is_outside: Bool) {
     "Pick at least one day."
   } else {
     none
+  }
+
+  task follow_saved_job {
+    restart on job
+
+    (some(was), some(now)) = (replace(edit @seen, copy job), job) else return
+    follow(edit @title, was.title, now.title)
+    follow(edit @company, was.company, now.company)
   }
 
   fn save() {

@@ -6,6 +6,7 @@ import ../rules/basics { Cents, max_cents }
 import ../rules/records { Person }
 import ../store
 import ../words
+import ./drafts { follow }
 import ./modal { FormFooter, Modal }
 import ./name_field { NameField }
 
@@ -17,6 +18,7 @@ pub view PersonForm(person: Person?) {
   var contact: Text = person?.contact else ""
   var amount: Amount? = person.map(it => Amount.units(it.rate))
   var was_sent = false
+  var seen = copy person
   live rate = if @amount is some(typed) { Cents.of(typed.units) } else { none }
 
   // Someone who's listed twice has two diaries, and could be booked in both.
@@ -30,6 +32,16 @@ pub view PersonForm(person: Person?) {
     "Give a day rate from 0 to {words.money(store.book, max_cents)}."
   } else {
     none
+  }
+
+  task follow_saved_person {
+    restart on person
+
+    (some(was), some(now)) = (replace(edit @seen, copy person), person) else return
+    follow(edit @name, was.name, now.name)
+    follow(edit @role, was.role, now.role)
+    follow(edit @contact, was.contact, now.contact)
+    follow(edit @amount, Amount.units(was.rate), Amount.units(now.rate))
   }
 
   fn save() {
