@@ -48,3 +48,13 @@ test "nobody can be renamed to someone else" {
   expect tab.is_visible("Someone of that name is in the book already.")
   expect tab.is_disabled("Undo")
 }
+
+test "a second space doesn't make someone a new person" {
+  tab = open_tab("/crew")
+  tab.click("Add person")
+  tab.type("Full name", "Ana  Okafor")
+  tab.type("Rate for a day", "1400")
+  tab.click("Save")
+  expect tab.texts(css("tbody b")).count(name => name == "Ana Okafor") == 1
+  expect tab.is_visible("Someone of that name is in the book already.")
+}
