@@ -26,13 +26,27 @@ pub fn companies(book: Book, are_outside: Bool) -> List<Text> {
 fn without_repeats(names: [Text]) -> List<Text> {
   var seen = Set<Text>(), kept = List<Text>()
   for name in names {
-    if not name.is_empty() and seen.add(unicode.name_key(name)) { kept.push(name) }
+    if not name.is_empty() and seen.add(as_read(name)) { kept.push(name) }
   }
 
   kept
 }
 
-pub fn are_same(a: Str, b: Str) -> Bool { unicode.name_key(a) == unicode.name_key(b) }
+// A name without what a reader wouldn't notice: its case, its spacing and any invisible marks.
+fn as_read(name: Str) -> Text {
+  var visible = ""
+  for char in name.chars {
+    if char.is_space() {
+      if not visible.ends_with(" ") { visible.push(' ') }
+    } else if not unicode.is_default_ignorable(char) {
+      visible.push_char(char)
+    }
+  }
+
+  unicode.name_key(visible)
+}
+
+pub fn are_same(a: Str, b: Str) -> Bool { as_read(a) == as_read(b) }
 
 // "gaffer " is the Gaffer that's already known, and not a second role.
 pub fn as_known(typed: Str, known: [Text]) -> Text {
