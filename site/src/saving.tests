@@ -119,3 +119,17 @@ test "a saved book that can't be read gives way to a new one after a yes" {
   tab.reload()
   expect tab.texts(css("h1")) == ["Pilot"] and tab.count(css(".notice")) == 0
 }
+
+test "a backup that lists someone twice is pointed out until one of the two is renamed" {
+  tab = open_tab("/crew")
+  choose_backup(tab, backup(tab).replace("Jonas Weir", each("Ana Okafor", "ana  okafor")))
+  tab.click("Replace")
+  expect tab.texts(css(".notice.danger")) == [
+    "Two people are called Ana Okafor, so one person could be booked twice. Rename or remove one under Crew.",
+  ]
+
+  tab.click(css("tbody tr:first-child button"))
+  tab.type("Full name", "Jonas Weir")
+  tab.click("Save")
+  expect tab.count(css(".notice.danger")) == 0
+}
