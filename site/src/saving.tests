@@ -120,16 +120,29 @@ test "a saved book that can't be read gives way to a new one after a yes" {
   expect tab.texts(css("h1")) == ["Pilot"] and tab.count(css(".notice")) == 0
 }
 
-test "a backup that lists someone twice is pointed out until one of the two is renamed" {
+type Source = backup | other_tab | last_visit
+
+test "a book that lists someone twice is pointed out, however it came, until one is renamed" {
   tab = open_tab("/crew")
-  choose_backup(tab, backup(tab).replace("Jonas Weir", each("Ana Okafor", "ana  okafor")))
-  tab.click("Replace")
+  text = backup(tab).replace(each("Jonas Weir", "Noor Haddad"), each("Ana Okafor", "ana  okafor"))
+  match each(Source.all) {
+    :backup => {
+      choose_backup(tab, text)
+      tab.click("Replace")
+    }
+    :other_tab => tab.store(:local, "book", text)
+    :last_visit => {
+      tab.store(:local, "book", text, is_heard: false)
+      tab.reload()
+    }
+  }
+
   expect tab.texts(css(".notice.danger")) == [
     "Two people are called Ana Okafor, so one person could be booked twice. Rename or remove one under Crew.",
   ]
 
   tab.click(css("tbody tr:first-child button"))
-  tab.type("Full name", "Jonas Weir")
+  tab.type("Full name", "Io Park")
   tab.click("Save")
   expect tab.count(css(".notice.danger")) == 0
 }
