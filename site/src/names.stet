@@ -48,6 +48,18 @@ fn as_read(name: Str) -> Text {
 
 pub fn are_same(a: Str, b: Str) -> Bool { as_read(a) == as_read(b) }
 
+// The form refuses a name that's taken, but a book from elsewhere may have one twice.
+pub fn listed_twice(book: Book) -> Text? {
+  var seen = Map<Text, Text>()
+  for _, person in book.people {
+    key = as_read(person.name)
+    if seen.get(key) is some(first) { return first }
+    seen[key] = person.name
+  }
+
+  none
+}
+
 // "gaffer " is the Gaffer that's already known, and not a second role.
 pub fn as_known(typed: Str, known: [Text]) -> Text {
   known.first_where(name => are_same(name, typed)) else unicode.trim(typed)

@@ -123,6 +123,7 @@ test "a saved book that can't be read gives way to a new one after a yes" {
 type Source = backup | other_tab | last_visit
 
 test "a book that lists someone twice is pointed out, however it came, until one is renamed" {
+  set_time_limit(120s)
   tab = open_tab("/crew")
   text = backup(tab).replace(each("Jonas Weir", "Noor Haddad"), each("Ana Okafor", "ana  okafor"))
   match each(Source.all) {

@@ -8,6 +8,7 @@ import widgets/dialog
 import widgets/menus
 import ../clock
 import ../dialogs
+import ../names
 import ../rules/book { Book }
 import ../store { Saved }
 import ./modal { Modal }
@@ -75,7 +76,7 @@ pub view RestoreDialog() {
   </Modal>
 }
 
-// Says so when the book on the screen isn't the person's own, or isn't being saved.
+// Says so when the book on the screen isn't the person's own, isn't being saved or needs mending.
 pub view BookNotice() {
   if store.has_save_failed {
     <p class="notice danger" role="alert">
@@ -90,6 +91,10 @@ pub view BookNotice() {
       <button class="link" on.click={download(store.saved_text())}>
         "Download what was saved"
       </button>
+    </p>
+  } else if names.listed_twice(store.book) is some(name) {
+    <p class="notice danger" role="alert">
+      "Two people are called {name}, so one person could be booked twice. Rename or remove one under Crew."
     </p>
   } else if store.saved.is_sample {
     <p class="notice">
