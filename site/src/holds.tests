@@ -1,6 +1,7 @@
 import test_tabs { css, open_tab, wait }
 import ./reading {
   holds_on, open_an_hour_before_midnight, open_days_later, open_just_before_midnight,
+  open_with_three_in_line,
 }
 
 with test_tabs
@@ -108,4 +109,12 @@ test "a day that's over can't be challenged for" {
   tab.click("Wed, Mar 3")
   tab.click("Withdraw the challenge")
   expect tab.has_text(css(".choices label"), "must book or release Mar 4 by")
+}
+
+test "a double click on Give way drops a hold by only one place" {
+  tab = open_with_three_in_line()
+  tab.click("Parallax: 1st hold on Ana Okafor, Mar 10–12")
+  tab.double_click("Give way")
+  tab.click("Close")
+  expect holds_on(tab, "Ana Okafor").has("Parallax: 2nd hold, Mar 11–12")
 }

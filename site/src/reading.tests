@@ -43,3 +43,12 @@ pub fn open_just_before_midnight(address: Str) -> BrowserTab {
   tab.visit(address)
   tab
 }
+
+// On March 11, Parallax, Field Notes and Moth are in line for Ana, in that order.
+pub fn open_with_three_in_line() -> BrowserTab {
+  tab = open_tab("/")
+  tab.click("Hold Ana Okafor on Mar 14")
+  tab.type("Company", "Moth")
+  for target in ["Mar 11", "Mar 14", "Place hold"] { tab.click(target) }
+  tab
+}
