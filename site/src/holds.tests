@@ -1,7 +1,7 @@
 import test_tabs { css, open_tab, wait }
 import ./reading {
   holds_on, open_an_hour_before_midnight, open_days_later, open_just_before_midnight,
-  open_with_three_in_line,
+  open_with_three_in_line, saved_book,
 }
 
 with test_tabs
@@ -117,4 +117,19 @@ test "a double click on Give way drops a hold by only one place" {
   tab.double_click("Give way")
   tab.click("Close")
   expect holds_on(tab, "Ana Okafor").has("Parallax: 2nd hold, Mar 11–12")
+}
+
+test "a double click on anything in a hold's dialog makes just one change" {
+  set_time_limit(120s)
+  tab = open_with_three_in_line()
+  tab.click(
+    each(
+      "Parallax: 1st hold on Ana Okafor, Mar 10–12",
+      "Field Notes: 2nd hold on Ana Okafor, Mar 11–12",
+    )
+  )
+  choices = tab.texts(css(".choices button:enabled"))
+  before = saved_book(tab).log.size
+  tab.double_click(choices[each(0..choices.size)])
+  expect saved_book(tab).log.size == before + 1
 }
