@@ -46,6 +46,7 @@ test "redo doesn't erase a change that this tab missed" {
 test "a change is refused until one that this tab missed is shown, and then builds on it" {
   tab = open_with_a_change()
   theirs = add_io_unheard(tab)
+  wait(1s)
   tab.click("Parallax: 1st hold on Ana Okafor, Mar 10–12")
   tab.click("Give way")
   expect saved_book(tab) == theirs and tab.has_text(css(".toast"), "another tab has just changed")

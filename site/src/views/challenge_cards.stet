@@ -3,10 +3,11 @@ import icons { Icon }
 import locale
 import ../clock
 import ../holds { HeldDays }
+import ../rules/basics { JobId }
 import ../rules/challenges { Challenge, open_challenges }
 import ../store
 import ../words
-import ../rules/basics { JobId }
+import ./steady_button { SteadyButton }
 
 // With `about`, they're only those in which that job is one of the sides.
 pub view ChallengeCards(about: JobId? = none) {
@@ -46,29 +47,11 @@ view ChallengeCard(challenge: Challenge) {
       if is_overdue { "{holder} is out of time." } else { "{holder} must book or release." }
     </p>
     <div class="row">
-      <Answer on.choose={holds.book(first)}>"{holder} books"</Answer>
-      <Answer class.primary={is_overdue} on.choose={holds.release(first)}>
+      <SteadyButton class="small" on.choose={holds.book(first)}>"{holder} books"</SteadyButton>
+      <SteadyButton class="small" class.primary={is_overdue} on.choose={holds.release(first)}>
         "{holder} releases"
-      </Answer>
-      <Answer class="ghost" on.choose={holds.withdraw(second)}>"Withdraw"</Answer>
+      </SteadyButton>
+      <SteadyButton class="small ghost" on.choose={holds.withdraw(second)}>"Withdraw"</SteadyButton>
     </div>
   </article>
-}
-
-// The next card slides under the pointer once one is answered, so the buttons pause for long enough
-// to miss the second half of a double click or tap.
-action pause_answers() {
-  skip if running
-
-  await sleep(500ms)
-}
-
-view Answer(on.choose, children: view(), ...button) {
-  fn choose() {
-    if pause_answers.running { return }
-    pause_answers()
-    on.choose()
-  }
-
-  <button class="small" on.click={choose()} ...>children()</button>
 }

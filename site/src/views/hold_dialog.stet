@@ -8,6 +8,7 @@ import ../store
 import ../words
 import ./marks { LineOfHolds }
 import ./modal { Modal }
+import ./steady_button { SteadyButton }
 
 pub view HoldDialog(job: Job, person: Person) {
   // Days that are over start unticked, so that work that's been done isn't canceled by accident.
@@ -63,9 +64,9 @@ view Choices(held: HeldDays) {
       <p>"Confirm the first hold on {words.dates(@bookable.days)}."</p>
     }
     <ChallengeChoice held={held}/>
-    <button disabled={@yielding.days.is_empty()} on.click={holds.give_way(@yielding)}>
+    <SteadyButton disabled={@yielding.days.is_empty()} on.choose={holds.give_way(@yielding)}>
       "Give way"
-    </button>
+    </SteadyButton>
     if @yielding.days.is_empty() {
       <p>"For a tentative hold with another behind it."</p>
     } else {
