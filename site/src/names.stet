@@ -34,12 +34,14 @@ fn without_repeats(names: [Text]) -> List<Text> {
 
 // A name without what a reader wouldn't notice: its case, its spacing and any invisible marks.
 fn as_read(name: Str) -> Text {
-  var visible = ""
+  var visible = "", is_new_word = false
   for char in name.chars {
     if char.is_space() {
-      if not visible.ends_with(" ") { visible.push(' ') }
+      is_new_word = true
     } else if not unicode.is_default_ignorable(char) {
+      if is_new_word { visible.push(' ') }
       visible.push_char(char)
+      is_new_word = false
     }
   }
 
