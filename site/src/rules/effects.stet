@@ -36,7 +36,7 @@ pub fn Effects.of_kind(self, kind: Kind) -> List<Shift> {
 
 pub fn between(before: Book, after: Book) -> Effects {
   // Fees are only ever added, at the end.
-  new_fees = after.fees[min(before.fees.size, after.fees.size)..]
+  new_fees = after.fees[before.fees.size..]
   Effects { shifts: shifts_between(before, after), fees: new_fees }
 }
 
