@@ -47,6 +47,22 @@ spec fn keeps_holds_and_fees(before: Book, after: Book) -> Bool {
   identical(after.diary, before.diary) and after.fees == before.fees and after.terms == before.terms
 }
 
+// No person and no other job has changed, and nor have the terms.
+spec fn keeps_all_but(job: JobId, before: Book, after: Book) -> Bool {
+  identical(after.people, before.people) and after.terms == before.terms and every other: JobId {
+    other == job or after.jobs.get(other) == before.jobs.get(other)
+  }
+}
+
+// The job is as it was, apart from its roles. If it turned into an outside one, its fees would
+// stop.
+spec fn changes_only_roles(id: JobId, before: Book, after: Book) -> Bool {
+  keeps_all_but(id, before, after) and match (before.jobs.get(id), after.jobs.get(id)) {
+    (some(was), some(now)) => now == Job { ..was, roles: now.roles }
+    (was, now) => was == now
+  }
+}
+
 // The fee for canceling the job's booking here today. The list is empty if there's no booking, if
 // it's another company's, or if the notice is long enough.
 spec fn Book.fee_due(self, job: JobId, spot: Spot, today: Day) -> [Fee] {
@@ -87,7 +103,11 @@ pub fn Book.add_person(
 }
 
 pub fn Book.update_person(edit self, person: Person) {
-  claim keeps_holds_and_fees(old self, self)
+  claim keeps_holds_and_fees(old self, self) and identical(@jobs, old @jobs)
+  claim every id: PersonId {
+    was = (old @people).get(id)
+    @people.get(id) == if id == person.id and was is not none { some(person) } else { was }
+  }
 
   if @people.has(person.id) { @people[person.id] = person }
 }
@@ -128,7 +148,8 @@ pub fn Book.add_job(
 }
 
 pub fn Book.rename_job(edit self, id: JobId, title: Str, company: Str) {
-  claim keeps_holds_and_fees(old self, self)
+  claim keeps_holds_and_fees(old self, self) and keeps_all_but(id, old self, self)
+  claim if (old @jobs).get(id) is some(was) { @jobs.get(id) == Job { ..was, title, company } }
 
   edit job = @jobs.get(id) else return
   job.title = title
@@ -154,7 +175,8 @@ pub fn Book.remove_job(edit self, id: JobId) {
 }
 
 pub fn Book.add_role(edit self, id: JobId, role: Str) {
-  claim keeps_holds_and_fees(old self, self)
+  claim keeps_holds_and_fees(old self, self) and changes_only_roles(id, old self, self)
+  claim if (old @jobs).has(id) { has_room_for(@jobs, id, role) }
 
   if edit @jobs.get(id) is some(job) and not job.is_outside and job.role(role) is none {
     job.roles.push(Role { name: role })
@@ -168,7 +190,7 @@ pub fn Book.can_remove_role(self, id: JobId, name: Str) -> Bool {
 }
 
 pub fn Book.remove_role(edit self, id: JobId, name: Str) {
-  claim keeps_holds_and_fees(old self, self)
+  claim keeps_holds_and_fees(old self, self) and changes_only_roles(id, old self, self)
 
   if not @can_remove_role(id, name) { return }
   edit job = @jobs.get(id) else return
@@ -176,7 +198,7 @@ pub fn Book.remove_role(edit self, id: JobId, name: Str) {
 }
 
 pub fn Book.set_needed(edit self, id: JobId, name: Str, day: Day, is_needed: Bool) {
-  claim keeps_holds_and_fees(old self, self)
+  claim keeps_holds_and_fees(old self, self) and changes_only_roles(id, old self, self)
 
   if not shoots_on(@jobs, id, day) { return }
   edit job = @jobs[id]
@@ -196,6 +218,7 @@ pub fn Book.act(edit self, job: JobId, person: PersonId, days: [Day], step: Step
 
   claim is_charged_exactly(old self, self, job, today)
   claim step is :release or @fees == old @fees
+  claim changes_only_roles(job, old self, self)
 
   if not @people.has(person) { return }
   shoot_days = days.filter(day => shoots_on(@jobs, job, day))
@@ -215,7 +238,18 @@ pub fn Book.move_job(edit self, id: JobId, days: [Day], today: Day) {
     if (old @jobs).has(id) { shoots_on(@jobs, id, day) == days.has(day) }
   }
 
-  claim every other: JobId { other == id or @jobs.get(other) == (old @jobs).get(other) }
+  claim keeps_all_but(id, old self, self)
+
+  // It's the same job with the same roles, and one that was needed every day still is.
+  claim if (old @jobs).get(id) is some(was) {
+    @jobs.get(id) is some(now)
+      and now == Job { ..was, days: now.days, roles: now.roles }
+      and now.roles.size == was.roles.size
+      and every i, role in was.roles {
+        now.roles[i].name == role.name
+          and (now.roles[i].days_off.is_empty() or not role.days_off.is_empty())
+      }
+  }
 
   // On a day that it drops, the job leaves every line.
   claim every spot: Spot {

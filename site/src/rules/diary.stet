@@ -28,9 +28,18 @@ pub fn line_after(line: Line, job: JobId, step: Step) -> Line {
     }
   }
 
+  // One that isn't allowed changes nothing.
+  claim result == line or match step {
+    :hold(_) => not line.has(job)
+    :book(_) => line.can_book(job)
+    :release => line.has(job)
+    :challenge(_) => line.can_challenge(job)
+    :withdraw => line.is_challenged_by(job)
+    :give_way => line.can_give_way(job)
+  }
+
   // No hold passes another unless that one gives way.
-  claim step is :give_way
-    or result.holds.filter(hold => hold.job != job) == line.holds.filter(hold => hold.job != job)
+  claim result.holds.filter(hold => hold.job != job) == line.holds.filter(hold => hold.job != job)
   claim if step is not :give_way | :release and line.has(job) {
     result.place_of(job) == line.place_of(job)
   }

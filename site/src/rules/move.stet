@@ -22,6 +22,13 @@ fn Move.days_replaced_by(self, new_day: Day) -> List<Day> {
 pub fn Move.carry(self, role: Role) -> Role {
   claim result.name == role.name
 
+  // A day that's kept stays as it was, and a role that had no day off isn't given one.
+  claim every day in @to {
+    if @from.has(day) { result.days_off.has(day) == role.days_off.has(day) }
+  }
+
+  claim every day in result.days_off { @to.has(day) and not role.days_off.is_empty() }
+
   days_off = @to.filter(day => {
     role.days_off.has(day) or @days_replaced_by(day).any(it => role.days_off.has(it))
   })
