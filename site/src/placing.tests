@@ -1,5 +1,7 @@
 import test_tabs { css, open_tab }
-import ./reading { holds_on, open_days_later }
+import ./reading { holds_on, open_days_later, saved_book }
+import ./rules/basics { PersonId }
+import ./rules/fixtures { monday }
 
 with test_tabs
 
@@ -59,6 +61,9 @@ test "another company's booking is recorded in one go, but not over someone else
   tab.click("Place hold")
   expect holds_on(tab, "Noor Haddad")
     == ["Harbor Lights: 1st hold, Mar 5", "Moth Films: booking, Mar 6"]
+
+  // No screen shows another company's pay, but a backup has it.
+  expect saved_book(tab).book.line(PersonId(8), monday + 5).holds[0].booked_rate == 1100_00
 }
 
 test "a hold starts with only the days on which its role is needed" {
