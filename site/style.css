@@ -77,7 +77,7 @@ button.hold:hover { filter: brightness(0.94) }
 .problem { margin: 0 }
 
 /* A wide dialog has its buttons in the corner where toasts would be. */
-:root:has(.modal.roomy) .toasts { --toasts-inset: auto auto 1rem 1rem }
+.modal.roomy .toasts { --toasts-inset: auto auto 1rem 1rem }
 
 .day-lines { display: grid; margin: 0; padding: 0; list-style: none }
 .day-lines > li { display: grid; grid-template-columns: 8.5rem minmax(0, 1fr); align-items: center; margin: 0; padding-block: 7px; border-bottom: 1px solid var(--border) }
