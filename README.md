@@ -9,6 +9,13 @@ It has no server, and keeps the book in your browser. It's written in Stet, whos
     stet prove          # proves the claims
     stet release        # writes the site to site/dist
 
+## Questions for the owner
+
+1. **Should a fee be credited if the day is booked again?** Each cancellation is charged by itself, and a fee can't be waived except by Undo. So someone who's canceled, rebooked and canceled again is owed two fees for one day, which can be more than the day rate. The alternative is to cap fees and pay together at one day's rate.
+2. **Is a role needed on a day that's added to a shoot?** Today it's marked "Not needed" there if it had any day off, so the shoot can be "Ready to book" with nobody in that role on that day. The alternative is to need every role on an added day.
+3. **Who stays when a shoot gets shorter, or slips?** Dropped days pair off with new days in order. Someone who was only on a dropped day with no partner is let go, and if a shoot slips by a day, someone who was only on its first day goes to its last. The preview shows both. The alternative is to keep each person on the same day of the shoot, at the cost of their place in line.
+4. **Is the browser's plain storage enough?** It has no lock, so of two changes that two tabs make within about 5 ms, one can be lost. A browser that's killed can lose its last minute. It holds about 5 MB, or some 50,000 days of holds, and old shoots can't be cleared out. The alternative is to keep each record by itself in IndexedDB, which means converting saved books.
+
 ## Using it
 
 A first visit opens a sample. "Start your own book" clears it.
@@ -27,18 +34,21 @@ These are proved, for the code in site/src/rules, as far as the functions that t
 - **Holds keep an unbroken order.** A new hold joins the back, and no job is in a line twice. A release moves each hold behind it up one place, and giving way swaps a hold with the next.
 - **A moved shoot joins the back of the line only on its new days.** On a day that it keeps, the lines don't change, and on a day that it drops, it leaves them. A move pushes no other job back, and books nobody.
 - Everyone who was on all of a moved shoot's days follows it. Someone who was on part of it follows to just the days that replace theirs, and nobody follows in a role that they didn't have with that job.
+- A step that isn't allowed changes no line.
 - Only the second hold can challenge, and only while the first isn't booked. The deadline then stands, whatever any other job does, until one of the two leaves or gives way, the first books, or the second withdraws.
 - Every hold is on someone in the book, on a day that its job shoots, and if the shoot is ours, in a role that it lists.
-- One day's fee follows the terms, is never more than the day rate, and never rises with more notice.
+- The fee for one cancellation of one day follows the terms, is never more than the day rate, and never rises with more notice.
 - When a release or a move cancels a booking of ours, that fee is charged exactly once. Nothing else is charged, and no later step, move or edit changes an earlier fee.
 - A person or a job can be removed only if it has no holds and no fees, and a role only if it has no holds. Editing people, jobs and roles changes no hold.
+- A step or a move changes no person, no terms and no other job. A move keeps a shoot's roles, and gives no day off to a role that had none.
 - On one day, a role is rated by its best hold in that role, and overall by its worst day. Its days off don't count, and nor do days that are over, until all of them are. A shoot is "Ready to book" or "Fully booked" only if every role has a booking or an unchallenged first hold on each day that counts.
 - "Book first holds" offers only first holds, on days that aren't over, where the role is needed and nobody is booked for it yet.
 
-Two more are proved, given Stet's experimental model of a page.
+Three more are proved, given Stet's experimental model of a page.
 
 - Restoring a backup, loading the sample or starting over comes only after a yes.
-- Every save comes after a call of `catch_up`. That this picks up another tab's changes is only tested.
+- Every save comes after a call of `catch_up`. That this picks up another tab's changes and the date is only tested.
+- Every save comes after a yes to some question, or after `may_change` has allowed it. That it refuses when the screen is out of date, or the saved book can't be read, is only tested.
 
 The proofs stop at the views and handlers, so they don't say that the page passes the right job, days, rate or date, or draws the answer. Undo, restoring and starting over put back a whole book, with whatever fees it had. A few one-line lookups (`Diary.at`, `Book.line`, `shoots_on` and `has_room_for`) are shared by the claims and the code, so only the tests would catch a slip in one.
 
@@ -52,14 +62,14 @@ These are only tested, against a plain model on generated histories. The model h
 These are only tested, by examples.
 
 - That each button does what it says, the countdowns, the log, and all that's drawn.
-- That canceling a booking and "Book first holds" ask again if the fee or the choice changed while the question was open.
-- Saving, undo, two tabs at once, and a tab that missed another's change.
+- That canceling a booking and "Book first holds" ask again if the days, the fee or the choice changed while the question was open, and that the fees charged are the last that were shown.
+- Saving, undo, full storage, two tabs at once, two forms open on one record, and a tab that missed another's change.
 
 These are checked at run time.
 
 - A saved book or a backup is refused as it's read if it double-books someone, has a job in a line twice, or has a hold or a fee that doesn't fit its people, jobs, days and roles.
 - A job's days are in order, with none twice.
-- Two people can't have the same name. Only the form checks that, so a backup that was edited by hand could.
+- The form refuses a name that someone else has, whatever its case, spacing or invisible marks. A saved book or a backup that has a name twice is still opened, with a warning on every screen. The rules above take two entries to be two people.
 
 ## Where the brief was silent
 
@@ -67,12 +77,17 @@ These are checked at run time.
 - A role is *secure* if it's booked or has an unchallenged first hold, on every remaining day when it's needed. Several people in one role are alternatives, so two runners are two roles.
 - Holds go on waiting behind a booking, and move up if it's canceled.
 - To begin with, canceling a booked day costs the whole rate with at most 1 day's notice, and half with at most 7. It uses the rate at booking and the terms at cancellation. Holds are free to release, and other companies' fees aren't tracked.
-- In a move, dropped days pair off with new days in order, so someone who was held for one day still is. An extra day goes to those who were on every day, in their first day's role. New days are always tentative.
+- In a move, dropped days pair off with new days in order, so someone who was held for one day still is, unless the shoot has fewer new days than it dropped. An extra day goes to those who were on every day, in their first day's role. New days are always tentative.
 - Calling a shoot off leaves the days that are over.
 - If holds were entered in the wrong order, "Give way" mends it.
-- Two people can't have the same name. A person or job with holds or fees can't be removed, and nor can a role with holds.
+- A role is spelled as it was first entered.
+- A person or job with holds or fees can't be removed, and nor can a role with holds.
 
-Browsers don't lock their storage, so if two tabs save within a few milliseconds of each other, one change can be lost. The rules hold either way.
+## Saving
+
+- If midnight has passed or another tab has saved, and the screen doesn't show it yet, a change is refused once, so that it can be looked over. A form keeps what was typed, and its other fields follow what's saved.
+- If a save fails, the changes stay on the screen and can be downloaded, and the browser asks before the page is left. If another tab saves meanwhile, this one saves nothing more until it's reloaded.
+- If the saved book can't be read, the sample is shown and can't be changed. The saved text can be downloaded, and is only replaced after a yes.
 
 ## The code
 
