@@ -40,7 +40,7 @@ These are proved, for the code in site/src/rules, as far as the functions that t
 - The fee for one cancellation of one day follows the terms, is never more than the day rate, and never rises with more notice.
 - When a release or a move cancels a booking of ours, that fee is charged exactly once. Nothing else is charged, and no later step, move or edit changes an earlier fee.
 - A person or a job can be removed only if it has no holds and no fees, and a role only if it has no holds. Editing people, jobs and roles changes no hold.
-- A step or a move changes no person, no terms and no other job. A move keeps a shoot's roles, and gives no day off to a role that had none.
+- A step or a move changes no person's details, no terms and no other job's days or roles. A move keeps a shoot's roles, and gives no day off to a role that had none.
 - On one day, a role is rated by its best hold in that role, and overall by its worst day. Its days off don't count, and nor do days that are over, until all of them are. A shoot is "Ready to book" or "Fully booked" only if every role has a booking or an unchallenged first hold on each day that counts.
 - "Book first holds" offers only first holds, on days that aren't over, where the role is needed and nobody is booked for it yet.
 
@@ -80,7 +80,7 @@ These are checked at run time.
 - In a move, dropped days pair off with new days in order, so someone who was held for one day still is, unless the shoot has fewer new days than it dropped. An extra day goes to those who were on every day, in their first day's role. New days are always tentative.
 - Calling a shoot off leaves the days that are over.
 - If holds were entered in the wrong order, "Give way" mends it.
-- A role is spelled as it was first entered.
+- A role that's already known keeps its spelling, so typing "gaffer" gives Gaffer.
 - A person or job with holds or fees can't be removed, and nor can a role with holds.
 
 ## Saving
