@@ -82,6 +82,15 @@ spec fn is_charged_exactly(before: Book, after: Book, job: JobId, today: Day) ->
   }
 }
 
+// The job's fees are credited wherever it's now booked. No fee has changed in any other way, and
+// there's no new one.
+spec fn is_credited_exactly(before: Book, after: Book, job: JobId) -> Bool {
+  after.fees.size == before.fees.size and every i, fee in before.fees {
+    is_rebooked = fee.job == job and after.diary.at(fee.spot).is_booked_by(job)
+    after.fees[i] == if is_rebooked { Fee { ..fee, is_credited: true } } else { fee }
+  }
+}
+
 pub fn Book.new() -> Book { Book {} }
 
 pub fn Book.line(self, person: PersonId, day: Day) -> Line { @diary.at(Spot { person, day }) }
@@ -216,8 +225,9 @@ pub fn Book.act(edit self, job: JobId, person: PersonId, days: [Day], step: Step
     @diary.at(spot) == if is_asked and is_possible { line_after(before, job, step) } else { before }
   }
 
-  claim is_charged_exactly(old self, self, job, today)
-  claim step is :release or @fees == old @fees
+  claim step is :book(_) or is_charged_exactly(old self, self, job, today)
+  claim step is not :book(_) or is_credited_exactly(old self, self, job)
+  claim step is :release | :book(_) or @fees == old @fees
   claim changes_only_roles(job, old self, self)
 
   if not @people.has(person) { return }
@@ -226,6 +236,11 @@ pub fn Book.act(edit self, job: JobId, person: PersonId, days: [Day], step: Step
   if step is :hold(role) and not shoot_days.is_empty() { @add_role(job, role) }
   if step is :release { @fees.append(@fees_for(job, spots, today)) }
   @diary.apply(spots, job, step)
+  if step is :book(_) {
+    for edit fee in @fees {
+      if fee.job == job and @diary.at(fee.spot).is_booked_by(job) { fee.is_credited = true }
+    }
+  }
 }
 
 // Gives a job new days, and takes its crew along.

@@ -40,6 +40,25 @@ test "a move is charged only for the booked days that it drops" {
   expect jobs_in_line(book, ana, wednesday) == [acme, harbor]
 }
 
+test "a credit stands when the new booking is canceled for free" {
+  var book = with_ana_booked(harbor)
+  book.act(harbor, ana, [monday, tuesday], :release, monday)
+  hold(edit book, harbor, ana, [monday])
+  book.act(harbor, ana, [monday], :book(100_00), monday)
+  book.act(harbor, ana, [monday], :release, long_before)
+  expect amounts(book) == [600_00, 600_00]
+  expect book.fees.map(fee => fee.is_credited) == [true, false]
+}
+
+test "a booking that's refused credits nothing" {
+  var book = with_ana_booked(harbor)
+  hold(edit book, acme, ana, [monday])
+  book.act(harbor, ana, [monday], :release, monday)
+  hold(edit book, harbor, ana, [monday])
+  for job in [harbor, acme, harbor] { confirm(edit book, job, ana, [monday]) }
+  expect fees.total(book.fees) == 600_00
+}
+
 test "we owe nothing when another company cancels, or when we cancel early" {
   var theirs = with_ana_booked(acme), ours = with_ana_booked(harbor)
   theirs.move_job(acme, [], monday)

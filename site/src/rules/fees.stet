@@ -30,8 +30,9 @@ pub proof fn more_notice_never_costs_more(terms: Terms, rate: Cents, less: Int, 
   claim if less <= more { terms.fee(rate, more) <= terms.fee(rate, less) }
 }
 
-// What one person is owed for one canceled day.
-pub data Fee { job: JobId, spot: Spot, canceled_on: Day, amount: Cents }
+// What one person is owed for one canceled day. It's credited if the job books them for that day
+// again, and then stays on record but is no longer owed.
+pub data Fee { job: JobId, spot: Spot, canceled_on: Day, amount: Cents, is_credited: Bool = false }
 
 // What the job would owe if it let go of this spot today.
 pub fn Terms.fee_at(self, diary: Diary, job: JobId, spot: Spot, today: Day) -> Fee? {
@@ -47,4 +48,7 @@ pub fn Terms.fee_at(self, diary: Diary, job: JobId, spot: Spot, today: Day) -> F
   if amount > 0 { Fee { job, spot, canceled_on: today, amount } } else { none }
 }
 
-pub fn total(fees: [Fee]) -> Int { fees.sum(fee => fee.amount) }
+// What's still owed of these.
+pub fn total(fees: [Fee]) -> Int {
+  fees.sum(fee => if fee.is_credited { 0 } else { fee.amount })
+}

@@ -73,7 +73,7 @@ test "a job's sums of money match the model" (seed: Int) {
       expect crew.cost_to_call_off(pair.book, JobId(job), pair.today())
         == tickets.filter(it => it.day >= pair.model.today).sum(it => pair.model.fee(it))
       expect crew.fees_so_far(pair.book, JobId(job))
-        == pair.model.debts.filter(it => it.job == job).sum(it => it.amount)
+        == pair.model.owed().filter(it => it.job == job).sum(it => it.amount)
     }
   })
 }

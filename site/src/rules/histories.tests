@@ -115,7 +115,7 @@ fn Pair.act(edit self, verb: Verb, job: Int, person: Int, days: [Int]) {
   if verb is :hold_and_book(_) { @act(:book, job, person, days) }
 }
 
-fn Pair.compare(self) {
+pub fn Pair.compare(self) {
   for person in all_people { @compare_lines(person) }
   for job in all_jobs { @compare_job(job) }
 
@@ -126,11 +126,12 @@ fn Pair.compare(self) {
     day: fee.spot.day - monday,
     canceled_on: fee.canceled_on - monday,
     amount: fee.amount,
+    is_credited: fee.is_credited,
   })
 
   expect debts.sorted_by(it => (it.person, it.day))
     == @model.debts.sorted_by(it => (it.person, it.day))
-  expect fees.total(@book.fees) == @model.debts.sum(it => it.amount)
+  expect fees.total(@book.fees) == @model.owed().sum(it => it.amount)
 }
 
 fn Pair.compare_lines(self, person: Int) {

@@ -73,7 +73,11 @@ pub fn Line.is_booked(self) -> Bool {
   @holds.size > 0 and @holds[0].is_booked()
 }
 
-pub spec fn Line.is_booked_by(self, job: JobId) -> Bool { @is_booked() and @holds[0].job == job }
+pub fn Line.is_booked_by(self, job: JobId) -> Bool {
+  claim result == any hold in @holds { hold.job == job and hold.booked_rate is not none }
+
+  @is_booked() and @holds[0].job == job
+}
 
 pub fn Line.joined(self, job: JobId, role: Str) -> Line {
   claim if @has(job) { result == self } else { result.holds == @holds + [Hold { job, role }] }

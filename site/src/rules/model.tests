@@ -4,7 +4,16 @@
 
 pub data Ticket { job: Int, person: Int, day: Int, role: Text, booked_rate: Int? = none }
 pub data Dispute { person: Int, day: Int, holder: Int, challenger: Int, due_in_hours: Int }
-pub data Debt { job: Int, person: Int, day: Int, canceled_on: Int, amount: Int }
+
+pub data Debt {
+  job: Int,
+  person: Int,
+  day: Int,
+  canceled_on: Int,
+  amount: Int,
+  is_credited: Bool = false,
+}
+
 pub data Post { job: Int, role: Text, days_off: List<Int> = [] }
 
 pub const all_people: List<Int> = [1, 2, 3]
@@ -51,6 +60,9 @@ pub fn Model.book(edit self, job: Int, person: Int, day: Int) {
   at = @find(job, person, day) else return
   if @line(person, day)[0].job == job and @tickets[at].booked_rate is none {
     @tickets[at].booked_rate = @rates[person]
+    for edit debt in @debts {
+      if (debt.job, debt.person, debt.day) == (job, person, day) { debt.is_credited = true }
+    }
   }
 
   @end_settled_disputes()
@@ -72,6 +84,8 @@ pub fn Model.fee(self, ticket: Ticket) -> Int {
   if @today + @full_within >= ticket.day { return rate }
   if @today + @part_within >= ticket.day { rate * @part_percent / 100 } else { 0 }
 }
+
+pub fn Model.owed(self) -> List<Debt> { @debts.filter(it => not it.is_credited) }
 
 pub fn Model.challenge(edit self, job: Int, person: Int, day: Int, due_in_hours: Int) {
   [first, second, ..] = @line(person, day) else return

@@ -1,8 +1,11 @@
 // Histories in which a few people are booked and canceled again and again. In the busy ones the
 // lines are so long that a shoot seldom gets back to the front.
 import random { Rng }
+import ./basics { JobId }
+import ./crew
 import ./fees { Terms }
 import ./histories { Event, JobNumber, Offset, Pair, PersonNumber }
+import ./model { all_jobs }
 
 pub fn fickle_history(seed: Int) -> List<Event> {
   var rng = random.new(seed), events = List<Event>()
@@ -39,6 +42,18 @@ test "a shoot owes at most one fee for a person's day, and none while it's booke
       is_booked = pair.book.diary.at(fee.spot).hold_of(fee.job)?.booked_rate is not none
       owed = fees.total(alike)
       expect owed == 0 or (not is_booked and owed == alike.last()?.amount)
+    }
+  }
+}
+
+test "the fees that are credited, and each job's sum, match the model" (seed: Int) {
+  var pair = Pair()
+  for event in fickle_history(seed) {
+    pair.play(event)
+    pair.compare()
+    for job in all_jobs {
+      expect crew.fees_so_far(pair.book, JobId(job))
+        == pair.model.owed().filter(it => it.job == job).sum(it => it.amount)
     }
   }
 }
