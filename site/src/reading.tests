@@ -31,6 +31,13 @@ pub fn holds_on(tab: BrowserTab, name: Str) -> List<Text> {
   })
 }
 
+// Goes to Fees, and reads each fee's day and amount, with the newest first, and then their sum.
+pub fn fees_listed(tab: BrowserTab) -> List<Text> {
+  tab.click("Fees")
+  rows = tab.texts(css("tbody tr > *")).chunks(5).map(row => "{row[2]}: {row[4]}")
+  rows + tab.texts(css(".figure"))
+}
+
 pub fn saved_book(tab: BrowserTab) -> Saved {
   text = tab.stored(:local, "book") else panic("the page has saved a change")
   json.try_decode<Saved>(text) else panic("the page can read what it saved")

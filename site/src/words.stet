@@ -132,7 +132,14 @@ pub fn fee(book: Book, owed: Fee) -> Text {
   "{person(book, owed.spot.person)} is owed {money(book, owed.amount)} for {date(owed.spot.day)}."
 }
 
+fn credit(book: Book, credited: Fee) -> Text {
+  (who, amount) = (person(book, credited.spot.person), money(book, credited.amount))
+  "{who}'s fee of {amount} for {date(credited.spot.day)} is credited."
+}
+
 pub fn effects(book: Book, found: Effects) -> List<Text> {
   shifts = found.shifts.sorted_by(it => Int(it.kind()))
-  shifts.map(it => shift(book, it)) + found.fees.map(it => fee(book, it))
+  shifts.map(it => shift(book, it))
+    + found.fees.map(it => fee(book, it))
+    + found.credits.map(it => credit(book, it))
 }

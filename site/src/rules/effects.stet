@@ -28,16 +28,22 @@ pub fn Shift.kind(self) -> Kind {
   }
 }
 
-pub data Effects { shifts: List<Shift>, fees: List<Fee> }
+// `fees` are the new ones, and `credits` the earlier ones that are no longer owed.
+pub data Effects { shifts: List<Shift>, fees: List<Fee>, credits: List<Fee> }
 
 pub fn Effects.of_kind(self, kind: Kind) -> List<Shift> {
   @shifts.filter(shift => shift.kind() == kind)
 }
 
 pub fn between(before: Book, after: Book) -> Effects {
-  // Fees are only ever added, at the end.
+  // Each fee keeps its place in the list, and new ones go at the end.
   new_fees = after.fees[before.fees.size..]
-  Effects { shifts: shifts_between(before, after), fees: new_fees }
+  var credits = List<Fee>()
+  for i, fee in before.fees {
+    if after.fees[i].is_credited and not fee.is_credited { credits.push(after.fees[i]) }
+  }
+
+  Effects { shifts: shifts_between(before, after), fees: new_fees, credits }
 }
 
 fn shifts_between(before: Book, after: Book) -> List<Shift> {

@@ -20,5 +20,5 @@ test "a move's effects are the places lost, joined and handed on, and the fees" 
     (:joined, harbor, :absent, :held(2), [thursday]),
   ]
   expect effects.fees.map(fee => (fee.spot.day, fee.amount)) == [(monday, 300_00)]
-  expect between(after, after) == Effects { shifts: [], fees: [] }
+  expect between(after, after) == Effects { shifts: [], fees: [], credits: [] }
 }

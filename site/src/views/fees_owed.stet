@@ -9,7 +9,7 @@ import ../words
 import ./drafts { follow }
 import ./layout { Layout }
 
-data Row { number: Int, person: Text, shoot: Text, day: Date, canceled: Date, amount: Int }
+data Row { number: Int, person: Text, shoot: Text, day: Date, canceled: Date, amount: Int, is_credited: Bool }
 Row is fields.Fields
 
 fn row_for(number: Int, fee: Fee) -> Row {
@@ -20,6 +20,7 @@ fn row_for(number: Int, fee: Fee) -> Row {
     day: Date.from_day_number(fee.spot.day),
     canceled: Date.from_day_number(fee.canceled_on),
     amount: fee.amount,
+    is_credited: fee.is_credited,
   }
 }
 
@@ -45,7 +46,10 @@ view FeesOwed() at "/fees" in Layout {
         match field {
           "day" => "{locale.date(row.day)}"
           "canceled" => "{locale.date(row.canceled)}"
-          "amount" => "{words.money(store.book, row.amount)}"
+          "amount" => <span class.muted={row.is_credited}>
+            if row.is_credited { <span class="badge">"Credited"</span>" " }
+            {words.money(store.book, row.amount)}
+          </span>
           else => "{@table.cell_text(row, field)}"
         }
       }
