@@ -1,5 +1,5 @@
 import test_tabs { BrowserTab, css, open_tab, role, wait }
-import ./reading { holds_on }
+import ./reading { fees_listed, holds_on }
 
 with test_tabs
 
@@ -122,11 +122,8 @@ test "a saved book that can't be read gives way to a new one after a yes" {
 
 type Source = backup | other_tab | last_visit
 
-test "a book that lists someone twice is pointed out, however it came, until one is renamed" {
-  set_time_limit(120s)
-  tab = open_tab("/crew")
-  text = backup(tab).replace(each("Jonas Weir", "Noor Haddad"), each("Ana Okafor", "ana  okafor"))
-  match each(Source.all) {
+fn Source.bring(self, tab: BrowserTab, text: Str) {
+  match self {
     :backup => {
       choose_backup(tab, text)
       tab.click("Replace")
@@ -137,7 +134,13 @@ test "a book that lists someone twice is pointed out, however it came, until one
       tab.reload()
     }
   }
+}
 
+test "a book that lists someone twice is pointed out, however it came, until one is renamed" {
+  set_time_limit(120s)
+  tab = open_tab("/crew")
+  text = backup(tab).replace(each("Jonas Weir", "Noor Haddad"), each("Ana Okafor", "ana  okafor"))
+  each(Source.all).bring(tab, text)
   expect tab.texts(css(".notice.danger")) == [
     "Two people are called Ana Okafor, so one person could be booked twice. Rename or remove one under Crew.",
   ]
@@ -146,4 +149,18 @@ test "a book that lists someone twice is pointed out, however it came, until one
   tab.type("Full name", "Io Park")
   tab.click("Save")
   expect tab.count(css(".notice.danger")) == 0
+}
+
+// The page wrote this before it knew of credits. In the sample, Ana's March 3 to 5 were canceled,
+// and March 5 was then booked, canceled and booked again, for $2,800 in fees.
+const before_credits: Str = embed "backups/before_credits.json"
+
+test "a book from before credits opens with them, however it came" {
+  set_time_limit(120s)
+  tab = open_tab("/")
+  each(Source.all).bring(tab, before_credits)
+  expect fees_listed(tab) == [
+    "Mar 5, 2027: Credited $700.00", "Mar 5, 2027: Credited $700.00", "Mar 4, 2027: $700.00",
+    "Mar 3, 2027: $700.00", "$1,400.00 in all",
+  ]
 }
