@@ -1,0 +1,38 @@
+// What's read back from a saved book, whether it was saved before fees could be credited or since.
+import json
+import ./rules/histories { Pair }
+import ./rules/rebooking { fickle_history }
+import ./store { Saved }
+
+fn after_each_event(seed: Int, check: fn(Pair, Text)) {
+  var pair = Pair()
+  for event in fickle_history(seed) {
+    pair.play(event)
+    check(pair, json.encode(Saved { book: pair.book }))
+  }
+}
+
+fn as_saved_before_credits(text: Str) -> Text {
+  text
+    .replace(`"stet_version":2,`, "")
+    .replace(`,"is_credited":true`, "")
+    .replace(`,"is_credited":false`, "")
+}
+
+test "an old fee is credited just if its day is booked now, or was charged again" (seed: Int) {
+  after_each_event(seed, (pair, text) => {
+    opened = json.decode_saved<Saved>(as_saved_before_credits(text)).book
+    expect as_saved_before_credits(json.encode(Saved { book: opened }))
+      == as_saved_before_credits(text)
+    for i, fee in opened.fees {
+      is_booked = pair.book.diary.at(fee.spot).hold_of(fee.job)?.booked_rate is not none
+      was_charged_again = opened.fees[i + 1..].any(it => (it.job, it.spot) == (fee.job, fee.spot))
+      expect fee.is_credited == (is_booked or was_charged_again)
+    }
+  })
+}
+
+// A fee whose new booking was canceled for free would be owed again if credits were worked out.
+test "a book that's saved now reads back with just the credits that it had" (seed: Int) {
+  after_each_event(seed, (pair, text) => { expect json.try_decode<Saved>(text)?.book == pair.book })
+}
