@@ -13,10 +13,7 @@ fn after_each_event(seed: Int, check: fn(Pair, Text)) {
 }
 
 fn as_saved_before_credits(text: Str) -> Text {
-  text
-    .replace(`"stet_version":2,`, "")
-    .replace(`,"is_credited":true`, "")
-    .replace(`,"is_credited":false`, "")
+  text.replace(`,"is_credited":true`, "").replace(`,"is_credited":false`, "")
 }
 
 test "an old fee is credited just if its day is booked now, or was charged again" (seed: Int) {

@@ -24,7 +24,63 @@ pub type Book {
   }
   // Every fee is owed to someone in the book, by a job in the book.
   claim every fee in @fees { @people.has(fee.spot.person) and @jobs.has(fee.job) }
+  // A job owes at most one fee for one person and day, and none while it has them booked then.
+  claim fees.has_no_double(@fees)
+  claim every fee in @fees {
+    fee.is_credited or not @diary.at(fee.spot).is_booked_by(fee.job)
+  }
   // Our shoots list the role of each of their holds, so no hold is missing from a crew sheet.
+  claim every _, line in @diary.lines {
+    every hold in line.holds { has_room_for(@jobs, hold.job, hold.role) }
+  }
+  claim every id, person in @people { person.id == id and Int(id) < @next_person }
+  claim every id, job in @jobs { job.id == id and Int(id) < @next_job }
+  claim every method { keeps_every_fee(old @fees, old @diary, @fees, @diary) }
+
+pub Book is Json
+
+// Reading a book credits the fees that it should have credited, which makes the claims about them
+// true in one pass. That only changes a book that was saved before there were credits.
+pub Book is StandIn {
+  fn stand_in(self) -> Stored {
+    Stored {
+      people: @people,
+      jobs: @jobs,
+      diary: @diary,
+      fees: @fees,
+      terms: @terms,
+      next_person: @next_person,
+      next_job: @next_job,
+    }
+  }
+
+  fn from_stand_in(take stored: Stored) -> Book? {
+    Stored { people, jobs, diary, fees: charged, terms, next_person, next_job } = take stored
+    credited = fees.with_missed_credits(charged, diary)
+    Book { people, jobs, diary, fees: credited, terms, next_person, next_job }
+  }
+}
+
+pub proof fn reading_back_credits_nothing(book: Book) {
+  claim fees.with_missed_credits(book.fees, book.diary) == book.fees
+}
+
+// A book as it's saved, with the rest of Book's claims. One that breaks them is refused.
+type Stored {
+  people: Map<PersonId, Person> = Map(),
+  jobs: Map<JobId, Job> = Map(),
+  diary: Diary = Diary(),
+  fees: List<Fee> = [],
+  terms: Terms = Terms {},
+  next_person: Int = 1,
+  next_job: Int = 1,
+}
+  claim every spot, line in @diary.lines {
+    every hold in line.holds {
+      @people.has(spot.person) and shoots_on(@jobs, hold.job, spot.day)
+    }
+  }
+  claim every fee in @fees { @people.has(fee.spot.person) and @jobs.has(fee.job) }
   // allow(slow-guard): a shoot has a few dozen roles at most.
   claim every _, line in @diary.lines {
     every hold in line.holds { has_room_for(@jobs, hold.job, hold.role) }
@@ -32,7 +88,7 @@ pub type Book {
   claim every id, person in @people { person.id == id and Int(id) < @next_person }
   claim every id, job in @jobs { job.id == id and Int(id) < @next_job }
 
-pub Book is Json
+pub Stored is Json
 
 fn shoots_on(jobs: Map<JobId, Job>, id: JobId, day: Day) -> Bool {
   jobs.get(id) is some(job) and job.days.has(day)
@@ -45,6 +101,21 @@ fn has_room_for(jobs: Map<JobId, Job>, id: JobId, name: Str) -> Bool {
 // No line and no fee has changed, and nor have the terms.
 spec fn keeps_holds_and_fees(before: Book, after: Book) -> Bool {
   identical(after.diary, before.diary) and after.fees == before.fees and after.terms == before.terms
+}
+
+// No fee has gone, and the only change to one is a credit, where its own job has just booked its
+// person for its day.
+spec fn keeps_every_fee(
+  fees_before: [Fee],
+  before: Diary,
+  fees_after: [Fee],
+  after: Diary,
+) -> Bool {
+  fees_after.size >= fees_before.size and every i, fee in fees_before {
+    is_rebooked =
+      after.at(fee.spot).is_booked_by(fee.job) and not before.at(fee.spot).is_booked_by(fee.job)
+    fees_after[i] == if is_rebooked { Fee { ..fee, is_credited: true } } else { fee }
+  }
 }
 
 // No person and no other job has changed, and nor have the terms.

@@ -106,6 +106,15 @@ pub fn Diary.apply(edit self, spots: Set<Spot>, job: JobId, step: Step) {
     }
   }
 
+  // The only new bookings are the job's own, when that's the step that it takes.
+  claim every spot: Spot {
+    every other: JobId {
+      if @at(spot).is_booked_by(other) and not old @at(spot).is_booked_by(other) {
+        other == job and step is :book(_)
+      }
+    }
+  }
+
   // No hold changes its role, and the only new ones are those that the job asked for.
   claim every spot: Spot {
     every hold in @at(spot).holds {

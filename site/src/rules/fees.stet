@@ -52,3 +52,51 @@ pub fn Terms.fee_at(self, diary: Diary, job: JobId, spot: Spot, today: Day) -> F
 pub fn total(fees: [Fee]) -> Int {
   fees.sum(fee => if fee.is_credited { 0 } else { fee.amount })
 }
+
+spec fn Fee.is_for_same_day(self, other: Fee) -> Bool { @job == other.job and @spot == other.spot }
+
+// Of a job's fees for one person and day, only the latest can still be owed.
+pub spec fn has_no_double(fees: [Fee]) -> Bool {
+  every later in 0..fees.size {
+    every earlier in 0..later {
+      fees[earlier].is_credited or not fees[later].is_for_same_day(fees[earlier])
+    }
+  }
+}
+
+// A book from before credits didn't record its rebookings. The ones that still show are a booking
+// that stands, and a later fee for the same day.
+spec fn was_rebooked(fees: [Fee], at: Int, diary: Diary) -> Bool {
+  fee = fees[at]
+  diary.at(fee.spot).is_booked_by(fee.job)
+    or any later in at + 1..fees.size { fees[later].is_for_same_day(fee) }
+}
+
+pub fn with_missed_credits(fees: [Fee], diary: Diary) -> List<Fee> {
+  claim result.size == fees.size and every i, fee in fees {
+    result[i] == if was_rebooked(fees, i, diary) { Fee { ..fee, is_credited: true } } else { fee }
+  }
+
+  var credited: List<Fee> = fees, charged_later = Set<(JobId, Spot)>()
+  for i, fee in reverse fees {
+    invariant credited.size == fees.size
+    invariant every key: (JobId, Spot) {
+      charged_later.has(key)
+        == any later in i..fees.size { (fees[later].job, fees[later].spot) == key }
+    }
+
+    invariant every j in 0..fees.size {
+      credited[j]
+        == if j >= i and was_rebooked(fees, j, diary) {
+          Fee { ..fees[j], is_credited: true }
+        } else {
+          fees[j]
+        }
+    }
+
+    is_latest = charged_later.add((fee.job, fee.spot))
+    if not is_latest or diary.at(fee.spot).is_booked_by(fee.job) { credited[i].is_credited = true }
+  }
+
+  credited
+}

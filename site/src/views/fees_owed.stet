@@ -9,7 +9,16 @@ import ../words
 import ./drafts { follow }
 import ./layout { Layout }
 
-data Row { number: Int, person: Text, shoot: Text, day: Date, canceled: Date, amount: Int, is_credited: Bool }
+data Row {
+  number: Int,
+  person: Text,
+  shoot: Text,
+  day: Date,
+  canceled: Date,
+  amount: Int,
+  is_credited: Bool,
+}
+
 Row is fields.Fields
 
 fn row_for(number: Int, fee: Fee) -> Row {
