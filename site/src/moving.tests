@@ -108,3 +108,54 @@ test "the calendar follows a start date into its month" {
   expect tab.texts(css(".picker .grid > small"))[0] == "Sun"
   expect tab.attribute(css(".picker .grid > :nth-child(9)"), "aria-label") == "Mar 1"
 }
+
+// Harbor Lights needs its drone pilot, Noor, only on the last of its three days.
+fn pick_for_harbor(days: [Text]) -> BrowserTab {
+  tab = open_tab("/shoots/1")
+  tab.click("Move")
+  for day in days { tab.click(day) }
+  tab
+}
+
+// The role's rating, and the days that are ticked in its menu, which is left open.
+fn drone_pilot(tab: BrowserTab) -> List<Text> {
+  rating = tab.texts(css(`[aria-label="Drone pilot"] .role-name small`))
+  tab.click("Options for Drone pilot")
+  rating + tab.texts(css(`[aria-label="Drone pilot"] [aria-checked=true]`))
+}
+
+test "a shorter shoot still needs the role whose only day it drops, on its last day" {
+  tab = pick_for_harbor(["Mar 3", "Mar 4", "Mar 5", "Mar 15", "Mar 16"])
+  expect tab.texts(css(".preview .meter small"))[1] == "5 of 6 roles secure"
+  expect tab.texts(css(".preview .figure")) == ["$3,450.00"]
+  expect tab.is_visible("Start Mar 15: 5 of 6 secure, $3,450.00 in fees")
+  tab.click("Move to these days")
+  expect tab.texts(css(".verdict")) == ["Short of crew"]
+  expect not tab.texts(css(".candidate .name")).any(it => it.contains("Noor"))
+  expect drone_pilot(tab) == ["Nobody held", "Needed on Mar 16"]
+  tab.click("Needed on Mar 16")
+  expect tab.texts(css(".verdict")) == ["Ready to book"]
+}
+
+test "that last day may be one that the shoot keeps" {
+  tab = pick_for_harbor(["Mar 5"])
+  tab.click("Move to these days")
+  expect tab.texts(css(".figure"))[2] == "$1,150.00"
+  expect drone_pilot(tab) == ["Nobody held", "Needed on Mar 4"]
+}
+
+test "an added day needs every role, though only those who were on every day follow to it" {
+  tab = pick_for_harbor(["Mar 6"])
+  tab.click("Move to these days")
+  expect tab.texts(css(`[aria-label="Hold on Noor Haddad"] .cell`))[..2]
+    == ["Not needed", "Not needed"]
+  expect drone_pilot(tab) == ["Nobody held", "Needed on Mar 5", "Needed on Mar 6"]
+  tab.visit("/")
+  expect holds_on(tab, "Noor Haddad") == ["Harbor Lights: 1st hold, Mar 5"]
+}
+
+test "a day that replaces a role's day off is a day off too" {
+  tab = slip_harbor_by_a_day()
+  tab.click("Move to these days")
+  expect drone_pilot(tab) == ["First hold", "Needed on Mar 5"]
+}
