@@ -337,6 +337,22 @@ pub fn Book.move_job(edit self, id: JobId, days: [Day], today: Day) {
       }
   }
 
+  // No role is hidden: one that's still needed stays so, as long as the shoot has a day to come.
+  claim if (old @jobs).get(id) is some(was) and @jobs.get(id) is some(now) {
+    every i, role in was.roles {
+      if role.is_still_needed(was.days, today) and any day in days { day >= today } {
+        now.roles[i].is_still_needed(now.days, today)
+      }
+    }
+  }
+
+  // A new day that replaces no dropped day needs every role.
+  claim if @jobs.get(id) is some(now) {
+    every role in now.roles {
+      every day in role.days_off { change.old_day_for(day) is not none }
+    }
+  }
+
   // On a day that it drops, the job leaves every line.
   claim every spot: Spot {
     if not days.has(spot.day) { @diary.at(spot) == before.at(spot).released(id) }

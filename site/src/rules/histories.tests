@@ -214,6 +214,8 @@ type Sight =
   | challenge_ended_by_a_move
   | second_hold_in_another_role_moved
   | day_off_moved
+  | day_added_for_a_role_with_a_day_off
+  | kept_day_off_given_up
   | part_fee
   | fee_for_a_day_that_is_over
   | fee_at_an_old_rate
@@ -238,6 +240,16 @@ fn Sight.is_in(self, event: Event, before: Model, after: Model) -> Bool {
     })
     (:day_off_moved, :move(job, _)) =>
       after.posts.any(it => it.job == job and it.days_off.any(day => not before.days[job].has(day)))
+    (:day_added_for_a_role_with_a_day_off, :move(job, _)) => after.days[job].size
+        > before.days[job].size
+      and before.posts.any(it => it.job == job and not it.days_off.is_empty())
+    (:kept_day_off_given_up, :move(job, _)) => before.posts.any(was => {
+      after.posts.any(
+        now => (now.job, now.role) == (was.job, was.role)
+          and now.job == job
+          and was.days_off.any(day => after.days[job].has(day) and not now.days_off.has(day))
+      )
+    })
     (:part_fee, _) => canceled.any(it => before.fee(it) != it.booked_rate)
     (:fee_for_a_day_that_is_over, _) => canceled.any(it => it.day < before.today)
     (:fee_at_an_old_rate, _) => canceled.any(it => it.booked_rate != before.rates[it.person])

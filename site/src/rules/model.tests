@@ -115,6 +115,7 @@ fn Model.end_settled_disputes(edit self) {
 pub fn Model.move(edit self, job: Int, to: [Int]) {
   from = copy @days[job]
   dropped = from.filter(day => not to.has(day))
+  were_needed = @roles_still_needed(job)
   for i, day in to.filter(day => not from.has(day)) {
     needs: List<Int> = if i < dropped.size { [dropped[i]] } else { from }
     for person in all_people {
@@ -125,7 +126,7 @@ pub fn Model.move(edit self, job: Int, to: [Int]) {
     }
 
     for edit post in @posts {
-      if post.job == job and needs.any(it => post.days_off.has(it)) { post.days_off.push(day) }
+      if post.job == job and i < dropped.size and post.days_off.has(dropped[i]) { post.days_off.push(day) }
     }
   }
 
@@ -137,6 +138,19 @@ pub fn Model.move(edit self, job: Int, to: [Int]) {
   }
 
   @days[job] = to
+  if to.last() is some(last) and last >= @today {
+    for role in were_needed {
+      if not @roles_still_needed(job).has(role) { @set_needed(job, role, last, true) }
+    }
+  }
+}
+
+fn Model.roles_still_needed(self, job: Int) -> List<Text> {
+  @posts.filter(it => it.job == job and not @days_to_fill(it).is_empty()).map(it => it.role)
+}
+
+pub fn Model.days_to_fill(self, post: Post) -> List<Int> {
+  @days[post.job].filter(day => day >= @today and not post.days_off.has(day))
 }
 
 pub fn Model.set_needed(edit self, job: Int, role: Str, day: Int, is_needed: Bool) {
@@ -188,7 +202,7 @@ pub fn Model.rating(self, post: Post) -> Text? {
 
 // The tickets that "Book first holds" would book for this role.
 pub fn Model.bookable(self, post: Post) -> List<Ticket> {
-  days = @days[post.job].filter(day => day >= @today and not post.days_off.has(day))
+  days = @days_to_fill(post)
   firsts = days.flat_map(day => @tickets_for(post, day)).filter(it => @rank(it) == 1)
   [only] =
     all_people.filter(person => firsts.count(it => it.person == person) == days.size) else return []

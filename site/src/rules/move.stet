@@ -42,6 +42,13 @@ spec fn Move.is_on_crew(self, diary: Diary, person: PersonId) -> Bool {
 
 pub spec fn Move.is_new_day(self, day: Day) -> Bool { @to.has(day) and not @from.has(day) }
 
+// The day itself if it's kept, or else the dropped day that it pairs off with, if there is one.
+pub spec fn Move.old_day_for(self, day: Day) -> Day? {
+  if @from.has(day) { return day }
+  place = try @to.filter(it => not @from.has(it)).find(day)
+  @from.filter(it => not @to.has(it)).get(place)
+}
+
 pub spec fn Move.was_on_every_day(self, diary: Diary, person: PersonId) -> Bool {
   @from.size > 0 and every day in @from { diary.at(Spot { person, day }).has(@job) }
 }

@@ -25,6 +25,13 @@ pub fn Role.needed_on(self, days: [Day]) -> List<Day> {
   days.filter(day => not @days_off.has(day))
 }
 
+// Whether it's needed on one of these days that isn't over.
+pub fn Role.is_still_needed(self, days: [Day], today: Day) -> Bool {
+  claim result == any day in days { day >= today and not @days_off.has(day) }
+
+  days.any(day => day >= today and not @days_off.has(day))
+}
+
 pub type Days = List<Day> where is_in_order(it), "must be in order, with no day twice"
 
 fn is_in_order(days: [Day]) -> Bool {
