@@ -337,6 +337,14 @@ pub fn Book.move_job(edit self, id: JobId, days: [Day], today: Day) {
       }
   }
 
+  claim if (old @jobs).get(id) is some(was) and @jobs.get(id) is some(now) {
+    every i, role in was.roles {
+      every day: Day {
+        now.roles[i].days_off.has(day) == change.is_day_off_due(role, day, today)
+      }
+    }
+  }
+
   // No role is hidden: one that's still needed stays so, as long as the shoot has a day to come.
   claim if (old @jobs).get(id) is some(was) and @jobs.get(id) is some(now) {
     every i, role in was.roles {
@@ -393,7 +401,7 @@ pub fn Book.move_job(edit self, id: JobId, days: [Day], today: Day) {
   dropped = @diary.spots_of(id).filter(spot => not days.has(spot.day))
   @fees.append(@fees_for(id, Set.of(dropped), today))
   move.apply_to(edit @diary)
-  @jobs[id] = Job { ..job, days: move.to, roles: job.roles.map(role => move.carry(role)) }
+  @jobs[id] = Job { ..job, days: move.to, roles: job.roles.map(role => move.carry(role, today)) }
   proof holds_still_fit(old self, move, @diary, @jobs)
 }
 

@@ -209,13 +209,35 @@ test "a long and busy history matches the model" (seed: Int) {
   }
 }
 
+fn every_choice_of(days: [Offset]) -> List<List<Offset>> {
+  var choices: List<List<Offset>> = [[]]
+  for day in days { choices += choices.map(chosen => chosen + [day]) }
+  choices
+}
+
+// A history seldom takes away a role's last day, so this tries them all.
+test "days off match the model after every move within four days, on every date" {
+  (from, today) = (each(every_choice_of([0, 1, 2, 3])), each(0..=4))
+  for days_off in every_choice_of(from) {
+    var before = Pair()
+    before.play(:set_date(today))
+    before.play(:act(:hold(:gaffer), 1, 1, []))
+    before.play(:move(1, from))
+    for day in days_off { before.play(:set_needed(1, :gaffer, day, false)) }
+    for to in every_choice_of([0, 1, 2, 3]) {
+      var after = copy before
+      after.play(:move(1, to))
+      after.compare()
+    }
+  }
+}
+
 type Sight =
   | giving_way_behind_a_challenge
   | challenge_ended_by_a_move
   | second_hold_in_another_role_moved
   | day_off_moved
   | day_added_for_a_role_with_a_day_off
-  | kept_day_off_given_up
   | part_fee
   | fee_for_a_day_that_is_over
   | fee_at_an_old_rate
@@ -243,13 +265,6 @@ fn Sight.is_in(self, event: Event, before: Model, after: Model) -> Bool {
     (:day_added_for_a_role_with_a_day_off, :move(job, _)) => after.days[job].size
         > before.days[job].size
       and before.posts.any(it => it.job == job and not it.days_off.is_empty())
-    (:kept_day_off_given_up, :move(job, _)) => before.posts.any(was => {
-      after.posts.any(
-        now => (now.job, now.role) == (was.job, was.role)
-          and now.job == job
-          and was.days_off.any(day => after.days[job].has(day) and not now.days_off.has(day))
-      )
-    })
     (:part_fee, _) => canceled.any(it => before.fee(it) != it.booked_rate)
     (:fee_for_a_day_that_is_over, _) => canceled.any(it => it.day < before.today)
     (:fee_at_an_old_rate, _) => canceled.any(it => it.booked_rate != before.rates[it.person])

@@ -126,7 +126,9 @@ pub fn Model.move(edit self, job: Int, to: [Int]) {
     }
 
     for edit post in @posts {
-      if post.job == job and i < dropped.size and post.days_off.has(dropped[i]) { post.days_off.push(day) }
+      if post.job == job and i < dropped.size and post.days_off.has(dropped[i]) {
+        post.days_off.push(day)
+      }
     }
   }
 

@@ -18,22 +18,44 @@ fn Move.days_replaced_by(self, new_day: Day) -> List<Day> {
   if @dropped().get(place) is some(day) { [day] } else { @from }
 }
 
-// A role's days off move with the shoot, as its people do.
-pub fn Move.carry(self, role: Role) -> Role {
+// A role's days off move with the shoot, as its people do, and a day that lengthens the shoot needs
+// every role. If a role that's still needed would be left with no day to come, nobody would see
+// that it's unfilled, so it's needed on the last day.
+pub fn Move.carry(self, role: Role, today: Day) -> Role {
   claim result.name == role.name
-
-  // A day that's kept stays as it was, and a role that had no day off isn't given one.
-  claim every day in @to {
-    if @from.has(day) { result.days_off.has(day) == role.days_off.has(day) }
+  claim every day: Day {
+    result.days_off.has(day) == @is_day_off_due(role, day, today)
   }
 
+  // A role that had no day off isn't given one.
   claim every day in result.days_off { @to.has(day) and not role.days_off.is_empty() }
 
-  days_off = @to.filter(day => {
-    role.days_off.has(day) or @days_replaced_by(day).any(it => role.days_off.has(it))
-  })
+  var carried = Role { name: role.name, days_off: @to.filter(day => @follows_day_off(role, day)) }
+  is_hidden = role.is_still_needed(@from, today) and not carried.is_still_needed(@to, today)
+  if is_hidden and @to.max() is some(last) and last >= today {
+    carried.days_off.retain(day => day != last)
+  }
 
-  Role { name: role.name, days_off }
+  carried
+}
+
+fn Move.follows_day_off(self, role: Role, day: Day) -> Bool {
+  claim result == @was_day_off(role, day)
+
+  place = @added().find(day) else return @from.has(day) and role.days_off.has(day)
+  @dropped().get(place) is some(replaced) and role.days_off.has(replaced)
+}
+
+spec fn Move.was_day_off(self, role: Role, day: Day) -> Bool {
+  @old_day_for(day) is some(was) and role.days_off.has(was)
+}
+
+// Whether the role should have this day off after the move.
+pub spec fn Move.is_day_off_due(self, role: Role, day: Day, today: Day) -> Bool {
+  has_no_day_left = every other in @to { other < today or @was_day_off(role, other) }
+  is_last_to_come = day >= today and every other in @to { other <= day }
+  is_recalled = role.is_still_needed(@from, today) and has_no_day_left and is_last_to_come
+  @to.has(day) and @was_day_off(role, day) and not is_recalled
 }
 
 spec fn Move.is_on_crew(self, diary: Diary, person: PersonId) -> Bool {

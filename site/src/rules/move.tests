@@ -68,3 +68,23 @@ test "someone on second hold follows in the job's own role, and each day keeps i
   expect days.filter_map(day => moved.at(Spot { person: ana, day }).hold_of(ours)?.role)
     == ["Gaffer", "Driver", "Gaffer"]
 }
+
+fn days_off_after(from: List<Day>, to: List<Day>, days_off: List<Day>, today: Day) -> List<Day> {
+  Move { job: ours, from, to }.carry(Role { name: "Gaffer", days_off }, today).days_off
+}
+
+test "a role goes to the last day only if it was still needed, and would have no day to come" {
+  // Today still counts as a day to come, and a day that was worked doesn't.
+  expect days_off_after([1, 2, 3, 4], [1, 2, 3], [2, 3], 1) == [2, 3]
+  expect days_off_after([1, 2, 3, 4], [1, 2, 3], [2, 3], 2) == [2]
+  expect days_off_after([1, 2, 3, 4], [1, 2, 3], [2, 3], 3) == [2]
+
+  // It has no days left, or the role's work is done, or it was never needed.
+  expect days_off_after([1, 2, 3, 4], [1, 2, 3], [2, 3], 4) == [2, 3]
+  expect days_off_after([1, 2, 3], [1, 2], [2, 3], 2) == [2]
+  expect days_off_after([1, 2], [5, 6], [1, 2], 1) == [5, 6]
+}
+
+test "a day that lengthens a shoot needs even a role that had every day off" {
+  expect days_off_after([1, 2], [2, 5, 6], [1, 2], 1) == [2, 5]
+}
