@@ -28,6 +28,9 @@ test "the preview lists the places lost and gained, and the fees" {
   expect tab.texts(css(".preview .figure")) == ["$1,150.00"]
   expect tab.texts(css(".preview .meter small")) == ["4 of 6 roles secure", "3 of 6 roles secure"]
   expect tab.is_visible("Every place and booking on Mar 4–5 is kept.")
+
+  // Rosa is behind a booking on March 6, but she's held.
+  expect tab.count(css(".gaps")) == 0
   tab.click("Cancel")
   expect tab.is_disabled("Undo")
 }
@@ -128,6 +131,7 @@ test "a shorter shoot still needs the role whose only day it drops, on its last 
   tab = pick_for_harbor(["Mar 3", "Mar 4", "Mar 5", "Mar 15", "Mar 16"])
   expect tab.texts(css(".preview .meter small"))[1] == "5 of 6 roles secure"
   expect tab.texts(css(".preview .figure")) == ["$3,450.00"]
+  expect tab.texts(css(".gaps p")) == ["Nobody is held as Drone pilot on Mar 16."]
   expect tab.is_visible("Start Mar 15: 5 of 6 secure, $3,450.00 in fees")
   tab.click("Move to these days")
   expect tab.texts(css(".verdict")) == ["Short of crew"]
@@ -139,6 +143,7 @@ test "a shorter shoot still needs the role whose only day it drops, on its last 
 
 test "that last day may be one that the shoot keeps" {
   tab = pick_for_harbor(["Mar 5"])
+  expect tab.texts(css(".gaps p")) == ["Nobody is held as Drone pilot on Mar 4."]
   tab.click("Move to these days")
   expect tab.texts(css(".figure"))[2] == "$1,150.00"
   expect drone_pilot(tab) == ["Nobody held", "Needed on Mar 4"]
@@ -146,6 +151,7 @@ test "that last day may be one that the shoot keeps" {
 
 test "an added day needs every role, though only those who were on every day follow to it" {
   tab = pick_for_harbor(["Mar 6"])
+  expect tab.texts(css(".gaps p")) == ["Nobody is held as Drone pilot on Mar 6."]
   tab.click("Move to these days")
   expect tab.texts(css(`[aria-label="Hold on Noor Haddad"] .cell`))[..2]
     == ["Not needed", "Not needed"]
@@ -158,4 +164,16 @@ test "a day that replaces a role's day off is a day off too" {
   tab = slip_harbor_by_a_day()
   tab.click("Move to these days")
   expect drone_pilot(tab) == ["First hold", "Needed on Mar 5"]
+}
+
+test "the preview names every role with nobody held, even on kept days, but not in calling off" {
+  tab = open_tab("/shoots/1")
+  tab.type("Role to fill", "Runner")
+  for target in ["Add role", "Move", "Mar 6", "Mar 8"] { tab.click(target) }
+  expect tab.texts(css(".gaps p")) == [
+    "Nobody is held as Drone pilot on Mar 6, Mar 8.",
+    "Nobody is held as Runner on Mar 3–6, Mar 8.",
+  ]
+  for target in ["Cancel", "Call off"] { tab.click(target) }
+  expect tab.count(css(".preview")) == 1 and tab.count(css(".gaps")) == 0
 }

@@ -109,13 +109,22 @@ fn place(plain: Model, job: Int, person: Int, day: Int) -> Place {
   if ticket.booked_rate is none { :held(plain.rank(ticket)) } else { :booked }
 }
 
-test "a preview has the places, fees and ratings of the model's move" (seed: Int, to: [Bool; 5]) {
+fn unfilled(plain: Model, job: Int) -> List<(Text, List<Int>)> {
+  plain.posts.filter(post => post.job == job).filter_map(post => {
+    days = plain.days_to_fill(post).filter(day => plain.tickets_for(post, day).is_empty())
+    if days.is_empty() { none } else { (post.role, days) }
+  })
+}
+
+test "a preview has the model's places, fees, ratings and gaps" (seed: Int, to: [Bool; 5]) {
   days = all_days.filter(day => to[day])
   after_each_event(seed, pair => {
     var moved = copy pair.model
     moved.move(1, days)
     preview = forecast.of_move(pair.book, JobId(1), as_days(days), pair.today())
     expect preview.security.standings.map(it => "{it.name}") == ratings(moved, 1)
+    gaps = forecast.gaps_after_move(pair.book, JobId(1), as_days(days), pair.today())
+    expect gaps.map(it => (it.role, as_offsets(it.days))) == unfilled(moved, 1)
     expect fees.total(preview.effects.fees)
       == moved.debts[pair.model.debts.size..].sum(it => it.amount)
     for job in all_jobs {

@@ -2,15 +2,27 @@
 import ./basics { Day, JobId }
 import ./book { Book }
 import ./effects { Effects }
-import ./security { Security, security }
+import ./records { Job }
+import ./security { Gap, Security, gaps, security }
 
 pub data Forecast { effects: Effects, security: Security }
 
-pub fn of_move(book: Book, job: JobId, days: [Day], today: Day) -> Forecast {
+fn after_move(book: Book, job: JobId, days: [Day], today: Day) -> (Book, Job) {
   var moved = copy book
   moved.move_job(job, days, today)
-  after = moved.jobs.get(job) else panic("only a job in the book can be moved")
+  after = copy (moved.jobs.get(job) else panic("only a job in the book can be moved"))
+  (moved, after)
+}
+
+pub fn of_move(book: Book, job: JobId, days: [Day], today: Day) -> Forecast {
+  (moved, after) = after_move(book, job, days, today)
   Forecast { effects: effects.between(book, moved), security: security(moved, after, today) }
+}
+
+// These aren't part of a Forecast, since one of those is made for every start date.
+pub fn gaps_after_move(book: Book, job: JobId, days: [Day], today: Day) -> List<Gap> {
+  (moved, after) = after_move(book, job, days, today)
+  gaps(moved, after, today)
 }
 
 // The same pattern of days, with the first that's still to come on `start`. Days that are over

@@ -43,6 +43,8 @@ pub fn on_day(book: Book, job: JobId, role: Str, day: Day) -> Standing {
     Int(result) >= Int(standing_as(book, job, role, Spot { person, day }))
   }
 
+  claim (result is :unfilled)
+    == every person: PersonId { book.diary.role_of(job, person, day) != role }
   claim result is :unfilled
     or any person: PersonId { result == standing_as(book, job, role, Spot { person, day }) }
 
@@ -89,6 +91,43 @@ pub fn of_role(book: Book, job: Job, role: Role, today: Day) -> Standing? {
   days: List<Day> = if coming.is_empty() { job.days } else { coming }
   needed = role.needed_on(days)
   if needed.is_empty() { none } else { over_days(book, job.id, role.name, needed) }
+}
+
+// The days to come on which a role is needed and has nobody held, not even at the back of a line.
+pub data Gap { key role: Text, days: List<Day> }
+
+spec fn is_gap(book: Book, job: Job, role: Role, day: Day, today: Day) -> Bool {
+  job.days.has(day)
+    and day >= today
+    and not role.days_off.has(day)
+    and every person: PersonId { book.diary.role_of(job.id, person, day) != role.name }
+}
+
+fn unfilled_days(book: Book, job: Job, role: Role, today: Day) -> List<Day> {
+  claim every day: Day { result.has(day) == is_gap(book, job, role, day, today) }
+
+  role.needed_on(job.days_from(today))
+    .filter(day => on_day(book, job.id, role.name, day) is :unfilled)
+}
+
+pub fn gaps(book: Book, job: Job, today: Day) -> List<Gap> {
+  claim every role in job.roles {
+    every day in job.days {
+      if is_gap(book, job, role, day, today) {
+        any gap in result { gap.role == role.name and gap.days.has(day) }
+      }
+    }
+  }
+
+  claim every gap in result {
+    not gap.days.is_empty() and any role in job.roles {
+      role.name == gap.role and every day in gap.days { is_gap(book, job, role, day, today) }
+    }
+  }
+
+  job.roles
+    .map(role => Gap { role: role.name, days: unfilled_days(book, job, role, today) })
+    .filter(gap => not gap.days.is_empty())
 }
 
 // A standing for each role that a shoot needs, in their order.

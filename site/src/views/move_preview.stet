@@ -19,6 +19,7 @@ Row is fields.Fields
 
 pub view MovePreview(job: Job, days: [Day]) {
   live outcome = forecast.of_move(store.book, job.id, days, clock.today)
+  live gaps = forecast.gaps_after_move(store.book, job.id, days, clock.today)
   live kept = job.days.filter(day => days.has(day))
 
   <section class="preview" aria-label="Preview">
@@ -38,6 +39,13 @@ pub view MovePreview(job: Job, days: [Day]) {
             {words.money(store.book, fees.total(@outcome.effects.fees))}
           </p>
         </div>
+      </div>
+    }
+    if not @gaps.is_empty() {
+      <div class="gaps danger">
+        for gap in @gaps {
+          <p>"Nobody is held as " <b>{gap.role}</b> " on {words.dates(gap.days)}."</p>
+        }
       </div>
     }
     <People job={job} found={@outcome.effects}/>
