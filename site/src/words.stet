@@ -16,15 +16,37 @@ pub fn weekday_and_date(day: Day) -> Text { "{weekday(day)}, {date(day)}" }
 
 // Days that follow each other are joined, as in "Mar 1–3, Mar 8".
 pub fn dates(days: [Day]) -> Text {
+  runs_of(days).map(((first, last)) => span(first, last)).join(", ")
+}
+
+// The same for a list or a heading, which gives the year unless all the days are in this one.
+pub fn full_dates(days: [Day], today: Day) -> Text {
+  if days.all(day => year(day) == year(today)) { return dates(days) }
+  if days.all(day => year(day) == year(days[0])) { return with_year(dates(days), days[0]) }
+  runs_of(days).map(((first, last)) => span_with_years(first, last)).join("; ")
+}
+
+fn year(day: Day) -> Int { Date.from_day_number(day).year }
+
+fn with_year(text: Str, day: Day) -> Text {
+  if locale.is_month_first() { "{text}, {year(day)}" } else { "{text} {year(day)}" }
+}
+
+fn span_with_years(first: Day, last: Day) -> Text {
+  if year(first) == year(last) { return with_year(span(first, last), last) }
+  "{with_year(date(first), first)} – {with_year(date(last), last)}"
+}
+
+fn runs_of(days: [Day]) -> List<(Day, Day)> {
   var runs = List<(Day, Day)>()
   for day in days.sorted() {
     if runs.last()?.1 == day - 1 { runs[runs.size - 1].1 = day } else { runs.push((day, day)) }
   }
 
-  runs.map(((first, last)) => span(first, last)).join(", ")
+  runs
 }
 
-pub fn span(first: Day, last: Day) -> Text {
+fn span(first: Day, last: Day) -> Text {
   if first == last { return date(first) }
   (from, to) = (Date.from_day_number(first), Date.from_day_number(last))
   if from.year_month() != to.year_month() { return "{date(first)} – {date(last)}" }
@@ -89,8 +111,8 @@ pub fn about_person(book: Book, who: Person) -> Text {
   facts([who.role, "{money(book, who.rate)} a day", who.contact])
 }
 
-pub fn about_job(it: Job) -> Text {
-  when: Text = if it.days.is_empty() { "Called off" } else { dates(it.days) }
+pub fn about_job(it: Job, today: Day) -> Text {
+  when: Text = if it.days.is_empty() { "Called off" } else { full_dates(it.days, today) }
   facts([if it.is_outside { it.title } else { it.company }, when])
 }
 

@@ -10,6 +10,27 @@ test "days are joined into runs" {
   expect dates([]) == ""
 }
 
+// Each of these days is within three of a New Year, from 2026's to 2029's.
+type NewYear = Int where 2026 <= it <= 2029
+type Nudge = Int where -3 <= it <= 3
+
+fn near(new_year: Int, nudge: Int) -> Day {
+  (Date.parse("{new_year}-01-01") else panic("a valid date")).day_number() + nudge
+}
+
+test "full dates name each day's year, unless all are in this one" (
+  picks: List<(NewYear, Nudge)>,
+  now: (NewYear, Nudge),
+) {
+  year_of = picks.map(((new_year, nudge)) => if nudge < 0 { new_year - 1 } else { Int(new_year) })
+  this_year: Int = if now.1 < 0 { now.0 - 1 } else { now.0 }
+  text = full_dates(picks.map(((new_year, nudge)) => near(new_year, nudge)), near(now.0, now.1))
+  for candidate in 2025..=2029 {
+    expect text.contains("{candidate}")
+      == (year_of.has(candidate) and year_of.any(it => it != this_year))
+  }
+}
+
 test "ranks are ordinals" {
   expect [1, 2, 3, 4, 11, 12, 21].map(ordinal)
     == ["1st", "2nd", "3rd", "4th", "11th", "12th", "21st"]

@@ -1,6 +1,6 @@
 // A job's dates and the board's heading give the year, unless all their days are in this one.
 import json
-import test_tabs { css, open_tab, wait }
+import test_tabs { css, open_blank_tab, open_tab, wait }
 import time { Date }
 import ./reading { open_days_later }
 import ./rules/basics { Day }
@@ -67,4 +67,12 @@ test "the board's heading gives both years across New Year, and the year beyond 
     expect later.texts(css("h1")) == [heading]
     later.click("Previous week")
   }
+}
+
+test "where the day comes first, the year follows with no comma" {
+  open_days_later(364, "/").close()
+  tab = open_blank_tab()
+  tab.set_language("en-GB")
+  tab.visit("/shoots/1")
+  expect tab.texts(css("hgroup p")) == ["Tern Line Ferries · 3–5 Mar 2027"]
 }

@@ -28,7 +28,7 @@ view Board(edit search: Text = "") at "/" in Layout {
   <FirstSteps on.add_hold={add_hold()}/>
   <ChallengeCards/>
   <header class="heading">
-    <h1>{words.span(@window.first, @window.first + days_shown - 1)}</h1>
+    <h1>{words.full_dates(@window.days(), clock.today)}</h1>
     <div class="row pager">
       <button class="icon ghost" aria-label="Previous week" on.click={@weeks_ahead -= 1}>
         <Icon name={icons.chevron_left}/>

@@ -19,7 +19,7 @@ pub view MoveDialog(job: Job) {
   var days: List<Day> = job.days
   live is_changed = in_order(@days) != job.days
 
-  <Modal title="Move {job.name()}" subtitle={words.about_job(job)} is_wide={true}>
+  <Modal title="Move {job.name()}" subtitle={words.about_job(job, clock.today)} is_wide={true}>
     <div class="mover" data-hue={hue(job.id)}>
       <Outlook job={job} days={edit @days}/>
       <DayPicker picked={edit @days} current={job.days}/>
@@ -48,7 +48,7 @@ pub view MoveDialog(job: Job) {
 pub view CallOffDialog(job: Job) {
   live worked = job.days.filter(day => day < clock.today)
 
-  <Modal title="Call off {job.name()}?" subtitle={words.about_job(job)} is_wide={true}>
+  <Modal title="Call off {job.name()}?" subtitle={words.about_job(job, clock.today)} is_wide={true}>
     <MovePreview job={job} days={@worked}/>
     <footer>
       <button on.click={dialogs.close()}>"Keep it"</button>

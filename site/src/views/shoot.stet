@@ -32,7 +32,7 @@ view Heading(job: Job) {
   <header class="heading" data-hue={hue(job.id)}>
     <hgroup>
       <h1>{job.name()}</h1>
-      <p>{words.about_job(job)}</p>
+      <p>{words.about_job(job, clock.today)}</p>
     </hgroup>
     <div class="row end">
       <button class="ghost" on.click={dialogs.open(:edit_job(job.id))}>

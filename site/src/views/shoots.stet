@@ -44,7 +44,7 @@ view ShootCard(job: Job) {
       <h2><a href="/shoots/{Int(job.id)}">{job.title}</a></h2>
       <VerdictBadge verdict={found.verdict()}/>
     </div>
-    <p class="muted">{words.about_job(job)}</p>
+    <p class="muted">{words.about_job(job, clock.today)}</p>
     <Meter security={found}/>
     <ul class="roles">
       for role in job.roles {
@@ -67,7 +67,7 @@ view JobList(title: Str, jobs: [Job]) {
         <li>
           <div>
             <a href="/shoots/{Int(job.id)}">{job.name()}</a>
-            <small>{words.about_job(job)}</small>
+            <small>{words.about_job(job, clock.today)}</small>
           </div>
           <small class="muted wide-only">
             {crew.held_by(store.book, job.id, none).map(person => person.name).join(", ")}
