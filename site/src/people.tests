@@ -1,4 +1,4 @@
-import test_tabs { css, open_tab }
+import test_tabs { BrowserTab, css, open_tab }
 
 with test_tabs
 
@@ -57,4 +57,29 @@ test "a second space doesn't make someone a new person" {
   tab.click("Save")
   expect tab.texts(css("tbody b")).count(name => name == "Ana Okafor") == 1
   expect tab.is_visible("Someone of that name is in the book already.")
+}
+
+fn add_person(tab: BrowserTab, name: Str, role: Str) {
+  tab.click("Add person")
+  for (field, typed) in [("Full name", name), ("Usual role", role), ("Rate for a day", "500")] {
+    tab.type(field, typed)
+  }
+
+  tab.click("Save")
+}
+
+// Edits the person's role, and returns it as the register then has it.
+fn retype_role(tab: BrowserTab, name: Str, role: Str) -> Text {
+  tab.click("Edit {name}")
+  tab.type("Usual role", role)
+  tab.press("enter")
+  row = tab.texts(css("tbody b")).find(name) else panic("they're in the register")
+  tab.texts(css("tbody tr:nth-child({row + 1}) > *"))[1]
+}
+
+test "a role's capitals can be corrected, but not those of one that others have" {
+  tab = open_tab("/crew")
+  add_person(tab, "Io Park", "dit")
+  expect retype_role(tab, "Io Park", "DIT") == "DIT"
+  expect retype_role(tab, "Tess Lindqvist", "GAFFER") == "Gaffer"
 }
