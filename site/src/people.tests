@@ -1,4 +1,5 @@
 import test_tabs { BrowserTab, css, open_tab }
+import ./reading { saved_book }
 
 with test_tabs
 
@@ -82,4 +83,25 @@ test "a role's capitals can be corrected, but not those of one that others have"
   add_person(tab, "Io Park", "dit")
   expect retype_role(tab, "Io Park", "DIT") == "DIT"
   expect retype_role(tab, "Tess Lindqvist", "GAFFER") == "Gaffer"
+}
+
+type Sharer = nobody | another_person | a_shoot | the_suggestions
+
+test "a new spelling is kept just if nothing else has the role" {
+  set_time_limit(120s)
+  sharer = each(Sharer.all)
+  known: Text = if sharer is :the_suggestions { "Key grip" } else { "Data wrangler" }
+  retyped = each(known.upper_ascii(), known.lower_ascii().replace(" ", "  "))
+  tab = open_tab("/crew")
+  add_person(tab, "Io Park", known)
+  if sharer is :another_person { add_person(tab, "Bo Lund", known) }
+  if sharer is :a_shoot {
+    tab.visit("/shoots/3")
+    tab.type("Role to fill", known)
+    for target in ["Add role", "Crew"] { tab.click(target) }
+  }
+
+  _ = retype_role(tab, "Io Park", retyped)
+  io = saved_book(tab).book.people.values().first_where(it => it.name == "Io Park")
+  expect io?.role == if sharer is :nobody { retyped } else { known }
 }
