@@ -1,5 +1,6 @@
 // The names that people type for roles and companies, and the ones to offer them.
 import unicode
+import ./rules/basics { PersonId }
 import ./rules/book { Book }
 import ./rules/records { Job }
 
@@ -8,8 +9,10 @@ const usual_roles: List<Text> = [
   "Sound mixer", "Art director", "Wardrobe", "Hair and makeup", "Runner",
 ]
 
-pub fn roles(book: Book) -> List<Text> {
-  of_people = book.people.values().map(person => person.role)
+// Leaving out the person who's being edited lets a role that only they have be respelled.
+pub fn roles(book: Book, apart_from: PersonId? = none) -> List<Text> {
+  of_people =
+    book.people.values().filter(person => person.id != apart_from).map(person => person.role)
   of_jobs = book.jobs.values().flat_map(job => job.roles.map(role => role.name))
   without_repeats(of_people + of_jobs + usual_roles)
 }

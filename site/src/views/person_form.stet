@@ -49,7 +49,7 @@ pub view PersonForm(person: Person?) {
     cents = @rate else return
     if @problem is not none { return }
     (new_name, new_contact) = (unicode.trim(@name), unicode.trim(@contact))
-    new_role = names.as_known(@role, names.roles(store.book))
+    new_role = names.as_known(@role, names.roles(store.book, apart_from: person?.id))
     is_done = if person is some(saved) {
       edited = Person {
         id: saved.id,
