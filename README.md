@@ -9,20 +9,13 @@ It has no server, and keeps the book in your browser. It's written in Stet, whos
     stet prove          # proves the claims
     stet release        # writes the site to site/dist
 
-## Questions for the owner
-
-1. **Should a fee be credited if the day is booked again?** Each cancellation is charged by itself, and a fee can't be waived except by Undo. So someone who's canceled, rebooked and canceled again is owed two fees for one day, which can be more than the day rate. The alternative is to cap fees and pay together at one day's rate.
-2. **Is a role needed on a day that's added to a shoot?** Today it's marked "Not needed" there if it had any day off, so the shoot can be "Ready to book" with nobody in that role on that day. The alternative is to need every role on an added day.
-3. **Who stays when a shoot gets shorter, or slips?** Dropped days pair off with new days in order. Someone who was only on a dropped day with no partner is let go, and if a shoot slips by a day, someone who was only on its first day goes to its last. The preview shows both. The alternative is to keep each person on the same day of the shoot, at the cost of their place in line.
-4. **Is the browser's plain storage enough?** It has no lock, so of two changes that two tabs make within about 5 ms, one can be lost. A browser that's killed can lose its last minute. It holds about 5 MB, or some 50,000 days of holds, and old shoots can't be cleared out. The alternative is to keep each record by itself in IndexedDB, which means converting saved books.
-
 ## Using it
 
 A first visit opens a sample. "Start your own book" clears it.
 
 - **Board** shows two weeks of everyone's holds, stacked in order, and a countdown for each challenge. Click a hold to book, challenge, give way or release. Click an empty square to add a hold, yours or another company's.
 - **Shoots** shows how secure each role is. On a shoot's page, add roles, hold backups, and book its first holds in one step.
-- **Move**, on that page, compares three weeks of start dates, and previews the places lost and gained and the fees. **Call off** has the same preview.
+- **Move**, on that page, compares three weeks of start dates, and previews the places lost and gained, the fees, and each role that would have nobody held. **Call off** has the same preview.
 - **Crew** is the register, **Fees** has the cancellation fees and their terms, and **Log** says what followed from each change.
 - Ctrl+Z or ⌘Z undoes. The ⋮ menu downloads and restores a backup, which is the only copy outside this browser.
 
@@ -38,9 +31,15 @@ These are proved, for the code in site/src/rules, as far as the functions that t
 - Only the second hold can challenge, and only while the first isn't booked. The deadline then stands, whatever any other job does, until one of the two leaves or gives way, the first books, or the second withdraws.
 - Every hold is on someone in the book, on a day that its job shoots, and if the shoot is ours, in a role that it lists.
 - The fee for one cancellation of one day follows the terms, is never more than the day rate, and never rises with more notice.
-- When a release or a move cancels a booking of ours, that fee is charged exactly once. Nothing else is charged, and no later step, move or edit changes an earlier fee.
+- When a release or a move cancels a booking of ours, that fee is charged exactly once. Nothing else is charged.
+- **A shoot owes at most one fee for one person and day, and none while it has them booked that day.** Booking them for that day again credits the fee in full.
+- **No fee disappears or changes its amount, and only that shoot's rebooking credits it.** No later step, move or edit takes a credit back.
+- A book from before credits gets one for each fee whose shoot now has that person booked on that day, or was later charged again for that person and day. A newer book's fees need no such mending, and get none.
 - A person or a job can be removed only if it has no holds and no fees, and a role only if it has no holds. Editing people, jobs and roles changes no hold.
 - A step or a move changes no person's details, no terms and no other job's days or roles. A move keeps a shoot's roles, and gives no day off to a role that had none.
+- **A role that's still needed before a move is still needed after it,** unless no days are left to come. "Still needed" means on a day that isn't over.
+- In a move, a role's day off stays on a day that's kept, or goes to the day that replaces it. A new day that replaces none needs every role. If that would leave a role that's still needed with no day to come, it's needed on the shoot's last day, even one that's kept, unless that day is over.
+- A shoot's gaps, which a move's preview lists, are just the days to come on which a role is needed and has nobody held.
 - On one day, a role is rated by its best hold in that role, and overall by its worst day. Its days off don't count, and nor do days that are over, until all of them are. A shoot is "Ready to book" or "Fully booked" only if every role has a booking or an unchallenged first hold on each day that counts.
 - "Book first holds" offers only first holds, on days that aren't over, where the role is needed and nobody is booked for it yet.
 
@@ -52,16 +51,16 @@ Three more are proved, given Stet's experimental model of a page.
 
 The proofs stop at the views and handlers, so they don't say that the page passes the right job, days, rate or date, or draws the answer. Undo, restoring and starting over put back a whole book, with whatever fees it had. A few one-line lookups (`Diary.at`, `Book.line`, `shoots_on` and `has_room_for`) are shared by the claims and the code, so only the tests would catch a slip in one.
 
-These are only tested, against a plain model on generated histories. The model has four jobs and three people, and covers every step, moves, roles, raises, new terms and days that are over.
+These are only tested, against a plain model on generated histories. The model has four jobs and three people, and covers every step, moves, roles, raises, new terms, rebooked days and days that are over.
 
 - That "Book first holds" offers everyone whom it should, and never two people for one role.
-- Adding and removing roles, setting their days off, and how those follow a move.
-- The list of challenges, the board's bars, each sum of money and count of days, and that a preview matches its move.
-- That every book reads back from what's saved.
+- Adding and removing roles, and setting their days off.
+- The list of challenges, the board's bars, each count of days, each sum of money and that it leaves out credited fees, and that a preview matches its move.
+- That every book reads back from what's saved, and that an old one gets its credits as it's read, with nothing else changed.
 
 These are only tested, by examples.
 
-- That each button does what it says, the countdowns, the log, and all that's drawn.
+- That each button does what it says, the countdowns, the log, the years in dates, the spelling of roles, and all that's drawn.
 - That canceling a booking and "Book first holds" ask again if the days, the fee or the choice changed while the question was open, and that the fees charged are the last that were shown.
 - Saving, undo, full storage, two tabs at once, two forms open on one record, and a tab that missed another's change.
 
@@ -77,21 +76,24 @@ These are checked at run time.
 - A role is *secure* if it's booked or has an unchallenged first hold, on every remaining day when it's needed. Several people in one role are alternatives, so two runners are two roles.
 - Holds go on waiting behind a booking, and move up if it's canceled.
 - To begin with, canceling a booked day costs the whole rate with at most 1 day's notice, and half with at most 7. It uses the rate at booking and the terms at cancellation. Holds are free to release, and other companies' fees aren't tracked.
+- A credited fee stays on Fees with its amount, marked "Credited", and counts in no sum. Only Undo takes a credit back. Canceling again is charged afresh, by the terms and notice at that time.
 - In a move, dropped days pair off with new days in order, so someone who was held for one day still is, unless the shoot has fewer new days than it dropped. An extra day goes to those who were on every day, in their first day's role. New days are always tentative.
 - Calling a shoot off leaves the days that are over.
 - If holds were entered in the wrong order, "Give way" mends it.
-- A role that's already known keeps its spelling, so typing "gaffer" gives Gaffer.
+- A role that's already known keeps its spelling, so typing "gaffer" gives Gaffer. Editing a person can respell their role only if no other person and no shoot has it, and it isn't one of the built-in suggestions.
+- A job's dates, in lists and headings, and the board's heading give the year unless all their days are in this one, and both years across New Year. A single day's label, or a date within a sentence, has none.
 - A person or job with holds or fees can't be removed, and nor can a role with holds.
 
 ## Saving
 
+- The book is in the browser's plain storage, which has no lock, so of two changes that two tabs make within about 5 ms, one can be lost. A browser that's killed can lose its last minute. It holds about 5 MB, or some 50,000 days of holds, and old shoots can't be cleared out.
 - If midnight has passed or another tab has saved, and the screen doesn't show it yet, a change is refused once, so that it can be looked over. A form keeps what was typed, and its other fields follow what's saved.
 - If a save fails, the changes stay on the screen and can be downloaded, and the browser asks before the page is left. If another tab saves meanwhile, this one saves nothing more until it's reloaded.
 - If the saved book can't be read, the sample is shown and can't be changed. The saved text can be downloaded, and is only replaced after a yes.
 
 ## The code
 
-site/src/rules has no vars or views. Start with line.stet, and go on to diary.stet, move.stet and book.stet. site/src/store.stet saves each change, site/src/views draws the screens, and the page tests are in site/src. The plain model is rules/model.tests, which histories.tests and figures.tests compare with the book.
+site/src/rules has no vars or views. Start with line.stet, and go on to diary.stet, move.stet and book.stet. site/src/store.stet saves each change, site/src/views draws the screens, and the page tests are in site/src. The plain model is rules/model.tests, which histories.tests, rebooking.tests and figures.tests compare with the book.
 
 It uses Stet's look, icons, avatar, dialog, toasts, menus, tooltips, shortcuts, combobox, uploads, extra/data_table and extra/undo. These parts were left:
 
