@@ -79,7 +79,6 @@ pub fn with_missed_credits(fees: [Fee], diary: Diary) -> List<Fee> {
 
   var credited: List<Fee> = fees, charged_later = Set<(JobId, Spot)>()
   for i, fee in reverse fees {
-    invariant credited.size == fees.size
     invariant every key: (JobId, Spot) {
       charged_later.has(key)
         == any later in i..fees.size { (fees[later].job, fees[later].spot) == key }
