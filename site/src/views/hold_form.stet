@@ -28,7 +28,9 @@ pub view HoldForm(draft: HoldDraft) {
         "For"
         <select value={edit @job_id}>
           for choice in crew.coming_jobs(store.book, clock.today) {
-            <option value={Int(choice.id)}>"{choice.name()}, {words.full_dates(choice.days, clock.today)}"</option>
+            <option value={Int(choice.id)}>
+              "{choice.name()}, {words.full_dates(choice.days, clock.today)}"
+            </option>
           }
           <option value="">"A new outside job"</option>
         </select>
