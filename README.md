@@ -19,6 +19,15 @@ A first visit opens a sample. "Start your own book" clears it.
 - **Crew** is the register, **Fees** has the cancellation fees and their terms, and **Log** says what followed from each change.
 - Ctrl+Z or ⌘Z undoes. The ⋮ menu downloads and restores a backup, which is the only copy outside this browser.
 
+## Calls
+
+- **What's news.** For each person, day and shoot of ours, the book knows what they were last told about our hold (its place and role) or booking (its role and rate), our own challenge and its deadline, and the fee that we owe. They have one open call while any of that differs from the book, whatever caused it. On a day that's over, only the fee is news.
+- Calls are ordered by the earliest day that has news, and then by name. A message says what has changed, shoot by shoot, without the steps between, and never names an outside job, another company or another freelancer.
+- **Told** closes one call, and covers just what was on the screen. **Told everyone** asks first, and again if the news has changed meanwhile. The log keeps the messages. Undo asks before it takes a marking back, and says who was told.
+- The board marks everyone who has news, and a crew sheet those who have news of that shoot. A shoot's page counts those who have yet to hear about it, including any whom it has let go.
+- A person with an open call can't be removed, and nor can a shoot that has news in one.
+- The sample, and a book or backup from before there were calls, open with everyone told. Fees run from when a cancellation is entered, and not from when it's told.
+
 ## The rules
 
 These are proved, for the code in site/src/rules, as far as the functions that the page calls, such as `Book.act` and `Book.move_job`.
