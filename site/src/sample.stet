@@ -38,6 +38,7 @@ pub fn book(today: Day, now: Moment) -> Book {
 
   on_every_day(edit it, redwing, kofi, :challenge(now + 200m))
   on_every_day(edit it, harbor, marco, :challenge(now + 9h))
+  for person in it.people.keys() { it.mark_told(person) }
   it
 }
 

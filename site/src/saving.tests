@@ -1,5 +1,8 @@
+import json
 import test_tabs { BrowserTab, css, open_tab, role, wait }
 import ./reading { fees_listed, holds_on }
+import ./rules/fixtures { monday }
+import ./store { Saved }
 
 with test_tabs
 
@@ -67,7 +70,8 @@ test "when storage is full, the page says so and keeps the changes for a backup"
   tab.click("Redwing books")
   expect tab.count(role(:timer)) == 0
   tab.click("Download them now")
-  expect not tab.downloads()[0].text().contains("deadline")
+  kept = json.decode<Saved>(tab.downloads()[0].text()).book
+  expect not json.encode(kept.diary).contains("deadline")
 }
 
 test "the book is only replaced after a yes" {
@@ -163,4 +167,12 @@ test "a book from before credits opens with them, however it came" {
     "Mar 5, 2027: Credited $700.00", "Mar 5, 2027: Credited $700.00", "Mar 4, 2027: $700.00",
     "Mar 3, 2027: $700.00", "$1,400.00 in all",
   ]
+}
+
+// The page wrote this before it knew of calls, just after Harbor Lights had canceled Priya.
+const before_calls: Str = embed "backups/before_calls.json"
+
+test "a book from before calls has no news, even of its fees" {
+  book = json.decode<Saved>(each(before_calls, before_credits)).book
+  expect not book.fees.is_empty() and book.untold(monday) == []
 }

@@ -100,6 +100,7 @@ pub fn change(summary: Str, make_change: fn(edit Book)) -> ignorable Bool {
   make_change(edit after.book)
   if after.book == before.book { return true }
 
+  after.book.tidy(clock.today)
   found = effects.between(before.book, after.book)
   after.log.insert(0, Entry { at: clock.now, summary, details: words.effects(after.book, found) })
   after.log.truncate(max_log_entries)

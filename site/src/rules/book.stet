@@ -5,6 +5,7 @@ import ./diary { Diary, Spot, Step, line_after, spots_for }
 import ./fees { Fee, Terms }
 import ./line { Line, is_harmless }
 import ./move { Move }
+import ./news { Facts, LastTold, News, Topic }
 import ./records { Job, Person, Role, in_order }
 
 pub type Book {
@@ -13,6 +14,7 @@ pub type Book {
   pub readonly diary: Diary = Diary(),
   pub readonly fees: List<Fee> = [],
   pub terms: Terms = Terms {},
+  pub readonly last_told: LastTold = Map(),
   next_person: Int = 1,
   next_job: Int = 1,
 }
@@ -33,6 +35,10 @@ pub type Book {
   claim every _, line in @diary.lines {
     every hold in line.holds { has_room_for(@jobs, hold.job, hold.role) }
   }
+  // All news is for someone in the book, about a shoot of ours that's in the book.
+  claim every topic, _ in @last_told {
+    @people.has(topic.spot.person) and is_ours(@jobs, topic.job)
+  }
   claim every id, person in @people { person.id == id and Int(id) < @next_person }
   claim every id, job in @jobs { job.id == id and Int(id) < @next_job }
   claim every method { keeps_every_fee(old @fees, old @diary, @fees, @diary) }
@@ -49,15 +55,17 @@ pub Book is StandIn {
       diary: @diary,
       fees: @fees,
       terms: @terms,
+      last_told: @last_told,
       next_person: @next_person,
       next_job: @next_job,
     }
   }
 
   fn from_stand_in(take stored: Stored) -> Book? {
-    Stored { people, jobs, diary, fees: charged, terms, next_person, next_job } = take stored
+    Stored { people, jobs, diary, fees: charged, terms, last_told, next_person, next_job } =
+      take stored
     credited = fees.with_missed_credits(charged, diary)
-    Book { people, jobs, diary, fees: credited, terms, next_person, next_job }
+    Book { people, jobs, diary, fees: credited, terms, last_told, next_person, next_job }
   }
 }
 
@@ -72,6 +80,7 @@ type Stored {
   diary: Diary = Diary(),
   fees: List<Fee> = [],
   terms: Terms = Terms {},
+  last_told: LastTold = Map(),
   next_person: Int = 1,
   next_job: Int = 1,
 }
@@ -85,6 +94,9 @@ type Stored {
   claim every _, line in @diary.lines {
     every hold in line.holds { has_room_for(@jobs, hold.job, hold.role) }
   }
+  claim every topic, _ in @last_told {
+    @people.has(topic.spot.person) and is_ours(@jobs, topic.job)
+  }
   claim every id, person in @people { person.id == id and Int(id) < @next_person }
   claim every id, job in @jobs { job.id == id and Int(id) < @next_job }
 
@@ -93,6 +105,8 @@ pub Stored is Json
 fn shoots_on(jobs: Map<JobId, Job>, id: JobId, day: Day) -> Bool {
   jobs.get(id) is some(job) and job.days.has(day)
 }
+
+fn is_ours(jobs: Map<JobId, Job>, id: JobId) -> Bool { jobs.get(id)?.is_outside == false }
 
 fn has_room_for(jobs: Map<JobId, Job>, id: JobId, name: Str) -> Bool {
   jobs.get(id) is some(job) and (job.is_outside or job.roles.any(role => role.name == name))
@@ -208,7 +222,9 @@ pub fn Book.remove_person(edit self, id: PersonId) {
     @people.get(other) == if is_removed { none } else { (old @people).get(other) }
   }
 
-  if @can_remove_person(id) { @people.retain((other, _) => other != id) }
+  if not @can_remove_person(id) { return }
+  @people.retain((other, _) => other != id)
+  @last_told.retain((topic, _) => topic.spot.person != id)
 }
 
 pub fn Book.add_job(
@@ -251,7 +267,9 @@ pub fn Book.remove_job(edit self, id: JobId) {
     @jobs.get(other) == if is_removed { none } else { (old @jobs).get(other) }
   }
 
-  if @can_remove_job(id) { @jobs.retain((other, _) => other != id) }
+  if not @can_remove_job(id) { return }
+  @jobs.retain((other, _) => other != id)
+  @last_told.retain((topic, _) => topic.job != id)
 }
 
 pub fn Book.add_role(edit self, id: JobId, role: Str) {
@@ -305,6 +323,7 @@ pub fn Book.act(edit self, job: JobId, person: PersonId, days: [Day], step: Step
   shoot_days = days.filter(day => shoots_on(@jobs, job, day))
   spots = spots_for(person, shoot_days)
   if step is :hold(role) and not shoot_days.is_empty() { @add_role(job, role) }
+  at_stake = @facts_at_stake(job, spots)
   if step is :release { @fees.append(@fees_for(job, spots, today)) }
   @diary.apply(spots, job, step)
   if step is :book(_) {
@@ -312,6 +331,8 @@ pub fn Book.act(edit self, job: JobId, person: PersonId, days: [Day], step: Step
       if fee.job == job and @diary.at(fee.spot).is_booked_by(job) { fee.is_credited = true }
     }
   }
+
+  news.remember(edit @last_told, at_stake, @diary, @fees)
 }
 
 // Gives a job new days, and takes its crew along.
@@ -399,10 +420,12 @@ pub fn Book.move_job(edit self, id: JobId, days: [Day], today: Day) {
   job = copy (@jobs.get(id) else return)
   move = Move { job: id, from: job.days, to: in_order(days) }
   dropped = @diary.spots_of(id).filter(spot => not days.has(spot.day))
+  at_stake = @facts_at_stake(id, Set.of(dropped + move.arrivals(@diary).keys()))
   @fees.append(@fees_for(id, Set.of(dropped), today))
   move.apply_to(edit @diary)
   @jobs[id] = Job { ..job, days: move.to, roles: job.roles.map(role => move.carry(role, today)) }
   proof holds_still_fit(old self, move, @diary, @jobs)
+  news.remember(edit @last_told, at_stake, @diary, @fees)
 }
 
 // The book's claims about holds are true again once a moved job has its new days and its roles.
@@ -446,4 +469,28 @@ pub fn Book.fees_for(self, job: JobId, spots: Set<Spot>, today: Day) -> List<Fee
   }
 
   owed
+}
+
+// The facts of each shoot of ours that a step by this job, in these lines, could change.
+fn Book.facts_at_stake(self, job: JobId, spots: Set<Spot>) -> Map<Topic, Facts> {
+  var topics = List<Topic>()
+  for spot in spots {
+    topics.push(Topic { job, spot })
+    topics.append(@diary.at(spot).holds.map(hold => Topic { job: hold.job, spot }))
+  }
+
+  news.facts_of(topics.filter(topic => is_ours(@jobs, topic.job)), @diary, @fees)
+}
+
+// All that people have yet to hear.
+pub fn Book.untold(self, today: Day) -> List<News> { news.untold(@last_told, @diary, @fees, today) }
+
+pub fn Book.mark_told(edit self, person: PersonId) {
+  @last_told.retain((topic, _) => topic.spot.person != person)
+}
+
+// Frees the room of changes that have canceled out, or whose days are over.
+pub fn Book.tidy(edit self, today: Day) {
+  open = Set.of(@untold(today).map(it => it.topic))
+  @last_told.retain((topic, _) => open.has(topic))
 }

@@ -104,7 +104,7 @@ pub fn Move.role_on(self, diary: Diary, spot: Spot) -> Text? {
 }
 
 // The lines that the job joins, each with its role there.
-fn Move.arrivals(self, diary: Diary) -> Map<Spot, Text> {
+pub fn Move.arrivals(self, diary: Diary) -> Map<Spot, Text> {
   claim every spot: Spot {
     result.get(spot) == if @is_new_day(spot.day) { @role_on(diary, spot) } else { none }
   }

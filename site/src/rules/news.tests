@@ -1,0 +1,124 @@
+// Compares the book's news with a plain model, which writes out all that everyone was told.
+import json
+import random
+import ./basics { PersonId }
+import ./book { Book }
+import ./fixtures { acme, ana, confirm, harbor, hold, monday, small_book, tuesday }
+import ./histories { Event, Pair, busy_history, start }
+import ./model { Model, all_days, all_jobs, all_people, is_ours }
+import ./rebooking { fickle_history }
+
+// It has an entry for every shoot of ours, person and day.
+type Knowledge = Map<Topic, Facts>
+
+fn truth_of(model: Model) -> Knowledge {
+  var truth: Knowledge = Map()
+  for job in all_jobs.filter(it => is_ours(it)) {
+    for person in all_people {
+      for day in all_days {
+        spot = Spot { person: PersonId(person), day: monday + day }
+        truth[Topic { job: JobId(job), spot }] = modeled_facts(model, job, person, day)
+      }
+    }
+  }
+
+  truth
+}
+
+fn modeled_facts(model: Model, job: Int, person: Int, day: Int) -> Facts {
+  var facts = Facts {}
+  for ticket in model.line(person, day).filter(it => it.job == job) {
+    facts.tie = match ticket.booked_rate {
+      some(rate) => :booked(ticket.role, rate)
+      none => :held(model.rank(ticket), ticket.role)
+    }
+  }
+
+  if model.dispute(person, day) is some(dispute) and dispute.challenger == job {
+    facts.deadline = start + 1h * dispute.due_in_hours
+  }
+
+  debts = model.owed().filter(it => (it.job, it.person, it.day) == (job, person, day))
+  Facts { ..facts, fee: debts.sum(it => it.amount) }
+}
+
+// Time only goes forward here, since the book forgets the holds of days that are over.
+fn with_days_passing(events: [Event]) -> List<Event> {
+  var passing: List<Event> = [:set_date(-3)], today = -3
+  for i, event in events {
+    if event is not :set_date(_) { passing.push(event) }
+    if i % (events.size / 8) == 4 and today < 5 {
+      today += 1
+      passing.push(:set_date(today))
+    }
+  }
+
+  passing
+}
+
+// Plays a history in which someone is told now and then. After each event, `check` is given the
+// book, the date, what everyone was last told and what's so.
+pub fn after_each_event(seed: Int, check: fn(Book, Day, Knowledge, Knowledge)) {
+  var pair = Pair(), rng = random.new(seed), told = truth_of(pair.model)
+  events = if rng.chance(0.5) { busy_history(seed) } else { fickle_history(seed) }
+  for event in with_days_passing(events) {
+    pair.play(event)
+    truth = truth_of(pair.model)
+    if rng.chance(0.25) {
+      person = PersonId(1 + rng.below(3))
+      pair.book.mark_told(person)
+      for topic, facts in truth {
+        if topic.spot.person == person { told[topic] = facts }
+      }
+    }
+
+    if rng.chance(0.5) { pair.book.tidy(pair.today()) }
+    pair.compare()
+    check(pair.book, pair.today(), told, truth)
+  }
+}
+
+test "the news is just what differs from what each person was last told" (seed: Int) {
+  set_time_limit(120s)
+  after_each_event(seed, (book, today, told, truth) => {
+    found = book.untold(today)
+    differing = truth.filter(
+      (topic, now) => told[topic].fee != now.fee or (topic.spot.day >= today and told[topic] != now)
+    )
+
+    expect found.size == differing.size and Map.of(found, it => (it.topic, it.now)) == differing
+    for it in found {
+      was = told[it.topic]
+      expect it.was
+        == if it.topic.spot.day < today { Facts { ..it.now, fee: was.fee } } else { was }
+    }
+  })
+}
+
+test "a tidied book keeps nothing but its news" (seed: Int) {
+  set_time_limit(120s)
+  after_each_event(seed, (book, today, _, _) => {
+    var tidied = copy book
+    tidied.tidy(today)
+    expect tidied.untold(today) == book.untold(today)
+    expect tidied.last_told.size == book.untold(today).size
+  })
+}
+
+test "a step that isn't allowed leaves nothing to remember" {
+  var book = small_book()
+  for job in [acme, harbor] { hold(edit book, job, ana, [monday]) }
+  book.mark_told(ana)
+  before = copy book
+  confirm(edit book, harbor, ana, [monday, tuesday])
+  expect book == before
+}
+
+test "a backup can't have news of an outside job, or for someone who isn't in it" {
+  var book = small_book()
+  hold(edit book, harbor, ana, [monday])
+  text = json.encode(book)
+  expect json.try_decode<Book>(text)?.untold(monday).size == 1
+  edited = each(`{"job":2,"spot":{"person":1`, `{"job":1,"spot":{"person":7`)
+  expect json.try_decode<Book>(text.replace(`{"job":1,"spot":{"person":1`, edited)) is none
+}
