@@ -1,10 +1,10 @@
 // Compares the book's news with a plain model, which writes out all that everyone was told.
 import json
-import random
+import random { Rng }
 import ./basics { PersonId }
 import ./book { Book }
 import ./fixtures { acme, ana, confirm, harbor, hold, monday, small_book, tuesday }
-import ./histories { Event, Pair, busy_history, start }
+import ./histories { Event, JobNumber, Pair, Verb, busy_history, start }
 import ./model { Model, all_days, all_jobs, all_people, is_ours }
 import ./rebooking { fickle_history }
 
@@ -42,6 +42,26 @@ fn modeled_facts(model: Model, job: Int, person: Int, day: Int) -> Facts {
   Facts { ..facts, fee: debts.sum(it => it.amount) }
 }
 
+// Two shoots of ours and an outside job fight over one person. In the other histories, a challenge
+// is seldom withdrawn and made again.
+fn contested_history(edit rng: Rng) -> List<Event> {
+  var events = List<Event>()
+  for _ in 0..40 {
+    job: JobNumber = 1 + rng.below(3)
+    verb: Verb = match rng.below(12) {
+      0..=3 => :hold(:gaffer)
+      4..=7 => :challenge(1 + rng.below(3))
+      8 | 9 => :withdraw
+      10 => :give_way
+      else => :release
+    }
+
+    events.push(:act(verb, job, 1, []))
+  }
+
+  events
+}
+
 // Time only goes forward here, since the book forgets the holds of days that are over.
 fn with_days_passing(events: [Event]) -> List<Event> {
   var passing: List<Event> = [:set_date(-3)], today = -3
@@ -60,7 +80,12 @@ fn with_days_passing(events: [Event]) -> List<Event> {
 // book, the date, what everyone was last told and what's so.
 pub fn after_each_event(seed: Int, check: fn(Book, Day, Knowledge, Knowledge)) {
   var pair = Pair(), rng = random.new(seed), told = truth_of(pair.model)
-  events = if rng.chance(0.5) { busy_history(seed) } else { fickle_history(seed) }
+  events = match rng.below(3) {
+    0 => busy_history(seed)
+    1 => fickle_history(seed)
+    else => contested_history(edit rng)
+  }
+
   for event in with_days_passing(events) {
     pair.play(event)
     truth = truth_of(pair.model)

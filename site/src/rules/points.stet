@@ -1,0 +1,80 @@
+// What a call has to say: the points that take someone from what they were told to what's so.
+import ./basics { Cents, Day, JobId }
+import ./news { Facts, News }
+
+pub type Point =
+  | canceled
+  | released
+  | booked(role: Text, rate: Cents)
+  | held(rank: Int, role: Text)
+  | challenged(deadline: Moment)
+  | new_deadline(deadline: Moment)
+  | challenge_ended
+  | new_fee
+  | changed_fee(amount: Cents)
+  | credited
+
+fn points_between(was: Facts, now: Facts) -> List<Point> {
+  var points = List<Point>()
+  if was.tie is :booked(..) and now.tie is not :booked(..) { points.push(:canceled) }
+  if was.tie != now.tie {
+    match now.tie {
+      :neither => if was.tie is :held(..) { points.push(:released) }
+      :held(rank, role) => points.push(:held(rank, role))
+      :booked(role, rate) => points.push(:booked(role, rate))
+    }
+  }
+
+  // The end of a challenge goes without saying if we're now first, or have left the line.
+  is_waiting = now.tie is :held(rank, _) and rank > 1
+  match (was.deadline, now.deadline) {
+    (none, some(deadline)) => points.push(:challenged(deadline))
+    (some(known), some(deadline)) if known != deadline => points.push(:new_deadline(deadline))
+    (some(_), none) if is_waiting => points.push(:challenge_ended)
+    else => {}
+  }
+
+  match (was.fee, now.fee) {
+    _ if was.fee == now.fee => {}
+    (0, _) => points.push(:new_fee)
+    (_, 0) => points.push(:credited)
+    else => points.push(:changed_fee(now.fee))
+  }
+
+  points
+}
+
+// What's lost comes before what replaces it, and money comes last.
+table turn_of(point: Point) -> Int {
+  :canceled or :released                                 => 0
+  :booked(..) or :held(..)                               => 1
+  :challenged(_) or :new_deadline(_) or :challenge_ended => 2
+  :new_fee or :changed_fee(_) or :credited               => 3
+}
+
+// One point, and all the days that it's true of. `fees` is the sum of their fees, which for a
+// credit are the ones that are no longer owed.
+pub data Item { point: Point, days: List<Day> = [], fees: Int = 0 }
+
+pub data Section { job: JobId, items: List<Item> }
+
+// One person's news, shoot by shoot, with the soonest first.
+pub fn sections(news: [News]) -> List<Section> {
+  news
+    .sorted_by(it => (it.topic.spot.day, Int(it.topic.job)))
+    .group_by(it => it.topic.job)
+    .map((job, of_job) => Section { job, items: items_for(of_job) })
+}
+
+fn items_for(news: [News]) -> List<Item> {
+  var items = Map<Point, Item>()
+  for it in news {
+    for point in points_between(it.was, it.now) {
+      edit item = items.get_or_insert(point, Item { point })
+      item.days.push(it.topic.spot.day)
+      item.fees += if point is :credited { it.was.fee } else { it.now.fee }
+    }
+  }
+
+  items.values().sorted_by(item => turn_of(item.point))
+}

@@ -1,0 +1,75 @@
+// Someone who believes just what their calls say, and nothing else, should know what's so.
+import ./diary { Spot }
+import ./news { Topic, after_each_event }
+
+fn hear(edit belief: Facts, point: Point, fee: Cents) {
+  match point {
+    :canceled => {
+      expect belief.tie is :booked(..)
+      belief.tie = :neither
+    }
+    :released => {
+      expect belief.tie is :held(..)
+      belief = Facts { fee: belief.fee }
+    }
+    :booked(role, rate) => belief = Facts { tie: :booked(role, rate), fee: belief.fee }
+    :held(rank, role) => {
+      expect belief.tie is not :booked(..)
+      belief.tie = :held(rank, role)
+      if rank == 1 { belief.deadline = none }
+    }
+    :challenged(deadline) | :new_deadline(deadline) => {
+      expect (belief.deadline is none) == (point is :challenged(_))
+      belief.deadline = deadline
+    }
+    :challenge_ended => belief.deadline = none
+    :new_fee | :changed_fee(_) => {
+      expect (belief.fee == 0) == (point is :new_fee)
+      belief.fee = if point is :changed_fee(amount) { amount } else { fee }
+    }
+    :credited => belief.fee = 0
+  }
+}
+
+test "a call brings someone up to date, and every point in it is new to them" (seed: Int) {
+  set_time_limit(120s)
+  after_each_event(seed, (book, today, told, truth) => {
+    var beliefs = copy told
+    for person, news in book.untold(today).group_by(it => it.topic.spot.person) {
+      for section in sections(news) {
+        expect Set.of(section.items.map(it => it.point)).size == section.items.size
+        for item in section.items {
+          topics = item.days.map(day => Topic { job: section.job, spot: Spot { person, day } })
+          summed = if item.point is :credited { told } else { truth }
+          expect item.fees == topics.sum(topic => summed[topic].fee)
+          for topic in topics {
+            before = copy beliefs[topic]
+            hear(edit beliefs[topic], item.point, truth[topic].fee)
+            expect beliefs[topic] != before
+          }
+        }
+      }
+    }
+
+    for topic, facts in truth {
+      is_over = topic.spot.day < today
+      expect beliefs[topic] == if is_over { Facts { ..told[topic], fee: facts.fee } } else { facts }
+    }
+  })
+}
+
+test "the histories make every kind of point" {
+  var kinds = Set<Text>()
+  for seed in 0..60 {
+    after_each_event(seed, (book, today, _, _) => {
+      for it in book.untold(today) {
+        for point in points_between(it.was, it.now) { kinds.add(point.name) }
+      }
+    })
+  }
+
+  expect kinds == Set.of([
+    "canceled", "released", "booked", "held", "challenged", "new_deadline", "challenge_ended",
+    "new_fee", "changed_fee", "credited",
+  ])
+}
