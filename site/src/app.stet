@@ -3,6 +3,7 @@ import calls { CallError }
 import widgets/dialog
 import ./store
 import ./views/board
+import ./views/call_list
 import ./views/fees_owed
 import ./views/layout { Layout }
 import ./views/log

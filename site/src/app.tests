@@ -17,7 +17,7 @@ test "every screen fits a phone" {
   set_time_limit(120s)
   tab = open_tab("/")
   tab.resize(360, 740)
-  for address in ["/", "/shoots", "/shoots/1", "/crew", "/fees", "/log"] {
+  for address in ["/", "/shoots", "/shoots/1", "/calls", "/crew", "/fees", "/log"] {
     tab.visit(address)
     expect not tab.overflows_horizontally(css("html"))
   }

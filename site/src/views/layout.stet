@@ -7,6 +7,7 @@ import widgets/toasts
 import widgets/tooltips
 import ../dialogs
 import ../store
+import ../telling
 import ./book_menu { BookMenu, BookNotice }
 import ./open_dialog { OpenDialog }
 
@@ -36,6 +37,12 @@ pub view Layout(children: view()) {
         </a>
         <a href="/shoots" aria-current={if @section == "shoots" { "page" }}>
           <Icon name={icons.video}/>"Shoots"
+        </a>
+        <a href="/calls" aria-current={if @section == "calls" { "page" }}>
+          <Icon name={icons.phone}/>"Calls"
+          if telling.news_for.size > 0 {
+            " "<span class="badge primary">"{telling.news_for.size}"</span>
+          }
         </a>
         <a href="/crew" aria-current={if @section == "crew" { "page" }}>
           <Icon name={icons.users}/>"Crew"

@@ -1,0 +1,107 @@
+// Who has a call, and what it says.
+import test_tabs { BrowserTab, css, open_tab, wait }
+
+with test_tabs
+
+// Goes to Calls, and reads each one's first name in order.
+pub fn callees(tab: BrowserTab) -> List<Text> {
+  tab.click(css(`nav a[href="/calls"]`))
+  names = tab.texts(css(".call h2")).map(name => Text(name.cut(' ').0))
+  expect tab.texts(css("nav .badge")) == if names.is_empty() { [] } else { ["{names.size}"] }
+  expect tab.is_visible("Everyone is up to date.") == names.is_empty()
+  names
+}
+
+// The message for this person, after its greeting.
+pub fn said_to(tab: BrowserTab, name: Str) -> Text {
+  tab.click(css(`nav a[href="/calls"]`))
+  shown = tab.texts(css(`.call[aria-label="` + name + `"] .message`)).join("")
+  shown.replace("\u{202f}", " ").strip_prefix("Hi {name}, ") else panic("it greets them")
+}
+
+// Goes to a job's page, and clicks each of these.
+pub fn on_job(tab: BrowserTab, title: Str, targets: [Str]) {
+  wait(1s)
+  for target in ["Shoots", title] { tab.click(target) }
+  for target in targets { tab.click(target) }
+}
+
+// Moves Harbor Lights from Mar 3–5 to Mar 15–17, or back.
+pub fn move_harbor(tab: BrowserTab) {
+  on_job(tab, "Harbor Lights", ["Move"])
+  for day in [3, 4, 5, 15, 16, 17] { tab.click("Mar {day}") }
+  tab.click("Move to these days")
+}
+
+pub const harbor_news = "Here's the latest on Harbor Lights."
+
+test "the sample opens with everyone told" { expect callees(open_tab("/")) == [] }
+
+test "a move makes a call for everyone on the shoot, with the soonest news first" {
+  tab = open_tab("/")
+  move_harbor(tab)
+  expect callees(tab) == ["Ana", "Kofi", "Marco", "Priya", "Rosa", "Noor"]
+  expect tab.texts(css(".contact"))[..2] == ["555-0101", "555-0158"]
+  expect said_to(tab, "Ana Okafor")
+    == "{harbor_news} We've canceled your booking for Mar 3–5. "
+      + "We now have first hold on you as Cinematographer for Mar 15–17. "
+      + "We owe you a cancellation fee of $2,100.00 for Mar 3–5."
+  tab.click("Copy the message for Noor Haddad")
+  expect tab.copied()
+    == "Hi Noor Haddad,\n\n{harbor_news} We've released our hold on you for Mar 5. "
+      + "We now have first hold on you as Drone pilot for Mar 17."
+}
+
+test "another company's step is only news if it changes our place, and an edit never is" {
+  set_time_limit(120s)
+  tab = open_tab("/")
+  on_job(tab, "Redwing", ["Hold on Kofi Mensah", "Withdraw the challenge", "Close"])
+  on_job(tab, "Parallax", ["Hold someone"])
+  tab.type("Person", "Priya Raman · First AD · held elsewhere")
+  for target in ["Place hold", "Crew", "Edit Ana Okafor"] { tab.click(target) }
+  tab.type("Rate for a day", "1500")
+  for target in ["Save", "Fees"] { tab.click(target) }
+  tab.type("Percentage", "25")
+  tab.click("Save terms")
+  on_job(tab, "Harbor Lights", ["Options for Drone pilot", "Needed on Mar 3"])
+  tab.press("escape")
+  tab.click("Edit")
+  tab.type("Title", "Harbor Nights")
+  for target in ["Save", "Log"] { tab.click(target) }
+  expect tab.count(css("li b")) == 6 and callees(tab) == []
+
+  on_job(tab, "Redwing", ["Hold on Marco Bellini", "Release"])
+  expect callees(tab) == ["Marco"]
+  expect said_to(tab, "Marco Bellini")
+    == "Here's the latest on Harbor Nights. We now have first hold on you as Gaffer for Mar 3–4."
+}
+
+test "our challenge is news until it's withdrawn" {
+  tab = open_tab("/")
+  on_job(tab, "Field Notes", ["Hold on Ana Okafor", "Challenge", "Close"])
+  expect said_to(tab, "Ana Okafor")
+    == "Here's the latest on Field Notes. "
+      + "We're challenging for Mar 11–12, so please ask the job ahead of us to book or release you by 9:00 AM on Mar 2."
+  on_job(tab, "Field Notes", ["Withdraw"])
+  expect callees(tab) == []
+}
+
+test "on a day that's over, only the fee is still news" {
+  first = open_tab("/")
+  on_job(first, "Harbor Lights", ["Hold on Rosa Delgado", "Release"])
+  on_job(first, "Harbor Lights", ["Hold on Priya Raman", "Release", "Cancel booking"])
+  first.close()
+  fee = "We owe you a cancellation fee of $1,350.00 for Mar 3–5."
+  wait(3 * 24h)
+  thursday = open_tab("/")
+  expect said_to(thursday, "Rosa Delgado")
+    == "{harbor_news} We've released our hold on you for Mar 4–5."
+  expect said_to(thursday, "Priya Raman")
+    == "{harbor_news} We've canceled your booking for Mar 4–5. {fee}"
+  expect callees(thursday) == ["Priya", "Rosa"]
+  thursday.close()
+  wait(2 * 24h)
+  saturday = open_tab("/")
+  expect callees(saturday) == ["Priya"]
+    and said_to(saturday, "Priya Raman") == "{harbor_news} {fee}"
+}
