@@ -1,19 +1,19 @@
 import json
 import test_tabs { BrowserTab, css, open_tab, role, wait }
+import ./calls { callees }
 import ./reading { fees_listed, holds_on }
-import ./rules/fixtures { monday }
 import ./store { Saved }
 
 with test_tabs
 
-fn choose_backup(tab: BrowserTab, text: Str) {
+pub fn choose_backup(tab: BrowserTab, text: Str) {
   tab.click("More")
   tab.click("Restore a backup")
   tab.add_file("book.json", "application/json", text.bytes)
   tab.drop_files(css(".drop-zone"), ["book.json"])
 }
 
-fn backup(tab: BrowserTab) -> Text {
+pub fn backup(tab: BrowserTab) -> Text {
   tab.click("More")
   tab.click("Download a backup")
   tab.downloads()[0].text()
@@ -172,7 +172,9 @@ test "a book from before credits opens with them, however it came" {
 // The page wrote this before it knew of calls, just after Harbor Lights had canceled Priya.
 const before_calls: Str = embed "backups/before_calls.json"
 
-test "a book from before calls has no news, even of its fees" {
-  book = json.decode<Saved>(each(before_calls, before_credits)).book
-  expect not book.fees.is_empty() and book.untold(monday) == []
+test "a book from before calls has none, even of its fees, however it came" {
+  set_time_limit(120s)
+  tab = open_tab("/")
+  each(Source.all).bring(tab, each(before_calls, before_credits))
+  expect fees_listed(tab).size > 1 and callees(tab) == []
 }

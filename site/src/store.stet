@@ -92,8 +92,9 @@ pub fn replace_all(next: Saved) {
 }
 
 // Every change goes through here, so that it's logged, announced and can be undone. It returns
-// false if it's refused, so that a form can stay open with what was typed.
-pub fn change(summary: Str, make_change: fn(edit Book)) -> ignorable Bool {
+// false if it's refused, so that a form can stay open with what was typed. The log keeps `notes`
+// after what followed from the change.
+pub fn change(summary: Str, make_change: fn(edit Book), notes: [Text] = []) -> ignorable Bool {
   if not may_change() { return false }
   before = copy @slot.value
   var after = copy before
@@ -102,7 +103,8 @@ pub fn change(summary: Str, make_change: fn(edit Book)) -> ignorable Bool {
 
   after.book.tidy(clock.today)
   found = effects.between(before.book, after.book)
-  after.log.insert(0, Entry { at: clock.now, summary, details: words.effects(after.book, found) })
+  details = words.effects(after.book, found) + notes
+  after.log.insert(0, Entry { at: clock.now, summary, details })
   after.log.truncate(max_log_entries)
   toasts.show("{summary}.{promotions(after.book, found)}")
   @history.record(before)

@@ -1,5 +1,6 @@
 // The calls that are still to be made.
 import locale
+import widgets/dialog
 import ./call_words
 import ./clock
 import ./rules/news { News }
@@ -20,4 +21,43 @@ pub fn open_calls() -> List<Call> {
 
   locale.sort_by(edit calls, call => call.person.name)
   calls.sorted_by(call => call.news.map(it => it.topic.spot.day).min() else panic("it has news"))
+}
+
+// The store refuses if the screen is out of date, so this covers just the news that was shown.
+pub fn mark_told(calls: [Call]) {
+  summary = if calls is [only] {
+    "{only.person.name} was told"
+  } else {
+    "{calls.size} people were told"
+  }
+
+  store.change(
+    summary,
+    it => {
+      for call in calls { it.mark_told(call.person.id) }
+    },
+    notes: calls.map(call => call.message),
+  )
+}
+
+pub action mark_everyone_told() {
+  skip if running
+
+  var calls = open_calls(), has_changed = false
+  while not calls.is_empty() {
+    if not await agrees_all_were_told(calls, has_changed) { return }
+
+    // Midnight or another tab may have changed the news while the question was open.
+    store.catch_up()
+    agreed = replace(edit calls, open_calls())
+    has_changed = calls.map(call => call.news) != agreed.map(call => call.news)
+    if not has_changed { return mark_told(agreed) }
+  }
+}
+
+fn agrees_all_were_told(calls: [Call], has_changed: Bool) -> Bool {
+  warning = if has_changed { "The news has changed since you were asked. " } else { "" }
+  who = locale.list(calls.map(call => call.person.name))
+  detail = "{warning}This closes the {if calls.size == 1 { "call" } else { "calls" }} for {who}."
+  await dialog.confirm("Has everyone been told?", detail: detail, accept: "Mark them told")
 }

@@ -14,6 +14,9 @@ view CallList() at "/calls" in Layout {
       <h1>"Calls"</h1>
       <p>"What has changed since each person was last told, with the soonest first."</p>
     </hgroup>
+    <button class="end" disabled={@calls.is_empty()} on.click={telling.mark_everyone_told()}>
+      <Icon name={icons.check_check}/>"Told everyone"
+    </button>
   </header>
   if @calls.is_empty() { <p class="card empty">"Everyone is up to date."</p> }
   for call in @calls key call.person.id { <CallCard call={call}/> }
@@ -36,6 +39,9 @@ view CallCard(call: Call) {
     <div class="row">
       <button aria-label="Copy the message for {name}" on.click={copy_message(call)}>
         <Icon name={icons.clipboard_copy}/>"Copy"
+      </button>
+      <button class="primary" aria-label="Told {name}" on.click={telling.mark_told([call])}>
+        <Icon name={icons.check}/>"Told"
       </button>
     </div>
   </article>

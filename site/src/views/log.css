@@ -3,3 +3,4 @@ li { display: flex; flex-wrap: wrap; align-items: baseline; gap: 2px 16px; margi
 li + li { border-top: 1px solid var(--border) }
 li > small { width: 10rem }
 li > div { flex: 1 1 18rem }
+li p { white-space: pre-line }

@@ -1,0 +1,167 @@
+// Marking people told.
+import json
+import test_tabs { BrowserTab, css, open_tab, wait }
+import ./calls { callees, harbor_news, move_harbor, on_job, said_to }
+import ./reading { open_just_before_midnight, saved_book }
+import ./rules/basics { JobId, PersonId }
+import ./rules/fixtures { monday }
+import ./saving { backup, choose_backup }
+
+with test_tabs
+
+pub fn tell(tab: BrowserTab, name: Str) {
+  _ = callees(tab)
+  wait(1s)
+  tab.click("Told {name}")
+}
+
+pub fn release_rosa(tab: BrowserTab) {
+  on_job(tab, "Harbor Lights", ["Hold on Rosa Delgado", "Release"])
+}
+
+test "moving back leaves only what differs from what each person was told" {
+  set_time_limit(120s)
+  tab = open_tab("/")
+  move_harbor(tab)
+  tell(tab, "Priya Raman")
+  move_harbor(tab)
+  expect callees(tab) == ["Ana", "Kofi", "Marco", "Priya"]
+  expect said_to(tab, "Ana Okafor")
+    == "{harbor_news} We've canceled your booking for Mar 3–5. "
+      + "We now have second hold on you as Cinematographer for Mar 3–4. "
+      + "We now have first hold on you as Cinematographer for Mar 5. "
+      + "We owe you a cancellation fee of $2,100.00 for Mar 3–5."
+  expect said_to(tab, "Kofi Mensah")
+    == "{harbor_news} We now have second hold on you as Sound mixer for Mar 3–4."
+  expect said_to(tab, "Marco Bellini") == "{harbor_news} Our challenge for Mar 3–4 has ended."
+  released = "{harbor_news} We've released our hold on you for Mar 15–17."
+  expect said_to(tab, "Priya Raman")
+    == "{released} We now have first hold on you as First AD for Mar 3–5."
+
+  on_job(tab, "Harbor Lights", ["Book first holds", "Book them"])
+  expect callees(tab) == ["Ana", "Kofi", "Marco", "Priya", "Rosa", "Noor"]
+  expect said_to(tab, "Priya Raman")
+    == "{released} You're now booked as First AD at $900.00 a day for Mar 3–5. "
+      + "The cancellation fee of $1,350.00 for Mar 3–5 is credited, so we no longer owe it."
+}
+
+test "a challenge that was told and then withdrawn has to be called off" {
+  tab = open_tab("/")
+  on_job(tab, "Field Notes", ["Hold on Ana Okafor", "Challenge", "Close"])
+  tell(tab, "Ana Okafor")
+  on_job(tab, "Field Notes", ["Withdraw"])
+  expect said_to(tab, "Ana Okafor")
+    == "Here's the latest on Field Notes. Our challenge for Mar 11–12 has ended."
+}
+
+test "one call covers all our shoots, and survives a reload and a backup" {
+  set_time_limit(120s)
+  tab = open_tab("/shoots")
+  tab.click("New shoot")
+  tab.type("Title", "Low Tide")
+  for target in ["Mar 8", "Save", "Board", "Add hold"] { tab.click(target) }
+  tab.type("For", "Low Tide, Mar 8")
+  tab.type("Person", "Priya Raman · First AD · held elsewhere")
+  tab.click("Place hold")
+  expect said_to(tab, "Priya Raman")
+    == "Here's the latest on Low Tide. We now have second hold on you as First AD for Mar 8."
+  tell(tab, "Priya Raman")
+  on_job(tab, "Night Market", ["Hold on Priya Raman", "Release"])
+  expected = "Here's the latest on Night Market. We've released our hold on you for Mar 8–9. "
+    + "Here's the latest on Low Tide. We now have first hold on you as First AD for Mar 8."
+  expect callees(tab) == ["Priya"] and said_to(tab, "Priya Raman") == expected
+  tab.reload()
+  expect callees(tab) == ["Priya"] and said_to(tab, "Priya Raman") == expected
+
+  elsewhere = open_tab("/", browser: "phone")
+  choose_backup(elsewhere, backup(tab))
+  elsewhere.click("Replace")
+  expect callees(elsewhere) == ["Priya"] and said_to(elsewhere, "Priya Raman") == expected
+}
+
+test "telling everyone takes a yes, logs each message, and changes no line or fee" {
+  tab = open_tab("/")
+  move_harbor(tab)
+  _ = callees(tab)
+  (before, messages) = (saved_book(tab), tab.texts(css(".message")))
+  for target in ["Told everyone", "Cancel"] { tab.click(target) }
+  expect saved_book(tab) == before
+  for target in ["Told everyone", "Mark them told"] { tab.click(target) }
+  expect callees(tab) == [] and tab.is_disabled("Told everyone")
+  after = saved_book(tab).book
+  expect after.diary == before.book.diary and after.fees == before.book.fees
+  expect after.last_told.is_empty()
+  tab.click("Log")
+  expect tab.texts(css("main li:first-child div > *")) == ["6 people were told"] + messages
+}
+
+// Another tab releases Rosa from Night Market.
+fn add_to_rosas_news(tab: BrowserTab, is_heard: Bool) {
+  var theirs = saved_book(tab)
+  theirs.book.act(JobId(2), PersonId(7), [monday + 7], :release, monday)
+  tab.store(:local, "book", json.encode(theirs), is_heard: is_heard)
+}
+
+test "Told doesn't cover news that wasn't on the screen" {
+  tab = open_tab("/")
+  release_rosa(tab)
+  _ = callees(tab)
+  add_to_rosas_news(tab, false)
+  tab.click("Told Rosa Delgado")
+  expect tab.has_text(css(".toasts"), "another tab has just changed")
+  expect said_to(tab, "Rosa Delgado").contains("Night Market")
+  tell(tab, "Rosa Delgado")
+  expect callees(tab) == [] and saved_book(tab).log[0].details[0].contains("Night Market")
+}
+
+test "telling everyone asks again if another tab has changed the news" {
+  tab = open_tab("/")
+  release_rosa(tab)
+  _ = callees(tab)
+  tab.click("Told everyone")
+  expect tab.is_visible("This closes the call for Rosa Delgado.")
+  add_to_rosas_news(tab, each(true, false))
+  tab.click("Mark them told")
+  expect tab.has_text(css("dialog"), "The news has changed") and tab.count(css(".call")) == 1
+  wait(1s)
+  tab.click("Mark them told")
+  expect callees(tab) == [] and saved_book(tab).log[0].details[0].contains("Night Market")
+}
+
+test "telling everyone asks again after midnight just if that has changed the news" {
+  tab = open_just_before_midnight("/")
+  day = each(monday, monday + 1)
+  var saved = store.Saved { book: fixtures.small_book() }
+  saved.book.act(JobId(1), PersonId(1), [monday + 1], :hold("Gaffer"), monday)
+  saved.book.act(JobId(1), PersonId(2), [day], :hold("Gaffer"), monday)
+  tab.store(:local, "book", json.encode(saved))
+  _ = callees(tab)
+  tab.click("Told everyone")
+  wait(6s)
+  tab.click("Mark them told")
+  expect tab.is_visible("The news has changed since you were asked. This closes the call for Ana.")
+    == (day == monday)
+  expect tab.count(css(".call")) == if day == monday { 1 } else { 0 }
+}
+
+test "a double click on Told closes only one call" {
+  tab = open_tab("/")
+  move_harbor(tab)
+  _ = callees(tab)
+  wait(1s)
+  tab.double_click("Told Ana Okafor")
+  expect callees(tab) == ["Kofi", "Marco", "Priya", "Rosa", "Noor"]
+}
+
+test "news that has lapsed or canceled out takes no room after the next change" {
+  first = open_tab("/")
+  release_rosa(first)
+  on_job(first, "Field Notes", ["Hold on Ana Okafor", "Challenge", "Withdraw the challenge"])
+  expect saved_book(first).book.last_told.size == 3
+  first.close()
+  wait(5 * 24h)
+  later = open_tab("/fees")
+  later.type("Percentage", "25")
+  later.click("Save terms")
+  expect saved_book(later).book.last_told.is_empty()
+}
