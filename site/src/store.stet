@@ -1,9 +1,11 @@
 // The book that's open, which is kept in this browser, with its log and its undo history.
 import json { Json }
+import locale
 import router
 import storage
 import tab
 import extra/undo
+import widgets/dialog
 import widgets/toasts
 import ./clock
 import ./rules/book { Book }
@@ -20,8 +22,15 @@ pub data Entry { at: Moment, summary: Text, details: List<Text> }
 pub data Saved { book: Book, log: List<Entry> = [], is_sample: Bool = false }
 pub Saved is Json
 
+// What someone was told.
+pub data Said { name: Text, message: Text }
+
+// A book that Undo or Redo can go to, and whom the step that led to it marked told.
+data Version { saved: Saved, just_told: List<Text> }
+
 var first_visit = fresh_sample()
-var history = undo.History<Saved>.new(max_steps: 50)
+var history = undo.History<Version>.new(max_steps: 50)
+var just_told = List<Text>()
 
 // Undo puts back a whole book, which would erase what another tab has done since.
 live slot =
@@ -85,30 +94,37 @@ fn may_change() -> Bool {
 // where `change` goes on failing.
 fn save(next: Saved) { @slot.change(it => it = copy next) }
 
+fn current() -> Version { Version { saved: @slot.value, just_told: @just_told } }
+
+fn go_to(next: Version) {
+  @just_told = next.just_told
+  save(next.saved)
+}
+
 pub fn replace_all(next: Saved) {
   catch_up()
-  @history.record(@slot.value)
-  save(next)
+  @history.record(current())
+  go_to(Version { saved: next, just_told: [] })
 }
 
 // Every change goes through here, so that it's logged, announced and can be undone. It returns
-// false if it's refused, so that a form can stay open with what was typed. The log keeps `notes`
-// after what followed from the change.
-pub fn change(summary: Str, make_change: fn(edit Book), notes: [Text] = []) -> ignorable Bool {
+// false if it's refused, so that a form can stay open with what was typed. A change that marks people
+// told gives what was `said` to them.
+pub fn change(summary: Str, make_change: fn(edit Book), said: [Said] = []) -> ignorable Bool {
   if not may_change() { return false }
-  before = copy @slot.value
-  var after = copy before
+  before = current()
+  var after = copy before.saved
   make_change(edit after.book)
-  if after.book == before.book { return true }
+  if after.book == before.saved.book { return true }
 
   after.book.tidy(clock.today)
-  found = effects.between(before.book, after.book)
-  details = words.effects(after.book, found) + notes
+  found = effects.between(before.saved.book, after.book)
+  details = words.effects(after.book, found) + said.map(it => it.message)
   after.log.insert(0, Entry { at: clock.now, summary, details })
   after.log.truncate(max_log_entries)
   toasts.show("{summary}.{promotions(after.book, found)}")
   @history.record(before)
-  save(after)
+  go_to(Version { saved: after, just_told: said.map(it => it.name) })
   true
 }
 
@@ -120,18 +136,37 @@ fn promotions(changed: Book, found: Effects) -> Text {
   }
 }
 
-pub fn undo_change() {
-  if not may_change() { return }
-  var value = copy @slot.value
-  if not @history.undo(edit value) { return }
-  save(value)
+pub action undo_change() {
+  skip if running
+
+  if not may_change() or not @can_undo { return }
+  var version = current()
+  if not version.just_told.is_empty() {
+    if not await agrees_to_reopen(version.just_told) or not may_change() { return }
+    if current() != version {
+      toasts.show("That wasn't undone, since the book has changed meanwhile.", kind: :warning)
+      return
+    }
+  }
+
+  if not @history.undo(edit version) { return }
+  go_to(version)
   toasts.show("Undone.")
+}
+
+fn agrees_to_reopen(names: [Text]) -> Bool {
+  (was, calls) = if names.size == 1 { ("was", "call") } else { ("were", "calls") }
+  await dialog.confirm(
+    "Reopen the {calls}?",
+    detail: "{locale.list(names)} {was} told. Undo can't unsay that, and only puts their {calls} back on the list.",
+    accept: "Reopen",
+  )
 }
 
 pub fn redo_change() {
   if not may_change() { return }
-  var value = copy @slot.value
-  if not @history.redo(edit value) { return }
-  save(value)
+  var version = current()
+  if not @history.redo(edit version) { return }
+  go_to(version)
   toasts.show("Redone.")
 }

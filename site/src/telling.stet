@@ -5,7 +5,7 @@ import ./call_words
 import ./clock
 import ./rules/news { News }
 import ./rules/records { Person }
-import ./store
+import ./store { Said }
 
 // Everyone who has an open call, with what they have yet to hear.
 pub live news_for = store.book.untold(clock.today).group_by(it => it.topic.spot.person)
@@ -36,7 +36,7 @@ pub fn mark_told(calls: [Call]) {
     it => {
       for call in calls { it.mark_told(call.person.id) }
     },
-    notes: calls.map(call => call.message),
+    said: calls.map(call => Said { name: call.person.name, message: call.message }),
   )
 }
 
