@@ -3,12 +3,22 @@ import locale
 import widgets/dialog
 import ./call_words
 import ./clock
+import ./rules/basics { JobId, PersonId }
 import ./rules/news { News }
 import ./rules/records { Person }
 import ./store { Said }
 
 // Everyone who has an open call, with what they have yet to hear.
 pub live news_for = store.book.untold(clock.today).group_by(it => it.topic.spot.person)
+
+// Those who have yet to hear about this shoot, whether or not it still holds them.
+pub fn yet_to_hear(job: JobId) -> List<PersonId> {
+  @news_for.filter_map((person, news) => if news.any(it => it.topic.job == job) {
+    person
+  } else {
+    none
+  })
+}
 
 pub data Call { person: Person, news: List<News>, message: Text }
 

@@ -165,3 +165,30 @@ test "news that has lapsed or canceled out takes no room after the next change" 
   later.click("Save terms")
   expect saved_book(later).book.last_told.is_empty()
 }
+
+test "someone with an open call can't be removed, and the form says why" {
+  why = "Noor Haddad can't be removed while they have an open call."
+  tab = open_tab("/")
+  on_job(tab, "Harbor Lights", ["Hold on Noor Haddad", "Release", "Crew", "Edit Noor Haddad"])
+  expect tab.is_visible(why) and not tab.is_visible("Remove")
+  tab.click("Cancel")
+  tell(tab, "Noor Haddad")
+  for target in ["Crew", "Edit Noor Haddad"] { tab.click(target) }
+  expect not tab.is_visible(why)
+  tab.click("Remove")
+  expect tab.count(css("tbody b")) == 7
+}
+
+test "a shoot that's called off can't be removed until everyone is told, and the form says why" {
+  why = "This shoot can't be removed while an open call has news of it."
+  tab = open_tab("/")
+  on_job(tab, "Field Notes", ["Call off", "Call off and release everyone", "Edit"])
+  expect tab.is_visible(why) and not tab.is_visible("Remove")
+  tab.click("Cancel")
+  expect callees(tab) == ["Ana", "Jonas", "Kofi", "Marco", "Priya"]
+  for target in ["Told everyone", "Mark them told"] { tab.click(target) }
+  on_job(tab, "Field Notes", ["Edit"])
+  expect not tab.is_visible(why)
+  tab.click("Remove")
+  expect not saved_book(tab).book.jobs.has(JobId(3))
+}

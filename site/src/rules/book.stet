@@ -206,23 +206,25 @@ pub fn Book.update_person(edit self, person: Person) {
   if @people.has(person.id) { @people[person.id] = person }
 }
 
-pub fn Book.can_remove_person(self, id: PersonId) -> Bool {
+pub fn Book.can_remove_person(self, id: PersonId, today: Day) -> Bool {
   spec is_held = any spot: Spot { spot.person == id and @diary.at(spot).holds.size > 0 }
   spec is_owed = any fee in @fees { fee.spot.person == id }
-  claim result == not (is_held or is_owed)
+  spec has_news = any it in @untold(today) { it.topic.spot.person == id }
+  claim result == not (is_held or is_owed or has_news)
 
   not @diary.lines.any((spot, _) => spot.person == id)
     and not @fees.any(fee => fee.spot.person == id)
+    and not @untold(today).any(it => it.topic.spot.person == id)
 }
 
-pub fn Book.remove_person(edit self, id: PersonId) {
+pub fn Book.remove_person(edit self, id: PersonId, today: Day) {
   claim keeps_holds_and_fees(old self, self)
   claim every other: PersonId {
-    is_removed = other == id and (old self).can_remove_person(id)
+    is_removed = other == id and (old self).can_remove_person(id, today)
     @people.get(other) == if is_removed { none } else { (old @people).get(other) }
   }
 
-  if not @can_remove_person(id) { return }
+  if not @can_remove_person(id, today) { return }
   @people.retain((other, _) => other != id)
   @last_told.retain((topic, _) => topic.spot.person != id)
 }
@@ -252,22 +254,25 @@ pub fn Book.rename_job(edit self, id: JobId, title: Str, company: Str) {
   job.company = company
 }
 
-pub fn Book.can_remove_job(self, id: JobId) -> Bool {
+pub fn Book.can_remove_job(self, id: JobId, today: Day) -> Bool {
   spec has_holds = any spot: Spot { @diary.at(spot).has(id) }
   spec has_fees = any fee in @fees { fee.job == id }
-  claim result == not (has_holds or has_fees)
+  spec has_news = any it in @untold(today) { it.topic.job == id }
+  claim result == not (has_holds or has_fees or has_news)
 
-  @diary.spots_of(id).is_empty() and not @fees.any(fee => fee.job == id)
+  @diary.spots_of(id).is_empty()
+    and not @fees.any(fee => fee.job == id)
+    and not @untold(today).any(it => it.topic.job == id)
 }
 
-pub fn Book.remove_job(edit self, id: JobId) {
+pub fn Book.remove_job(edit self, id: JobId, today: Day) {
   claim keeps_holds_and_fees(old self, self)
   claim every other: JobId {
-    is_removed = other == id and (old self).can_remove_job(id)
+    is_removed = other == id and (old self).can_remove_job(id, today)
     @jobs.get(other) == if is_removed { none } else { (old @jobs).get(other) }
   }
 
-  if not @can_remove_job(id) { return }
+  if not @can_remove_job(id, today) { return }
   @jobs.retain((other, _) => other != id)
   @last_told.retain((topic, _) => topic.job != id)
 }

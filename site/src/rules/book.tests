@@ -70,9 +70,25 @@ test "someone who's owed a fee can't be removed, and nor can the job that owes i
   var book = with_ana_booked(harbor)
   book.move_job(harbor, [], monday)
   expect book.diary == Diary() and amounts(book) == [600_00, 600_00]
-  for person in [ana, ben] { book.remove_person(person) }
-  for job in [harbor, acme] { book.remove_job(job) }
+  book.mark_told(ana)
+  for person in [ana, ben] { book.remove_person(person, monday) }
+  for job in [harbor, acme] { book.remove_job(job, monday) }
   expect book.people.keys() == [ana] and book.jobs.keys() == [harbor]
+}
+
+test "a release keeps its person and its shoot in the book until it's told, or its day is over" {
+  var book = small_book()
+  hold(edit book, harbor, ana, [monday])
+  book.mark_told(ana)
+  book.act(harbor, ana, [monday], :release, monday)
+  (is_told, today) = (each(false, true), each(monday, tuesday))
+  if is_told { book.mark_told(ana) }
+  var without_her = copy book
+  without_her.remove_person(ana, today)
+  book.remove_job(harbor, today)
+  is_kept = not is_told and today == monday
+  expect without_her.people.has(ana) == is_kept and book.jobs.has(harbor) == is_kept
+  for it in [book, without_her] { expect json.try_decode<Book>(json.encode(it)) == it }
 }
 
 test "a backup can't have a stray fee, an unlisted role, an empty line or a repeated day" {

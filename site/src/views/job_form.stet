@@ -1,11 +1,13 @@
 // Adds one of our shoots or another company's job, or renames or removes one.
 import router
 import unicode
+import ../clock
 import ../dialogs
 import ../names
 import ../rules/basics { Day, JobId }
 import ../rules/records { Job }
 import ../store
+import ../telling
 import ./day_picker { DayPicker }
 import ./drafts { follow }
 import ./modal { FormFooter, Modal }
@@ -63,8 +65,11 @@ pub view JobForm(job: Job?, is_outside: Bool) {
         <NameField label="Client" text={edit @company} known={@companies}/>
       }
       if job is none { <DayPicker picked={edit @days}/> }
+      if job is some(saved) and not telling.yet_to_hear(saved.id).is_empty() {
+        <p class="muted">"This shoot can't be removed while an open call has news of it."</p>
+      }
       <FormFooter submit="Save" problem={if @was_sent { @problem } else { none }}>
-        if job is some(saved) and store.book.can_remove_job(saved.id) {
+        if job is some(saved) and store.book.can_remove_job(saved.id, clock.today) {
           <button type="button" class="ghost danger" on.click={remove(saved)}>"Remove"</button>
         }
       </FormFooter>
@@ -73,7 +78,7 @@ pub view JobForm(job: Job?, is_outside: Bool) {
 }
 
 fn remove(job: Job) {
-  if not store.change("{job.name()} was removed", it => it.remove_job(job.id)) { return }
+  if not store.change("{job.name()} was removed", it => it.remove_job(job.id, clock.today)) { return }
   dialogs.close()
   router.push("/shoots")
 }

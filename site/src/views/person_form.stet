@@ -1,10 +1,12 @@
 // Adds a freelancer, or changes or removes one.
 import unicode
+import ../clock
 import ../dialogs
 import ../names
 import ../rules/basics { Cents, max_cents }
 import ../rules/records { Person }
 import ../store
+import ../telling
 import ../words
 import ./drafts { follow }
 import ./modal { FormFooter, Modal }
@@ -80,8 +82,11 @@ pub view PersonForm(person: Person?) {
         <small>"A booking keeps the rate that it was made at."</small>
       </label>
       <label>"Phone or email" <input value={edit @contact}/></label>
+      if person is some(saved) and telling.news_for.has(saved.id) {
+        <p class="muted">"{saved.name} can't be removed while they have an open call."</p>
+      }
       <FormFooter submit="Save" problem={if @was_sent { @problem } else { none }}>
-        if person is some(saved) and store.book.can_remove_person(saved.id) {
+        if person is some(saved) and store.book.can_remove_person(saved.id, clock.today) {
           <button type="button" class="ghost danger" on.click={remove(saved)}>"Remove"</button>
         }
       </FormFooter>
@@ -90,7 +95,7 @@ pub view PersonForm(person: Person?) {
 }
 
 fn remove(person: Person) {
-  if store.change("{person.name} was removed", it => it.remove_person(person.id)) {
+  if store.change("{person.name} was removed", it => it.remove_person(person.id, clock.today)) {
     dialogs.close()
   }
 }
