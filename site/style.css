@@ -17,6 +17,9 @@ body, .shell { background: var(--paper) }
     var(--card);
 }
 .brand { font: 700 1.2rem var(--font-heading) }
+.masthead nav .badge { border-radius: 99px; background: var(--primary-text); color: var(--card); font-weight: 600 }
+/* Just wider than a phone, the links are in the top bar, and only fit without their icons. */
+@media (768px < width < 900px) { .masthead nav svg { display: none } }
 main { display: grid; grid-template-columns: minmax(0, 1fr); gap: 16px; align-content: start; width: 100%; max-width: 92rem; margin-inline: auto; padding: 20px var(--edge) 48px }
 main :is(h1, h2, h3, p) { margin-block: 0 }
 h1, h2, p { overflow-wrap: anywhere }

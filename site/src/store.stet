@@ -108,8 +108,8 @@ pub fn replace_all(next: Saved) {
 }
 
 // Every change goes through here, so that it's logged, announced and can be undone. It returns
-// false if it's refused, so that a form can stay open with what was typed. A change that marks people
-// told gives what was `said` to them.
+// false if it's refused, so that a form can stay open with what was typed. A change that marks
+// people told gives what was `said` to them.
 pub fn change(summary: Str, make_change: fn(edit Book), said: [Said] = []) -> ignorable Bool {
   if not may_change() { return false }
   before = current()

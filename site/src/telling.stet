@@ -11,14 +11,12 @@ import ./store { Said }
 // Everyone who has an open call, with what they have yet to hear.
 pub live news_for = store.book.untold(clock.today).group_by(it => it.topic.spot.person)
 
-// Those who have yet to hear about this shoot, whether or not it still holds them.
-pub fn yet_to_hear(job: JobId) -> List<PersonId> {
-  @news_for.filter_map((person, news) => if news.any(it => it.topic.job == job) {
-    person
-  } else {
-    none
-  })
+pub fn has_news_of(person: PersonId, job: JobId) -> Bool {
+  @news_for.get(person) is some(news) and news.any(it => it.topic.job == job)
 }
+
+// How many have yet to hear about this shoot, whether or not it still holds them.
+pub fn yet_to_hear(job: JobId) -> Int { @news_for.count((person, _) => has_news_of(person, job)) }
 
 pub data Call { person: Person, news: List<News>, message: Text }
 

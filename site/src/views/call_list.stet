@@ -1,6 +1,7 @@
 // Whom to call, and what to say.
 import avatar { Avatar }
 import icons { Icon }
+import router
 import widgets/toasts
 import ../telling { Call }
 import ./layout { Layout }
@@ -23,9 +24,14 @@ view CallList() at "/calls" in Layout {
 }
 
 view CallCard(call: Call) {
-  name = call.person.name
+  (name, id) = (call.person.name, Int(call.person.id))
 
-  <article class="card call" aria-label={name}>
+  <article
+    id="call-{id}"
+    class="card call"
+    class.sought={router.fragment() == "call-{id}"}
+    aria-label={name}
+  >
     <div class="callee">
       <Avatar name={name}/>
       <div>
@@ -38,7 +44,7 @@ view CallCard(call: Call) {
     <p class="message">{call.message}</p>
     <div class="row">
       <button aria-label="Copy the message for {name}" on.click={copy_message(call)}>
-        <Icon name={icons.clipboard_copy}/>"Copy"
+        <Icon name={icons.clipboard}/>"Copy"
       </button>
       <button class="primary" aria-label="Told {name}" on.click={telling.mark_told([call])}>
         <Icon name={icons.check}/>"Told"

@@ -9,7 +9,9 @@ import ../rules/records { Person }
 import ../rules/security { Standing, security }
 import ../rules/timeline { Bar, Stretch, Strip }
 import ../store
+import ../telling
 import ../words
+import ./call_mark { CallMark }
 import ./marks { HoldFace, hue }
 
 pub view Chart(window: Stretch, people: [Person]) {
@@ -70,6 +72,7 @@ view PersonRow(person: Person, window: Stretch) {
     <div class="who">
       <Avatar name={person.name} class="wide-only"/>
       <div><b>{person.name}</b><small>{person.role}</small></div>
+      if telling.news_for.has(person.id) { <CallMark person={person}/> }
     </div>
     <div class="track">
       <div class="cells">

@@ -9,7 +9,9 @@ import ../rules/diary { Spot }
 import ../rules/records { Job, Person, Role }
 import ../rules/security { standing_in }
 import ../store
+import ../telling
 import ../words
+import ./call_mark { CallMark }
 import ./marks { HoldFace, hue }
 import ./role_controls { RoleMenu }
 
@@ -71,16 +73,20 @@ view Candidates(job: Job, role: Role?) {
   <div data-hue={hue(job.id)}>
     if people.is_empty() { <p class="muted">"Nobody is on hold yet."</p> }
     for person in people {
-      <button
-        class="plain candidate"
-        aria-label="Hold on {person.name}"
-        on.click={dialogs.open(:hold(job.id, person.id))}
-      >
-        <span class="name"><Avatar name={person.name}/>{person.name}</span>
-        for day in job.days {
-          <DayCell job={job} role={role} person={person} day={day}/>
-        }
-      </button>
+      has_news = telling.has_news_of(person.id, job.id)
+      <div class="person" class.has-news={has_news}>
+        <button
+          class="plain candidate"
+          aria-label="Hold on {person.name}"
+          on.click={dialogs.open(:hold(job.id, person.id))}
+        >
+          <span class="name"><Avatar name={person.name}/>{person.name}</span>
+          for day in job.days {
+            <DayCell job={job} role={role} person={person} day={day}/>
+          }
+        </button>
+        if has_news { <CallMark person={person}/> }
+      </div>
     }
   </div>
 }

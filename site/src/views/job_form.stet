@@ -65,7 +65,7 @@ pub view JobForm(job: Job?, is_outside: Bool) {
         <NameField label="Client" text={edit @company} known={@companies}/>
       }
       if job is none { <DayPicker picked={edit @days}/> }
-      if job is some(saved) and not telling.yet_to_hear(saved.id).is_empty() {
+      if job is some(saved) and telling.yet_to_hear(saved.id) > 0 {
         <p class="muted">"This shoot can't be removed while an open call has news of it."</p>
       }
       <FormFooter submit="Save" problem={if @was_sent { @problem } else { none }}>
@@ -78,7 +78,10 @@ pub view JobForm(job: Job?, is_outside: Bool) {
 }
 
 fn remove(job: Job) {
-  if not store.change("{job.name()} was removed", it => it.remove_job(job.id, clock.today)) { return }
+  if not store.change("{job.name()} was removed", it => it.remove_job(job.id, clock.today)) {
+    return
+  }
+
   dialogs.close()
   router.push("/shoots")
 }

@@ -41,7 +41,7 @@ pub view Layout(children: view()) {
         <a href="/calls" aria-current={if @section == "calls" { "page" }}>
           <Icon name={icons.phone}/>"Calls"
           if telling.news_for.size > 0 {
-            " "<span class="badge primary">"{telling.news_for.size}"</span>
+            " "<span class="badge">"{telling.news_for.size}"</span>
           }
         </a>
         <a href="/crew" aria-current={if @section == "crew" { "page" }}>

@@ -8,6 +8,7 @@ import ../rules/crew
 import ../rules/records { Job }
 import ../rules/security { security }
 import ../store
+import ../telling
 import ../words
 import ./challenge_cards { ChallengeCards }
 import ./crew_sheet { CrewSheet }
@@ -19,6 +20,7 @@ view Shoot(id: Int) at "/shoots/{id}" in Layout {
   if store.book.jobs.get(JobId(id)) is some(job) {
     <title>"{job.name()} · Crew Holds Book"</title>
     <Heading job={job}/>
+    <YetToHear job={job.id}/>
     if not job.is_outside { <Summary job={job}/> }
     <ChallengeCards about={job.id}/>
     if not job.days.is_empty() { <CrewSheet job={job}/> }
@@ -55,6 +57,18 @@ view Heading(job: Job) {
       </button>
     </div>
   </header>
+}
+
+view YetToHear(job: JobId) {
+  count = telling.yet_to_hear(job)
+
+  if count == 0 { return }
+  <p class="alert warning yet-to-hear">
+    <span>
+      "{count.with_noun("person has", "people have")} yet to hear about this shoot. "
+      <a href="/calls">"See the calls"</a>
+    </span>
+  </p>
 }
 
 view Summary(job: Job) {
