@@ -42,6 +42,16 @@ pub type Book {
   claim every id, person in @people { person.id == id and Int(id) < @next_person }
   claim every id, job in @jobs { job.id == id and Int(id) < @next_job }
   claim every method { keeps_every_fee(old @fees, old @diary, @fees, @diary) }
+  // Only a marking changes what anyone was told. The other three here forget days that are over,
+  // and claim that they do no more.
+  claim every method except [mark_told, tidy, remove_person, remove_job] {
+    every topic: Topic {
+      if is_ours(@jobs, topic.job) {
+        news.last_heard(topic, @last_told, @diary, @fees)
+          == news.last_heard(topic, old @last_told, old @diary, old @fees)
+      }
+    }
+  }
 
 pub Book is Json
 
@@ -132,6 +142,28 @@ spec fn keeps_every_fee(
   }
 }
 
+spec fn Book.truth(self, topic: Topic) -> Facts { news.truth(topic, @diary, @fees) }
+
+spec fn Book.told(self, topic: Topic) -> Facts { news.last_heard(topic, @last_told, @diary, @fees) }
+
+// Everyone was told the same in both, apart from the holds, bookings and challenges of days that
+// are over.
+spec fn forgets_only_the_past(before: Book, after: Book, today: Day) -> Bool {
+  every topic: Topic {
+    news.is_as_good(before.told(topic), after.told(topic), topic, today)
+  }
+}
+
+spec fn keeps_all_but_what_was_told(before: Book, after: Book) -> Bool {
+  keeps_holds_and_fees(before, after)
+    and identical(after.people, before.people)
+    and identical(after.jobs, before.jobs)
+}
+
+spec fn Book.has_news(self, topic: Topic, today: Day) -> Bool {
+  not news.is_as_good(@told(topic), @truth(topic), topic, today)
+}
+
 // No person and no other job has changed, and nor have the terms.
 spec fn keeps_all_but(job: JobId, before: Book, after: Book) -> Bool {
   identical(after.people, before.people) and after.terms == before.terms and every other: JobId {
@@ -209,7 +241,7 @@ pub fn Book.update_person(edit self, person: Person) {
 pub fn Book.can_remove_person(self, id: PersonId, today: Day) -> Bool {
   spec is_held = any spot: Spot { spot.person == id and @diary.at(spot).holds.size > 0 }
   spec is_owed = any fee in @fees { fee.spot.person == id }
-  spec has_news = any it in @untold(today) { it.topic.spot.person == id }
+  spec has_news = any topic: Topic { topic.spot.person == id and @has_news(topic, today) }
   claim result == not (is_held or is_owed or has_news)
 
   not @diary.lines.any((spot, _) => spot.person == id)
@@ -218,7 +250,7 @@ pub fn Book.can_remove_person(self, id: PersonId, today: Day) -> Bool {
 }
 
 pub fn Book.remove_person(edit self, id: PersonId, today: Day) {
-  claim keeps_holds_and_fees(old self, self)
+  claim keeps_holds_and_fees(old self, self) and forgets_only_the_past(old self, self, today)
   claim every other: PersonId {
     is_removed = other == id and (old self).can_remove_person(id, today)
     @people.get(other) == if is_removed { none } else { (old @people).get(other) }
@@ -257,7 +289,7 @@ pub fn Book.rename_job(edit self, id: JobId, title: Str, company: Str) {
 pub fn Book.can_remove_job(self, id: JobId, today: Day) -> Bool {
   spec has_holds = any spot: Spot { @diary.at(spot).has(id) }
   spec has_fees = any fee in @fees { fee.job == id }
-  spec has_news = any it in @untold(today) { it.topic.job == id }
+  spec has_news = any topic: Topic { topic.job == id and @has_news(topic, today) }
   claim result == not (has_holds or has_fees or has_news)
 
   @diary.spots_of(id).is_empty()
@@ -266,7 +298,7 @@ pub fn Book.can_remove_job(self, id: JobId, today: Day) -> Bool {
 }
 
 pub fn Book.remove_job(edit self, id: JobId, today: Day) {
-  claim keeps_holds_and_fees(old self, self)
+  claim keeps_holds_and_fees(old self, self) and forgets_only_the_past(old self, self, today)
   claim every other: JobId {
     is_removed = other == id and (old self).can_remove_job(id, today)
     @jobs.get(other) == if is_removed { none } else { (old @jobs).get(other) }
@@ -478,8 +510,19 @@ pub fn Book.fees_for(self, job: JobId, spots: Set<Spot>, today: Day) -> List<Fee
 
 // The facts of each shoot of ours that a step by this job, in these lines, could change.
 fn Book.facts_at_stake(self, job: JobId, spots: Set<Spot>) -> Map<Topic, Facts> {
+  claim every topic: Topic {
+    is_in_line = topic.job == job or @diary.at(topic.spot).has(topic.job)
+    is_at_stake = spots.has(topic.spot) and is_in_line and is_ours(@jobs, topic.job)
+    result.get(topic) == if is_at_stake { some(@truth(topic)) } else { none }
+  }
+
   var topics = List<Topic>()
   for spot in spots {
+    invariant every topic: Topic {
+      is_in_line = topic.job == job or @diary.at(topic.spot).has(topic.job)
+      topics.has(topic) == (is_in_line and spots.has(topic.spot) and not _rest.has(topic.spot))
+    }
+
     topics.push(Topic { job, spot })
     topics.append(@diary.at(spot).holds.map(hold => Topic { job: hold.job, spot }))
   }
@@ -488,14 +531,56 @@ fn Book.facts_at_stake(self, job: JobId, spots: Set<Spot>) -> Map<Topic, Facts> 
 }
 
 // All that people have yet to hear.
-pub fn Book.untold(self, today: Day) -> List<News> { news.untold(@last_told, @diary, @fees, today) }
+pub fn Book.untold(self, today: Day) -> List<News> {
+  // Each piece goes from what they were told to what the book says, and the two differ.
+  claim every it in result {
+    it.now == @truth(it.topic)
+      and it.was != it.now
+      and it.was
+        == if it.topic.spot.day < today {
+          Facts { ..it.now, fee: @told(it.topic).fee }
+        } else {
+          @told(it.topic)
+        }
+  }
+
+  // On every other topic, they're up to date.
+  claim every topic: Topic {
+    @has_news(topic, today) == any it in result { it.topic == topic }
+  }
+
+  // Nobody is left believing in a hold or a booking that we've dropped, or unaware of a fee.
+  claim every topic: Topic {
+    is_dropped = @told(topic).tie is not :neither and not @diary.at(topic.spot).has(topic.job)
+    if is_dropped and topic.spot.day >= today {
+      any it in result { it.topic == topic and it.now.tie is :neither }
+    }
+  }
+
+  claim every fee in @fees {
+    topic = Topic { job: fee.job, spot: fee.spot }
+    fee.is_credited
+      or @told(topic).fee == fee.amount
+      or any it in result { it.topic == topic and it.now.fee == fee.amount }
+  }
+
+  news.untold(@last_told, @diary, @fees, today)
+}
 
 pub fn Book.mark_told(edit self, person: PersonId) {
+  claim keeps_all_but_what_was_told(old self, self)
+  claim every topic: Topic {
+    @told(topic) == if topic.spot.person == person { @truth(topic) } else { (old self).told(topic) }
+  }
+
   @last_told.retain((topic, _) => topic.spot.person != person)
 }
 
 // Frees the room of changes that have canceled out, or whose days are over.
 pub fn Book.tidy(edit self, today: Day) {
+  claim keeps_all_but_what_was_told(old self, self) and forgets_only_the_past(old self, self, today)
+  claim every topic, _ in @last_told { @has_news(topic, today) }
+
   open = Set.of(@untold(today).map(it => it.topic))
   @last_told.retain((topic, _) => open.has(topic))
 }

@@ -2,7 +2,7 @@
 import ./basics { Cents, Day, JobId }
 import ./diary { Diary, Spot }
 import ./fees { Fee }
-import ./line { Line }
+import ./line { Hold, Line }
 
 // One of our shoots, with one person on one day.
 pub data Topic { job: JobId, spot: Spot }
@@ -22,6 +22,14 @@ pub data News { topic: Topic, was: Facts, now: Facts }
 pub type LastTold = Map<Topic, Facts>
 
 fn facts_in(line: Line, job: JobId) -> Facts {
+  claim match result.tie {
+    :neither => not line.has(job)
+    :held(rank, role) => line.holds.get(rank - 1) == Hold { job, role }
+    :booked(role, rate) => line.holds.first() == Hold { job, role, booked_rate: rate }
+  }
+
+  claim result.deadline == if line.is_challenged_by(job) { line.deadline } else { none }
+
   place = line.place_of(job) else return Facts {}
   hold = line.holds[place]
   if hold.booked_rate is some(rate) { return Facts { tie: :booked(hold.role, rate) } }
@@ -31,14 +39,46 @@ fn facts_in(line: Line, job: JobId) -> Facts {
   }
 }
 
+spec fn is_owed_on(fee: Fee, topic: Topic) -> Bool {
+  fee.job == topic.job and fee.spot == topic.spot and not fee.is_credited
+}
+
+spec fn fee_on(topic: Topic, fees: [Fee]) -> Cents {
+  fees.last_where(fee => is_owed_on(fee, topic))?.amount else 0
+}
+
+// What the book says of a topic.
+pub spec fn truth(topic: Topic, diary: Diary, fees: [Fee]) -> Facts {
+  Facts { ..facts_in(diary.at(topic.spot), topic.job), fee: fee_on(topic, fees) }
+}
+
+// What its person was last told of it.
+pub spec fn last_heard(topic: Topic, told: LastTold, diary: Diary, fees: [Fee]) -> Facts {
+  told.get(topic) else truth(topic, diary, fees)
+}
+
+// Whether someone who was told one of these has nothing to learn from the other.
+pub spec fn is_as_good(told: Facts, facts: Facts, topic: Topic, today: Day) -> Bool {
+  if topic.spot.day < today { told.fee == facts.fee } else { told == facts }
+}
+
 // What the book says of each of these topics, in one pass over the fees.
 pub fn facts_of(topics: [Topic], diary: Diary, fees: [Fee]) -> Map<Topic, Facts> {
+  claim every topic: Topic {
+    result.get(topic) == if topics.has(topic) { some(truth(topic, diary, fees)) } else { none }
+  }
+
   var found = Map.of(topics, topic => (topic, facts_in(diary.at(topic.spot), topic.job)))
 
   // Most fees are for other days, which is much quicker to see than to look each one up.
   days = topics.map(topic => topic.spot.day)
   (some(first), some(last)) = (days.min(), days.max()) else return found
-  for fee in fees {
+  for at, fee in fees {
+    invariant every topic: Topic {
+      found.get(topic)
+        == if topics.has(topic) { some(truth(topic, diary, fees[..at])) } else { none }
+    }
+
     if fee.is_credited or fee.spot.day < first or fee.spot.day > last { continue }
     topic = Topic { job: fee.job, spot: fee.spot }
     if edit found.get(topic) is some(facts) { facts.fee = fee.amount }
@@ -49,6 +89,16 @@ pub fn facts_of(topics: [Topic], diary: Diary, fees: [Fee]) -> Map<Topic, Facts>
 
 // Keeps what people knew of the topics that have just changed, unless they were behind already.
 pub fn remember(edit told: LastTold, before: Map<Topic, Facts>, diary: Diary, fees: [Fee]) {
+  claim every topic: Topic {
+    has_changed = before.get(topic) is some(was) and was != truth(topic, diary, fees)
+    told.get(topic)
+      == if has_changed and not (old told).has(topic) {
+        before.get(topic)
+      } else {
+        (old told).get(topic)
+      }
+  }
+
   after = facts_of(before.keys(), diary, fees)
   for topic, was in before {
     if was != after[topic] and not told.has(topic) { told[topic] = was }
@@ -57,6 +107,19 @@ pub fn remember(edit told: LastTold, before: Map<Topic, Facts>, diary: Diary, fe
 
 // On a day that's over, only the fee is still news.
 pub fn untold(told: LastTold, diary: Diary, fees: [Fee], today: Day) -> List<News> {
+  claim every it in result {
+    told.get(it.topic) is some(facts)
+      and it.now == truth(it.topic, diary, fees)
+      and is_as_good(facts, it.was, it.topic, today)
+      and not is_as_good(facts, it.now, it.topic, today)
+      and (it.topic.spot.day >= today or it.was == Facts { ..it.now, fee: facts.fee })
+  }
+
+  claim every topic, facts in told {
+    is_as_good(facts, truth(topic, diary, fees), topic, today)
+      or any it in result { it.topic == topic }
+  }
+
   current = facts_of(told.keys(), diary, fees)
   told.filter_map((topic, facts) => {
     now = current[topic]

@@ -14,7 +14,46 @@ pub type Point =
   | changed_fee(amount: Cents)
   | credited
 
+spec fn Point.is_true_of(self, facts: Facts) -> Bool {
+  match self {
+    :canceled => facts.tie is not :booked(..)
+    :released => facts.tie is :neither
+    :booked(role, rate) => facts.tie == :booked(role, rate)
+    :held(rank, role) => facts.tie == :held(rank, role)
+    :challenged(deadline) | :new_deadline(deadline) => facts.deadline == deadline
+    :challenge_ended => facts.deadline is none
+    :new_fee => facts.fee > 0
+    :changed_fee(amount) => facts.fee == amount
+    :credited => facts.fee == 0
+  }
+}
+
 fn points_between(was: Facts, now: Facts) -> List<Point> {
+  // Nothing that's said is false, or known already.
+  claim every point in result { point.is_true_of(now) and not point.is_true_of(was) }
+
+  // Nothing is left out, but for the end of a challenge once we're no longer waiting.
+  claim was.tie == now.tie or match now.tie {
+    :neither => result.has(:released) or result.has(:canceled)
+    :held(rank, role) => result.has(:held(rank, role))
+    :booked(role, rate) => result.has(:booked(role, rate))
+  }
+
+  claim was.deadline == now.deadline or match now.deadline {
+    some(due) =>
+      result.has(if was.deadline is none { :challenged(due) } else { :new_deadline(due) })
+    none => result.has(:challenge_ended) == (now.tie is :held(rank, _) and rank > 1)
+  }
+
+  claim was.fee == now.fee
+    or result.has(
+      if was.fee == 0 { :new_fee } else if now.fee == 0 { :credited } else { :changed_fee(now.fee) }
+    )
+
+  // A booking that's lost is always called canceled, and never just released.
+  claim result.has(:canceled) == (was.tie is :booked(..) and now.tie is not :booked(..))
+  claim was.tie is :held(..) or not result.has(:released)
+
   var points = List<Point>()
   if was.tie is :booked(..) and now.tie is not :booked(..) { points.push(:canceled) }
   if was.tie != now.tie {
