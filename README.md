@@ -16,6 +16,7 @@ A first visit opens a sample. "Start your own book" clears it.
 - **Board** shows two weeks of everyone's holds, stacked in order, and a countdown for each challenge. Click a hold to book, challenge, give way or release. Click an empty square to add a hold, yours or another company's.
 - **Shoots** shows how secure each role is. On a shoot's page, add roles, hold backups, and book its first holds in one step.
 - **Move**, on that page, compares three weeks of start dates, and previews the places lost and gained, the fees, and each role that would have nobody held. **Call off** has the same preview.
+- **Calls** says whom to call, with a message to copy for each, and its link counts them.
 - **Crew** is the register, **Fees** has the cancellation fees and their terms, and **Log** says what followed from each change.
 - Ctrl+Z or ⌘Z undoes. The ⋮ menu downloads and restores a backup, which is the only copy outside this browser.
 
@@ -44,13 +45,16 @@ These are proved, for the code in site/src/rules, as far as the functions that t
 - **A shoot owes at most one fee for one person and day, and none while it has them booked that day.** Booking them for that day again credits the fee in full.
 - **No fee disappears or changes its amount, and only that shoot's rebooking credits it.** No later step, move or edit takes a credit back.
 - A book from before credits gets one for each fee whose shoot now has that person booked on that day, or was later charged again for that person and day. A newer book's fees need no such mending, and get none.
-- A person or a job can be removed only if it has no holds and no fees, and a role only if it has no holds. Editing people, jobs and roles changes no hold.
+- A person or a job can be removed only if it has no holds, no fees and no news untold, and a role only if it has no holds. Editing people, jobs and roles changes no hold.
 - A step or a move changes no person's details, no terms and no other job's days or roles. A move keeps a shoot's roles, and gives no day off to a role that had none.
 - **A role that's still needed before a move is still needed after it,** unless no days are left to come. "Still needed" means on a day that isn't over.
 - In a move, a role's day off stays on a day that's kept, or goes to the day that replaces it. A new day that replaces none needs every role. If that would leave a role that's still needed with no day to come, it's needed on the shoot's last day, even one that's kept, unless that day is over.
 - A shoot's gaps, which a move's preview lists, are just the days to come on which a role is needed and has nobody held.
 - On one day, a role is rated by its best hold in that role, and overall by its worst day. Its days off don't count, and nor do days that are over, until all of them are. A shoot is "Ready to book" or "Fully booked" only if every role has a booking or an unchallenged first hold on each day that counts.
 - "Book first holds" offers only first holds, on days that aren't over, where the role is needed and nobody is booked for it yet.
+- **The news is exactly the difference between what each person was last told and what the book says** of our holds, bookings and challenges on days that aren't over, and of our fees. There's none about another company's job.
+- **Only marking someone told changes what they were told,** except that the holds, bookings and challenges of days that are over get forgotten. A marking leaves that person no news, and changes no line, fee, person or job, and nobody else's news.
+- For one person, day and shoot, each point that a call makes is true and new to them. No change is left out, but for the end of a challenge once we're no longer waiting, and a lost booking is always called canceled. Joining those points into a message is only tested.
 
 Three more are proved, given Stet's experimental model of a page.
 
@@ -58,24 +62,27 @@ Three more are proved, given Stet's experimental model of a page.
 - Every save comes after a call of `catch_up`. That this picks up another tab's changes and the date is only tested.
 - Every save comes after a yes to some question, or after `may_change` has allowed it. That it refuses when the screen is out of date, or the saved book can't be read, is only tested.
 
-The proofs stop at the views and handlers, so they don't say that the page passes the right job, days, rate or date, or draws the answer. Undo, restoring and starting over put back a whole book, with whatever fees it had. A few one-line lookups (`Diary.at`, `Book.line`, `shoots_on` and `has_room_for`) are shared by the claims and the code, so only the tests would catch a slip in one.
+The proofs stop at the views and handlers, so they don't say that the page passes the right job, days, rate or date, or draws the answer. Undo, restoring and starting over put back a whole book, with whatever fees and calls it had. A few one-line lookups (`Diary.at`, `Book.line`, `shoots_on`, `is_ours` and `has_room_for`) are shared by the claims and the code, so only the tests would catch a slip in one.
 
 These are only tested, against a plain model on generated histories. The model has four jobs and three people, and covers every step, moves, roles, raises, new terms, rebooked days and days that are over.
 
 - That "Book first holds" offers everyone whom it should, and never two people for one role.
 - Adding and removing roles, and setting their days off.
 - The list of challenges, the board's bars, each count of days, each sum of money and that it leaves out credited fees, and that a preview matches its move.
+- That a message's points are joined by day and shoot with none lost or said twice, and its sums of fees and credits.
 - That every book reads back from what's saved, and that an old one gets its credits as it's read, with nothing else changed.
 
 These are only tested, by examples.
 
 - That each button does what it says, the countdowns, the log, the years in dates, the spelling of roles, and all that's drawn.
 - That canceling a booking and "Book first holds" ask again if the days, the fee or the choice changed while the question was open, and that the fees charged are the last that were shown.
+- The wording and order of the calls, their counts and marks, and that the sample and older books open with none.
+- That "Told" covers just what was shown, that "Told everyone" asks again if the news changed, that Undo asks about a marking and nothing else, and that old news gives up its room.
 - Saving, undo, full storage, two tabs at once, two forms open on one record, and a tab that missed another's change.
 
 These are checked at run time.
 
-- A saved book or a backup is refused as it's read if it double-books someone, has a job in a line twice, or has a hold or a fee that doesn't fit its people, jobs, days and roles.
+- A saved book or a backup is refused as it's read if it double-books someone, has a job in a line twice, or has a hold or a fee that doesn't fit its people, jobs, days and roles, or news that isn't for one of its people about a shoot of ours.
 - A job's days are in order, with none twice.
 - The form refuses a name that someone else has, whatever its case, spacing or invisible marks. A saved book or a backup that has a name twice is still opened, with a warning on every screen. The rules above take two entries to be two people.
 
@@ -90,19 +97,23 @@ These are checked at run time.
 - Calling a shoot off leaves the days that are over.
 - If holds were entered in the wrong order, "Give way" mends it.
 - A role that's already known keeps its spelling, so typing "gaffer" gives Gaffer. Editing a person can respell their role only if no other person and no shoot has it, and it isn't one of the built-in suggestions.
-- A job's dates, in lists and headings, and the board's heading give the year unless all their days are in this one, and both years across New Year. A single day's label, or a date within a sentence, has none.
+- A job's dates, in lists and headings, and the board's heading give the year unless all their days are in this one, and both years across New Year. A single day's label, or a date within a sentence that isn't a call's, has none.
 - A person or job with holds or fees can't be removed, and nor can a role with holds.
+- A message greets someone by their whole name, and gives its shoots with the soonest news first. Its days and deadlines give the year as a job's dates do, and a deadline is in the coordinator's time zone.
+- A booking that was canceled and made again at another rate, or in another role, is told as just the new booking.
+- The count beside Calls, and the one on a shoot's page, aren't shown when they're 0. Redo marks people told again without asking.
 
 ## Saving
 
 - The book is in the browser's plain storage, which has no lock, so of two changes that two tabs make within about 5 ms, one can be lost. A browser that's killed can lose its last minute. It holds about 5 MB, or some 50,000 days of holds, and old shoots can't be cleared out.
+- What people were told is only saved where it differs from the book, at about 50 to 130 bytes for each day of news. News that has canceled out or whose day is over is dropped at the next change, and doesn't come back if the device's date is then put back.
 - If midnight has passed or another tab has saved, and the screen doesn't show it yet, a change is refused once, so that it can be looked over. A form keeps what was typed, and its other fields follow what's saved.
 - If a save fails, the changes stay on the screen and can be downloaded, and the browser asks before the page is left. If another tab saves meanwhile, this one saves nothing more until it's reloaded.
 - If the saved book can't be read, the sample is shown and can't be changed. The saved text can be downloaded, and is only replaced after a yes.
 
 ## The code
 
-site/src/rules has no vars or views. Start with line.stet, and go on to diary.stet, move.stet and book.stet. site/src/store.stet saves each change, site/src/views draws the screens, and the page tests are in site/src. The plain model is rules/model.tests, which histories.tests, rebooking.tests and figures.tests compare with the book.
+site/src/rules has no vars or views. Start with line.stet, and go on to diary.stet, move.stet and book.stet. For calls, read news.stet and points.stet, and then call_words.stet and telling.stet in site/src. site/src/store.stet saves each change, site/src/views draws the screens, and the page tests are in site/src. The plain model is rules/model.tests, which histories.tests, rebooking.tests, figures.tests and news.tests compare with the book.
 
 It uses Stet's look, icons, avatar, dialog, toasts, menus, tooltips, shortcuts, combobox, uploads, extra/data_table and extra/undo. These parts were left:
 
