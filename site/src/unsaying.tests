@@ -96,3 +96,9 @@ test "keys that are pressed while the question is open don't change what a yes t
   tab.click("Reopen")
   expect callees(tab) == ["Rosa"]
 }
+
+test "the keyboard's undo still works once the call that had the focus has gone" {
+  tab = open_with_rosa_told()
+  tab.press("ctrl+z")
+  expect tab.has_text(css("dialog"), "Rosa Delgado was told.")
+}
