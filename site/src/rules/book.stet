@@ -457,11 +457,21 @@ pub fn Book.move_job(edit self, id: JobId, days: [Day], today: Day) {
   job = copy (@jobs.get(id) else return)
   move = Move { job: id, from: job.days, to: in_order(days) }
   dropped = @diary.spots_of(id).filter(spot => not days.has(spot.day))
-  at_stake = @facts_at_stake(id, Set.of(dropped + move.arrivals(@diary).keys()))
+  touched = Set.of(dropped + move.arrivals(@diary).keys())
+  at_stake = @facts_at_stake(id, touched)
   @fees.append(@fees_for(id, Set.of(dropped), today))
   move.apply_to(edit @diary)
   @jobs[id] = Job { ..job, days: move.to, roles: job.roles.map(role => move.carry(role, today)) }
   proof holds_still_fit(old self, move, @diary, @jobs)
+
+  // Nothing has changed in any other line, or among its fees, so there's no news there.
+  prove every spot: Spot { touched.has(spot) or @diary.at(spot) == before.at(spot) }
+  prove every topic: Topic {
+    at_stake.has(topic)
+      or not is_ours(@jobs, topic.job)
+      or news.truth(topic, @diary, @fees) == (old self).truth(topic)
+  }
+
   news.remember(edit @last_told, at_stake, @diary, @fees)
 }
 
