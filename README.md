@@ -17,7 +17,7 @@ A first visit opens a sample. "Start your own book" clears it.
 - **Shoots** shows how secure each role is. On a shoot's page, add roles, hold backups, and book its first holds in one step.
 - **Move**, on that page, compares three weeks of start dates, and previews the places lost and gained, the fees, and each role that would have nobody held. **Call off** has the same preview.
 - **Calls** says whom to call, with a message to copy for each, and its link counts them.
-- **Crew** is the register, **Fees** has the cancellation fees and their terms, and **Log** says what followed from each change.
+- **Crew** is the register, where two entries for one person can be merged. **Fees** has the cancellation fees and their terms, and **Log** says what followed from each change.
 - Ctrl+Z or ⌘Z undoes. The ⋮ menu downloads and restores a backup, which is the only copy outside this browser.
 
 ## Calls
@@ -28,6 +28,20 @@ A first visit opens a sample. "Start your own book" clears it.
 - The board marks everyone who has news, and a crew sheet those who have news of that shoot. A shoot's page counts those who have yet to hear about it, including any whom it has let go.
 - A person with an open call can't be removed, and nor can a shoot that has news in one.
 - The sample, and a book or backup from before there were calls, open with everyone told. Fees run from when a cancellation is entered, and not from when it's told.
+
+## Merging
+
+- **Merge into…**, on the form that edits a person, picks the entry to keep. That keeps its name, usual role and rate, and takes the other's phone or email if it has none. The entry that was being edited leaves the register.
+- Its holds, bookings, challenges and fees all go across as they are, including other companies' and those of days that are over. Nothing is charged or credited.
+- What either entry was told counts as told, and two open calls become one.
+- It asks first, and again if what it said has changed meanwhile. It's one entry in the log and one step of Undo.
+- **Where both entries are held on one day,** the two lines are joined, each in its own order. The kept entry's goes first, unless the other has a booking or a challenge. The question lists each hold that drops back, and "Give way" mends the order afterward.
+- **A merge is refused if it would break one of the rules below,** and says which days and jobs are in the way. That's when, on one day, even one that's over:
+  - one job holds or has booked both entries
+  - each entry has a booking or a challenge
+  - a shoot owes both a fee, or owes one a fee and has the other booked.
+
+**A question for the owner:** should a merge credit the fee in that last case? Only a rebooking may credit a fee, so for now it doesn't. Such a pair can't be merged until the shoot rebooks the entry that it owes and cancels that for free, as it would at a rate of 0, and not at all once the day is over.
 
 ## The rules
 
