@@ -95,6 +95,28 @@ test "telling everyone takes a yes, logs each message, and changes no line or fe
   expect tab.texts(css("main li:first-child div > *")) == ["6 people were told"] + messages
 }
 
+test "the log sets each message apart, and keeps other details together" {
+  set_time_limit(120s)
+  tab = open_tab("/")
+  move_harbor(tab)
+  _ = callees(tab)
+  for target in ["Told everyone", "Mark them told", "Log"] { tab.click(target) }
+  expect tab.texts(css("main .message")).map(it => Text(it.cut(',').0)) == [
+    "Hi Ana Okafor", "Hi Kofi Mensah", "Hi Marco Bellini", "Hi Priya Raman", "Hi Rosa Delgado",
+    "Hi Noor Haddad",
+  ]
+
+  for i in 1..6 { expect gap_below(tab, 1, i) >= 8.0 }
+  expect gap_below(tab, 2, 1) < 1.0
+}
+
+// The pixels between one of a log entry's details and the next, both counted from 1.
+fn gap_below(tab: BrowserTab, entry: Int, detail: Int) -> F64 {
+  above = tab.bounding_box(css("main li:nth-child({entry}) p:nth-of-type({detail})"))
+  below = tab.bounding_box(css("main li:nth-child({entry}) p:nth-of-type({detail + 1})"))
+  below.y - (above.y + above.height)
+}
+
 // Another tab releases Rosa from Night Market.
 fn add_to_rosas_news(tab: BrowserTab, is_heard: Bool) {
   var theirs = saved_book(tab)

@@ -4,3 +4,4 @@ li + li { border-top: 1px solid var(--border) }
 li > small { width: 10rem }
 li > div { flex: 1 1 18rem }
 li p { white-space: pre-line }
+li .message { max-width: 46rem; margin-top: 10px; padding: 10px 14px; border: 1px solid var(--border); border-radius: var(--radius); background: var(--paper) }

@@ -33,13 +33,18 @@ view LogOfChanges(edit search: Text = "") at "/log" in Layout {
           <small class="muted">{locale.date_time(entry.at)}</small>
           <div>
             <b>{entry.summary}</b>
-            for j, detail in entry.details key j { <p class="muted">{detail}</p> }
+            for j, detail in entry.details key j {
+              <p class="muted" class.message={is_message(detail)}>{detail}</p>
+            }
           </div>
         </li>
       }
     </ol>
   </div>
 }
+
+// A message has its greeting on a line of its own, and any other detail is a single line.
+fn is_message(detail: Str) -> Bool { detail.has('\n') }
 
 fn mentions(entry: Entry, search: Str) -> Bool {
   text_search.contains(entry.summary, search)
