@@ -146,6 +146,40 @@ pub fn Diary.join(edit self, roles: Map<Spot, Text>, job: JobId) {
   for spot, role in roles { @put(spot, @at(spot).joined(job, role)) }
 }
 
+// The days on which any job holds or has booked this person.
+pub fn Diary.days_of(self, person: PersonId) -> Set<Day> {
+  claim every day: Day { result.has(day) == @lines.has(Spot { person, day }) }
+
+  Set.of(@lines.filter_map((spot, _) => if spot.person == person { spot.day } else { none }))
+}
+
+pub spec fn Diary.can_merge(self, from: PersonId, into: PersonId) -> Bool {
+  from != into and every day: Day {
+    @at(Spot { person: into, day }).can_merge(@at(Spot { person: from, day }))
+  }
+}
+
+// Gives all of one person's lines to another.
+pub fn Diary.merge(edit self, from: PersonId, into: PersonId) {
+  proved require @can_merge(from, into)
+  claim every spot: Spot {
+    @at(spot)
+      == if spot.person == from {
+        Line()
+      } else if spot.person == into {
+        (old @at(spot)).merged(old @at(Spot { ..spot, person: from }))
+      } else {
+        old @at(spot)
+      }
+  }
+
+  for day in @days_of(from) {
+    (left, kept) = (Spot { person: from, day }, Spot { person: into, day })
+    @put(kept, @at(kept).merged(@at(left)))
+    @put(left, Line())
+  }
+}
+
 // Everywhere that the job has a hold or a booking.
 pub fn Diary.spots_of(self, job: JobId) -> List<Spot> {
   claim every spot: Spot { result.has(spot) == @at(spot).has(job) }

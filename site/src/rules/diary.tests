@@ -23,3 +23,12 @@ test "a line that empties takes up no room" {
   diary.apply(spots_for(ana, [10, 11]), JobId(1), :release)
   expect diary.lines.size == 0
 }
+
+test "a merge leaves one person with all of another's lines" {
+  var diary = Diary()
+  diary.apply(spots_for(ana, [10, 11]), JobId(1), :hold("Gaffer"))
+  diary.apply(spots_for(ben, [11, 12]), JobId(2), :hold("Grip"))
+  diary.merge(ana, ben)
+  expect [10, 11, 12].map(day => order(diary, ben, day)) == [[1], [2, 1], [2]]
+  expect diary.days_of(ana).size == 0 and diary.lines.size == 3
+}

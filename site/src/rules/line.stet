@@ -175,3 +175,35 @@ pub fn Line.given_way(self, job: JobId) -> Line {
   holds.swap(place, place + 1)
   Line { holds, deadline: if place <= 1 { none } else { @deadline } }
 }
+
+// A booking has to be first in its line, and a challenge has to be between the first two holds.
+pub fn Line.must_lead(self) -> Bool { @is_booked() or @deadline is not none }
+
+pub fn Line.can_merge(self, other: Line) -> Bool {
+  not (@must_lead() and other.must_lead()) and not other.holds.any(hold => @has(hold.job))
+}
+
+// One line for two that turn out to be for the same person. The book doesn't know which jobs asked
+// first, so the other's holds join at the back, unless they have to lead.
+pub fn Line.merged(self, other: Line) -> Line {
+  require @can_merge(other)
+  claim result.holds == if other.must_lead() { other.holds + @holds } else { @holds + other.holds }
+
+  // No hold or booking is lost, changed or made up.
+  claim every hold: Hold {
+    result.holds.has(hold) == (@holds.has(hold) or other.holds.has(hold))
+  }
+
+  // A challenge keeps its two sides and its deadline, and there's no new one.
+  claim every line in [self, other] {
+    line.deadline is none or (result.deadline == line.deadline and has_same_sides(line, result))
+  }
+
+  claim result.deadline == @deadline or result.deadline == other.deadline
+
+  if other.must_lead() {
+    return Line { holds: other.holds + @holds, deadline: other.deadline }
+  }
+
+  Line { holds: @holds + other.holds, deadline: @deadline }
+}

@@ -61,3 +61,20 @@ test "a challenge outlasts the third hold giving way to the fourth" {
   expect order(after) == [1, 2, 4, 3] and after.deadline == noon
   expect line.given_way(JobId(1)).deadline is none
 }
+
+test "a merged line joins at the back, unless it has a booking or a challenge" {
+  (kept, other) = (line_of([1, 2]), line_of([3, 4]))
+  expect order(kept.merged(other)) == [1, 2, 3, 4]
+  booked = kept.merged(other.booked(JobId(3), 500))
+  expect order(booked) == [3, 4, 1, 2] and booked.holds[0].booked_rate == 500
+  challenged = kept.merged(other.challenged(JobId(4), noon))
+  expect order(challenged) == [3, 4, 1, 2] and challenged.deadline == noon
+  expect kept.challenged(JobId(2), noon).merged(other).is_challenged_by(JobId(2))
+}
+
+test "two lines can't be merged if they share a job, or if each has a booking or a challenge" {
+  (kept, other) = (line_of([1, 2]), line_of([3, 4]))
+  expect kept.can_merge(other) and not kept.can_merge(line_of([3, 2]))
+  leading = each(kept.booked(JobId(1), 500), kept.challenged(JobId(2), noon))
+  expect not leading.can_merge(each(other.booked(JobId(3), 500), other.challenged(JobId(4), noon)))
+}
