@@ -12,7 +12,10 @@ pub type Tie = neither | held(rank: Int, role: Text) | booked(role: Text, rate: 
 
 // All that there is to know of a topic. The deadline is that of the shoot's own challenge, and the
 // fee is what it still owes.
-pub data Facts { tie: Tie = :neither, deadline: Moment? = none, fee: Cents = 0 }
+pub data Facts { tie: Tie = :neither, deadline: Moment? = none, fee: Owed = 0 }
+
+// Someone who had two entries may have been told of a fee under each, so this isn't one day's pay.
+pub type Owed = Int where it >= 0
 
 // What someone was last told, and what the book says.
 pub data News { topic: Topic, was: Facts, now: Facts }
@@ -103,6 +106,40 @@ pub fn remember(edit told: LastTold, before: Map<Topic, Facts>, diary: Diary, fe
   for topic, was in before {
     if was != after[topic] and not told.has(topic) { told[topic] = was }
   }
+}
+
+// What someone knows of a topic, who was told these things under two entries that are now one.
+pub fn told_between(a: Facts, b: Facts, now: Facts) -> Facts {
+  claim if b == Facts {} { result == a }
+  claim if a == Facts {} { result == b }
+
+  // They're taken to know all that either entry was told, and no more.
+  claim result.tie == a.tie or result.tie == b.tie
+  claim result.deadline == a.deadline or result.deadline == b.deadline
+  claim result.fee == a.fee + b.fee
+  claim every told in [a, b] {
+    (told.tie is :neither or result.tie is not :neither)
+      and (told.deadline is none or result.deadline is not none)
+  }
+
+  // What's so isn't news if either was told it, unless they still have to hear of a lost booking.
+  spec is_canceled = now.tie is not :booked(..) and (a.tie is :booked(..) or b.tie is :booked(..))
+  claim if is_canceled { result.tie is :booked(..) }
+  claim every told in [a, b] {
+    (told.tie != now.tie or now.tie is :neither or is_canceled or result.tie == now.tie)
+      and (told.deadline != now.deadline or now.deadline is none or result.deadline == now.deadline)
+  }
+
+  tie = match (a.tie, b.tie) {
+    (:booked(..), _) if now.tie is not :booked(..) => a.tie
+    (_, :booked(..)) if now.tie is not :booked(..) => b.tie
+    (_, :neither) => a.tie
+    (:neither, _) => b.tie
+    else => if b.tie == now.tie { b.tie } else { a.tie }
+  }
+
+  is_b_better = a.deadline is none or (b.deadline is not none and b.deadline == now.deadline)
+  Facts { tie, deadline: if is_b_better { b.deadline } else { a.deadline }, fee: a.fee + b.fee }
 }
 
 // On a day that's over, only the fee is still news.

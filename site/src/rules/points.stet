@@ -1,6 +1,6 @@
 // What a call has to say: the points that take someone from what they were told to what's so.
 import ./basics { Cents, Day, JobId }
-import ./news { Facts, News }
+import ./news { Facts, News, Owed }
 
 pub type Point =
   | canceled
@@ -11,7 +11,7 @@ pub type Point =
   | new_deadline(deadline: Moment)
   | challenge_ended
   | new_fee
-  | changed_fee(amount: Cents)
+  | changed_fee(amount: Owed)
   | credited
 
 spec fn Point.is_true_of(self, facts: Facts) -> Bool {
@@ -32,7 +32,9 @@ fn points_between(was: Facts, now: Facts) -> List<Point> {
   // Nothing that's said is false, or known already.
   claim every point in result { point.is_true_of(now) and not point.is_true_of(was) }
 
-  // Nothing is left out, but for the end of a challenge once we're no longer waiting.
+  // Nothing is left out, but for the end of a challenge when the call says that we're no longer
+  // waiting.
+  claim result.is_empty() == (was == now)
   claim was.tie == now.tie or match now.tie {
     :neither => result.has(:released) or result.has(:canceled)
     :held(rank, role) => result.has(:held(rank, role))
@@ -42,7 +44,8 @@ fn points_between(was: Facts, now: Facts) -> List<Point> {
   claim was.deadline == now.deadline or match now.deadline {
     some(due) =>
       result.has(if was.deadline is none { :challenged(due) } else { :new_deadline(due) })
-    none => result.has(:challenge_ended) == (now.tie is :held(rank, _) and rank > 1)
+    none => result.has(:challenge_ended)
+      == (was.tie == now.tie or (now.tie is :held(rank, _) and rank > 1))
   }
 
   claim was.fee == now.fee
@@ -64,12 +67,13 @@ fn points_between(was: Facts, now: Facts) -> List<Point> {
     }
   }
 
-  // The end of a challenge goes without saying if we're now first, or have left the line.
+  // The end of a challenge goes without saying if we're now first, or have left the line. After a
+  // merge they may know that already, from the other entry.
   is_waiting = now.tie is :held(rank, _) and rank > 1
   match (was.deadline, now.deadline) {
     (none, some(deadline)) => points.push(:challenged(deadline))
     (some(known), some(deadline)) if known != deadline => points.push(:new_deadline(deadline))
-    (some(_), none) if is_waiting => points.push(:challenge_ended)
+    (some(_), none) if is_waiting or was.tie == now.tie => points.push(:challenge_ended)
     else => {}
   }
 

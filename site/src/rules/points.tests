@@ -1,6 +1,8 @@
 // Someone who believes just what their calls say, and nothing else, should know what's so.
+import ./basics { max_cents }
 import ./diary { Spot }
-import ./news { Topic, after_each_event }
+import ./histories { start }
+import ./news { Topic, after_each_event, told_between }
 
 fn hear(edit belief: Facts, point: Point, fee: Cents) {
   match point {
@@ -72,4 +74,32 @@ test "the histories make every kind of point" {
     "canceled", "released", "booked", "held", "challenged", "new_deadline", "challenge_ended",
     "new_fee", "changed_fee", "credited",
   ])
+}
+
+const first = Facts { tie: :held(1, "Gaffer") }
+const second = Facts { tie: :held(2, "Gaffer") }
+const challenging = Facts { ..second, deadline: start }
+const booked = Facts { tie: :booked("Gaffer", 600) }
+
+// What's left to say to someone who was told these under two entries, whichever of them is kept.
+fn left_to_say(a: Facts, b: Facts, now: Facts) -> List<Point> {
+  points = points_between(told_between(a, b, now), now)
+  expect points == points_between(told_between(b, a, now), now)
+  points
+}
+
+test left_to_say {
+  first, Facts {}, first                                       => []
+  first, Facts {}, second                                      => [:held(2, "Gaffer")]
+  first, second, second                                        => []
+  first, second, Facts {}                                      => [:released]
+  first, booked, booked                                        => []
+  first, booked, first                                         => [:canceled, :held(1, "Gaffer")]
+  first, booked, Facts { fee: 300 }                            => [:canceled, :new_fee]
+  second, challenging, challenging                             => []
+  second, challenging, second                                  => [:challenge_ended]
+  booked, challenging, booked                                  => [:challenge_ended]
+  Facts { fee: 300 }, first, Facts { ..first, fee: 300 }       => []
+  Facts { fee: 300 }, Facts { fee: 310 }, Facts { fee: 310 }   => [:changed_fee(310)]
+  Facts { fee: max_cents }, Facts { fee: max_cents }, Facts {} => [:credited]
 }
