@@ -1,0 +1,59 @@
+import ./book { Book }
+import ./fixtures { acme, ana, ben, confirm, harbor, hold, monday, small_book, tuesday }
+import ./histories { start }
+
+const ben_into_ana = Merge { from: ben, into: ana }
+const ana_into_ben = Merge { from: ana, into: ben }
+
+fn book_for(edit book: Book, job: JobId, person: PersonId) {
+  hold(edit book, job, person, [monday])
+  confirm(edit book, job, person, [monday])
+}
+
+// Harbor books them for Monday, and cancels on the day.
+fn owe(edit book: Book, person: PersonId) {
+  book_for(edit book, harbor, person)
+  book.act(harbor, person, [monday], :release, monday)
+}
+
+fn clashes(book: Book, merge: Merge) -> List<(Clash, Day)> { merge.clashes(book.diary, book.fees) }
+
+test "holds on one day only clash if one job has both entries" {
+  var book = small_book()
+  hold(edit book, harbor, ana, [monday, tuesday])
+  hold(edit book, acme, ben, [monday, tuesday])
+  expect clashes(book, ben_into_ana) == []
+  hold(edit book, acme, ana, [tuesday])
+  expect clashes(book, each(ben_into_ana, ana_into_ben)) == [(:same_job(acme), tuesday)]
+}
+
+test "a booking clashes with another job's booking, and not with its hold" {
+  var book = small_book()
+  book_for(edit book, harbor, ana)
+  hold(edit book, acme, ben, [monday])
+  expect clashes(book, each(ben_into_ana, ana_into_ben)) == []
+  confirm(edit book, acme, ben, [monday])
+  expect clashes(book, ben_into_ana) == [(:two_bookings(harbor, acme), monday)]
+}
+
+test "a challenge clashes with the other entry's booking" {
+  var book = small_book()
+  moth = book.add_job("", "Moth", [monday], is_outside: true)
+  book_for(edit book, harbor, ana)
+  for job in [acme, moth] { hold(edit book, job, ben, [monday]) }
+  book.act(moth, ben, [monday], :challenge(start), monday)
+  expect clashes(book, each(ben_into_ana, ana_into_ben)) == [(:challenge(moth), monday)]
+}
+
+test "a fee that's owed clashes with its own shoot's booking or fee for the other entry" {
+  merge = each(ben_into_ana, ana_into_ben)
+  var book = small_book()
+  owe(edit book, ana)
+  book_for(edit book, acme, ben)
+  expect clashes(book, merge) == []
+  book.act(acme, ben, [monday], :release, monday)
+  book_for(edit book, harbor, ben)
+  expect clashes(book, merge) == [(:fee_and_booking(harbor), monday)]
+  book.act(harbor, ben, [monday], :release, monday)
+  expect clashes(book, merge) == [(:two_fees(harbor), monday)]
+}
