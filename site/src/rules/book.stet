@@ -4,6 +4,7 @@ import ./basics { Cents, Day, JobId, PersonId }
 import ./diary { Diary, Spot, Step, line_after, spots_for }
 import ./fees { Fee, Terms }
 import ./line { Line, is_harmless }
+import ./merge { Merge }
 import ./move { Move }
 import ./news { Facts, LastTold, News, Topic }
 import ./records { Job, Person, Role, in_order }
@@ -41,10 +42,11 @@ pub type Book {
   }
   claim every id, person in @people { person.id == id and Int(id) < @next_person }
   claim every id, job in @jobs { job.id == id and Int(id) < @next_job }
-  claim every method { keeps_every_fee(old @fees, old @diary, @fees, @diary) }
-  // Only a marking changes what anyone was told. The other three here forget days that are over,
-  // and claim that they do no more.
-  claim every method except [mark_told, tidy, remove_person, remove_job] {
+  // A merge changes whose a fee is, and claims that it does no more.
+  claim every method except [merge_people] { keeps_every_fee(old @fees, old @diary, @fees, @diary) }
+  // Only a marking changes what anyone was told. A merge joins what two entries were told, the
+  // other three here forget days that are over, and each claims that it does no more.
+  claim every method except [mark_told, merge_people, tidy, remove_person, remove_job] {
     every topic: Topic {
       if is_ours(@jobs, topic.job) {
         news.last_heard(topic, @last_told, @diary, @fees)
@@ -259,6 +261,34 @@ pub fn Book.remove_person(edit self, id: PersonId, today: Day) {
   if not @can_remove_person(id, today) { return }
   @people.retain((other, _) => other != id)
   @last_told.retain((topic, _) => topic.spot.person != id)
+}
+
+pub fn Book.can_merge(self, merge: Merge) -> Bool {
+  merge.from != merge.into
+    and @people.has(merge.from)
+    and @people.has(merge.into)
+    and merge.clashes(@diary, @fees).is_empty()
+}
+
+pub fn Book.merge_people(edit self, merge: Merge) {
+  if not @can_merge(merge) { return }
+  topics = merge.topics(@diary, @fees, @last_told).filter(topic => is_ours(@jobs, topic.job))
+  twins = topics.map(topic => topic.for_person(merge.from))
+  heard = news.heard_of(topics + twins, @last_told, @diary, @fees)
+
+  contact = copy @people[merge.from].contact
+  if @people[merge.into].contact.is_empty() { @people[merge.into].contact = contact }
+  @people.retain((id, _) => id != merge.from)
+  @diary.merge(merge.from, merge.into)
+  @fees = merge.carry_fees(@fees)
+
+  now = news.facts_of(topics, @diary, @fees)
+  known = Map.of(topics, topic => {
+    (topic, news.told_between(heard[topic], heard[topic.for_person(merge.from)], now[topic]))
+  })
+
+  @last_told.retain((topic, _) => not merge.has(topic.spot.person))
+  news.remember(edit @last_told, known, @diary, @fees)
 }
 
 pub fn Book.add_job(

@@ -6,6 +6,7 @@ import ./book { Book }
 import ./diary { Step }
 import ./fees { Terms }
 import ./fixtures { monday, small_book }
+import ./merge { Merge }
 import ./model { Debt, Model, Post, Ticket, all_days, all_jobs, all_people }
 import ./records { Person }
 
@@ -35,6 +36,7 @@ pub type Event =
   | set_rate(person: PersonNumber, Cents)
   | set_terms(Terms)
   | set_date(Today)
+  | merge(from: PersonNumber, into: PersonNumber)
 
 pub data Pair { book: Book, model: Model }
 
@@ -61,6 +63,7 @@ pub fn Pair.today(self) -> Day { monday + @model.today }
 
 pub fn Pair.play(edit self, event: Event) {
   match event {
+    :act(_, _, person, _) | :set_rate(person, _) if not @model.rates.has(person) => {}
     :act(verb, job, person, skipped) =>
       @act(verb, job, person, all_days.filter(day => not skipped.any(it => it == day)))
     :move(job, days) => {
@@ -87,6 +90,10 @@ pub fn Pair.play(edit self, event: Event) {
       @model.part_percent = terms.part_percent
     }
     :set_date(today) => @model.today = today
+    :merge(from, into) => {
+      @book.merge_people(Merge { from: PersonId(from), into: PersonId(into) })
+      @model.merge(from, into)
+    }
   }
 }
 
@@ -116,6 +123,7 @@ fn Pair.act(edit self, verb: Verb, job: Int, person: Int, days: [Int]) {
 }
 
 pub fn Pair.compare(self) {
+  expect Map.of(@book.people.values(), it => (Int(it.id), Int(it.rate))) == @model.rates
   for person in all_people { @compare_lines(person) }
   for job in all_jobs { @compare_job(job) }
 

@@ -3,6 +3,7 @@ import ./basics { Day, JobId, PersonId }
 import ./diary { Diary, Spot }
 import ./fees { Fee }
 import ./line { Line }
+import ./news { LastTold, Topic }
 
 // The entry `from` leaves the register, and `into` is kept.
 pub data Merge { from: PersonId, into: PersonId }
@@ -70,4 +71,40 @@ fn clash_between(kept: Line, other: Line) -> Clash? {
   if other.deadline is not none { return :challenge(other.holds[1].job) }
   if kept.deadline is not none { return :challenge(kept.holds[1].job) }
   :two_bookings(kept.holds[0].job, other.holds[0].job)
+}
+
+pub fn Merge.carry(self, fee: Fee) -> Fee {
+  if fee.spot.person == @from {
+    Fee { ..fee, spot: Spot { ..fee.spot, person: @into } }
+  } else {
+    fee
+  }
+}
+
+// The fees keep their order, but for one that's owed where the other entry has a credited one. That
+// goes last, since a fee with a later one for the same day is read back as credited.
+pub fn Merge.carry_fees(self, fees: [Fee]) -> List<Fee> {
+  charged = Set.of(fees.filter(fee => @has(fee.spot.person)).map(fee => (fee.job, fee.spot)))
+  var carried = List<Fee>(), last = List<Fee>()
+  for fee in fees {
+    if @has(fee.spot.person) and not fee.is_credited and charged.has((fee.job, @twin(fee.spot))) {
+      last.push(@carry(fee))
+    } else {
+      carried.push(@carry(fee))
+    }
+  }
+
+  carried + last
+}
+
+// Each job and day on which either entry has a hold, a fee or news, as a topic of the kept one.
+pub fn Merge.topics(self, diary: Diary, fees: [Fee], told: LastTold) -> List<Topic> {
+  var topics = told.keys() + fees.map(fee => Topic { job: fee.job, spot: fee.spot })
+  for spot, line in diary.lines {
+    if @has(spot.person) {
+      topics.append(line.holds.map(hold => Topic { job: hold.job, spot }))
+    }
+  }
+
+  topics.filter(topic => @has(topic.spot.person)).map(topic => topic.for_person(@into))
 }

@@ -1,5 +1,8 @@
+import json
 import ./book { Book }
-import ./fixtures { acme, ana, ben, confirm, harbor, hold, monday, small_book, tuesday }
+import ./fixtures {
+  acme, ana, ben, confirm, harbor, hold, long_before, monday, small_book, tuesday,
+}
 import ./histories { start }
 
 const ben_into_ana = Merge { from: ben, into: ana }
@@ -56,4 +59,24 @@ test "a fee that's owed clashes with its own shoot's booking or fee for the othe
   expect clashes(book, merge) == [(:fee_and_booking(harbor), monday)]
   book.act(harbor, ben, [monday], :release, monday)
   expect clashes(book, merge) == [(:two_fees(harbor), monday)]
+}
+
+test "a fee is still owed after a reload, though the other entry has a later one that's credited" {
+  var book = small_book()
+  for person in [ana, ben] { owe(edit book, person) }
+  book_for(edit book, harbor, ben)
+  book.act(harbor, ben, [monday], :release, long_before)
+  book.merge_people(each(ben_into_ana, ana_into_ben))
+  expect book.people.size == 1
+  expect book.fees.map(it => (Int(it.amount), it.is_credited)) == [(450_00, true), (600_00, false)]
+  expect json.try_decode<Book>(json.encode(book)) == book
+}
+
+test "nobody is merged with themselves, or with someone who isn't in the book" {
+  var book = small_book()
+  hold(edit book, harbor, ana, [monday])
+  before = copy book
+  (from, into) = each((ana, ana), (ana, PersonId(9)), (PersonId(9), ana))
+  book.merge_people(Merge { from, into })
+  expect book == before
 }

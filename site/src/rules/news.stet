@@ -1,11 +1,15 @@
 // What people were last told, and where the book has moved on from that.
-import ./basics { Cents, Day, JobId }
+import ./basics { Cents, Day, JobId, PersonId }
 import ./diary { Diary, Spot }
 import ./fees { Fee }
 import ./line { Hold, Line }
 
 // One of our shoots, with one person on one day.
 pub data Topic { job: JobId, spot: Spot }
+
+pub fn Topic.for_person(self, person: PersonId) -> Topic {
+  Topic { job: @job, spot: Spot { person, day: @spot.day } }
+}
 
 // The first hold has rank 1.
 pub type Tie = neither | held(rank: Int, role: Text) | booked(role: Text, rate: Cents)
@@ -88,6 +92,16 @@ pub fn facts_of(topics: [Topic], diary: Diary, fees: [Fee]) -> Map<Topic, Facts>
   }
 
   found
+}
+
+// What people were last told of each of these topics.
+pub fn heard_of(topics: [Topic], told: LastTold, diary: Diary, fees: [Fee]) -> Map<Topic, Facts> {
+  claim every topic: Topic {
+    result.get(topic) == if topics.has(topic) { some(last_heard(topic, told, diary, fees)) } else { none }
+  }
+
+  current = facts_of(topics, diary, fees)
+  Map.of(topics, topic => (topic, told.get(topic) else current[topic]))
 }
 
 // Keeps what people knew of the topics that have just changed, unless they were behind already.
