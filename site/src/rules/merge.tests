@@ -80,3 +80,26 @@ test "nobody is merged with themselves, or with someone who isn't in the book" {
   book.merge_people(Merge { from, into })
   expect book == before
 }
+
+test "a release that's untold is still news, unless the other entry keeps the shoot's hold" {
+  is_other_held = each(false, true)
+  var book = small_book()
+  hold(edit book, harbor, ben, [monday])
+  if is_other_held { hold(edit book, harbor, ana, [monday]) }
+  for person in [ana, ben] { book.mark_told(person) }
+  book.act(harbor, ben, [monday], :release, monday)
+  book.merge_people(each(ben_into_ana, ana_into_ben))
+  expect book.people.size == 1
+  expect book.untold(monday).map(it => (it.was.tie, it.now.tie))
+    == if is_other_held { [] } else { [(:held(1, "Gaffer"), :neither)] }
+}
+
+test "a hold of ours that drops back in a merge is news" {
+  var book = small_book()
+  hold(edit book, harbor, ana, [monday])
+  book.mark_told(ana)
+  book_for(edit book, acme, ben)
+  book.merge_people(ben_into_ana)
+  expect book.untold(monday).map(it => (it.was.tie, it.now.tie))
+    == [(:held(1, "Gaffer"), :held(2, "Gaffer"))]
+}

@@ -97,7 +97,8 @@ pub fn facts_of(topics: [Topic], diary: Diary, fees: [Fee]) -> Map<Topic, Facts>
 // What people were last told of each of these topics.
 pub fn heard_of(topics: [Topic], told: LastTold, diary: Diary, fees: [Fee]) -> Map<Topic, Facts> {
   claim every topic: Topic {
-    result.get(topic) == if topics.has(topic) { some(last_heard(topic, told, diary, fees)) } else { none }
+    result.get(topic)
+      == if topics.has(topic) { some(last_heard(topic, told, diary, fees)) } else { none }
   }
 
   current = facts_of(topics, diary, fees)

@@ -3,6 +3,7 @@ import json
 import random { Rng }
 import ./basics { PersonId }
 import ./book { Book }
+import ./duplicates { duplicate_history }
 import ./fixtures { acme, ana, confirm, harbor, hold, monday, small_book, tuesday }
 import ./histories { Event, JobNumber, Pair, Verb, busy_history, start }
 import ./model { Model, all_days, all_jobs, all_people, is_ours }
@@ -62,6 +63,29 @@ fn contested_history(edit rng: Rng) -> List<Event> {
   events
 }
 
+// Two entries are merged as soon as they can be, from some way in, and the history goes on.
+fn merging_history(edit rng: Rng) -> List<Event> {
+  merge: Event = if rng.chance(0.5) { :merge(1, 2) } else { :merge(2, 1) }
+  duplicate_history(edit rng) + duplicate_history(edit rng).flat_map(event => [merge, event])
+}
+
+// The kept entry knows all that either was told. Where they were told different things, a booking
+// that's gone is still believed in, and otherwise what's so is known.
+fn join_knowledge(edit told: Knowledge, from: PersonId, into: PersonId, truth: Knowledge) {
+  for topic, now in truth {
+    if topic.spot.person != into { continue }
+    twin = Topic { ..topic, spot: Spot { ..topic.spot, person: from } }
+    both = [copy told[topic], replace(edit told[twin], Facts {})]
+    ties = both.map(it => it.tie).filter(it => it is not :neither)
+    lost = ties.first_where(it => it is :booked(..) and now.tie is not :booked(..))
+    told[topic] = Facts {
+      tie: lost else (ties.min_by(it => it != now.tie) else :neither),
+      deadline: both.filter_map(it => it.deadline).min_by(it => it != now.deadline),
+      fee: both.sum(it => it.fee),
+    }
+  }
+}
+
 // Time only goes forward here, since the book forgets the holds of days that are over.
 fn with_days_passing(events: [Event]) -> List<Event> {
   var passing: List<Event> = [:set_date(-3)], today = -3
@@ -80,15 +104,20 @@ fn with_days_passing(events: [Event]) -> List<Event> {
 // book, the date, what everyone was last told and what's so.
 pub fn after_each_event(seed: Int, check: fn(Book, Day, Knowledge, Knowledge)) {
   var pair = Pair(), rng = random.new(seed), told = truth_of(pair.model)
-  events = match rng.below(3) {
+  events = match rng.below(4) {
     0 => busy_history(seed)
     1 => fickle_history(seed)
-    else => contested_history(edit rng)
+    2 => contested_history(edit rng)
+    else => merging_history(edit rng)
   }
 
   for event in with_days_passing(events) {
     pair.play(event)
     truth = truth_of(pair.model)
+    if event is :merge(from, into) and not pair.model.rates.has(from) {
+      join_knowledge(edit told, PersonId(from), PersonId(into), truth)
+    }
+
     if rng.chance(0.25) {
       person = PersonId(1 + rng.below(3))
       pair.book.mark_told(person)

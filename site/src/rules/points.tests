@@ -55,6 +55,9 @@ test "a call brings someone up to date, and every point in it is new to them" (s
 
     for topic, facts in truth {
       is_over = topic.spot.day < today
+
+      // Someone who hears that we have nothing on a day knows that we aren't challenging for it.
+      if not is_over and beliefs[topic].tie is :neither { beliefs[topic].deadline = none }
       expect beliefs[topic] == if is_over { Facts { ..told[topic], fee: facts.fee } } else { facts }
     }
   })
