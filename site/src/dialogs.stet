@@ -19,6 +19,7 @@ pub type Kind =
   | edit_job(JobId)
   | new_person
   | edit_person(PersonId)
+  | merge(from: PersonId)
   | restore
 
 pub var current: Kind? = none

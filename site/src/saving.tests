@@ -146,7 +146,7 @@ test "a book that lists someone twice is pointed out, however it came, until one
   text = backup(tab).replace(each("Jonas Weir", "Noor Haddad"), each("Ana Okafor", "ana  okafor"))
   each(Source.all).bring(tab, text)
   expect tab.texts(css(".notice.danger")) == [
-    "Two people are called Ana Okafor, so one person could be booked twice. Rename or remove one under Crew.",
+    "Two people are called Ana Okafor, so one person could be booked twice. Under Crew, edit one to merge it into the other, or to rename or remove it.",
   ]
 
   tab.click(css("tbody tr:first-child button"))

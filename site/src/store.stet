@@ -109,8 +109,14 @@ pub fn replace_all(next: Saved) {
 
 // Every change goes through here, so that it's logged, announced and can be undone. It returns
 // false if it's refused, so that a form can stay open with what was typed. A change that marks
-// people told gives what was `said` to them.
-pub fn change(summary: Str, make_change: fn(edit Book), said: [Said] = []) -> ignorable Bool {
+// people told gives what was `said` to them. A merge gives its own `outcome` for the log, since
+// comparing the books would show each of its holds as given up and taken again.
+pub fn change(
+  summary: Str,
+  make_change: fn(edit Book),
+  said: [Said] = [],
+  outcome: [Text]? = none,
+) -> ignorable Bool {
   if not may_change() { return false }
   before = current()
   var after = copy before.saved
@@ -118,8 +124,13 @@ pub fn change(summary: Str, make_change: fn(edit Book), said: [Said] = []) -> ig
   if after.book == before.saved.book { return true }
 
   after.book.tidy(clock.today)
-  found = effects.between(before.saved.book, after.book)
-  details = words.effects(after.book, found) + said.map(it => it.message)
+  found = if outcome is none {
+    effects.between(before.saved.book, after.book)
+  } else {
+    Effects { shifts: [], fees: [], credits: [] }
+  }
+
+  details = words.effects(after.book, found) + (outcome else []) + said.map(it => it.message)
   after.log.insert(0, Entry { at: clock.now, summary, details })
   after.log.truncate(max_log_entries)
   toasts.show("{summary}.{promotions(after.book, found)}")

@@ -4,6 +4,7 @@ import ./basics { Day, JobId, PersonId }
 import ./book { Book }
 import ./fees { Fee }
 import ./line { Line }
+import ./merge { Merge }
 
 // Where a job is in a line. The first hold has rank 1.
 pub type Place = absent | booked | held(rank: Int)
@@ -57,6 +58,26 @@ fn shifts_between(before: Book, after: Book) -> List<Shift> {
       if from == to { continue }
       shifts.get_or_insert(Shift { job, person: spot.person, from, to, days: [] }, [])
         .push(spot.day)
+    }
+  }
+
+  shifts.map((shift, days) => Shift { ..shift, days })
+}
+
+// The holds that a merge would put further back, on days when both entries have a line.
+pub fn places_lost_in(book: Book, merge: Merge) -> List<Shift> {
+  require book.can_merge(merge)
+
+  var shifts = Map<Shift, List<Day>>()
+  for day in book.diary.days_of(merge.from).keys().sorted() {
+    (kept, other) = (book.line(merge.into, day), book.line(merge.from, day))
+    merged = kept.merged(other)
+    for hold in merged.holds {
+      from = place_in(if kept.has(hold.job) { kept } else { other }, hold.job)
+      to = place_in(merged, hold.job)
+      if from == to { continue }
+      shifts.get_or_insert(Shift { job: hold.job, person: merge.into, from, to, days: [] }, [])
+        .push(day)
     }
   }
 

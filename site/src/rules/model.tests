@@ -152,19 +152,30 @@ pub fn Model.merge(edit self, from: Int, into: Int) {
   if from == into or not @rates.has(from) or not @rates.has(into) { return }
   var merged = copy self
   merged.tickets.sort_by(it => {
-    leads = @line(it.person, it.day)[0].booked_rate is not none or @dispute(it.person, it.day) is not none
+    leads =
+      @line(it.person, it.day)[0].booked_rate is not none or @dispute(it.person, it.day) is not none
     (not leads, it.person == from)
   })
 
   // A debt is the latest for its day for as long as it's owed.
   merged.debts.sort_by(it => {
     twin = if it.person == from { into } else if it.person == into { from } else { 0 }
-    not it.is_credited and @debts.any(other => (other.job, other.person, other.day) == (it.job, twin, it.day))
+    not it.is_credited
+      and @debts.any(other => (other.job, other.person, other.day) == (it.job, twin, it.day))
   })
 
-  for edit it in merged.tickets { if it.person == from { it.person = into } }
-  for edit it in merged.disputes { if it.person == from { it.person = into } }
-  for edit it in merged.debts { if it.person == from { it.person = into } }
+  for edit it in merged.tickets {
+    if it.person == from { it.person = into }
+  }
+
+  for edit it in merged.disputes {
+    if it.person == from { it.person = into }
+  }
+
+  for edit it in merged.debts {
+    if it.person == from { it.person = into }
+  }
+
   _ = merged.rates.swap_remove(from)
   merged.end_settled_disputes()
   if merged.disputes.size == @disputes.size and all_days.all(day => merged.is_sound(into, day)) {

@@ -94,7 +94,7 @@ pub view BookNotice() {
     </p>
   } else if names.listed_twice(store.book) is some(name) {
     <p class="notice danger" role="alert">
-      "Two people are called {name}, so one person could be booked twice. Rename or remove one under Crew."
+      "Two people are called {name}, so one person could be booked twice. Under Crew, edit one to merge it into the other, or to rename or remove it."
     </p>
   } else if store.saved.is_sample {
     <p class="notice">

@@ -5,6 +5,7 @@ import ./book_menu { RestoreDialog }
 import ./hold_dialog { HoldDialog }
 import ./hold_form { HoldForm }
 import ./job_form { JobForm }
+import ./merge_dialog { MergeDialog }
 import ./move_dialog { CallOffDialog, MoveDialog }
 import ./person_form { PersonForm }
 
@@ -20,6 +21,7 @@ pub view OpenDialog(kind: dialogs.Kind) {
     :edit_person(id) => if store.book.people.get(id) is some(person) {
       <PersonForm key={id} person={person}/>
     }
+    :merge(from) => <MergeDialog key={from} from={from}/>
     :new_job(is_outside) => <JobForm key={is_outside} job={none} is_outside={is_outside}/>
     :edit_job(id) => if store.book.jobs.get(id) is some(job) {
       <JobForm key={id} job={job} is_outside={job.is_outside}/>

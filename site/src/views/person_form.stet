@@ -1,4 +1,4 @@
-// Adds a freelancer, or changes or removes one.
+// Adds a freelancer, or changes, removes or merges one.
 import unicode
 import ../clock
 import ../dialogs
@@ -88,6 +88,11 @@ pub view PersonForm(person: Person?) {
       <FormFooter submit="Save" problem={if @was_sent { @problem } else { none }}>
         if person is some(saved) and store.book.can_remove_person(saved.id, clock.today) {
           <button type="button" class="ghost danger" on.click={remove(saved)}>"Remove"</button>
+        }
+        if person is some(saved) and store.book.people.size > 1 {
+          <button type="button" class="ghost" on.click={dialogs.open(:merge(saved.id))}>
+            "Merge into…"
+          </button>
         }
       </FormFooter>
     </form>

@@ -1,0 +1,92 @@
+// Merging two entries for one person: why it's refused, what it asks and what it logs.
+import widgets/dialog
+import widgets/toasts
+import ./clock
+import ./dialogs
+import ./rules/basics { Day }
+import ./rules/effects
+import ./rules/fees
+import ./rules/merge { Clash, Merge }
+import ./rules/records { Person }
+import ./store
+import ./words
+
+// Why it can't go ahead, if it can't.
+pub fn problem(merge: Merge) -> Text? {
+  if not store.book.people.has(merge.from) {
+    return "The entry that you were editing is no longer in the book."
+  }
+
+  if not store.book.people.has(merge.into) { return "The entry to keep is no longer in the book." }
+  clashes = merge.clashes(store.book.diary, store.book.fees).sorted_by(((_, day)) => day)
+  if clashes.is_empty() { return none }
+  reasons = clashes
+    .group_by(((clash, _)) => clash)
+    .map((clash, found) => reason(clash, found.map(((_, day)) => day)))
+  "These two can't be merged. {reasons.join(" ")}"
+}
+
+fn reason(clash: Clash, on_days: [Day]) -> Text {
+  days = words.full_dates(on_days, clock.today)
+  match clash {
+    :same_job(job) => "{words.job(store.book, job)} has both entries for {days}, and no job can be in one person's line twice."
+    :two_bookings(one, other) => "One is booked by {words.job(store.book, one)} and the other by {words.job(store.book, other)} for {days}, and nobody can be booked twice on one day."
+    :challenge(job) => "{words.job(store.book, job)}'s challenge for {days} has to be settled first, since the other entry has a booking or a challenge then."
+    :two_fees(job) => "{words.job(store.book, job)} owes each entry a fee for {days}, and can't owe one person two for a day."
+    :fee_and_booking(job) => "{words.job(store.book, job)} owes one entry a fee for {days} and has the other booked then, and can't owe a fee to someone whom it has booked."
+  }
+}
+
+// All that the question says.
+data Preview { from: Person, into: Person, outcome: List<Text> }
+
+// It's none if the merge can't go ahead.
+fn preview(merge: Merge) -> Preview? {
+  if not store.book.can_merge(merge) { return none }
+  days =
+    store.book.diary.days_of(merge.from).size.with_noun("held or booked day", "held or booked days")
+  owed = fees.total(store.book.fees.filter(fee => fee.spot.person == merge.from))
+  across = "{days} and {words.money(store.book, owed)} in owed fees go across."
+  drops = effects.places_lost_in(store.book, merge).map(it => words.shift(store.book, it))
+  Preview {
+    from: store.book.people[merge.from],
+    into: store.book.people[merge.into],
+    outcome: [across] + drops,
+  }
+}
+
+pub action ask_to_merge(merge: Merge) {
+  skip if running
+
+  var latest = preview(merge), has_changed = false
+  while latest is some(asked) {
+    if not await agrees_to_merge(asked, has_changed) { return }
+
+    // Another tab may have changed either entry while the question was open.
+    store.catch_up()
+    agreed = copy asked
+    latest = preview(merge)
+    has_changed = latest != agreed
+    if has_changed { continue }
+    summary = "{agreed.from.name} was merged into {agreed.into.name}"
+    if store.change(summary, it => it.merge_people(merge), outcome: agreed.outcome) {
+      dialogs.close()
+    }
+
+    return
+  }
+
+  if problem(merge) is some(why) { toasts.show("That wasn't done. {why}", kind: :warning) }
+}
+
+fn agrees_to_merge(asked: Preview, has_changed: Bool) -> Bool {
+  warning = if has_changed { "The book has changed since you were asked. " } else { "" }
+  await dialog.confirm(
+    "Merge {asked.from.name} into {asked.into.name}?",
+    detail: "{warning}{entry(asked.into)} is kept, and {entry(asked.from)} leaves the register. {asked.outcome.join(" ")}",
+    accept: "Merge them",
+  )
+}
+
+// The two may have the same name.
+fn entry(person: Person) -> Text { "{person.name} ({words.about_person(store.book, person)})" }
