@@ -41,6 +41,9 @@ pub view MergeDialog(from: PersonId) {
               {words.facts([choice.name, choice.role, choice.contact])}
             </option>
           }
+          if @merge is some(chosen) and not store.book.people.has(chosen.into) {
+            <option value={Int(chosen.into)}>"No longer in the book"</option>
+          }
         </select>
         <small>"It keeps its name, usual role and rate, and gets this one's holds and fees."</small>
       </label>
