@@ -159,21 +159,35 @@ pub spec fn Diary.can_merge(self, from: PersonId, into: PersonId) -> Bool {
   }
 }
 
-// Gives all of one person's lines to another.
+// At this spot, the diary is as it should be once one person's lines have gone to another.
+pub spec fn Diary.is_merged_at(
+  self,
+  spot: Spot,
+  before: Diary,
+  from: PersonId,
+  into: PersonId,
+) -> Bool {
+  (now, was, other) = (@at(spot), before.at(spot), before.at(Spot { ..spot, person: from }))
+  if spot.person == from { return now == Line() }
+  if spot.person != into { return now == was }
+  now.is_merge_of(was, other) and now.has_all_of(was) and now.has_all_of(other)
+}
+
 pub fn Diary.merge(edit self, from: PersonId, into: PersonId) {
   proved require @can_merge(from, into)
-  claim every spot: Spot {
-    @at(spot)
-      == if spot.person == from {
-        Line()
-      } else if spot.person == into {
-        (old @at(spot)).merged(old @at(Spot { ..spot, person: from }))
-      } else {
-        old @at(spot)
-      }
-  }
+  spec before = old self
+  claim every spot: Spot { @is_merged_at(spot, before, from, into) }
 
-  for day in @days_of(from) {
+  days = @days_of(from)
+  for day in days {
+    invariant every spot: Spot {
+      if _rest.has(spot.day) {
+        @at(spot) == before.at(spot)
+      } else {
+        @is_merged_at(spot, before, from, into)
+      }
+    }
+
     (left, kept) = (Spot { person: from, day }, Spot { person: into, day })
     @put(kept, @at(kept).merged(@at(left)))
     @put(left, Line())

@@ -183,23 +183,28 @@ pub fn Line.can_merge(self, other: Line) -> Bool {
   not (@must_lead() and other.must_lead()) and not other.holds.any(hold => @has(hold.job))
 }
 
-// One line for two that turn out to be for the same person. The book doesn't know which jobs asked
-// first, so the other's holds join at the back, unless they have to lead.
+// The book doesn't know which jobs asked first, so the other's holds join at the back, unless they
+// have to lead.
+pub spec fn Line.is_merge_of(self, kept: Line, other: Line) -> Bool {
+  if other.must_lead() {
+    @holds == other.holds + kept.holds and @deadline == other.deadline
+  } else {
+    @holds == kept.holds + other.holds and @deadline == kept.deadline
+  }
+}
+
+// Each of the other's holds and bookings is here, and any challenge has the same sides and
+// deadline.
+pub spec fn Line.has_all_of(self, other: Line) -> Bool {
+  (every hold in other.holds { @holds.has(hold) })
+    and (other.deadline is none or (@deadline == other.deadline and has_same_sides(other, self)))
+}
+
+// One line for two that turn out to be for the same person.
 pub fn Line.merged(self, other: Line) -> Line {
   require @can_merge(other)
-  claim result.holds == if other.must_lead() { other.holds + @holds } else { @holds + other.holds }
-
-  // No hold or booking is lost, changed or made up.
-  claim every hold: Hold {
-    result.holds.has(hold) == (@holds.has(hold) or other.holds.has(hold))
-  }
-
-  // A challenge keeps its two sides and its deadline, and there's no new one.
-  claim every line in [self, other] {
-    line.deadline is none or (result.deadline == line.deadline and has_same_sides(line, result))
-  }
-
-  claim result.deadline == @deadline or result.deadline == other.deadline
+  claim result.is_merge_of(self, other)
+  claim result.has_all_of(self) and result.has_all_of(other)
 
   if other.must_lead() {
     return Line { holds: other.holds + @holds, deadline: other.deadline }

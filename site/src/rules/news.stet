@@ -50,7 +50,7 @@ spec fn is_owed_on(fee: Fee, topic: Topic) -> Bool {
   fee.job == topic.job and fee.spot == topic.spot and not fee.is_credited
 }
 
-spec fn fee_on(topic: Topic, fees: [Fee]) -> Cents {
+pub spec fn fee_on(topic: Topic, fees: [Fee]) -> Cents {
   fees.last_where(fee => is_owed_on(fee, topic))?.amount else 0
 }
 
@@ -62,6 +62,17 @@ pub spec fn truth(topic: Topic, diary: Diary, fees: [Fee]) -> Facts {
 // What its person was last told of it.
 pub spec fn last_heard(topic: Topic, told: LastTold, diary: Diary, fees: [Fee]) -> Facts {
   told.get(topic) else truth(topic, diary, fees)
+}
+
+// The job has no hold and no fee there, and there's no news of it.
+pub spec fn is_blank(topic: Topic, told: LastTold, diary: Diary, fees: [Fee]) -> Bool {
+  claim if result {
+    last_heard(topic, told, diary, fees) == Facts {} and truth(topic, diary, fees) == Facts {}
+  }
+
+  not told.has(topic)
+    and not diary.at(topic.spot).has(topic.job)
+    and every fee in fees { fee.job != topic.job or fee.spot != topic.spot }
 }
 
 // Whether someone who was told one of these has nothing to learn from the other.
@@ -123,27 +134,34 @@ pub fn remember(edit told: LastTold, before: Map<Topic, Facts>, diary: Diary, fe
   }
 }
 
-// What someone knows of a topic, who was told these things under two entries that are now one.
-pub fn told_between(a: Facts, b: Facts, now: Facts) -> Facts {
-  claim if b == Facts {} { result == a }
-  claim if a == Facts {} { result == b }
+// Whether `known` is what someone knows of a topic, who was told `a` and `b` under two entries.
+pub spec fn knows_both(known: Facts, a: Facts, b: Facts, now: Facts) -> Bool {
+  is_canceled = now.tie is not :booked(..) and (a.tie is :booked(..) or b.tie is :booked(..))
 
-  // They're taken to know all that either entry was told, and no more.
-  claim result.tie == a.tie or result.tie == b.tie
-  claim result.deadline == a.deadline or result.deadline == b.deadline
-  claim result.fee == a.fee + b.fee
-  claim every told in [a, b] {
-    (told.tie is :neither or result.tie is not :neither)
-      and (told.deadline is none or result.deadline is not none)
-  }
+  // Nothing is made up, and nothing is forgotten unless the other entry was told something else.
+  is_either = (known.tie == a.tie or known.tie == b.tie)
+    and (known.deadline == a.deadline or known.deadline == b.deadline)
+    and (known.tie is :neither) == (a.tie is :neither and b.tie is :neither)
+    and (known.deadline is none) == (a.deadline is none and b.deadline is none)
 
   // What's so isn't news if either was told it, unless they still have to hear of a lost booking.
-  spec is_canceled = now.tie is not :booked(..) and (a.tie is :booked(..) or b.tie is :booked(..))
-  claim if is_canceled { result.tie is :booked(..) }
-  claim every told in [a, b] {
-    (told.tie != now.tie or now.tie is :neither or is_canceled or result.tie == now.tie)
-      and (told.deadline != now.deadline or now.deadline is none or result.deadline == now.deadline)
-  }
+  is_tie_known = now.tie is not :neither and (a.tie == now.tie or b.tie == now.tie)
+  is_deadline_known =
+    now.deadline is not none and (a.deadline == now.deadline or b.deadline == now.deadline)
+  is_either
+    and known.fee == a.fee + b.fee
+    and (if is_canceled {
+      known.tie is :booked(..)
+    } else {
+      not is_tie_known or known.tie == now.tie
+    })
+    and (not is_deadline_known or known.deadline == now.deadline)
+}
+
+pub fn told_between(a: Facts, b: Facts, now: Facts) -> Facts {
+  claim knows_both(result, a, b, now)
+  claim if b == Facts {} { result == a }
+  claim if a == Facts {} { result == b }
 
   tie = match (a.tie, b.tie) {
     (:booked(..), _) if now.tie is not :booked(..) => a.tie
