@@ -1,6 +1,6 @@
 import json
 import test_tabs { BrowserTab, css, open_tab, role, wait }
-import ./calls { callees }
+import ./calls { callees, said_to }
 import ./reading { fees_listed, holds_on }
 import ./store { Saved }
 
@@ -177,4 +177,15 @@ test "a book from before calls has none, even of its fees, however it came" {
   tab = open_tab("/")
   each(Source.all).bring(tab, each(before_calls, before_credits))
   expect fees_listed(tab).size > 1 and callees(tab) == []
+}
+
+// The page wrote this before it could merge. Priya was told of her fees, and then booked again.
+const before_merges: Str = embed "backups/before_merges.json"
+
+test "a book from before merges keeps its open calls, however it came" {
+  set_time_limit(120s)
+  tab = open_tab("/")
+  each(Source.all).bring(tab, before_merges)
+  expect callees(tab) == ["Priya"]
+  expect said_to(tab, "Priya Raman").contains("fee of $1,350.00 for Mar 3–5 is credited")
 }
