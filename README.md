@@ -33,8 +33,8 @@ A first visit opens a sample. "Start your own book" clears it.
 
 - **Merge into…**, on the form that edits a person, picks the entry to keep. That keeps its name, usual role and rate, and takes the other's phone or email if it has none. The entry that was being edited leaves the register.
 - Its holds, bookings, challenges and fees all go across as they are, including other companies' and those of days that are over. Nothing is charged or credited.
-- What either entry was told counts as told, and two open calls become one.
-- It asks first, and again if what it said has changed meanwhile. It's one entry in the log and one step of Undo.
+- What either entry was told counts as told, and two open calls become one. A release isn't news if the shoot still has the other entry that day, but a lost booking always is, unless the other is booked. A hold of ours that drops back is news too.
+- It asks first, and again if what it said has changed meanwhile. It uses the details that are saved, and not what's been typed in the form. It's one entry in the log and one step of Undo.
 - **Where both entries are held on one day,** the two lines are joined, each in its own order. The kept entry's goes first, unless the other has a booking or a challenge. The question lists each hold that drops back, and "Give way" mends the order afterward.
 - **A merge is refused if it would break one of the rules below,** and says which days and jobs are in the way. That's when, on one day, even one that's over:
   - one job holds or has booked both entries
@@ -57,9 +57,9 @@ These are proved, for the code in site/src/rules, as far as the functions that t
 - The fee for one cancellation of one day follows the terms, is never more than the day rate, and never rises with more notice.
 - When a release or a move cancels a booking of ours, that fee is charged exactly once. Nothing else is charged.
 - **A shoot owes at most one fee for one person and day, and none while it has them booked that day.** Booking them for that day again credits the fee in full.
-- **No fee disappears or changes its amount, and only that shoot's rebooking credits it.** No later step, move or edit takes a credit back.
+- **No fee disappears or changes its amount, and only that shoot's rebooking credits it.** No later step, move, edit or merge takes a credit back.
 - A book from before credits gets one for each fee whose shoot now has that person booked on that day, or was later charged again for that person and day. A newer book's fees need no such mending, and get none.
-- A person or a job can be removed only if it has no holds, no fees and no news untold, and a role only if it has no holds. Editing people, jobs and roles changes no hold.
+- Other than by a merge, a person or a job can be removed only if it has no holds, no fees and no news untold, and a role only if it has no holds. Editing people, jobs and roles changes no hold.
 - A step or a move changes no person's details, no terms and no other job's days or roles. A move keeps a shoot's roles, and gives no day off to a role that had none.
 - **A role that's still needed before a move is still needed after it,** unless no days are left to come. "Still needed" means on a day that isn't over.
 - In a move, a role's day off stays on a day that's kept, or goes to the day that replaces it. A new day that replaces none needs every role. If that would leave a role that's still needed with no day to come, it's needed on the shoot's last day, even one that's kept, unless that day is over.
@@ -67,8 +67,12 @@ These are proved, for the code in site/src/rules, as far as the functions that t
 - On one day, a role is rated by its best hold in that role, and overall by its worst day. Its days off don't count, and nor do days that are over, until all of them are. A shoot is "Ready to book" or "Fully booked" only if every role has a booking or an unchallenged first hold on each day that counts.
 - "Book first holds" offers only first holds, on days that aren't over, where the role is needed and nobody is booked for it yet.
 - **The news is exactly the difference between what each person was last told and what the book says** of our holds, bookings and challenges on days that aren't over, and of our fees. There's none about another company's job.
-- **Only marking someone told changes what they were told,** except that the holds, bookings and challenges of days that are over get forgotten. A marking leaves that person no news, and changes no line, fee, person or job, and nobody else's news.
-- For one person, day and shoot, each point that a call makes is true and new to them. No change is left out, but for the end of a challenge once we're no longer waiting, and a lost booking is always called canceled. Joining those points into a message is only tested.
+- **Only marking someone told changes what they were told,** except that the holds, bookings and challenges of days that are over get forgotten, and that a merge joins what its two entries were told. A marking leaves that person no news, and changes no line, fee, person or job, and nobody else's news.
+- For one person, day and shoot, each point that a call makes is true and new to them. No change is left out, but for the end of a challenge when the call says that we're no longer waiting, and a lost booking is always called canceled. Joining those points into a message is only tested.
+- **A merge loses no hold, booking, challenge or fee.** Each is the kept entry's, with the same role, rate, deadline, amount and credit, and there are no new ones. The kept entry's details only gain a missing phone or email.
+- **A merge loses no untold news.** For each day and shoot, the kept entry has been told what one of the two was, and the sum of their fees. If either was told of a booking that we no longer have, or of a hold where we now have nothing, that still differs from the book. Otherwise, a hold, booking or deadline that either was told isn't news.
+- **A merge changes no other person's details, holds, fees or news,** and no job or terms.
+- Two entries in the book are refused a merge in just the cases under Merging, and a refusal changes nothing. Which reason is given is only tested.
 
 Three more are proved, given Stet's experimental model of a page.
 
@@ -76,9 +80,9 @@ Three more are proved, given Stet's experimental model of a page.
 - Every save comes after a call of `catch_up`. That this picks up another tab's changes and the date is only tested.
 - Every save comes after a yes to some question, or after `may_change` has allowed it. That it refuses when the screen is out of date, or the saved book can't be read, is only tested.
 
-The proofs stop at the views and handlers, so they don't say that the page passes the right job, days, rate or date, or draws the answer. Undo, restoring and starting over put back a whole book, with whatever fees and calls it had. A few one-line lookups (`Diary.at`, `Book.line`, `shoots_on`, `is_ours` and `has_room_for`) are shared by the claims and the code, so only the tests would catch a slip in one.
+The proofs stop at the views and handlers, so they don't say that the page passes the right job, days, rate or date, or draws the answer. Undo, restoring and starting over put back a whole book, with whatever fees and calls it had. A few one-line lookups (`Diary.at`, `Book.line`, `shoots_on`, `is_ours`, `has_room_for`, `Line.can_merge`, and a merge's `has`, `twin` and `place_for`) are shared by the claims and the code, so only the tests would catch a slip in one.
 
-These are only tested, against a plain model on generated histories. The model has four jobs and three people, and covers every step, moves, roles, raises, new terms, rebooked days and days that are over.
+These are only tested, against a plain model on generated histories. The model has four jobs and three people, and covers every step, moves, roles, raises, new terms, rebooked days, merges and days that are over.
 
 - That "Book first holds" offers everyone whom it should, and never two people for one role.
 - Adding and removing roles, and setting their days off.
@@ -92,13 +96,14 @@ These are only tested, by examples.
 - That canceling a booking and "Book first holds" ask again if the days, the fee or the choice changed while the question was open, and that the fees charged are the last that were shown.
 - The wording and order of the calls, their counts and marks, and that the sample and older books open with none.
 - That "Told" covers just what was shown, that "Told everyone" asks again if the news changed, that Undo asks about a marking and nothing else, and that old news gives up its room.
+- A merge's question, with its count of days, its sum and the holds that drop back, and that it's asked again or refused if another tab gets in the way.
 - Saving, undo, full storage, two tabs at once, two forms open on one record, and a tab that missed another's change.
 
 These are checked at run time.
 
 - A saved book or a backup is refused as it's read if it double-books someone, has a job in a line twice, or has a hold or a fee that doesn't fit its people, jobs, days and roles, or news that isn't for one of its people about a shoot of ours.
 - A job's days are in order, with none twice.
-- The form refuses a name that someone else has, whatever its case, spacing or invisible marks. A saved book or a backup that has a name twice is still opened, with a warning on every screen. The rules above take two entries to be two people.
+- The form refuses a name that someone else has, whatever its case, spacing or invisible marks. A saved book or a backup that has a name twice is still opened, with a warning on every screen. The rules above take two entries to be two people until they're merged.
 
 ## Where the brief was silent
 
@@ -127,11 +132,12 @@ These are checked at run time.
 
 ## The code
 
-site/src/rules has no vars or views. Start with line.stet, and go on to diary.stet, move.stet and book.stet. For calls, read news.stet and points.stet, and then call_words.stet and telling.stet in site/src. site/src/store.stet saves each change, site/src/views draws the screens, and the page tests are in site/src. The plain model is rules/model.tests, which histories.tests, rebooking.tests, figures.tests and news.tests compare with the book.
+site/src/rules has no vars or views. Start with line.stet, and go on to diary.stet, move.stet and book.stet. For calls, read news.stet and points.stet, and then call_words.stet and telling.stet in site/src. For merges, read merge.stet, and then merging.stet there. site/src/store.stet saves each change, site/src/views draws the screens, and the page tests are in site/src. The plain model is rules/model.tests, which histories.tests, rebooking.tests, duplicates.tests, figures.tests and news.tests compare with the book.
 
 It uses Stet's look, icons, avatar, dialog, toasts, menus, tooltips, shortcuts, combobox, uploads, extra/data_table and extra/undo. These parts were left:
 
 - extra/data_table, for the board and a shoot's crew sheet. They're calendars, with bars that span days or several people under a role, and no columns to sort.
 - extra/sortable, since dragging would let any hold jump the line.
+- The combobox's SearchableSelect, for the entry to keep in a merge. It tells options apart by their labels, which two entries for one person may share, and Add hold picks people from a plain list too.
 - widgets/tabs, since each screen has an address and a plain link.
 - widgets/relative_time, which gives one unit where a deadline needs hours and minutes.
