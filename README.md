@@ -45,7 +45,9 @@ A first visit opens a sample. "Start your own book" clears it.
 
 ## The rules
 
-These are proved, for the code in site/src/rules, as far as the functions that the page calls, such as `Book.act` and `Book.move_job`.
+These are proved, for the code in site/src/rules, up to the functions that the page calls. A *line* is the jobs that want one person on one day, in order. A *step* is holding, booking, releasing, challenging, withdrawing a challenge or giving way. Two entries for one person count as two people until they're merged.
+
+Holds and moves:
 
 - **Nobody is booked for two jobs on one day.** Only the first hold can be booked.
 - **Holds keep an unbroken order.** A new hold joins the back, and no job is in a line twice. A release moves each hold behind it up one place, and giving way swaps a hold with the next.
@@ -54,11 +56,17 @@ These are proved, for the code in site/src/rules, as far as the functions that t
 - A step that isn't allowed changes no line.
 - Only the second hold can challenge, and only while the first isn't booked. The deadline then stands, whatever any other job does, until one of the two leaves or gives way, the first books, or the second withdraws.
 - Every hold is on someone in the book, on a day that its job shoots, and if the shoot is ours, in a role that it lists.
+
+Fees:
+
 - The fee for one cancellation of one day follows the terms, is never more than the day rate, and never rises with more notice.
 - When a release or a move cancels a booking of ours, that fee is charged exactly once. Nothing else is charged.
 - **A shoot owes at most one fee for one person and day, and none while it has them booked that day.** Booking them for that day again credits the fee in full.
 - **No fee disappears or changes its amount, and only that shoot's rebooking credits it.** No later step, move, edit or merge takes a credit back.
 - A book from before credits gets one for each fee whose shoot now has that person booked on that day, or was later charged again for that person and day. A newer book's fees need no such mending, and get none.
+
+People, roles and ratings:
+
 - Other than by a merge, a person or a job can be removed only if it has no holds, no fees and no news untold, and a role only if it has no holds. Editing people, jobs and roles changes no hold.
 - A step or a move changes no person's details, no terms and no other job's days or roles. A move keeps a shoot's roles, and gives no day off to a role that had none.
 - **A role that's still needed before a move is still needed after it,** unless no days are left to come. "Still needed" means on a day that isn't over.
@@ -66,21 +74,30 @@ These are proved, for the code in site/src/rules, as far as the functions that t
 - A shoot's gaps, which a move's preview lists, are just the days to come on which a role is needed and has nobody held.
 - On one day, a role is rated by its best hold in that role, and overall by its worst day. Its days off don't count, and nor do days that are over, until all of them are. A shoot is "Ready to book" or "Fully booked" only if every role has a booking or an unchallenged first hold on each day that counts.
 - "Book first holds" offers only first holds, on days that aren't over, where the role is needed and nobody is booked for it yet.
+
+Calls:
+
 - **The news is exactly the difference between what each person was last told and what the book says** of our holds, bookings and challenges on days that aren't over, and of our fees. There's none about another company's job.
 - **Only marking someone told changes what they were told,** except that the holds, bookings and challenges of days that are over get forgotten, and that a merge joins what its two entries were told. A marking leaves that person no news, and changes no line, fee, person or job, and nobody else's news.
 - For one person, day and shoot, each point that a call makes is true and new to them. No change is left out, but for the end of a challenge when the call says that we're no longer waiting, and a lost booking is always called canceled. Joining those points into a message is only tested.
-- **A merge loses no hold, booking, challenge or fee.** Each is the kept entry's, with the same role, rate, deadline, amount and credit, and there are no new ones. The kept entry's details only gain a missing phone or email.
-- **A merge loses no untold news.** For each day and shoot, the kept entry has been told what one of the two was, and the sum of their fees. If either was told of a booking that we no longer have, or of a hold where we now have nothing, that still differs from the book. Otherwise, a hold, booking or deadline that either was told isn't news.
+
+Merges:
+
+- **A merge loses no hold, booking, challenge or fee.** Each is the kept entry's, with the same role, rate, deadline, amount and credit, and there are no new ones. A hold can drop back in line on a day when both entries are held. The kept entry's details only gain a missing phone or email.
+- **A merge loses no untold news.** Only part of this is proved. For each day and shoot:
+  - A canceled booking is still news if the shoot has neither entry booked, and a release is if it has neither entry at all. **Otherwise that news can be lost,** even if the other entry has a different rate or role (bug 1 in REVIEWS.md).
+  - A hold, booking or deadline that neither entry was told of is still news.
+  - The fee is news unless it equals the sum of the fees that the two were told of.
 - **A merge changes no other person's details, holds, fees or news,** and no job or terms.
 - Two entries in the book are refused a merge in just the cases under Merging, and a refusal changes nothing. Which reason is given is only tested.
 
 Three more are proved, given Stet's experimental model of a page.
 
 - Restoring a backup, loading the sample or starting over comes only after a yes.
-- Every save comes after a call of `catch_up`. That this picks up another tab's changes and the date is only tested.
-- Every save comes after a yes to some question, or after `may_change` has allowed it. That it refuses when the screen is out of date, or the saved book can't be read, is only tested.
+- Before every save, the page looks for another tab's changes and a new date. That it finds them is only tested.
+- Every save comes after a yes to some question, or after a check has allowed it. That the check refuses when the screen is out of date, or the saved book can't be read, is only tested.
 
-The proofs stop at the views and handlers, so they don't say that the page passes the right job, days, rate or date, or draws the answer. Undo, restoring and starting over put back a whole book, with whatever fees and calls it had. A few one-line lookups (`Diary.at`, `Book.line`, `shoots_on`, `is_ours`, `has_room_for`, `Line.can_merge`, and a merge's `has`, `twin` and `place_for`) are shared by the claims and the code, so only the tests would catch a slip in one.
+The proofs stop at the views and handlers, so they don't say that the page passes the right job, days, rate or date, or draws the answer. Undo, restoring and starting over put back a whole book, with whatever fees and calls it had. So despite the rules above, they can drop a fee or forget a call that was really made. A few one-line lookups (`Diary.at`, `Book.line`, `shoots_on`, `is_ours`, `has_room_for`, `Line.can_merge`, and a merge's `has`, `twin` and `place_for`) are shared by the claims and the code, so only the tests would catch a slip in one.
 
 These are only tested, against a plain model on generated histories. The model has four jobs and three people, and covers every step, moves, roles, raises, new terms, rebooked days, merges and days that are over.
 
@@ -103,7 +120,7 @@ These are checked at run time.
 
 - A saved book or a backup is refused as it's read if it double-books someone, has a job in a line twice, or has a hold or a fee that doesn't fit its people, jobs, days and roles, or news that isn't for one of its people about a shoot of ours.
 - A job's days are in order, with none twice.
-- The form refuses a name that someone else has, whatever its case, spacing or invisible marks. A saved book or a backup that has a name twice is still opened, with a warning on every screen. The rules above take two entries to be two people until they're merged.
+- The form refuses a name that someone else has, whatever its case, spacing or invisible marks. A saved book or a backup that has a name twice is still opened, with a warning on every screen.
 
 ## Where the brief was silent
 
