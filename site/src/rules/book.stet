@@ -323,6 +323,15 @@ pub fn Book.merge_people(edit self, merge: Merge) {
     if is_done and is_ours(@jobs, topic.job) and is_gone { told != now }
   }
 
+  // There's news wherever either entry was told of a hold, a booking or a deadline that isn't so.
+  claim every topic: Topic {
+    carried = Topic { ..topic, spot: merge.place_for(topic.spot) }
+    (was, now) = (before.told(topic), @truth(carried))
+    is_misled = (was.tie is not :neither and was.tie != now.tie)
+      or (was.deadline is not none and was.deadline != now.deadline)
+    if is_done and is_ours(@jobs, topic.job) and is_misled { @told(carried) != now }
+  }
+
   // Nobody else's details, lines, fees or news change.
   claim every id: PersonId { merge.has(id) or @people.get(id) == before.people.get(id) }
   claim every spot: Spot {

@@ -5,7 +5,7 @@ import ./basics { PersonId }
 import ./book { Book }
 import ./duplicates { duplicate_history }
 import ./fixtures { acme, ana, confirm, harbor, hold, monday, small_book, tuesday }
-import ./histories { Event, JobNumber, Pair, Verb, busy_history, start }
+import ./histories { Event, JobNumber, Pair, PersonNumber, Trade, Verb, busy_history, start }
 import ./model { Model, all_days, all_jobs, all_people, is_ours }
 import ./rebooking { fickle_history }
 
@@ -67,6 +67,28 @@ fn contested_history(edit rng: Rng) -> List<Event> {
 fn merging_history(edit rng: Rng) -> List<Event> {
   merge: Event = if rng.chance(0.5) { :merge(1, 2) } else { :merge(2, 1) }
   duplicate_history(edit rng) + duplicate_history(edit rng).flat_map(event => [merge, event])
+}
+
+// Each entry in turn is wanted by one of our shoots, perhaps behind a rival, and is then let go.
+// They're merged along the way, and whichever is kept goes on being wanted.
+fn two_stories_history(edit rng: Rng) -> List<Event> {
+  merge: Event = if rng.chance(0.5) { :merge(1, 2) } else { :merge(2, 1) }
+  var events = List<Event>()
+  for round in 0..12 {
+    person: PersonNumber = 1 + round % 2
+    trade = Trade.all[rng.below(2)]
+    steps: List<(JobNumber, Verb)> = match rng.below(4) {
+      0 => [(3, :hold(trade))]
+      1 => [(3, :hold_and_book(trade))]
+      else => [(2 + person % 2 * 2, :hold(:gaffer)), (3, :hold(trade)), (3, :challenge(person))]
+    }
+
+    for job in [3, 2, 4] { events.push(:act(:release, job, person, [])) }
+    for (job, verb) in steps { events.push(:act(verb, job, person, [])) }
+    if round == 3 { events += [:act(:release, 3, 1, []), merge] }
+  }
+
+  events
 }
 
 // The kept entry knows all that either was told. Where they were told different things, a booking
@@ -147,6 +169,39 @@ test "the news is just what differs from what each person was last told" (seed: 
         == if it.topic.spot.day < today { Facts { ..it.now, fee: was.fee } } else { was }
     }
   })
+}
+
+// Someone who had two entries may go by what they were told under either, until they're next told.
+test "whoever may believe in a hold, a booking or a deadline that isn't so has a call" (seed: Int) {
+  set_time_limit(120s)
+  var pair = Pair(), rng = random.new(seed), beliefs = List<(Topic, Facts)>()
+  events = if rng.chance(0.5) { two_stories_history(edit rng) } else { merging_history(edit rng) }
+  for event in with_days_passing(events) {
+    pair.play(event)
+    truth = truth_of(pair.model)
+    if event is :merge(from, into) and not pair.model.rates.has(from) {
+      for edit belief in beliefs {
+        if belief.0.spot.person == PersonId(from) { belief.0.spot.person = PersonId(into) }
+      }
+    }
+
+    pair.book.tidy(pair.today())
+    open = Set.of(pair.book.untold(pair.today()).map(it => it.topic))
+    for (topic, belief) in beliefs {
+      if open.has(topic) or topic.spot.day < pair.today() { continue }
+      expect belief.tie is :neither or belief.tie == truth[topic].tie
+      expect belief.deadline is none or belief.deadline == truth[topic].deadline
+    }
+
+    if rng.chance(0.25) {
+      person = PersonId(1 + rng.below(2))
+      pair.book.mark_told(person)
+      beliefs.retain(((topic, _)) => topic.spot.person != person)
+      for topic, facts in truth {
+        if topic.spot.person == person { beliefs.push((topic, facts)) }
+      }
+    }
+  }
 }
 
 test "a tidied book keeps nothing but its news" (seed: Int) {
