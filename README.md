@@ -33,7 +33,8 @@ A first visit opens a sample. "Start your own book" clears it.
 
 - **Merge into…**, on the form that edits a person, picks the entry to keep. That keeps its name, usual role and rate, and takes the other's phone or email if it has none. The entry that was being edited leaves the register.
 - Its holds, bookings, challenges and fees all go across as they are, including other companies' and those of days that are over. Nothing is charged or credited.
-- What either entry was told counts as told, and two open calls become one. A release isn't news if the shoot still has the other entry that day, but a lost booking always is, unless the other is booked. A hold of ours that drops back is news too.
+- What either entry was told counts as told, and two open calls become one. A hold of ours that drops back is news.
+- **Where the two were last told of different holds, bookings or deadlines** for one shoot and day, the book can't know which is believed. So that person has a call that says where they now stand, with any challenge of ours, and it stays open until they're told or the day is over. Having been told of no hold, or of no challenge, doesn't count as different.
 - It asks first, and again if what it said has changed meanwhile. It uses the details that are saved, and not what's been typed in the form. It's one entry in the log and one step of Undo.
 - **Where both entries are held on one day,** the two lines are joined, each in its own order. The kept entry's goes first, unless the other has a booking or a challenge. The question lists each hold that drops back, and "Give way" mends the order afterward.
 - **A merge is refused if it would break one of the rules below,** and says which days and jobs are in the way. That's when, on one day, even one that's over:
@@ -79,13 +80,13 @@ Calls:
 
 - **The news is exactly the difference between what each person was last told and what the book says** of our holds, bookings and challenges on days that aren't over, and of our fees. There's none about another company's job.
 - **Only marking someone told changes what they were told,** except that the holds, bookings and challenges of days that are over get forgotten, and that a merge joins what its two entries were told. A marking leaves that person no news, and changes no line, fee, person or job, and nobody else's news.
-- For one person, day and shoot, each point that a call makes is true and new to them. No change is left out, but for the end of a challenge when the call says that we're no longer waiting, and a lost booking is always called canceled. Joining those points into a message is only tested.
+- For one person, day and shoot, each point that a call makes is true, and it's new to them unless they were told different things under two entries. Then they hear all of where they stand. No change is left out, but for the end of a challenge when the call says that we're no longer waiting, and a lost booking is always called canceled. Joining those points into a message is only tested.
 
 Merges:
 
 - **A merge loses no hold, booking, challenge or fee.** Each is the kept entry's, with the same role, rate, deadline, amount and credit, and there are no new ones. A hold can drop back in line on a day when both entries are held. The kept entry's details only gain a missing phone or email.
-- **A merge loses no untold news.** Only part of this is proved. For each day and shoot:
-  - A canceled booking is still news if the shoot has neither entry booked, and a release is if it has neither entry at all. **Otherwise that news can be lost,** even if the other entry has a different rate or role (bug 1 in REVIEWS.md).
+- **A merge loses no untold news.** For each day and shoot:
+  - There's news if either entry was last told of a hold, a booking or a deadline that's no longer so. Where they were told of different ones, there's news until that person is marked told or the day is over.
   - A hold, booking or deadline that neither entry was told of is still news.
   - The fee is news unless it equals the sum of the fees that the two were told of.
 - **A merge changes no other person's details, holds, fees or news,** and no job or terms.
@@ -142,7 +143,7 @@ These are checked at run time.
 ## Saving
 
 - The book is in the browser's plain storage, which has no lock, so of two changes that two tabs make within about 5 ms, one can be lost. A browser that's killed can lose its last minute. It holds about 5 MB, or some 50,000 days of holds, and old shoots can't be cleared out.
-- What people were told is only saved where it differs from the book, at about 50 to 130 bytes for each day of news. News that has canceled out or whose day is over is dropped at the next change, and doesn't come back if the device's date is then put back.
+- What people were told is only saved where it differs from the book, at about 70 to 150 bytes for each day of news. News that has canceled out or whose day is over is dropped at the next change, and doesn't come back if the device's date is then put back.
 - If midnight has passed or another tab has saved, and the screen doesn't show it yet, a change is refused once, so that it can be looked over. A form keeps what was typed, and its other fields follow what's saved.
 - If a save fails, the changes stay on the screen and can be downloaded, and the browser asks before the page is left. If another tab saves meanwhile, this one saves nothing more until it's reloaded.
 - If the saved book can't be read, the sample is shown and can't be changed. The saved text can be downloaded, and is only replaced after a yes.

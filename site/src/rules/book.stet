@@ -308,7 +308,6 @@ pub fn Book.merge_people(edit self, merge: Merge) {
         @told(topic),
         before.told(topic),
         before.told(topic.for_person(merge.from)),
-        @truth(topic),
       )
     }
   }

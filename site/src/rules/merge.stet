@@ -209,7 +209,6 @@ pub fn Merge.join_told(
       news.last_heard(topic, told, diary, fees),
       heard[topic],
       heard[topic.for_person(@from)],
-      news.truth(topic, diary, fees),
     )
   }
 
@@ -224,18 +223,13 @@ pub fn Merge.join_told(
   for topic, now in current {
     invariant every it: Topic {
       if current.has(it) and not _rest.has(it) {
-        news.knows_both(
-          told.get(it) else current[it],
-          heard[it],
-          heard[it.for_person(@from)],
-          current[it],
-        )
+        news.knows_both(told.get(it) else current[it], heard[it], heard[it.for_person(@from)])
       } else {
         told.get(it) == others.get(it)
       }
     }
 
-    known = news.told_between(heard[topic], heard[topic.for_person(@from)], now)
+    known = news.told_between(heard[topic], heard[topic.for_person(@from)])
     if known != now { told[topic] = known }
   }
 }

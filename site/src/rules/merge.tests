@@ -94,6 +94,20 @@ test "a release that's untold is still news, unless the other entry keeps the sh
     == if is_other_held { [] } else { [(:held(1, "Gaffer"), :neither)] }
 }
 
+test "someone who was told two things has a call, whichever of them the book comes to say" {
+  var book = small_book()
+  for job in [acme, harbor] { hold(edit book, job, ana, [monday]) }
+  hold(edit book, harbor, ben, [monday])
+  for person in [ana, ben] { book.mark_told(person) }
+  book.act(harbor, ben, [monday], :release, monday)
+  book.merge_people(ben_into_ana)
+  expect book.untold(monday).map(it => it.now.tie) == [:held(2, "Gaffer")]
+  book.act(acme, ana, [monday], :release, monday)
+  book.tidy(monday)
+  expect book.untold(monday).map(it => it.now.tie) == [:held(1, "Gaffer")]
+  expect book.untold(tuesday) == []
+}
+
 test "a hold of ours that drops back in a merge is news" {
   var book = small_book()
   hold(edit book, harbor, ana, [monday])

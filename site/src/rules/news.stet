@@ -15,8 +15,14 @@ pub fn Topic.for_person(self, person: PersonId) -> Topic {
 pub type Tie = neither | held(rank: Int, role: Text) | booked(role: Text, rate: Cents)
 
 // All that there is to know of a topic. The deadline is that of the shoot's own challenge, and the
-// fee is what it still owes.
-pub data Facts { tie: Tie = :neither, deadline: Moment? = none, fee: Owed = 0 }
+// fee is what it still owes. Someone `is_unsure` who was told different things under two entries.
+// The book never is, so that's news until they're told, whatever it comes to say.
+pub data Facts {
+  tie: Tie = :neither,
+  deadline: Moment? = none,
+  fee: Owed = 0,
+  is_unsure: Bool = false,
+}
 
 // Someone who had two entries may have been told of a fee under each, so this isn't one day's pay.
 pub type Owed = Int where it >= 0
@@ -135,44 +141,38 @@ pub fn remember(edit told: LastTold, before: Map<Topic, Facts>, diary: Diary, fe
 }
 
 // Whether `known` is what someone knows of a topic, who was told `a` and `b` under two entries.
-pub spec fn knows_both(known: Facts, a: Facts, b: Facts, now: Facts) -> Bool {
-  is_canceled = now.tie is not :booked(..) and (a.tie is :booked(..) or b.tie is :booked(..))
-
-  // Nothing is made up, and nothing is forgotten unless the other entry was told something else.
+pub spec fn knows_both(known: Facts, a: Facts, b: Facts) -> Bool {
+  // Nothing is made up, and nothing is forgotten unless the other entry was told something else. A
+  // booking never is, so that they hear if it's canceled.
   is_either = (known.tie == a.tie or known.tie == b.tie)
     and (known.deadline == a.deadline or known.deadline == b.deadline)
     and (known.tie is :neither) == (a.tie is :neither and b.tie is :neither)
+    and (known.tie is :booked(..)) == (a.tie is :booked(..) or b.tie is :booked(..))
     and (known.deadline is none) == (a.deadline is none and b.deadline is none)
 
-  // What's so isn't news if either was told it, unless they still have to hear of a lost booking.
-  is_tie_known = now.tie is not :neither and (a.tie == now.tie or b.tie == now.tie)
-  is_deadline_known =
-    now.deadline is not none and (a.deadline == now.deadline or b.deadline == now.deadline)
-  is_either
-    and known.fee == a.fee + b.fee
-    and (if is_canceled {
-      known.tie is :booked(..)
-    } else {
-      not is_tie_known or known.tie == now.tie
-    })
-    and (not is_deadline_known or known.deadline == now.deadline)
+  // They're unsure if anything was forgotten, or if either was already.
+  is_whole = every told in [a, b] {
+    not told.is_unsure
+      and (told.tie is :neither or told.tie == known.tie)
+      and (told.deadline is none or told.deadline == known.deadline)
+  }
+
+  is_either and known.is_unsure == not is_whole and known.fee == a.fee + b.fee
 }
 
-pub fn told_between(a: Facts, b: Facts, now: Facts) -> Facts {
-  claim knows_both(result, a, b, now)
+pub fn told_between(a: Facts, b: Facts) -> Facts {
+  claim knows_both(result, a, b)
   claim if b == Facts {} { result == a }
   claim if a == Facts {} { result == b }
 
-  tie = match (a.tie, b.tie) {
-    (:booked(..), _) if now.tie is not :booked(..) => a.tie
-    (_, :booked(..)) if now.tie is not :booked(..) => b.tie
-    (_, :neither) => a.tie
-    (:neither, _) => b.tie
-    else => if b.tie == now.tie { b.tie } else { a.tie }
+  ties_differ = a.tie is not :neither and b.tie is not :neither and a.tie != b.tie
+  deadlines_differ = a.deadline is not none and b.deadline is not none and a.deadline != b.deadline
+  Facts {
+    tie: if a.tie is :neither or b.tie is :booked(..) { b.tie } else { a.tie },
+    deadline: if a.deadline is none { b.deadline } else { a.deadline },
+    fee: a.fee + b.fee,
+    is_unsure: a.is_unsure or b.is_unsure or ties_differ or deadlines_differ,
   }
-
-  is_b_better = a.deadline is none or (b.deadline is not none and b.deadline == now.deadline)
-  Facts { tie, deadline: if is_b_better { b.deadline } else { a.deadline }, fee: a.fee + b.fee }
 }
 
 // On a day that's over, only the fee is still news.

@@ -91,19 +91,21 @@ fn two_stories_history(edit rng: Rng) -> List<Event> {
   events
 }
 
-// The kept entry knows all that either was told. Where they were told different things, a booking
-// that's gone is still believed in, and otherwise what's so is known.
-fn join_knowledge(edit told: Knowledge, from: PersonId, into: PersonId, truth: Knowledge) {
-  for topic, now in truth {
-    if topic.spot.person != into { continue }
+// The kept entry knows all that either was told. If they were told of different holds, bookings or
+// deadlines, it's unsure. A booking is what's remembered then, in case it's canceled.
+fn join_knowledge(edit told: Knowledge, from: PersonId, into: PersonId) {
+  for topic in told.keys().filter(it => it.spot.person == into) {
     twin = Topic { ..topic, spot: Spot { ..topic.spot, person: from } }
     both = [copy told[topic], replace(edit told[twin], Facts {})]
     ties = both.map(it => it.tie).filter(it => it is not :neither)
-    lost = ties.first_where(it => it is :booked(..) and now.tie is not :booked(..))
+    deadlines = both.filter_map(it => it.deadline)
     told[topic] = Facts {
-      tie: lost else (ties.min_by(it => it != now.tie) else :neither),
-      deadline: both.filter_map(it => it.deadline).min_by(it => it != now.deadline),
+      tie: ties.last_where(it => it is :booked(..)) else (ties.first() else :neither),
+      deadline: deadlines.first(),
       fee: both.sum(it => it.fee),
+      is_unsure: both.any(it => it.is_unsure)
+        or Set.of(ties).size > 1
+        or Set.of(deadlines).size > 1,
     }
   }
 }
@@ -126,10 +128,11 @@ fn with_days_passing(events: [Event]) -> List<Event> {
 // book, the date, what everyone was last told and what's so.
 pub fn after_each_event(seed: Int, check: fn(Book, Day, Knowledge, Knowledge)) {
   var pair = Pair(), rng = random.new(seed), told = truth_of(pair.model)
-  events = match rng.below(4) {
+  events = match rng.below(5) {
     0 => busy_history(seed)
     1 => fickle_history(seed)
     2 => contested_history(edit rng)
+    3 => two_stories_history(edit rng)
     else => merging_history(edit rng)
   }
 
@@ -137,7 +140,7 @@ pub fn after_each_event(seed: Int, check: fn(Book, Day, Knowledge, Knowledge)) {
     pair.play(event)
     truth = truth_of(pair.model)
     if event is :merge(from, into) and not pair.model.rates.has(from) {
-      join_knowledge(edit told, PersonId(from), PersonId(into), truth)
+      join_knowledge(edit told, PersonId(from), PersonId(into))
     }
 
     if rng.chance(0.25) {

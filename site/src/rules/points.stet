@@ -28,24 +28,30 @@ spec fn Point.is_true_of(self, facts: Facts) -> Bool {
   }
 }
 
+// Someone who's unsure hears all of where they stand, since any of it may be new to them.
 fn points_between(was: Facts, now: Facts) -> List<Point> {
+  require not now.is_unsure
+  spec is_tie_known = was.tie == now.tie and not was.is_unsure
+
   // Nothing that's said is false, or known already.
-  claim every point in result { point.is_true_of(now) and not point.is_true_of(was) }
+  claim every point in result {
+    point.is_true_of(now) and (was.is_unsure or not point.is_true_of(was))
+  }
 
   // Nothing is left out, but for the end of a challenge when the call says that we're no longer
   // waiting.
   claim result.is_empty() == (was == now)
-  claim was.tie == now.tie or match now.tie {
+  claim is_tie_known or match now.tie {
     :neither => result.has(:released) or result.has(:canceled)
     :held(rank, role) => result.has(:held(rank, role))
     :booked(role, rate) => result.has(:booked(role, rate))
   }
 
-  claim was.deadline == now.deadline or match now.deadline {
-    some(due) =>
-      result.has(if was.deadline is none { :challenged(due) } else { :new_deadline(due) })
+  claim match now.deadline {
+    some(due) if was.deadline is none or was.is_unsure => result.has(:challenged(due))
+    some(due) => was.deadline == due or result.has(:new_deadline(due))
     none => result.has(:challenge_ended)
-      == (was.tie == now.tie or (now.tie is :held(rank, _) and rank > 1))
+      == (was.deadline is not none and (is_tie_known or (now.tie is :held(rank, _) and rank > 1)))
   }
 
   claim was.fee == now.fee
@@ -55,13 +61,15 @@ fn points_between(was: Facts, now: Facts) -> List<Point> {
 
   // A booking that's lost is always called canceled, and never just released.
   claim result.has(:canceled) == (was.tie is :booked(..) and now.tie is not :booked(..))
-  claim was.tie is :held(..) or not result.has(:released)
+  claim not (result.has(:canceled) and result.has(:released))
+  claim was.tie is :held(..) or was.is_unsure or not result.has(:released)
 
   var points = List<Point>()
   if was.tie is :booked(..) and now.tie is not :booked(..) { points.push(:canceled) }
-  if was.tie != now.tie {
+  is_tie_news = was.tie != now.tie or was.is_unsure
+  if is_tie_news {
     match now.tie {
-      :neither => if was.tie is :held(..) { points.push(:released) }
+      :neither => if was.tie is not :booked(..) { points.push(:released) }
       :held(rank, role) => points.push(:held(rank, role))
       :booked(role, rate) => points.push(:booked(role, rate))
     }
@@ -71,9 +79,9 @@ fn points_between(was: Facts, now: Facts) -> List<Point> {
   // merge they may know that already, from the other entry.
   is_waiting = now.tie is :held(rank, _) and rank > 1
   match (was.deadline, now.deadline) {
-    (none, some(deadline)) => points.push(:challenged(deadline))
+    (known, some(deadline)) if known is none or was.is_unsure => points.push(:challenged(deadline))
     (some(known), some(deadline)) if known != deadline => points.push(:new_deadline(deadline))
-    (some(_), none) if is_waiting or was.tie == now.tie => points.push(:challenge_ended)
+    (some(_), none) if is_waiting or not is_tie_news => points.push(:challenge_ended)
     else => {}
   }
 
