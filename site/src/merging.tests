@@ -138,7 +138,7 @@ pub fn open_with_two_calls() -> BrowserTab {
   tab
 }
 
-fn fees_by_name(tab: BrowserTab) -> List<Text> {
+pub fn fees_by_name(tab: BrowserTab) -> List<Text> {
   tab.click("Fees")
   tab.texts(css("tbody tr > *")).chunks(5).map(row => "{row[0]}: {row[4]}")
 }
