@@ -42,7 +42,7 @@ pub type Book {
   }
   claim every id, person in @people { person.id == id and Int(id) < @next_person }
   claim every id, job in @jobs { job.id == id and Int(id) < @next_job }
-  // A merge changes whose a fee is, and claims that it does no more.
+  // A merge changes whose a fee is and may credit it, and claims that it does no more.
   claim every method except [merge_people] { keeps_every_fee(old @fees, old @diary, @fees, @diary) }
   // Only a marking changes what anyone was told. A merge joins what two entries were told, the
   // other three here forget days that are over, and each claims that it does no more.
@@ -292,7 +292,15 @@ pub fn Book.merge_people(edit self, merge: Merge) {
     }
   }
 
-  claim if is_done { merge.keeps_fees(before.fees, @fees) }
+  // No fee is lost, and the only ones credited are those whose shoot has that person booked.
+  claim if is_done {
+    settled = before.fees.map(fee => {
+      is_booked = @diary.at(merge.place_for(fee.spot)).is_booked_by(fee.job)
+      Fee { ..fee, is_credited: fee.is_credited or is_booked }
+    })
+
+    merge.keeps_fees(settled, @fees)
+  }
 
   // No hold, booking or challenge is lost.
   claim every spot: Spot {

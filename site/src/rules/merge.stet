@@ -29,14 +29,8 @@ spec fn Merge.is_owed_twice(self, fee: Fee, fees: [Fee]) -> Bool {
   }
 }
 
-// A shoot that owes one entry this fee neither has the other booked that day nor owes it one too.
-spec fn Merge.can_carry(self, fee: Fee, diary: Diary, fees: [Fee]) -> Bool {
-  is_booked = @has(fee.spot.person) and diary.at(@twin(fee.spot)).is_booked_by(fee.job)
-  fee.is_credited or not (is_booked or @is_owed_twice(fee, fees))
-}
-
 pub spec fn Merge.breaks_no_rule(self, diary: Diary, fees: [Fee]) -> Bool {
-  diary.can_merge(@from, @into) and every fee in fees { @can_carry(fee, diary, fees) }
+  diary.can_merge(@from, @into) and every fee in fees { not @is_owed_twice(fee, fees) }
 }
 
 // All that's in the way, each with its day.
@@ -67,7 +61,7 @@ fn Merge.clashing_lines(self, diary: Diary) -> List<(Clash, Day)> {
 }
 
 fn Merge.clashing_fees(self, diary: Diary, fees: [Fee]) -> List<(Clash, Day)> {
-  claim @from == @into or result.is_empty() == every fee in fees { @can_carry(fee, diary, fees) }
+  claim @from == @into or result.is_empty() == every fee in fees { not @is_owed_twice(fee, fees) }
 
   owed = fees.filter(fee => @has(fee.spot.person) and not fee.is_credited)
   owed_on = Set.of(owed.map(fee => (fee.job, fee.spot)))

@@ -147,7 +147,8 @@ pub fn Model.move(edit self, job: Int, to: [Int]) {
   }
 }
 
-// Puts everything in the kept entry's name, and leaves the model as it was if that breaks a rule.
+// Puts everything in the kept entry's name, and credits the debts for days that their shoot has
+// booked. It leaves the model as it was if that breaks a rule.
 pub fn Model.merge(edit self, from: Int, into: Int) {
   if from == into or not @rates.has(from) or not @rates.has(into) { return }
   var merged = copy self
@@ -156,6 +157,14 @@ pub fn Model.merge(edit self, from: Int, into: Int) {
       @line(it.person, it.day)[0].booked_rate is not none or @dispute(it.person, it.day) is not none
     (not leads, it.person == from)
   })
+
+  pair = [from, into]
+  for edit debt in merged.debts {
+    booked = @tickets.filter(it => it.booked_rate is not none and pair.has(it.person))
+    if pair.has(debt.person) and booked.any(it => (it.job, it.day) == (debt.job, debt.day)) {
+      debt.is_credited = true
+    }
+  }
 
   // A debt is the latest for its day for as long as it's owed.
   merged.debts.sort_by(it => {
