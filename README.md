@@ -32,7 +32,8 @@ A first visit opens a sample. "Start your own book" clears it.
 ## Merging
 
 - **Merge into…**, on the form that edits a person, picks the entry to keep. That keeps its name, usual role and rate, and takes the other's phone or email if it has none. The entry that was being edited leaves the register.
-- Its holds, bookings, challenges and fees all go across as they are, including other companies' and those of days that are over. Nothing is charged or credited.
+- Its holds, bookings, challenges and fees all go across as they are, including other companies' and those of days that are over. Nothing is charged.
+- **Where a shoot owes one entry a fee and has the other booked that day,** the fee is credited, as by a rebooking, even if the day is over. The question and the log then say how much is credited, and how much that person is still owed, from both entries.
 - What either entry was told counts as told, and two open calls become one. A hold of ours that drops back is news.
 - **Where the two were last told of different holds, bookings or deadlines** for one shoot and day, the book can't know which is believed. So that person has a call that says where they now stand, with any challenge of ours, and it stays open until they're told or the day is over. Having been told of no hold, or of no challenge, doesn't count as different.
 - It asks first, and again if what it said has changed meanwhile. It uses the details that are saved, and not what's been typed in the form. It's one entry in the log and one step of Undo.
@@ -40,9 +41,7 @@ A first visit opens a sample. "Start your own book" clears it.
 - **A merge is refused if it would break one of the rules below,** and says which days and jobs are in the way. That's when, on one day, even one that's over:
   - one job holds or has booked both entries
   - each entry has a booking or a challenge
-  - a shoot owes both a fee, or owes one a fee and has the other booked.
-
-**A question for the owner:** should a merge credit the fee in that last case? Only a rebooking may credit a fee, so for now it doesn't. Such a pair can't be merged until the shoot rebooks the entry that it owes and cancels that for free, as it would at a rate of 0, and not at all once the day is over.
+  - a shoot owes both a fee.
 
 ## The rules
 
@@ -63,7 +62,7 @@ Fees:
 - The fee for one cancellation of one day follows the terms, is never more than the day rate, and never rises with more notice.
 - When a release or a move cancels a booking of ours, that fee is charged exactly once. Nothing else is charged.
 - **A shoot owes at most one fee for one person and day, and none while it has them booked that day.** Booking them for that day again credits the fee in full.
-- **No fee disappears or changes its amount, and only that shoot's rebooking credits it.** No later step, move, edit or merge takes a credit back.
+- **No fee disappears or changes its amount, and only that shoot's booking credits it,** whether it's a rebooking or one that a merge brings across. No later step, move, edit or merge takes a credit back.
 - A book from before credits gets one for each fee whose shoot now has that person booked on that day, or was later charged again for that person and day. A newer book's fees need no such mending, and get none.
 
 People, roles and ratings:
@@ -84,7 +83,7 @@ Calls:
 
 Merges:
 
-- **A merge loses no hold, booking, challenge or fee.** Each is the kept entry's, with the same role, rate, deadline, amount and credit, and there are no new ones. A hold can drop back in line on a day when both entries are held. The kept entry's details only gain a missing phone or email.
+- **A merge loses no hold, booking, challenge or fee.** Each is the kept entry's, with the same role, rate, deadline and amount, and there are no new ones. It credits just the fees whose shoot now has that person booked that day. A hold can drop back in line on a day when both entries are held. The kept entry's details only gain a missing phone or email.
 - **A merge loses no untold news.** For each day and shoot:
   - There's news if either entry was last told of a hold, a booking or a deadline that's no longer so. Where they were told of different ones, there's news until that person is marked told or the day is over.
   - A hold, booking or deadline that neither entry was told of is still news.
@@ -114,7 +113,7 @@ These are only tested, by examples.
 - That canceling a booking and "Book first holds" ask again if the days, the fee or the choice changed while the question was open, and that the fees charged are the last that were shown.
 - The wording and order of the calls, their counts and marks, and that the sample and older books open with none.
 - That "Told" covers just what was shown, that "Told everyone" asks again if the news changed, that Undo asks about a marking and nothing else, and that old news gives up its room.
-- A merge's question, with its count of days, its sum and the holds that drop back, and that it's asked again or refused if another tab gets in the way.
+- A merge's question, with its count of days, its sums and the holds that drop back, and that it's asked again or refused if another tab gets in the way.
 - Saving, undo, full storage, two tabs at once, two forms open on one record, and a tab that missed another's change.
 
 These are checked at run time.

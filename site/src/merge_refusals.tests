@@ -62,7 +62,7 @@ test "a merge that would book someone twice is refused, even for a day that's ov
 
 test "a refusal gives all that's in the way, with the soonest first" {
   tab = open_with(it => {
-    owe(edit it, double, 5)
+    for person in [double, PersonId(1)] { owe(edit it, person, 5) }
     hold(edit it, redwing, double, [monday + 1])
     for job in [blue_door, JobId(2)] { hold(edit it, job, double, [monday + 7]) }
     it.act(JobId(2), double, [monday + 7], :challenge(start), monday)
@@ -71,7 +71,7 @@ test "a refusal gives all that's in the way, with the soonest first" {
 
   expect refusal(tab, ana)
     == "Redwing has both entries for Mar 2, and no job can be in one person's line twice. "
-      + "Harbor Lights owes one entry a fee for Mar 5 and has the other booked then, and can't owe a fee to someone whom it has booked. "
+      + "Harbor Lights owes each entry a fee for Mar 5, and can't owe one person two for a day. "
       + "Night Market's challenge for Mar 8 has to be settled first, since the other entry has a booking or a challenge then."
 }
 

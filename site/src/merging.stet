@@ -5,7 +5,7 @@ import ./clock
 import ./dialogs
 import ./rules/basics { Day }
 import ./rules/effects
-import ./rules/fees
+import ./rules/fees { Fee }
 import ./rules/merge { Clash, Merge }
 import ./rules/records { Person }
 import ./store
@@ -33,7 +33,6 @@ fn reason(clash: Clash, on_days: [Day]) -> Text {
     :two_bookings(one, other) => "One is booked by {words.job(store.book, one)} and the other by {words.job(store.book, other)} for {days}, and nobody can be booked twice on one day."
     :challenge(job) => "{words.job(store.book, job)}'s challenge for {days} has to be settled first, since the other entry has a booking or a challenge then."
     :two_fees(job) => "{words.job(store.book, job)} owes each entry a fee for {days}, and can't owe one person two for a day."
-    :fee_and_booking(job) => "{words.job(store.book, job)} owes one entry a fee for {days} and has the other booked then, and can't owe a fee to someone whom it has booked."
   }
 }
 
@@ -45,14 +44,25 @@ fn preview(merge: Merge) -> Preview? {
   if not store.book.can_merge(merge) { return none }
   days =
     store.book.diary.days_of(merge.from).size.with_noun("held or booked day", "held or booked days")
-  owed = fees.total(store.book.fees.filter(fee => fee.spot.person == merge.from))
+  settled = merge.credit_fees(store.book.fees, store.book.diary)
+  owed = fees.total(settled.filter(fee => fee.spot.person == merge.from))
   across = "{days} and {words.money(store.book, owed)} in owed fees go across."
   drops = effects.places_lost_in(store.book, merge).map(it => words.shift(store.book, it))
   Preview {
     from: store.book.people[merge.from],
     into: store.book.people[merge.into],
-    outcome: [across] + drops,
+    outcome: [across] + credits(merge, settled) + drops,
   }
+}
+
+// Either entry's fees may be credited, so what's still owed covers both.
+fn credits(merge: Merge, settled: [Fee]) -> List<Text> {
+  credited = fees.total(store.book.fees) - fees.total(settled)
+  if credited == 0 { return [] }
+  owed = fees.total(settled.filter(fee => merge.has(fee.spot.person)))
+  [
+    "{words.money(store.book, credited)} is credited, for days on which a shoot owes one entry and has the other booked, and {words.money(store.book, owed)} is still owed.",
+  ]
 }
 
 pub action ask_to_merge(merge: Merge) {

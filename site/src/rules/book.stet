@@ -312,11 +312,7 @@ pub fn Book.merge_people(edit self, merge: Merge) {
   // The kept entry knows what both were told.
   claim every topic: Topic {
     if is_done and topic.spot.person == merge.into and is_ours(@jobs, topic.job) {
-      news.knows_both(
-        @told(topic),
-        before.told(topic),
-        before.told(topic.for_person(merge.from)),
-      )
+      news.knows_both(@told(topic), before.told(topic), before.told(topic.for_person(merge.from)))
     }
   }
 
@@ -358,8 +354,14 @@ pub fn Book.merge_people(edit self, merge: Merge) {
   contact = copy @people[merge.from].contact
   if @people[merge.into].contact.is_empty() { @people[merge.into].contact = contact }
   @people.retain((id, _) => id != merge.from)
-  @fees = merge.carry_fees(@fees)
+  credited = merge.credit_fees(@fees, @diary)
+  @fees = merge.carry_fees(credited)
   @diary.merge(merge.from, merge.into)
+  prove credited == before.fees.map(fee => {
+    is_booked = @diary.at(merge.place_for(fee.spot)).is_booked_by(fee.job)
+    Fee { ..fee, is_credited: fee.is_credited or is_booked }
+  })
+
   merge.join_told(edit @last_told, topics, heard, @diary, @fees)
   proof merged_holds_fit(before, merge, @diary)
   prove every topic in topics { @people.has(topic.spot.person) and is_ours(@jobs, topic.job) }

@@ -71,6 +71,7 @@ test "the histories make every kind of clash, and the merges that are hard to co
         seen.add("fee_goes_last")
       }
 
+      if after.model.owed().size < before.model.owed().size { seen.add("fee_credited") }
       if kept.holds.is_empty() { return }
       if other.is_booked() { seen.add("booking_leads") }
       if other.deadline is not none { seen.add("challenge_leads") }
@@ -78,7 +79,7 @@ test "the histories make every kind of clash, and the merges that are hard to co
   }
 
   expect seen == Set.of([
-    "same_job", "two_bookings", "challenge", "two_fees", "fee_and_booking", "booking_leads",
+    "same_job", "two_bookings", "challenge", "two_fees", "fee_credited", "booking_leads",
     "challenge_leads", "fee_goes_last",
   ])
 }

@@ -21,7 +21,6 @@ pub type Clash =
   | two_bookings(JobId, JobId)
   | challenge(challenger: JobId)
   | two_fees(JobId)
-  | fee_and_booking(JobId)
 
 spec fn Merge.is_owed_twice(self, fee: Fee, fees: [Fee]) -> Bool {
   @has(fee.spot.person) and not fee.is_credited and any other in fees {
@@ -37,7 +36,7 @@ pub spec fn Merge.breaks_no_rule(self, diary: Diary, fees: [Fee]) -> Bool {
 pub fn Merge.clashes(self, diary: Diary, fees: [Fee]) -> List<(Clash, Day)> {
   claim @from == @into or result.is_empty() == @breaks_no_rule(diary, fees)
 
-  @clashing_lines(diary) + @clashing_fees(diary, fees)
+  @clashing_lines(diary) + @clashing_fees(fees)
 }
 
 fn Merge.clashing_lines(self, diary: Diary) -> List<(Clash, Day)> {
@@ -60,7 +59,7 @@ fn Merge.clashing_lines(self, diary: Diary) -> List<(Clash, Day)> {
   found
 }
 
-fn Merge.clashing_fees(self, diary: Diary, fees: [Fee]) -> List<(Clash, Day)> {
+fn Merge.clashing_fees(self, fees: [Fee]) -> List<(Clash, Day)> {
   claim @from == @into or result.is_empty() == every fee in fees { not @is_owed_twice(fee, fees) }
 
   owed = fees.filter(fee => @has(fee.spot.person) and not fee.is_credited)
@@ -70,10 +69,6 @@ fn Merge.clashing_fees(self, diary: Diary, fees: [Fee]) -> List<(Clash, Day)> {
   }
 
   owed.filter_map(fee => {
-    if diary.at(@twin(fee.spot)).is_booked_by(fee.job) {
-      return (:fee_and_booking(fee.job), fee.spot.day)
-    }
-
     is_doubled = fee.spot.person == @from and owed_on.has((fee.job, @twin(fee.spot)))
     if is_doubled { (:two_fees(fee.job), fee.spot.day) } else { none }
   })
@@ -90,6 +85,18 @@ fn clash_between(kept: Line, other: Line) -> Clash? {
   if other.deadline is not none { return :challenge(other.holds[1].job) }
   if kept.deadline is not none { return :challenge(kept.holds[1].job) }
   :two_bookings(kept.holds[0].job, other.holds[0].job)
+}
+
+// A shoot that owes one entry for a day when it has the other booked has rebooked that person.
+pub fn Merge.credit_fees(self, fees: [Fee], diary: Diary) -> List<Fee> {
+  claim every topic: Topic {
+    @has(topic.spot.person) or fee_on(topic, result) == fee_on(topic, fees)
+  }
+
+  fees.map(fee => {
+    is_rebooked = @has(fee.spot.person) and diary.at(@twin(fee.spot)).is_booked_by(fee.job)
+    Fee { ..fee, is_credited: fee.is_credited or is_rebooked }
+  })
 }
 
 // Where whatever was at this spot is after the merge.

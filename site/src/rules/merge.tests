@@ -48,7 +48,7 @@ test "a challenge clashes with the other entry's booking" {
   expect clashes(book, each(ben_into_ana, ana_into_ben)) == [(:challenge(moth), monday)]
 }
 
-test "a fee that's owed clashes with its own shoot's booking or fee for the other entry" {
+test "a fee that's owed clashes with its own shoot's fee for the other entry, and no booking" {
   merge = each(ben_into_ana, ana_into_ben)
   var book = small_book()
   owe(edit book, ana)
@@ -56,9 +56,20 @@ test "a fee that's owed clashes with its own shoot's booking or fee for the othe
   expect clashes(book, merge) == []
   book.act(acme, ben, [monday], :release, monday)
   book_for(edit book, harbor, ben)
-  expect clashes(book, merge) == [(:fee_and_booking(harbor), monday)]
+  expect clashes(book, merge) == []
   book.act(harbor, ben, [monday], :release, monday)
   expect clashes(book, merge) == [(:two_fees(harbor), monday)]
+}
+
+test "a merge credits a fee only if its own shoot has booked that person" {
+  (job, person) = (each(harbor, acme), each(ben, PersonId(3)))
+  var book = small_book()
+  _ = book.add_person("Cy", "Grip", 300_00)
+  owe(edit book, ana)
+  book_for(edit book, job, person)
+  book.merge_people(each(ben_into_ana, ana_into_ben))
+  expect book.people.size == 2
+  expect book.fees.map(it => it.is_credited) == [job == harbor and person == ben]
 }
 
 test "a fee is still owed after a reload, though the other entry has a later one that's credited" {
