@@ -2,6 +2,7 @@ import json
 import test_tabs { BrowserTab, css, open_tab, role, wait }
 import ./calls { callees, said_to }
 import ./reading { fees_listed, holds_on }
+import ./rules/book { Book }
 import ./store { Saved }
 
 with test_tabs
@@ -16,7 +17,7 @@ pub fn choose_backup(tab: BrowserTab, text: Str) {
 pub fn backup(tab: BrowserTab) -> Text {
   tab.click("More")
   tab.click("Download a backup")
-  tab.downloads()[0].text()
+  tab.downloads().last()?.text() else panic("a file was downloaded")
 }
 
 test "an empty book leads to its first hold, and a backup brings the old one back" {
@@ -188,4 +189,17 @@ test "a book from before merges keeps its open calls, however it came" {
   each(Source.all).bring(tab, before_merges)
   expect callees(tab) == ["Priya"]
   expect said_to(tab, "Priya Raman").contains("fee of $1,350.00 for Mar 3–5 is credited")
+}
+
+test "a backup is the saved text while that can't be read, and the new book after a fresh start" {
+  tab = open_tab("/")
+  tab.click("Harbor Lights books")
+  whole = tab.stored(:local, "book") else panic("the page has saved a change")
+  cut = whole.first_bytes(whole.size - 20)
+  Source.last_visit.bring(tab, cut)
+  expect backup(tab) == cut
+  tab.click("Download what was saved")
+  expect tab.downloads().map(it => it.text()) == [cut, cut]
+  for target in ["More", "Start an empty book", "Replace"] { tab.click(target) }
+  expect json.decode<Saved>(backup(tab)) == Saved { book: Book() }
 }
