@@ -203,3 +203,42 @@ test "a backup is the saved text while that can't be read, and the new book afte
   for target in ["More", "Start an empty book", "Replace"] { tab.click(target) }
   expect json.decode<Saved>(backup(tab)) == Saved { book: Book() }
 }
+
+type Damage = unharmed | cut_short | emptied | breaks_a_rule | other_text
+
+fn Damage.done_to(self, text: Str) -> Text {
+  match self {
+    :unharmed => text
+    :cut_short => text.first_bytes(text.size / 2)
+    :emptied => ""
+    :breaks_a_rule => text.replace(`"job":4,`, `"job":4,"booked_rate":1,`)
+    :other_text => "\u{feff} Ayşe 🎬\r\n"
+  }
+}
+
+type Arrival = heard | missed | reloaded
+
+test "a backup is what's saved, whatever state that's in and whatever this tab was showing" {
+  set_time_limit(120s)
+  tab = open_tab("/")
+  text = each(Damage.all).done_to(json.encode(json.decode<Saved>(before_merges)))
+  if each(false, true) { tab.store(:local, "book", "damaged") }
+  arrival = each(Arrival.all)
+  tab.store(:local, "book", text, is_heard: arrival is :heard)
+  if arrival is :reloaded { tab.reload() }
+  expect backup(tab) == text and tab.stored(:local, "book") == text
+}
+
+test "a backup has the changes that couldn't be saved, unless what's saved can't be read" {
+  is_damaged = each(false, true)
+  tab = open_tab("/")
+  if is_damaged { tab.store(:local, "book", "damaged") }
+  tab.set_storage_full(true)
+  for target in ["More", "Start an empty book", "Replace", "Download them now"] {
+    tab.click(target)
+  }
+
+  empty = json.encode(Saved { book: Book() })
+  expect tab.downloads().map(it => it.text()) == [empty]
+  expect backup(tab) == if is_damaged { "damaged" } else { empty }
+}
