@@ -114,7 +114,7 @@ These are only tested, by examples.
 - The wording and order of the calls, their counts and marks, and that the sample and older books open with none.
 - That "Told" covers just what was shown, that "Told everyone" asks again if the news changed, that Undo asks about a marking and nothing else, and that old news gives up its room.
 - A merge's question, with its count of days, its sums and the holds that drop back, and that it's asked again or refused if another tab gets in the way.
-- Saving, undo, full storage, two tabs at once, two forms open on one record, and a tab that missed another's change.
+- Saving, what a backup holds, undo, full storage, two tabs at once, two forms open on one record, and a tab that missed another's change.
 
 These are checked at run time.
 
@@ -145,7 +145,7 @@ These are checked at run time.
 - What people were told is only saved where it differs from the book, at about 70 to 150 bytes for each day of news. News that has canceled out or whose day is over is dropped at the next change, and doesn't come back if the device's date is then put back.
 - If midnight has passed or another tab has saved, and the screen doesn't show it yet, a change is refused once, so that it can be looked over. A form keeps what was typed, and its other fields follow what's saved.
 - If a save fails, the changes stay on the screen and can be downloaded, and the browser asks before the page is left. If another tab saves meanwhile, this one saves nothing more until it's reloaded.
-- If the saved book can't be read, the sample is shown and can't be changed. The saved text can be downloaded, and is only replaced after a yes.
+- If the saved book can't be read, the sample is shown and can't be changed. "Download a backup" then gives the saved text as it is, which is only replaced after a yes.
 
 ## The code
 

@@ -16,9 +16,7 @@ import ./modal { Modal }
 pub view BookMenu() {
   <menus.Menu class="icon ghost" aria-label="More">
     view label() { <Icon name={icons.ellipsis_vertical}/> }
-    <menus.MenuItem on.click={download(json.encode(store.saved))}>
-      "Download a backup"
-    </menus.MenuItem>
+    <menus.MenuItem on.click={download_backup()}>"Download a backup"</menus.MenuItem>
     <menus.MenuItem on.click={dialogs.open(:restore)}>"Restore a backup"</menus.MenuItem>
     <menus.MenuItem on.click={start_empty()}>"Start an empty book"</menus.MenuItem>
     <menus.MenuItem on.click={ask_to_replace("Load the sample?", store.fresh_sample())}>
@@ -29,6 +27,12 @@ pub view BookMenu() {
 
 fn download(text: Str) {
   Files.download(File([text], "crew-holds-{Date.from_day_number(clock.today)}.json"))
+}
+
+// The sample only stands in for a book that can't be read, and is no backup of it.
+fn download_backup() {
+  store.catch_up()
+  download(if store.is_unreadable { store.saved_text() } else { json.encode(store.saved) })
 }
 
 fn start_empty() {
