@@ -36,3 +36,20 @@ pub fn confirm(edit book: Book, job: JobId, person: PersonId, days: [Day]) {
 pub fn jobs_in_line(book: Book, person: PersonId, day: Day) -> List<JobId> {
   book.diary.at(Spot { person, day }).holds.map(it => it.job)
 }
+
+pub const season = JobId(1)
+pub const april_5: Day = monday + 35
+
+// One shoot, on weekdays from Monday, April 5. Each role has one person held on every day.
+pub fn season_book(roles: Size, day_count: Size) -> Book {
+  var book = Book()
+  days: List<Day> = List.filled_by(day_count, i => april_5 + i / 5 * 7 + i % 5)
+  _ = book.add_job("Season", "Tern Line", days)
+  for i in 1..=roles {
+    person = book.add_person("Person {i}", "Role {i}", 500_00)
+    hold(edit book, season, person, days, role: "Role {i}")
+    book.mark_told(person)
+  }
+
+  book
+}
