@@ -86,8 +86,10 @@ pub spec fn Move.role_due(self, diary: Diary, spot: Spot) -> Text? {
   }
 }
 
-// The role in which this person follows the job to this new day, or none if they don't.
-pub fn Move.role_on(self, diary: Diary, spot: Spot) -> Text? {
+// The role in which this person follows the job to this new day, or none if they don't. `days` are
+// those that it replaces, which are slow to find and the same for everyone.
+fn Move.role_on(self, diary: Diary, spot: Spot, days: [Day]) -> Text? {
+  proved require days == @days_replaced_by(spot.day)
   claim result == @role_due(diary, spot)
   claim result is none or @is_on_crew(diary, spot.person)
 
@@ -97,7 +99,6 @@ pub fn Move.role_on(self, diary: Diary, spot: Spot) -> Text? {
   // Someone who was on every old day follows the job to every new one.
   claim if @is_new_day(spot.day) and @was_on_every_day(diary, spot.person) { result is not none }
 
-  days = @days_replaced_by(spot.day)
   first = Spot { person: spot.person, day: try days.first() }
   if not days.all(day => diary.at(Spot { person: spot.person, day }).has(@job)) { return none }
   diary.at(first).hold_of(@job)?.role
@@ -106,18 +107,27 @@ pub fn Move.role_on(self, diary: Diary, spot: Spot) -> Text? {
 // The lines that the job joins, each with its role there.
 pub fn Move.arrivals(self, diary: Diary) -> Map<Spot, Text> {
   claim every spot: Spot {
-    result.get(spot) == if @is_new_day(spot.day) { @role_on(diary, spot) } else { none }
+    role = @role_on(diary, spot, @days_replaced_by(spot.day))
+    result.get(spot) == if @is_new_day(spot.day) { role } else { none }
   }
 
   added = @added()
-  spots = diary.spots_of(@job).flat_map(held => added.map(day => Spot { person: held.person, day }))
+  replaced = Map.of(added, day => (day, @days_replaced_by(day)))
+  crew = Set.of(diary.spots_of(@job).map(spot => spot.person)).keys()
+  spots = crew.flat_map(person => added.map(day => Spot { person, day }))
+  prove every spot: Spot { not diary.at(spot).has(@job) or crew.has(spot.person) }
+  prove every person in crew {
+    every day in added { spots.has(Spot { person, day }) }
+  }
+
   var arrivals = Map<Spot, Text>()
   for at, spot in spots {
     invariant every other: Spot {
-      arrivals.get(other) == if spots[..at].has(other) { @role_on(diary, other) } else { none }
+      role = @role_on(diary, other, @days_replaced_by(other.day))
+      arrivals.get(other) == if spots[..at].has(other) { role } else { none }
     }
 
-    if @role_on(diary, spot) is some(role) { arrivals[spot] = role }
+    if @role_on(diary, spot, replaced[spot.day]) is some(role) { arrivals[spot] = role }
   }
 
   arrivals
