@@ -15,7 +15,7 @@ A first visit opens a sample. "Start your own book" clears it.
 
 - **Board** shows two weeks of everyone's holds, stacked in order, and a countdown for each challenge. Click a hold to book, challenge, give way or release. Click an empty square to add a hold, yours or another company's.
 - **Shoots** shows how secure each role is. On a shoot's page, add roles, hold backups, and book its first holds in one step.
-- **Move**, on that page, compares three weeks of start dates, and previews the places lost and gained, the fees, and each role that would have nobody held. **Call off** has the same preview.
+- **Move**, on that page, compares three weeks of start dates, and previews the places lost and gained, the fees, and each role that would have nobody held. On a long shoot or in a large book, the start dates' figures fill in one by one, and any date can be picked meanwhile. **Call off** has the same preview.
 - **Calls** says whom to call, with a message to copy for each, and its link counts them.
 - **Crew** is the register, where two entries for one person can be merged. **Fees** has the cancellation fees and their terms, and **Log** says what followed from each change.
 - Ctrl+Z or ⌘Z undoes. The ⋮ menu downloads and restores a backup, which is the only copy outside this browser.
@@ -111,6 +111,7 @@ These are only tested, by examples.
 
 - That each button does what it says, the countdowns, the log, the years in dates, the spelling of roles, and all that's drawn.
 - That canceling a booking and "Book first holds" ask again if the days, the fee or the choice changed while the question was open, and that the fees charged are the last that were shown.
+- That the start dates show no figure from before the days, the book or the date changed. The tests only rule out a Move that takes minutes. By hand, on 80 people and 100 days, each click took about a second or less.
 - The wording and order of the calls, their counts and marks, and that the sample and older books open with none.
 - That "Told" covers just what was shown, that "Told everyone" asks again if the news changed, that Undo asks about a marking and nothing else, and that old news gives up its room.
 - A merge's question, with its count of days, its sums and the holds that drop back, and that it's asked again or refused if another tab gets in the way.

@@ -19,6 +19,12 @@ pub fn of_move(book: Book, job: JobId, days: [Day], today: Day) -> Forecast {
   Forecast { effects: effects.between(book, moved), security: security(moved, after, today) }
 }
 
+// About how many lines a forecast looks at. It copies them all, and rates each role on each day by
+// looking at everyone.
+pub fn work(book: Book, job: Job, days: [Day]) -> Int {
+  book.diary.lines.size + job.roles.size * days.size * book.people.size
+}
+
 // These aren't part of a Forecast, since one of those is made for every start date.
 pub fn gaps_after_move(book: Book, job: JobId, days: [Day], today: Day) -> List<Gap> {
   (moved, after) = after_move(book, job, days, today)

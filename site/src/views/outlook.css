@@ -5,5 +5,6 @@ button { display: grid; flex: 1 0 2.5rem; grid-template-columns: 1fr; gap: 0; pa
 button:hover { background: var(--muted) }
 button[aria-pressed="true"] { border-color: var(--job); background: var(--job-tint) }
 .tower { display: grid; gap: 1px; height: 56px; margin-bottom: 4px; overflow: hidden; border-radius: 3px }
+.tower.pending { border: 1px dashed var(--border) }
 .tower i { background: var(--signal) }
 .costs::after { content: ""; display: inline-block; width: 5px; height: 5px; margin-inline: 2px -7px; border-radius: 50%; background: var(--destructive); vertical-align: 5px }
