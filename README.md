@@ -111,6 +111,7 @@ These are only tested, by examples.
 
 - That each button does what it says, the countdowns, the log, the years in dates, the spelling of roles, and all that's drawn.
 - That canceling a booking and "Book first holds" ask again if the days, the fee or the choice changed while the question was open, and that the fees charged are the last that were shown.
+- That a yes changes nothing, and says so, if none of the booking that it was asked about is left, or no first hold or call is.
 - That the start dates show no figure from before the days, the book or the date changed. The tests only rule out a Move that takes minutes. By hand, on 80 people and 100 days, each click took about a second or less.
 - The wording and order of the calls, their counts and marks, and that the sample and older books open with none.
 - That "Told" covers just what was shown, that "Told everyone" asks again if the news changed, that Undo asks about a marking and nothing else, and that old news gives up its room.

@@ -99,13 +99,22 @@ fn HeldDays.cancellation(self) -> Cancellation? {
 pub action release(held: HeldDays) {
   skip if running
 
-  loop {
-    asked = held.cancellation() else break
+  var latest = held.cancellation()
+  while latest is some(asked) {
     if not await agrees_to_cancel(asked) { return }
 
     // Midnight or another tab may have changed the days or the fee while the question was open.
     store.catch_up()
-    if held.cancellation() == asked { break }
+    agreed = copy asked
+    latest = held.cancellation()
+    if latest == agreed { break }
+    if not (latest is some(left) and left.days.any(day => agreed.days.has(day))) {
+      toasts.show(
+        "Nothing was canceled, since that booking is no longer in the book.",
+        kind: :warning,
+      )
+      return
+    }
   }
 
   take_step(held, :release, "released")

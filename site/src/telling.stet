@@ -1,6 +1,7 @@
 // The calls that are still to be made.
 import locale
 import widgets/dialog
+import widgets/toasts
 import ./call_words
 import ./clock
 import ./rules/basics { JobId, PersonId }
@@ -61,6 +62,8 @@ pub action mark_everyone_told() {
     has_changed = calls.map(call => call.news) != agreed.map(call => call.news)
     if not has_changed { return mark_told(agreed) }
   }
+
+  toasts.show("Nobody was marked told, since there are no calls left.")
 }
 
 fn agrees_all_were_told(calls: [Call], has_changed: Bool) -> Bool {
