@@ -105,6 +105,7 @@ These are only tested, against a plain model on generated histories. The model h
 - Adding and removing roles, and setting their days off.
 - The list of challenges, the board's bars, each count of days, each sum of money and that it leaves out credited fees, and that a preview matches its move.
 - That a message's points are joined by day and shoot with none lost or said twice, and its sums of fees and credits.
+- That nobody who may believe in a hold, a booking or a deadline that isn't so is left without a call, by a merge or by the changes after it.
 - That every book reads back from what's saved, and that an old one gets its credits as it's read, with nothing else changed.
 
 These are only tested, by examples.

@@ -1,5 +1,7 @@
 # Reviews
 
+Bugs 1, 2, 3, 5 and 6 have been fixed since, and a fee no longer blocks a merge unless both entries are owed one. On the other points, the owner has chosen to leave the page as it is.
+
 ## January 9, 2027, at e7906e5
 
 I read the rules, the claims and the views, and drove the built page in Chromium.
