@@ -1,5 +1,6 @@
 import test_tabs { css, open_tab, wait }
-import ./reading { holds_on, open_an_hour_before_midnight }
+import ./helpers/opening { open_an_hour_before_midnight }
+import ./helpers/reading { holds_on }
 
 with test_tabs
 

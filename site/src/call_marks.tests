@@ -1,7 +1,6 @@
 // Where the other screens point to the calls.
 import test_tabs { BrowserTab, css, open_tab }
-import ./calls { move_harbor, on_job }
-import ./telling { release_rosa, tell }
+import ./helpers/doing { move_harbor, on_job, release_rosa, tell }
 
 with test_tabs
 

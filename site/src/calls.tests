@@ -1,39 +1,10 @@
 // Who has a call, and what it says.
-import test_tabs { BrowserTab, css, open_tab, wait }
+import test_tabs { css, open_tab, wait }
+import ./helpers/cast { harbor_news }
+import ./helpers/doing { move_harbor, on_job }
+import ./helpers/reading { callees, said_to }
 
 with test_tabs
-
-// Goes to Calls, and reads each one's first name in order.
-pub fn callees(tab: BrowserTab) -> List<Text> {
-  tab.click(css(`nav a[href="/calls"]`))
-  names = tab.texts(css(".call h2")).map(name => Text(name.cut(' ').0))
-  expect tab.texts(css("nav .badge")) == if names.is_empty() { [] } else { ["{names.size}"] }
-  expect tab.is_visible("Everyone is up to date.") == names.is_empty()
-  names
-}
-
-// The message for this person, after its greeting.
-pub fn said_to(tab: BrowserTab, name: Str) -> Text {
-  tab.click(css(`nav a[href="/calls"]`))
-  shown = tab.texts(css(`.call[aria-label="` + name + `"] .message`)).join("")
-  shown.replace("\u{202f}", " ").strip_prefix("Hi {name}, ") else panic("it greets them")
-}
-
-// Goes to a job's page, and clicks each of these.
-pub fn on_job(tab: BrowserTab, title: Str, targets: [Str]) {
-  wait(1s)
-  for target in ["Shoots", title] { tab.click(target) }
-  for target in targets { tab.click(target) }
-}
-
-// Moves Harbor Lights from Mar 3–5 to Mar 15–17, or back.
-pub fn move_harbor(tab: BrowserTab) {
-  on_job(tab, "Harbor Lights", ["Move"])
-  for day in [3, 4, 5, 15, 16, 17] { tab.click("Mar {day}") }
-  tab.click("Move to these days")
-}
-
-pub const harbor_news = "Here's the latest on Harbor Lights."
 
 test "the sample opens with everyone told" { expect callees(open_tab("/")) == [] }
 

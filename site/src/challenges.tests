@@ -1,5 +1,5 @@
 import test_tabs { css, open_tab, role, wait }
-import ./reading { holds_on }
+import ./helpers/reading { holds_on }
 
 with test_tabs
 

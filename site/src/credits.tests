@@ -1,6 +1,6 @@
 // A fee is credited when its shoot books that person for that day again.
 import test_tabs { BrowserTab, css, open_tab, wait }
-import ./reading { fees_listed }
+import ./helpers/reading { fees_listed }
 
 with test_tabs
 

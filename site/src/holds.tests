@@ -1,8 +1,8 @@
-import test_tabs { css, open_tab, wait }
-import ./reading {
-  holds_on, open_an_hour_before_midnight, open_days_later, open_just_before_midnight,
-  open_with_three_in_line, saved_book,
+import test_tabs { BrowserTab, css, open_tab, wait }
+import ./helpers/opening {
+  open_an_hour_before_midnight, open_days_later, open_just_before_midnight,
 }
+import ./helpers/reading { holds_on, saved_book }
 
 with test_tabs
 
@@ -109,6 +109,15 @@ test "a day that's over can't be challenged for" {
   tab.click("Wed, Mar 3")
   tab.click("Withdraw the challenge")
   expect tab.has_text(css(".choices label"), "must book or release Mar 4 by")
+}
+
+// On March 11, Parallax, Field Notes and Moth are in line for Ana, in that order.
+fn open_with_three_in_line() -> BrowserTab {
+  tab = open_tab("/")
+  tab.click("Hold Ana Okafor on Mar 14")
+  tab.type("Company", "Moth")
+  for target in ["Mar 11", "Mar 14", "Place hold"] { tab.click(target) }
+  tab
 }
 
 test "a double click on Give way drops a hold by only one place" {

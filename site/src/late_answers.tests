@@ -1,14 +1,13 @@
 // A yes to a question about something that has gone since it was asked.
 import json
 import test_tabs { BrowserTab, css, open_tab }
-import ./calls { callees, move_harbor, on_job }
-import ./merging { add_entry, ask }
-import ./reading { fees_listed, holds_on, saved_book }
-import ./rules/basics { Day, JobId, PersonId }
+import ./helpers/cast { harbor, priya }
+import ./helpers/doing { add_entry, ask_to_merge, move_harbor, on_job, release_rosa, tell }
+import ./helpers/reading { callees, fees_listed, holds_on, question, saved_book }
+import ./rules/basics { Day }
 import ./rules/book { Book }
 import ./rules/fixtures { confirm, hold, monday }
 import ./rules/merge { Merge }
-import ./telling { release_rosa }
 
 with test_tabs
 
@@ -30,7 +29,7 @@ fn expect_nothing_canceled(tab: BrowserTab) {
 test "canceling says that it did nothing if another tab has merged that person" {
   set_time_limit(120s)
   (first, second) = (ask_to_cancel_priya(), open_tab("/"))
-  _ = ask(second, "Priya Raman", "P. Raman · First AD")
+  _ = ask_to_merge(second, "Priya Raman", "P. Raman · First AD")
   second.click("Merge them")
   expect_nothing_canceled(first)
   first.visit("/")
@@ -49,8 +48,6 @@ test "canceling says that it did nothing if another tab has moved the shoot" {
   expect fees_listed(first).last() == "$3,450.00 in all"
 }
 
-const harbor = JobId(1)
-const priya = PersonId(3)
 const march_3: Day = monday + 2
 
 // Another tab makes a change, which this one may miss. The yes has to leave that book as it is.

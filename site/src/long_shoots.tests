@@ -1,12 +1,13 @@
 // Moving a long shoot. A test's clock doesn't count work, so its time limit stands in for one.
 import json
 import test_tabs { BrowserTab, css, open_tab, wait }
-import ./reading { open_just_before_midnight, saved_book }
+import ./helpers/opening { open_just_before_midnight }
+import ./helpers/reading { saved_book }
 import ./rules/basics { Day, PersonId }
 import ./rules/book { Book }
 import ./rules/fees
-import ./rules/forecast
 import ./rules/fixtures { april_5, confirm, monday, season, season_book }
+import ./rules/forecast
 import ./store { Saved }
 
 with test_tabs

@@ -2,8 +2,8 @@
 // Each piece of work is a new role on Harbor Lights, named for the tab that added it.
 import random
 import test_tabs { BrowserTab, css, open_tab }
-import ./reading { saved_book }
-import ./rules/basics { JobId }
+import ./helpers/cast { harbor }
+import ./helpers/reading { saved_book }
 
 with test_tabs
 
@@ -29,7 +29,7 @@ fn Move.play(self, tab: BrowserTab, role: Str) {
 }
 
 fn saved_roles(tab: BrowserTab) -> List<Text> {
-  saved_book(tab).book.jobs[JobId(1)].roles.map(role => role.name)
+  saved_book(tab).book.jobs[harbor].roles.map(role => role.name)
 }
 
 fn shown_roles(tab: BrowserTab) -> List<Text> { tab.texts(css(".role-name b")) }

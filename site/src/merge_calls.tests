@@ -1,19 +1,16 @@
 // The call that's left by a merge of two entries that were told different things.
 import test_tabs { BrowserTab, open_tab }
-import ./calls { callees, on_job, said_to }
-import ./merging { add_entry, ask, place_hold }
-import ./telling { tell }
+import ./helpers/cast { ana_option, field_news, field_option, priya_option }
+import ./helpers/doing { add_entry, ask_to_merge, on_job, place_hold, tell }
+import ./helpers/reading { callees, said_to }
 
 with test_tabs
-
-const field_news = "Here's the latest on Field Notes."
-const priya = "Priya Raman · First AD · 555-0122"
 
 // Both are told that Field Notes has booked them, and P. Raman's booking is then canceled.
 fn open_with_two_priyas(rate: Str) -> BrowserTab {
   tab = open_tab("/")
   add_entry(tab, "P. Raman", "First AD", rate)
-  place_hold(tab, "Field Notes, Mar 11–13", "P. Raman · First AD · free")
+  place_hold(tab, field_option, "P. Raman · First AD · free")
   for name in ["Priya Raman", "P. Raman"] {
     on_job(tab, "Field Notes", ["Hold on {name}", "Book", "Close"])
     tell(tab, name)
@@ -25,10 +22,12 @@ fn open_with_two_priyas(rate: Str) -> BrowserTab {
 
 test "someone who was told of two rates has a call that gives the right one" {
   set_time_limit(120s)
-  (from, into, kept) =
-    each(("P. Raman", priya, "Priya Raman"), ("Priya Raman", "P. Raman · First AD", "P. Raman"))
+  (from, into, kept) = each(
+    ("P. Raman", priya_option, "Priya Raman"),
+    ("Priya Raman", "P. Raman · First AD", "P. Raman"),
+  )
   tab = open_with_two_priyas("1200")
-  _ = ask(tab, from, into)
+  _ = ask_to_merge(tab, from, into)
   tab.click("Merge them")
   for _ in 0..2 {
     expect callees(tab).size == 1
@@ -44,7 +43,7 @@ test "someone who was told of two rates has a call that gives the right one" {
 test "someone who was told of the same booking twice has no call" {
   set_time_limit(120s)
   tab = open_with_two_priyas("900")
-  _ = ask(tab, "P. Raman", priya)
+  _ = ask_to_merge(tab, "P. Raman", priya_option)
   tab.click("Merge them")
   expect callees(tab) == []
 }
@@ -53,10 +52,10 @@ test "someone who was told of two places in line has a call about just those day
   set_time_limit(120s)
   tab = open_tab("/")
   add_entry(tab, "A. Okafor", "Cinematographer", "1400")
-  place_hold(tab, "Field Notes, Mar 11–13", "A. Okafor · Cinematographer · free")
+  place_hold(tab, field_option, "A. Okafor · Cinematographer · free")
   tell(tab, "A. Okafor")
   on_job(tab, "Field Notes", ["Hold on Ana Okafor", "Release"])
-  _ = ask(tab, "A. Okafor", "Ana Okafor · Cinematographer · 555-0101")
+  _ = ask_to_merge(tab, "A. Okafor", ana_option)
   tab.click("Merge them")
   expect callees(tab) == ["Ana"]
   expect said_to(tab, "Ana Okafor")

@@ -1,23 +1,21 @@
 // Merging an entry that a shoot owes a fee with one that it has booked for the same day.
 import test_tabs { BrowserTab, css, open_tab, wait }
-import ./calls { callees, harbor_news, on_job, said_to }
-import ./merging { add_entry, ask, fees_by_name, pick, place_hold, tess }
-import ./reading { fees_listed, saved_book }
-import ./telling { tell }
+import ./helpers/cast { ana_option, harbor_news, harbor_option, tess_option }
+import ./helpers/doing { add_entry, ask_to_merge, on_job, pick_to_merge, place_hold, tell }
+import ./helpers/reading { callees, fees_by_name, fees_listed, said_to, saved_book }
 
 with test_tabs
 
-const harbor = "Harbor Lights, Mar 3–5"
-const tess_l = "Tess L · Gaffer"
+const tess_l_option = "Tess L · Gaffer"
 const is_credited = "is credited, for days on which a shoot owes one entry and has the other booked"
 
 // Harbor Lights owes Tess L $900 for Mar 3–5, and has booked Tess Lindqvist. Both have been told.
 fn open_with_two_tesses(unticked: [Str] = []) -> BrowserTab {
   tab = open_tab("/")
   add_entry(tab, "Tess L", "Gaffer", "600")
-  place_hold(tab, harbor, "Tess L · Gaffer · free")
+  place_hold(tab, harbor_option, "Tess L · Gaffer · free")
   on_job(tab, "Harbor Lights", ["Hold on Tess L", "Book", "Release", "Cancel booking"])
-  place_hold(tab, harbor, "Tess Lindqvist · Gaffer · free", unticked: unticked)
+  place_hold(tab, harbor_option, "Tess Lindqvist · Gaffer · free", unticked: unticked)
   on_job(tab, "Harbor Lights", ["Hold on Tess Lindqvist", "Book", "Close"])
   for name in ["Tess L", "Tess Lindqvist"] { tell(tab, name) }
   tab
@@ -39,7 +37,7 @@ test "a merge credits the fees for days that the other entry is booked, and says
     "$900.00 {is_credited}, and $0.00 is still owed.",
   ]
 
-  expect ask(tab, "Tess L", tess).ends_with(outcome.join(" "))
+  expect ask_to_merge(tab, "Tess L", tess_option).ends_with(outcome.join(" "))
   tab.click("Merge them")
   expect saved_book(tab).log[0].details == outcome
   for _ in 0..2 {
@@ -54,7 +52,7 @@ test "one Undo brings back both entries, and what was owed" {
   set_time_limit(120s)
   tab = open_with_two_tesses()
   before = saved_book(tab)
-  _ = ask(tab, "Tess L", tess)
+  _ = ask_to_merge(tab, "Tess L", tess_option)
   for target in ["Merge them", "Undo"] { tab.click(target) }
   expect saved_book(tab) == before
   expect fees_listed(tab).last() == "$900.00 in all" and callees(tab) == []
@@ -62,21 +60,24 @@ test "one Undo brings back both entries, and what was owed" {
 
 test "the fees are credited whichever entry is kept, and once their days are over" {
   set_time_limit(120s)
-  (from, into, kept, days_later) =
-    each(("Tess Lindqvist", tess_l, "Tess L", 0), ("Tess L", tess, "Tess Lindqvist", 7))
+  (from, into, kept, days_later) = each(
+    ("Tess Lindqvist", tess_l_option, "Tess L", 0),
+    ("Tess L", tess_option, "Tess Lindqvist", 7),
+  )
   open_with_two_tesses().close()
   wait(days_later * 24h)
   tab = open_tab("/")
-  expect ask(tab, from, into).ends_with(" $900.00 {is_credited}, and $0.00 is still owed.")
+  expect ask_to_merge(tab, from, into).ends_with(" $900.00 {is_credited}, and $0.00 is still owed.")
   tab.click("Merge them")
   expect_all_credited(tab, kept)
 }
 
 test "the fees for days that aren't booked are still owed" {
   set_time_limit(120s)
-  (from, into, across) = each(("Tess L", tess, "$600.00"), ("Tess Lindqvist", tess_l, "$0.00"))
+  (from, into, across) =
+    each(("Tess L", tess_option, "$600.00"), ("Tess Lindqvist", tess_l_option, "$0.00"))
   tab = open_with_two_tesses(unticked: ["Thu, Mar 4", "Fri, Mar 5"])
-  expect ask(tab, from, into).ends_with(
+  expect ask_to_merge(tab, from, into).ends_with(
     " and {across} in owed fees go across. $300.00 {is_credited}, and $600.00 is still owed."
   )
 
@@ -93,7 +94,7 @@ test "the merge is refused once that booking is canceled too" {
   set_time_limit(120s)
   tab = open_with_two_tesses()
   on_job(tab, "Harbor Lights", ["Hold on Tess Lindqvist", "Release", "Cancel booking"])
-  pick(tab, "Tess L", tess)
+  pick_to_merge(tab, "Tess L", tess_option)
   expect tab.has_text(css(".problem"), "Harbor Lights owes each entry a fee for Mar 3–5")
 }
 
@@ -101,12 +102,11 @@ test "a fee that's credited before anyone heard of it makes no call" {
   set_time_limit(120s)
   tab = open_tab("/")
   add_entry(tab, "A. Okafor", "Cinematographer", "1400")
-  place_hold(tab, harbor, "A. Okafor · Cinematographer · free")
+  place_hold(tab, harbor_option, "A. Okafor · Cinematographer · free")
   on_job(tab, "Harbor Lights", ["Hold on A. Okafor", "Book", "Close"])
   tell(tab, "A. Okafor")
   on_job(tab, "Harbor Lights", ["Hold on A. Okafor", "Release", "Cancel booking"])
-  expect ask(tab, "A. Okafor", "Ana Okafor · Cinematographer · 555-0101")
-    .contains(" $2,100.00 {is_credited}")
+  expect ask_to_merge(tab, "A. Okafor", ana_option).contains(" $2,100.00 {is_credited}")
   tab.click("Merge them")
   expect fees_by_name(tab) == List.filled(3, Text("Ana Okafor: Credited $700.00"))
   on_job(tab, "Harbor Lights", [])

@@ -2,9 +2,11 @@
 // of.
 import json
 import test_tabs { BrowserTab, css, open_tab, wait }
-import ./calls { callees, said_to }
-import ./merging { ask, noor, pick, question, tess }
-import ./reading { holds_on, saved_book }
+import ./helpers/cast {
+  ana, ana_option, blue_door, harbor, night_market, noor_option, redwing, tess, tess_option,
+}
+import ./helpers/doing { ask_to_merge, pick_to_merge }
+import ./helpers/reading { holds_on, question, said_to, saved_book }
 import ./rules/basics { JobId, PersonId }
 import ./rules/book { Book }
 import ./rules/fixtures { confirm, hold, monday }
@@ -14,11 +16,7 @@ import ./store { Saved }
 
 with test_tabs
 
-const harbor = JobId(1)
-const redwing = JobId(4)
-const blue_door = JobId(5)
 const double = PersonId(9)
-const ana = "Ana Okafor · Cinematographer · 555-0101"
 
 // The sample, with a ninth entry called Double.
 fn open_with(prepare: fn(edit Book)) -> BrowserTab {
@@ -43,7 +41,7 @@ fn owe(edit book: Book, person: PersonId, day: Int) {
 // Tries to merge Double, and returns why that's refused.
 fn refusal(tab: BrowserTab, into: Str) -> Text {
   before = saved_book(tab)
-  pick(tab, "Double", into)
+  pick_to_merge(tab, "Double", into)
   tab.click("Merge")
   expect tab.count(css("dialog")) == 1 and saved_book(tab) == before
   tab.texts(css(".problem"))[0].strip_prefix("These two can't be merged. ") else panic("it says so")
@@ -56,20 +54,20 @@ test "a merge that would book someone twice is refused, even for a day that's ov
   }).close()
 
   wait(each(0, 30) * 24h)
-  expect refusal(open_tab("/"), ana)
+  expect refusal(open_tab("/"), ana_option)
     == "One is booked by Harbor Lights and the other by Moth for Mar 3–4, and nobody can be booked twice on one day."
 }
 
 test "a refusal gives all that's in the way, with the soonest first" {
   tab = open_with(it => {
-    for person in [double, PersonId(1)] { owe(edit it, person, 5) }
+    for person in [double, ana] { owe(edit it, person, 5) }
     hold(edit it, redwing, double, [monday + 1])
-    for job in [blue_door, JobId(2)] { hold(edit it, job, double, [monday + 7]) }
-    it.act(JobId(2), double, [monday + 7], :challenge(start), monday)
-    book_for(edit it, it.add_job("", "Moth", [monday + 7], is_outside: true), PersonId(1), 8)
+    for job in [blue_door, night_market] { hold(edit it, job, double, [monday + 7]) }
+    it.act(night_market, double, [monday + 7], :challenge(start), monday)
+    book_for(edit it, it.add_job("", "Moth", [monday + 7], is_outside: true), ana, 8)
   })
 
-  expect refusal(tab, ana)
+  expect refusal(tab, ana_option)
     == "Redwing has both entries for Mar 2, and no job can be in one person's line twice. "
       + "Harbor Lights owes each entry a fee for Mar 5, and can't owe one person two for a day. "
       + "Night Market's challenge for Mar 8 has to be settled first, since the other entry has a booking or a challenge then."
@@ -77,10 +75,10 @@ test "a refusal gives all that's in the way, with the soonest first" {
 
 test "two fees for one day are refused, since neither may be dropped" {
   tab = open_with(it => {
-    for person in [double, PersonId(5)] { owe(edit it, person, 3) }
+    for person in [double, tess] { owe(edit it, person, 3) }
   })
 
-  expect refusal(tab, tess)
+  expect refusal(tab, tess_option)
     == "Harbor Lights owes each entry a fee for Mar 3, and can't owe one person two for a day."
 }
 
@@ -95,7 +93,7 @@ test "the question and the log list the holds that drop back, and ours make a ca
     "Blue Door drops to 2nd hold on Tess Lindqvist, Mar 9.",
   ]
 
-  expect ask(tab, "Double", tess).ends_with("go across. {drops.join(" ")}")
+  expect ask_to_merge(tab, "Double", tess_option).ends_with("go across. {drops.join(" ")}")
   tab.click("Merge them")
   expect saved_book(tab).log[0].details[1..] == drops
   tab.click("Board")
@@ -130,7 +128,12 @@ test "a merge says why if another tab has removed either entry, and changes noth
   set_time_limit(120s)
   (is_kept_one, is_asking) = (each(false, true), each(false, true))
   tab = open_with(_ => {})
-  if is_kept_one { pick(tab, "Noor Haddad", "Double · Gaffer") } else { pick(tab, "Double", noor) }
+  if is_kept_one {
+    pick_to_merge(tab, "Noor Haddad", "Double · Gaffer")
+  } else {
+    pick_to_merge(tab, "Double", noor_option)
+  }
+
   if is_asking { tab.click("Merge") }
   theirs = in_another_tab(tab, each(false, true), it => it.remove_person(double, monday))
   if not is_asking { tab.click("Merge") }
@@ -143,8 +146,8 @@ test "a merge says why if another tab has removed either entry, and changes noth
 test "two tabs that merge a pair in opposite directions keep one of them" {
   first = open_with(it => owe(edit it, double, 3))
   second = open_tab("/")
-  _ = ask(first, "Double", tess)
-  _ = ask(second, "Tess Lindqvist", "Double · Gaffer")
+  _ = ask_to_merge(first, "Double", tess_option)
+  _ = ask_to_merge(second, "Tess Lindqvist", "Double · Gaffer")
   first.click("Merge them")
   merged = saved_book(first)
   second.click("Merge them")
@@ -154,19 +157,19 @@ test "two tabs that merge a pair in opposite directions keep one of them" {
 
 test "a merge asks again if another tab has changed what would go across" {
   tab = open_with(_ => {})
-  _ = ask(tab, "Double", tess)
+  _ = ask_to_merge(tab, "Double", tess_option)
   theirs = in_another_tab(tab, each(false, true), it => owe(edit it, double, 3))
   tab.click("Merge them")
   expect saved_book(tab) == theirs
   expect question(tab).contains("The book has changed") and question(tab).contains(" $300.00 in")
   wait(1s)
   tab.click("Merge them")
-  expect saved_book(tab).book.fees.map(it => it.spot.person) == [PersonId(5)]
+  expect saved_book(tab).book.fees.map(it => it.spot.person) == [tess]
 }
 
 test "a yes doesn't go ahead if another tab has made a clash" {
   tab = open_with(_ => {})
-  _ = ask(tab, "Double", noor)
+  _ = ask_to_merge(tab, "Double", noor_option)
   theirs = in_another_tab(tab, each(false, true), it => hold(edit it, harbor, double, [monday + 4]))
   tab.click("Merge them")
   expect saved_book(tab) == theirs

@@ -1,63 +1,21 @@
 // Merging two entries for one person.
 import json
 import test_tabs { BrowserTab, css, open_tab, wait }
-import ./calls { callees, harbor_news, on_job, said_to }
-import ./reading { fees_listed, holds_on, saved_book }
-import ./saving { backup, choose_backup }
+import ./helpers/cast {
+  ana_option, field_option, harbor_news, harbor_option, noor_option, tess_option,
+}
+import ./helpers/doing { add_entry, ask_to_merge, backup, choose_backup, on_job, place_hold, tell }
+import ./helpers/reading {
+  callees, fees_by_name, fees_listed, holds_on, in_register, question, said_to, saved_book,
+}
 import ./store { Saved }
-import ./telling { tell }
 
 with test_tabs
 
-pub const noor = "Noor Haddad · Drone pilot · 555-0179"
-pub const tess = "Tess Lindqvist · Gaffer · 555-0145"
-
-pub fn add_entry(tab: BrowserTab, name: Str, role: Str, rate: Str) {
-  for target in ["Crew", "Add person"] { tab.click(target) }
-  for (field, typed) in [("Full name", name), ("Usual role", role), ("Rate for a day", rate)] {
-    tab.type(field, typed)
-  }
-
-  tab.click("Save")
-}
-
-// `job` and `person` are as Add hold lists them.
-pub fn place_hold(tab: BrowserTab, job: Str, person: Str, unticked: [Str] = []) {
-  for target in ["Board", "Add hold"] { tab.click(target) }
-  tab.type("For", job)
-  tab.type("Person", person)
-  for day in unticked { tab.click(day) }
-  tab.click("Place hold")
-}
-
-pub fn pick(tab: BrowserTab, from: Str, into: Str) {
-  wait(1s)
-  for target in ["Crew", "Edit {from}", "Merge into…"] { tab.click(target) }
-  tab.type("Entry to keep", into)
-}
-
-// Goes as far as the question, and returns what that says.
-pub fn ask(tab: BrowserTab, from: Str, into: Str) -> Text {
-  pick(tab, from, into)
-  tab.click("Merge")
-  question(tab)
-}
-
-pub fn question(tab: BrowserTab) -> Text {
-  tab.texts(css("dialog:not(.modal) :is(h2, p)")).join(" ")
-}
-
-// A person's role, contact, rate, and days booked and held.
-fn in_register(tab: BrowserTab, name: Str) -> List<Text> {
-  tab.click("Crew")
-  row = tab.texts(css("tbody b")).find(name) else panic("they're in the register")
-  tab.texts(css("tbody tr:nth-child({row + 1}) > *"))[1..6]
-}
-
-pub fn open_with_two_noors() -> BrowserTab {
+fn open_with_two_noors() -> BrowserTab {
   tab = open_tab("/")
   add_entry(tab, "N. Haddad", "Drone pilot", "1000")
-  place_hold(tab, "Field Notes, Mar 11–13", "N. Haddad · Drone pilot · free")
+  place_hold(tab, field_option, "N. Haddad · Drone pilot · free")
   on_job(tab, "Field Notes", ["Hold on N. Haddad", "Book", "Close"])
   tell(tab, "N. Haddad")
   tab
@@ -67,7 +25,7 @@ test "a booking goes across at its own rate, with no fee and no call" {
   set_time_limit(120s)
   tab = open_with_two_noors()
   earlier = saved_book(tab).log
-  expect ask(tab, "N. Haddad", noor)
+  expect ask_to_merge(tab, "N. Haddad", noor_option)
     == "Merge N. Haddad into Noor Haddad? "
       + "Noor Haddad (Drone pilot · $1,100.00 a day · 555-0179) is kept, "
       + "and N. Haddad (Drone pilot · $1,000.00 a day) leaves the register. "
@@ -93,7 +51,8 @@ test "a booking goes across at its own rate, with no fee and no call" {
 test "the entry that's kept takes the other's phone if it has none" {
   set_time_limit(120s)
   tab = open_with_two_noors()
-  expect ask(tab, "Noor Haddad", "N. Haddad · Drone pilot").contains(" 1 held or booked day and")
+  expect ask_to_merge(tab, "Noor Haddad", "N. Haddad · Drone pilot")
+    .contains(" 1 held or booked day and")
   tab.click("Merge them")
   expect in_register(tab, "N. Haddad") == ["Drone pilot", "555-0179", "$1,000.00", "3", "1"]
   tab.click("Board")
@@ -108,14 +67,12 @@ test "another company's hold goes across, and so does a challenge with its deadl
   tab = open_tab("/")
   add_entry(tab, "Tess L", "Gaffer", "600")
   place_hold(tab, "Redwing, Mar 2–4", "Tess L · Gaffer · free", unticked: ["Tue, Mar 2"])
-  place_hold(tab, "Harbor Lights, Mar 3–5", "Tess L · Gaffer · held elsewhere", unticked: [
-    "Fri, Mar 5",
-  ])
+  place_hold(tab, harbor_option, "Tess L · Gaffer · held elsewhere", unticked: ["Fri, Mar 5"])
   on_job(tab, "Harbor Lights", ["Hold on Tess L"])
   tab.type("Deadline", "2027-03-02T15:00")
   for target in ["Challenge", "Close", "Board"] { tab.click(target) }
   challenge = tab.texts(css(".challenge"))[2]
-  expect ask(tab, "Tess L", tess).contains(" 2 held or booked days and")
+  expect ask_to_merge(tab, "Tess L", tess_option).contains(" 2 held or booked days and")
   for target in ["Merge them", "Board"] { tab.click(target) }
   expect holds_on(tab, "Tess Lindqvist").filter(it => it.contains("Mar 3–4"))
     == ["Redwing: 1st hold, Mar 3–4", "Harbor Lights: 2nd hold, Mar 3–4"]
@@ -126,21 +83,16 @@ test "another company's hold goes across, and so does a challenge with its deadl
 }
 
 // Tess L is owed $900 by Harbor Lights, and Night Market has released Tess Lindqvist.
-pub fn open_with_two_calls() -> BrowserTab {
+fn open_with_two_calls() -> BrowserTab {
   tab = open_tab("/")
   add_entry(tab, "Tess L", "Gaffer", "600")
-  place_hold(tab, "Harbor Lights, Mar 3–5", "Tess L · Gaffer · free")
+  place_hold(tab, harbor_option, "Tess L · Gaffer · free")
   on_job(tab, "Harbor Lights", ["Hold on Tess L", "Book", "Close"])
   tell(tab, "Tess L")
   on_job(tab, "Harbor Lights", ["Hold on Tess L", "Release", "Cancel booking"])
   on_job(tab, "Night Market", ["Hold on Tess Lindqvist", "Release"])
   expect callees(tab) == ["Tess", "Tess"]
   tab
-}
-
-pub fn fees_by_name(tab: BrowserTab) -> List<Text> {
-  tab.click("Fees")
-  tab.texts(css("tbody tr > *")).chunks(5).map(row => "{row[0]}: {row[4]}")
 }
 
 fn expect_one_call(tab: BrowserTab) {
@@ -155,7 +107,7 @@ fn expect_one_call(tab: BrowserTab) {
 test "fees go across and two calls become one, which survives a reload and a backup" {
   set_time_limit(120s)
   tab = open_with_two_calls()
-  expect ask(tab, "Tess L", tess)
+  expect ask_to_merge(tab, "Tess L", tess_option)
     .ends_with(" 0 held or booked days and $900.00 in owed fees go across.")
   tab.click("Merge them")
   expect_one_call(tab)
@@ -170,9 +122,9 @@ test "fees go across and two calls become one, which survives a reload and a bac
 test "rebooking the entry that's kept credits a fee that went across" {
   set_time_limit(120s)
   tab = open_with_two_calls()
-  _ = ask(tab, "Tess L", tess)
+  _ = ask_to_merge(tab, "Tess L", tess_option)
   tab.click("Merge them")
-  place_hold(tab, "Harbor Lights, Mar 3–5", "Tess Lindqvist · Gaffer · free", unticked: [
+  place_hold(tab, harbor_option, "Tess Lindqvist · Gaffer · free", unticked: [
     "Thu, Mar 4", "Fri, Mar 5",
   ])
   on_job(tab, "Harbor Lights", ["Hold on Tess Lindqvist", "Book", "Close"])
@@ -185,14 +137,14 @@ test "rebooking the entry that's kept credits a fee that went across" {
   ]
 
   // A credited fee isn't in what the question says is owed.
-  expect ask(tab, "Tess Lindqvist", noor).contains(" and $600.00 in owed fees")
+  expect ask_to_merge(tab, "Tess Lindqvist", noor_option).contains(" and $600.00 in owed fees")
 }
 
 test "a no changes nothing, and one Undo brings both entries back without asking" {
   set_time_limit(120s)
   tab = open_with_two_calls()
   before = saved_book(tab)
-  _ = ask(tab, "Tess L", tess)
+  _ = ask_to_merge(tab, "Tess L", tess_option)
   tab.click(css("dialog:not(.modal) button", text: "Cancel"))
   expect saved_book(tab) == before
   wait(1s)
@@ -218,7 +170,7 @@ test "merging a name that's listed twice clears the warning" {
   tab.click(css("tbody tr:nth-child(2) button"))
   tab.click("Merge into…")
   expect tab.count(css(".modal option")) == 9 and not tab.has_text(css(".modal select"), "555-0199")
-  tab.type("Entry to keep", "Ana Okafor · Cinematographer · 555-0101")
+  tab.type("Entry to keep", ana_option)
   tab.click("Merge")
   expect question(tab).contains("555-0101) is kept") and question(tab).contains("555-0199) leaves")
   tab.click("Merge them")

@@ -1,5 +1,5 @@
 import test_tabs { BrowserTab, css, open_tab, wait }
-import ./reading { holds_on }
+import ./helpers/reading { holds_on }
 
 with test_tabs
 

@@ -1,5 +1,5 @@
 import test_tabs { BrowserTab, css, open_tab }
-import ./reading { saved_book }
+import ./helpers/reading { saved_book }
 
 with test_tabs
 

@@ -1,6 +1,7 @@
 import test_tabs { css, open_tab }
-import ./reading { holds_on, open_days_later, saved_book }
-import ./rules/basics { PersonId }
+import ./helpers/cast { harbor_option, noor }
+import ./helpers/opening { open_days_later }
+import ./helpers/reading { holds_on, saved_book }
 import ./rules/fixtures { monday }
 
 with test_tabs
@@ -63,7 +64,7 @@ test "another company's booking is recorded in one go, but not over someone else
     == ["Harbor Lights: 1st hold, Mar 5", "Moth Films: booking, Mar 6"]
 
   // No screen shows another company's pay, but a backup has it.
-  expect saved_book(tab).book.line(PersonId(8), monday + 5).holds[0].booked_rate == 1100_00
+  expect saved_book(tab).book.line(noor, monday + 5).holds[0].booked_rate == 1100_00
 }
 
 test "a hold starts with only the days on which its role is needed" {
@@ -77,7 +78,7 @@ test "a hold starts with only the days on which its role is needed" {
 test "on a shoot's last day, a new hold is for that day alone" {
   tab = open_days_later(4, "/")
   tab.click("Add hold")
-  tab.type("For", "Harbor Lights, Mar 3–5")
+  tab.type("For", harbor_option)
   tab.type("Person", "Tess Lindqvist · Gaffer · free")
   tab.click("Place hold")
   tab.click("Previous week")

@@ -2,8 +2,9 @@
 // fees that are run up are the last ones that the page showed.
 import json
 import test_tabs { BrowserTab, css, open_tab, wait }
-import ./reading { open_just_before_midnight, saved_book }
-import ./rules/basics { JobId, PersonId }
+import ./helpers/cast { ana, field_notes, harbor, priya, redwing }
+import ./helpers/opening { open_just_before_midnight }
+import ./helpers/reading { saved_book }
 import ./rules/diary { Step }
 import ./rules/fees
 import ./rules/fixtures { monday, tuesday }
@@ -20,7 +21,6 @@ type Surprise = nothing | midnight | new_terms(is_heard: Bool) | rebooked(is_hea
 
 fn Surprise.happen(self, tab: BrowserTab) {
   var theirs = saved_book(tab)
-  (harbor, redwing, ana) = (JobId(1), JobId(4), PersonId(1))
   match self {
     :nothing => {}
     :midnight => wait(6s)
@@ -75,7 +75,6 @@ test "the fees that are charged are the last that were quoted, as of that day" {
 
 test "the bookings that are canceled are the last that were asked about" {
   set_time_limit(120s)
-  (field_notes, priya) = (JobId(3), PersonId(3))
   tab = open_tab("/shoots/3")
   for target in ["Hold on Priya Raman", "Fri, Mar 12", "Book", "Fri, Mar 12", "Release"] {
     tab.click(target)

@@ -1,24 +1,11 @@
 import json
 import test_tabs { BrowserTab, css, open_tab, role, wait }
-import ./calls { callees, said_to }
-import ./reading { fees_listed, holds_on }
+import ./helpers/doing { backup, choose_backup }
+import ./helpers/reading { callees, fees_listed, holds_on, said_to }
 import ./rules/book { Book }
 import ./store { Saved }
 
 with test_tabs
-
-pub fn choose_backup(tab: BrowserTab, text: Str) {
-  tab.click("More")
-  tab.click("Restore a backup")
-  tab.add_file("book.json", "application/json", text.bytes)
-  tab.drop_files(css(".drop-zone"), ["book.json"])
-}
-
-pub fn backup(tab: BrowserTab) -> Text {
-  tab.click("More")
-  tab.click("Download a backup")
-  tab.downloads().last()?.text() else panic("a file was downloaded")
-}
 
 test "an empty book leads to its first hold, and a backup brings the old one back" {
   tab = open_tab("/")

@@ -1,5 +1,5 @@
 import test_tabs { css, open_tab, wait }
-import ./reading { open_an_hour_before_midnight }
+import ./helpers/opening { open_an_hour_before_midnight }
 
 with test_tabs
 

@@ -1,8 +1,8 @@
 // What happens when the saved book isn't the one on the screen.
 import json
 import test_tabs { BrowserTab, css, open_tab, wait }
-import ./reading { saved_book }
-import ./rules/basics { JobId, PersonId }
+import ./helpers/cast { ana, harbor, marco, redwing, rosa }
+import ./helpers/reading { saved_book }
 import ./rules/fixtures { monday }
 import ./store { Entry, Saved }
 
@@ -73,7 +73,6 @@ test "a tab that missed a booking while it was hidden asks before canceling it" 
   tab = open_with_a_change()
   tab.click("Harbor Lights: 1st hold on Rosa Delgado, Mar 3–5")
   tab.hide()
-  (harbor, rosa) = (JobId(1), PersonId(7))
   theirs = change_unheard(tab, it => it.book.act(harbor, rosa, [monday + 2], :book(550_00), monday))
   tab.show()
   tab.click("Release")
@@ -117,7 +116,6 @@ test "booking first holds says so if another tab has called the shoot off" {
 
 test "a step that the other tab has made impossible isn't logged as done" {
   tab = open_with_a_change()
-  (redwing, marco) = (JobId(4), PersonId(4))
   theirs = change_unheard(
     tab,
     it => it.book.act(redwing, marco, [monday + 2, monday + 3], :release, monday),
@@ -182,6 +180,6 @@ test "saving someone's phone number doesn't take back a raise from another tab" 
   first.type("Phone or email", "555-0199")
   second.type("Rate for a day", "2000")
   for tab in [second, first] { tab.click("Save") }
-  ana = saved_book(first).book.people[PersonId(1)]
-  expect (ana.contact, ana.rate) == ("555-0199", 2000_00)
+  saved = saved_book(first).book.people[ana]
+  expect (saved.contact, saved.rate) == ("555-0199", 2000_00)
 }

@@ -1,23 +1,14 @@
 // Marking people told.
 import json
 import test_tabs { BrowserTab, css, open_tab, wait }
-import ./calls { callees, harbor_news, move_harbor, on_job, said_to }
-import ./reading { open_just_before_midnight, saved_book }
+import ./helpers/cast { field_notes, harbor_news, night_market, rosa }
+import ./helpers/doing { backup, choose_backup, move_harbor, on_job, release_rosa, tell }
+import ./helpers/opening { open_just_before_midnight }
+import ./helpers/reading { callees, said_to, saved_book }
 import ./rules/basics { JobId, PersonId }
 import ./rules/fixtures { monday }
-import ./saving { backup, choose_backup }
 
 with test_tabs
-
-pub fn tell(tab: BrowserTab, name: Str) {
-  _ = callees(tab)
-  wait(1s)
-  tab.click("Told {name}")
-}
-
-pub fn release_rosa(tab: BrowserTab) {
-  on_job(tab, "Harbor Lights", ["Hold on Rosa Delgado", "Release"])
-}
 
 test "moving back leaves only what differs from what each person was told" {
   set_time_limit(120s)
@@ -120,7 +111,7 @@ fn gap_below(tab: BrowserTab, entry: Int, detail: Int) -> F64 {
 // Another tab releases Rosa from Night Market.
 fn add_to_rosas_news(tab: BrowserTab, is_heard: Bool) {
   var theirs = saved_book(tab)
-  theirs.book.act(JobId(2), PersonId(7), [monday + 7], :release, monday)
+  theirs.book.act(night_market, rosa, [monday + 7], :release, monday)
   tab.store(:local, "book", json.encode(theirs), is_heard: is_heard)
 }
 
@@ -212,5 +203,5 @@ test "a shoot that's called off can't be removed until everyone is told, and the
   on_job(tab, "Field Notes", ["Edit"])
   expect not tab.is_visible(why)
   tab.click("Remove")
-  expect not saved_book(tab).book.jobs.has(JobId(3))
+  expect not saved_book(tab).book.jobs.has(field_notes)
 }

@@ -1,10 +1,9 @@
 // Undo asks before it takes a marking back, and at no other time.
 import json
 import test_tabs { BrowserTab, css, open_tab, wait }
-import ./calls { callees, harbor_news, move_harbor, on_job }
-import ./reading { holds_on, saved_book }
-import ./saving { backup, choose_backup }
-import ./telling { release_rosa, tell }
+import ./helpers/cast { harbor_news }
+import ./helpers/doing { backup, choose_backup, move_harbor, on_job, release_rosa, tell }
+import ./helpers/reading { callees, holds_on, saved_book }
 
 with test_tabs
 

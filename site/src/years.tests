@@ -2,7 +2,7 @@
 import json
 import test_tabs { css, open_blank_tab, open_tab, wait }
 import time { Date }
-import ./reading { open_days_later }
+import ./helpers/opening { open_days_later }
 import ./rules/basics { Day }
 import ./rules/book { Book }
 import ./store { Saved }

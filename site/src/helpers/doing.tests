@@ -1,0 +1,71 @@
+// What the page tests have a coordinator do, through the page's own controls.
+import test_tabs { BrowserTab, css, wait }
+import ./reading { callees, question }
+
+// Goes to a job's page, and clicks each of these.
+pub fn on_job(tab: BrowserTab, title: Str, targets: [Str]) {
+  wait(1s)
+  for target in ["Shoots", title] { tab.click(target) }
+  for target in targets { tab.click(target) }
+}
+
+pub fn add_entry(tab: BrowserTab, name: Str, role: Str, rate: Str) {
+  for target in ["Crew", "Add person"] { tab.click(target) }
+  for (field, typed) in [("Full name", name), ("Usual role", role), ("Rate for a day", rate)] {
+    tab.type(field, typed)
+  }
+
+  tab.click("Save")
+}
+
+// `job` and `person` are as Add hold lists them.
+pub fn place_hold(tab: BrowserTab, job: Str, person: Str, unticked: [Str] = []) {
+  for target in ["Board", "Add hold"] { tab.click(target) }
+  tab.type("For", job)
+  tab.type("Person", person)
+  for day in unticked { tab.click(day) }
+  tab.click("Place hold")
+}
+
+// Moves Harbor Lights from Mar 3–5 to Mar 15–17, or back.
+pub fn move_harbor(tab: BrowserTab) {
+  on_job(tab, "Harbor Lights", ["Move"])
+  for day in [3, 4, 5, 15, 16, 17] { tab.click("Mar {day}") }
+  tab.click("Move to these days")
+}
+
+pub fn release_rosa(tab: BrowserTab) {
+  on_job(tab, "Harbor Lights", ["Hold on Rosa Delgado", "Release"])
+}
+
+pub fn tell(tab: BrowserTab, name: Str) {
+  _ = callees(tab)
+  wait(1s)
+  tab.click("Told {name}")
+}
+
+pub fn pick_to_merge(tab: BrowserTab, from: Str, into: Str) {
+  wait(1s)
+  for target in ["Crew", "Edit {from}", "Merge into…"] { tab.click(target) }
+  tab.type("Entry to keep", into)
+}
+
+// Goes as far as the question, and returns what that says.
+pub fn ask_to_merge(tab: BrowserTab, from: Str, into: Str) -> Text {
+  pick_to_merge(tab, from, into)
+  tab.click("Merge")
+  question(tab)
+}
+
+pub fn backup(tab: BrowserTab) -> Text {
+  tab.click("More")
+  tab.click("Download a backup")
+  tab.downloads().last()?.text() else panic("a file was downloaded")
+}
+
+pub fn choose_backup(tab: BrowserTab, text: Str) {
+  tab.click("More")
+  tab.click("Restore a backup")
+  tab.add_file("book.json", "application/json", text.bytes)
+  tab.drop_files(css(".drop-zone"), ["book.json"])
+}
