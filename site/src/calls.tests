@@ -1,7 +1,7 @@
 // Who has a call, and what it says.
 import test_tabs { css, open_tab, wait }
 import ./helpers/cast { harbor_news }
-import ./helpers/doing { move_harbor, on_job }
+import ./helpers/doing { click_each, move_harbor, on_job }
 import ./helpers/reading { callees, said_to }
 
 with test_tabs
@@ -29,16 +29,16 @@ test "another company's step is only news if it changes our place, and an edit n
   on_job(tab, "Redwing", ["Hold on Kofi Mensah", "Withdraw the challenge", "Close"])
   on_job(tab, "Parallax", ["Hold someone"])
   tab.type("Person", "Priya Raman · First AD · held elsewhere")
-  for target in ["Place hold", "Crew", "Edit Ana Okafor"] { tab.click(target) }
+  click_each(tab, ["Place hold", "Crew", "Edit Ana Okafor"])
   tab.type("Rate for a day", "1500")
-  for target in ["Save", "Fees"] { tab.click(target) }
+  click_each(tab, ["Save", "Fees"])
   tab.type("Percentage", "25")
   tab.click("Save terms")
   on_job(tab, "Harbor Lights", ["Options for Drone pilot", "Needed on Mar 3"])
   tab.press("escape")
   tab.click("Edit")
   tab.type("Title", "Harbor Nights")
-  for target in ["Save", "Log"] { tab.click(target) }
+  click_each(tab, ["Save", "Log"])
   expect tab.count(css("li b")) == 6 and callees(tab) == []
 
   on_job(tab, "Redwing", ["Hold on Marco Bellini", "Release"])

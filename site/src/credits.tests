@@ -1,12 +1,9 @@
 // A fee is credited when its shoot books that person for that day again.
 import test_tabs { BrowserTab, css, open_tab, wait }
+import ./helpers/doing { click_each }
 import ./helpers/reading { fees_listed }
 
 with test_tabs
-
-fn click_each(tab: BrowserTab, targets: [Text]) {
-  for target in targets { tab.click(target) }
-}
 
 // What Fees lists once Ana's booking for Harbor Lights is canceled.
 const three_fees: List<Text> = [

@@ -1,4 +1,5 @@
 import test_tabs { BrowserTab, css, open_tab, wait }
+import ./helpers/doing { click_each }
 import ./helpers/opening {
   open_an_hour_before_midnight, open_days_later, open_just_before_midnight,
 }
@@ -95,7 +96,7 @@ test "two tabs can't book one person for two jobs, or undo each other's work" {
 test "a day that's over can be canceled once it's ticked, at the whole rate" {
   tab = open_days_later(3, "/shoots/1")
   tab.click("Hold on Ana Okafor")
-  for day in ["Wed, Mar 3", "Thu, Mar 4", "Fri, Mar 5"] { tab.click(day) }
+  click_each(tab, ["Wed, Mar 3", "Thu, Mar 4", "Fri, Mar 5"])
   tab.click("Release")
   expect tab.is_visible("It's for Mar 3. Cancellation fees come to $1,400.00.")
   tab.click("Cancel booking")
@@ -116,7 +117,7 @@ fn open_with_three_in_line() -> BrowserTab {
   tab = open_tab("/")
   tab.click("Hold Ana Okafor on Mar 14")
   tab.type("Company", "Moth")
-  for target in ["Mar 11", "Mar 14", "Place hold"] { tab.click(target) }
+  click_each(tab, ["Mar 11", "Mar 14", "Place hold"])
   tab
 }
 

@@ -2,7 +2,9 @@
 import json
 import test_tabs { BrowserTab, css, open_tab }
 import ./helpers/cast { harbor, priya }
-import ./helpers/doing { add_entry, ask_to_merge, move_harbor, on_job, release_rosa, tell }
+import ./helpers/doing {
+  add_person, ask_to_merge, click_each, move_harbor, on_job, release_rosa, tell,
+}
 import ./helpers/reading { callees, fees_listed, holds_on, question, saved_book }
 import ./rules/basics { Day }
 import ./rules/book { Book }
@@ -15,7 +17,7 @@ const nothing_canceled = "Nothing was canceled, since that booking is no longer 
 
 fn ask_to_cancel_priya() -> BrowserTab {
   tab = open_tab("/")
-  add_entry(tab, "P. Raman", "First AD", "1200")
+  add_person(tab, "P. Raman", "First AD", "1200")
   on_job(tab, "Harbor Lights", ["Hold on Priya Raman", "Release"])
   tab
 }
@@ -105,7 +107,7 @@ test "no yes is met with silence when there's nothing left for it to do" {
   (question, tab) = (each(Question.all), open_tab("/"))
   release_rosa(tab)
   _ = callees(tab)
-  for target in question.steps { tab.click(target) }
+  click_each(tab, question.steps)
   say_yes_after(tab, question.yes, each(true, false), it => it = Book())
   expect tab.has_text(css(".toasts"), question.answer)
 }

@@ -1,6 +1,7 @@
 // Moving a long shoot. A test's clock doesn't count work, so its time limit stands in for one.
 import json
 import test_tabs { BrowserTab, css, open_tab, wait }
+import ./helpers/doing { click_each }
 import ./helpers/opening { open_just_before_midnight }
 import ./helpers/reading { saved_book }
 import ./rules/basics { Day, PersonId }
@@ -22,7 +23,7 @@ test "80 people on 100 days can be moved without the page freezing" {
   tab = open_tab("/shoots/1")
   open_move(tab, season_book(80, 100))
   wait(1s)
-  for target in ["Start Apr 12: 80 of 80 secure, $0.00 in fees", "Apr 17"] { tab.click(target) }
+  click_each(tab, ["Start Apr 12: 80 of 80 secure, $0.00 in fees", "Apr 17"])
   expect tab.texts(css(".preview .figure")) == ["$0.00"] and tab.count(css(".gaps")) == 0
   tab.click("Move to these days")
   moved = saved_book(tab).book

@@ -1,7 +1,7 @@
 // The call that's left by a merge of two entries that were told different things.
 import test_tabs { BrowserTab, open_tab }
 import ./helpers/cast { ana_option, field_news, field_option, priya_option }
-import ./helpers/doing { add_entry, ask_to_merge, on_job, place_hold, tell }
+import ./helpers/doing { add_person, ask_to_merge, on_job, place_hold, tell }
 import ./helpers/reading { callees, said_to }
 
 with test_tabs
@@ -9,7 +9,7 @@ with test_tabs
 // Both are told that Field Notes has booked them, and P. Raman's booking is then canceled.
 fn open_with_two_priyas(rate: Str) -> BrowserTab {
   tab = open_tab("/")
-  add_entry(tab, "P. Raman", "First AD", rate)
+  add_person(tab, "P. Raman", "First AD", rate)
   place_hold(tab, field_option, "P. Raman · First AD · free")
   for name in ["Priya Raman", "P. Raman"] {
     on_job(tab, "Field Notes", ["Hold on {name}", "Book", "Close"])
@@ -51,7 +51,7 @@ test "someone who was told of the same booking twice has no call" {
 test "someone who was told of two places in line has a call about just those days" {
   set_time_limit(120s)
   tab = open_tab("/")
-  add_entry(tab, "A. Okafor", "Cinematographer", "1400")
+  add_person(tab, "A. Okafor", "Cinematographer", "1400")
   place_hold(tab, field_option, "A. Okafor · Cinematographer · free")
   tell(tab, "A. Okafor")
   on_job(tab, "Field Notes", ["Hold on Ana Okafor", "Release"])

@@ -1,7 +1,9 @@
 // Merging an entry that a shoot owes a fee with one that it has booked for the same day.
 import test_tabs { BrowserTab, css, open_tab, wait }
 import ./helpers/cast { ana_option, harbor_news, harbor_option, tess_option }
-import ./helpers/doing { add_entry, ask_to_merge, on_job, pick_to_merge, place_hold, tell }
+import ./helpers/doing {
+  add_person, ask_to_merge, click_each, on_job, pick_to_merge, place_hold, tell,
+}
 import ./helpers/reading { callees, fees_by_name, fees_listed, said_to, saved_book }
 
 with test_tabs
@@ -12,7 +14,7 @@ const is_credited = "is credited, for days on which a shoot owes one entry and h
 // Harbor Lights owes Tess L $900 for Mar 3–5, and has booked Tess Lindqvist. Both have been told.
 fn open_with_two_tesses(unticked: [Str] = []) -> BrowserTab {
   tab = open_tab("/")
-  add_entry(tab, "Tess L", "Gaffer", "600")
+  add_person(tab, "Tess L", "Gaffer", "600")
   place_hold(tab, harbor_option, "Tess L · Gaffer · free")
   on_job(tab, "Harbor Lights", ["Hold on Tess L", "Book", "Release", "Cancel booking"])
   place_hold(tab, harbor_option, "Tess Lindqvist · Gaffer · free", unticked: unticked)
@@ -53,7 +55,7 @@ test "one Undo brings back both entries, and what was owed" {
   tab = open_with_two_tesses()
   before = saved_book(tab)
   _ = ask_to_merge(tab, "Tess L", tess_option)
-  for target in ["Merge them", "Undo"] { tab.click(target) }
+  click_each(tab, ["Merge them", "Undo"])
   expect saved_book(tab) == before
   expect fees_listed(tab).last() == "$900.00 in all" and callees(tab) == []
 }
@@ -101,7 +103,7 @@ test "the merge is refused once that booking is canceled too" {
 test "a fee that's credited before anyone heard of it makes no call" {
   set_time_limit(120s)
   tab = open_tab("/")
-  add_entry(tab, "A. Okafor", "Cinematographer", "1400")
+  add_person(tab, "A. Okafor", "Cinematographer", "1400")
   place_hold(tab, harbor_option, "A. Okafor · Cinematographer · free")
   on_job(tab, "Harbor Lights", ["Hold on A. Okafor", "Book", "Close"])
   tell(tab, "A. Okafor")

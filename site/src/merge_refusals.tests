@@ -5,7 +5,7 @@ import test_tabs { BrowserTab, css, open_tab, wait }
 import ./helpers/cast {
   ana, ana_option, blue_door, harbor, night_market, noor_option, redwing, tess, tess_option,
 }
-import ./helpers/doing { ask_to_merge, pick_to_merge }
+import ./helpers/doing { ask_to_merge, click_each, pick_to_merge }
 import ./helpers/reading { holds_on, question, said_to, saved_book }
 import ./rules/basics { JobId, PersonId }
 import ./rules/book { Book }
@@ -108,12 +108,12 @@ test "the question and the log list the holds that drop back, and ours make a ca
 
 test "a merge needs someone else to keep" {
   tab = open_tab("/crew")
-  for target in ["Edit Ana Okafor", "Merge into…", "Merge"] { tab.click(target) }
+  click_each(tab, ["Edit Ana Okafor", "Merge into…", "Merge"])
   expect tab.is_visible("Choose the entry to keep.")
   var book = Book()
   _ = book.add_person("Io Park", "Editor", 500_00)
   tab.store(:local, "book", json.encode(Saved { book }))
-  for target in ["Cancel", "Edit Io Park"] { tab.click(target) }
+  click_each(tab, ["Cancel", "Edit Io Park"])
   expect tab.is_visible("Remove") and not tab.is_visible("Merge into…")
 }
 

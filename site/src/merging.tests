@@ -4,7 +4,9 @@ import test_tabs { BrowserTab, css, open_tab, wait }
 import ./helpers/cast {
   ana_option, field_option, harbor_news, harbor_option, noor_option, tess_option,
 }
-import ./helpers/doing { add_entry, ask_to_merge, backup, choose_backup, on_job, place_hold, tell }
+import ./helpers/doing {
+  add_person, ask_to_merge, backup, choose_backup, click_each, on_job, place_hold, tell,
+}
 import ./helpers/reading {
   callees, fees_by_name, fees_listed, holds_on, in_register, question, said_to, saved_book,
 }
@@ -14,7 +16,7 @@ with test_tabs
 
 fn open_with_two_noors() -> BrowserTab {
   tab = open_tab("/")
-  add_entry(tab, "N. Haddad", "Drone pilot", "1000")
+  add_person(tab, "N. Haddad", "Drone pilot", "1000")
   place_hold(tab, field_option, "N. Haddad · Drone pilot · free")
   on_job(tab, "Field Notes", ["Hold on N. Haddad", "Book", "Close"])
   tell(tab, "N. Haddad")
@@ -65,15 +67,15 @@ test "the entry that's kept takes the other's phone if it has none" {
 test "another company's hold goes across, and so does a challenge with its deadline" {
   set_time_limit(120s)
   tab = open_tab("/")
-  add_entry(tab, "Tess L", "Gaffer", "600")
+  add_person(tab, "Tess L", "Gaffer", "600")
   place_hold(tab, "Redwing, Mar 2–4", "Tess L · Gaffer · free", unticked: ["Tue, Mar 2"])
   place_hold(tab, harbor_option, "Tess L · Gaffer · held elsewhere", unticked: ["Fri, Mar 5"])
   on_job(tab, "Harbor Lights", ["Hold on Tess L"])
   tab.type("Deadline", "2027-03-02T15:00")
-  for target in ["Challenge", "Close", "Board"] { tab.click(target) }
+  click_each(tab, ["Challenge", "Close", "Board"])
   challenge = tab.texts(css(".challenge"))[2]
   expect ask_to_merge(tab, "Tess L", tess_option).contains(" 2 held or booked days and")
-  for target in ["Merge them", "Board"] { tab.click(target) }
+  click_each(tab, ["Merge them", "Board"])
   expect holds_on(tab, "Tess Lindqvist").filter(it => it.contains("Mar 3–4"))
     == ["Redwing: 1st hold, Mar 3–4", "Harbor Lights: 2nd hold, Mar 3–4"]
   expect tab.texts(css(".challenge"))[2] == challenge.replace("Tess L", "Tess Lindqvist")
@@ -85,7 +87,7 @@ test "another company's hold goes across, and so does a challenge with its deadl
 // Tess L is owed $900 by Harbor Lights, and Night Market has released Tess Lindqvist.
 fn open_with_two_calls() -> BrowserTab {
   tab = open_tab("/")
-  add_entry(tab, "Tess L", "Gaffer", "600")
+  add_person(tab, "Tess L", "Gaffer", "600")
   place_hold(tab, harbor_option, "Tess L · Gaffer · free")
   on_job(tab, "Harbor Lights", ["Hold on Tess L", "Book", "Close"])
   tell(tab, "Tess L")
@@ -148,7 +150,7 @@ test "a no changes nothing, and one Undo brings both entries back without asking
   tab.click(css("dialog:not(.modal) button", text: "Cancel"))
   expect saved_book(tab) == before
   wait(1s)
-  for target in ["Merge", "Merge them"] { tab.click(target) }
+  click_each(tab, ["Merge", "Merge them"])
   merged = saved_book(tab)
   tab.click("Undo")
   expect tab.count(css("dialog")) == 0 and saved_book(tab) == before
@@ -165,7 +167,7 @@ test "merging a name that's listed twice clears the warning" {
   var twice = json.decode<Saved>(backup(tab))
   _ = twice.book.add_person("Ana Okafor", "Cinematographer", 1400_00, "555-0199")
   choose_backup(tab, json.encode(twice))
-  for target in ["Replace", "Crew"] { tab.click(target) }
+  click_each(tab, ["Replace", "Crew"])
   expect tab.has_text(css(".notice"), "merge it into the other")
   tab.click(css("tbody tr:nth-child(2) button"))
   tab.click("Merge into…")

@@ -1,4 +1,5 @@
 import test_tabs { BrowserTab, css, open_tab, wait }
+import ./helpers/doing { click_each }
 import ./helpers/reading { holds_on }
 
 with test_tabs
@@ -116,7 +117,7 @@ test "the calendar follows a start date into its month" {
 fn pick_for_harbor(days: [Text]) -> BrowserTab {
   tab = open_tab("/shoots/1")
   tab.click("Move")
-  for day in days { tab.click(day) }
+  click_each(tab, days)
   tab
 }
 
@@ -169,11 +170,11 @@ test "a day that replaces a role's day off is a day off too" {
 test "the preview names every role with nobody held, even on kept days, but not in calling off" {
   tab = open_tab("/shoots/1")
   tab.type("Role to fill", "Runner")
-  for target in ["Add role", "Move", "Mar 6", "Mar 8"] { tab.click(target) }
+  click_each(tab, ["Add role", "Move", "Mar 6", "Mar 8"])
   expect tab.texts(css(".gaps p")) == [
     "Nobody is held as Drone pilot on Mar 6, Mar 8.",
     "Nobody is held as Runner on Mar 3–6, Mar 8.",
   ]
-  for target in ["Cancel", "Call off"] { tab.click(target) }
+  click_each(tab, ["Cancel", "Call off"])
   expect tab.count(css(".preview")) == 1 and tab.count(css(".gaps")) == 0
 }

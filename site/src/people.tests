@@ -1,5 +1,6 @@
 import test_tabs { BrowserTab, css, open_tab }
-import ./helpers/reading { saved_book }
+import ./helpers/doing { add_person, click_each }
+import ./helpers/reading { in_register, saved_book }
 
 with test_tabs
 
@@ -60,27 +61,17 @@ test "a second space doesn't make someone a new person" {
   expect tab.is_visible("Someone of that name is in the book already.")
 }
 
-fn add_person(tab: BrowserTab, name: Str, role: Str) {
-  tab.click("Add person")
-  for (field, typed) in [("Full name", name), ("Usual role", role), ("Rate for a day", "500")] {
-    tab.type(field, typed)
-  }
-
-  tab.click("Save")
-}
-
 // Edits the person's role, and returns it as the register then has it.
 fn retype_role(tab: BrowserTab, name: Str, role: Str) -> Text {
   tab.click("Edit {name}")
   tab.type("Usual role", role)
   tab.press("enter")
-  row = tab.texts(css("tbody b")).find(name) else panic("they're in the register")
-  tab.texts(css("tbody tr:nth-child({row + 1}) > *"))[1]
+  in_register(tab, name)[0]
 }
 
 test "a role's capitals can be corrected, but not those of one that others have" {
   tab = open_tab("/crew")
-  add_person(tab, "Io Park", "dit")
+  add_person(tab, "Io Park", "dit", "500")
   expect retype_role(tab, "Io Park", "DIT") == "DIT"
   expect retype_role(tab, "Tess Lindqvist", "GAFFER") == "Gaffer"
 }
@@ -93,12 +84,12 @@ test "a new spelling is kept just if nothing else has the role" {
   known: Text = if sharer is :the_suggestions { "Key grip" } else { "Data wrangler" }
   retyped = each(known.upper_ascii(), known.lower_ascii().replace(" ", "  "))
   tab = open_tab("/crew")
-  add_person(tab, "Io Park", known)
-  if sharer is :another_person { add_person(tab, "Bo Lund", known) }
+  add_person(tab, "Io Park", known, "500")
+  if sharer is :another_person { add_person(tab, "Bo Lund", known, "500") }
   if sharer is :a_shoot {
     tab.visit("/shoots/3")
     tab.type("Role to fill", known)
-    for target in ["Add role", "Crew"] { tab.click(target) }
+    click_each(tab, ["Add role", "Crew"])
   }
 
   _ = retype_role(tab, "Io Park", retyped)

@@ -3,6 +3,7 @@
 import json
 import test_tabs { BrowserTab, css, open_tab, wait }
 import ./helpers/cast { ana, field_notes, harbor, priya, redwing }
+import ./helpers/doing { click_each }
 import ./helpers/opening { open_just_before_midnight }
 import ./helpers/reading { saved_book }
 import ./rules/diary { Step }
@@ -56,7 +57,7 @@ test "the fees that are charged are the last that were quoted, as of that day" {
   }
 
   tab.click("Redwing books")
-  for target in way.steps { tab.click(target) }
+  click_each(tab, way.steps)
   surprise.happen(tab)
 
   // The page may ask once more, but not for ever.
@@ -76,9 +77,7 @@ test "the fees that are charged are the last that were quoted, as of that day" {
 test "the bookings that are canceled are the last that were asked about" {
   set_time_limit(120s)
   tab = open_tab("/shoots/3")
-  for target in ["Hold on Priya Raman", "Fri, Mar 12", "Book", "Fri, Mar 12", "Release"] {
-    tab.click(target)
-  }
+  click_each(tab, ["Hold on Priya Raman", "Fri, Mar 12", "Book", "Fri, Mar 12", "Release"])
 
   // She's booked on March 11 and 13, and held on the 12th. Canceling is free on all three.
   var theirs = saved_book(tab)

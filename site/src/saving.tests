@@ -1,6 +1,6 @@
 import json
 import test_tabs { BrowserTab, css, open_tab, role, wait }
-import ./helpers/doing { backup, choose_backup }
+import ./helpers/doing { backup, choose_backup, click_each, save_person_form }
 import ./helpers/reading { callees, fees_listed, holds_on, said_to }
 import ./rules/book { Book }
 import ./store { Saved }
@@ -14,19 +14,10 @@ test "an empty book leads to its first hold, and a backup brings the old one bac
   tab.click("Replace")
   expect tab.is_disabled("Add hold") and not tab.is_visible("Start your own book")
   tab.click("Add person")
-  for (field, typed) in [
-    ("Full name", "Io Park"), ("Usual role", "Editor"), ("Rate for a day", "500"),
-  ] {
-    tab.type(field, typed)
-  }
-
-  tab.click("Save")
+  save_person_form(tab, "Io Park", "Editor", "500")
   tab.click("New shoot")
   tab.type("Title", "Pilot")
-  for target in ["Mar 2", "Save", "Board", "Hold Io Park on Mar 2", "Place hold"] {
-    tab.click(target)
-  }
-
+  click_each(tab, ["Mar 2", "Save", "Board", "Hold Io Park on Mar 2", "Place hold"])
   expect holds_on(tab, "Io Park") == ["Pilot: 1st hold, Mar 2"]
 
   choose_backup(tab, text)
@@ -70,7 +61,7 @@ test "the book is only replaced after a yes" {
   tab.click("Start your own book")
   tab.click("Replace")
   for (answer, people) in [("Cancel", 0), ("Replace", 8)] {
-    for target in ["More", "Load the sample", answer] { tab.click(target) }
+    click_each(tab, ["More", "Load the sample", answer])
     expect tab.count(css(".who b")) == people
   }
 }
@@ -101,11 +92,11 @@ test "a saved book that can't be read gives way to a new one after a yes" {
   tab.store(:local, "book", "damaged")
   tab.click("New shoot")
   tab.type("Title", "Pilot")
-  for target in ["Mar 2", "Save"] { tab.click(target) }
+  click_each(tab, ["Mar 2", "Save"])
   expect tab.value("Title") == "Pilot" and tab.address() == "/shoots"
-  for target in ["Cancel", "More", "Start an empty book"] { tab.click(target) }
+  click_each(tab, ["Cancel", "More", "Start an empty book"])
   expect tab.has_text(css("dialog"), "download it first")
-  for target in ["Replace", "New shoot", "Mar 2"] { tab.click(target) }
+  click_each(tab, ["Replace", "New shoot", "Mar 2"])
   tab.type("Title", "Pilot")
   tab.click("Save")
   tab.reload()
@@ -187,7 +178,7 @@ test "a backup is the saved text while that can't be read, and the new book afte
   expect backup(tab) == cut
   tab.click("Download what was saved")
   expect tab.downloads().map(it => it.text()) == [cut, cut]
-  for target in ["More", "Start an empty book", "Replace"] { tab.click(target) }
+  click_each(tab, ["More", "Start an empty book", "Replace"])
   expect json.decode<Saved>(backup(tab)) == Saved { book: Book() }
 }
 
@@ -221,10 +212,7 @@ test "a backup has the changes that couldn't be saved, unless what's saved can't
   tab = open_tab("/")
   if is_damaged { tab.store(:local, "book", "damaged") }
   tab.set_storage_full(true)
-  for target in ["More", "Start an empty book", "Replace", "Download them now"] {
-    tab.click(target)
-  }
-
+  click_each(tab, ["More", "Start an empty book", "Replace", "Download them now"])
   empty = json.encode(Saved { book: Book() })
   expect tab.downloads().map(it => it.text()) == [empty]
   expect backup(tab) == if is_damaged { "damaged" } else { empty }

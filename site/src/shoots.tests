@@ -1,4 +1,5 @@
 import test_tabs { css, open_tab, wait }
+import ./helpers/doing { click_each }
 import ./helpers/opening { open_an_hour_before_midnight }
 
 with test_tabs
@@ -44,7 +45,7 @@ test "a new shoot needs a title and a day, and then takes roles" {
   tab.type("Title", " Low Tide ")
   tab.click("Save")
   expect tab.texts(css(".problem")) == ["Pick at least one day."]
-  for day in ["Mar 22", "Mar 18", "Mar 19"] { tab.click(day) }
+  click_each(tab, ["Mar 22", "Mar 18", "Mar 19"])
   tab.click("Save")
   expect tab.texts(css("hgroup > *")) == ["Low Tide", "Mar 18–19, Mar 22"]
   tab.type("Role to fill", "gaffer")

@@ -2,6 +2,7 @@
 import json
 import test_tabs { BrowserTab, css, open_tab, wait }
 import ./helpers/cast { ana, harbor, marco, redwing, rosa }
+import ./helpers/doing { click_each }
 import ./helpers/reading { saved_book }
 import ./rules/fixtures { monday }
 import ./store { Entry, Saved }
@@ -164,12 +165,9 @@ test "a form that's refused keeps what was typed, and is checked against the new
 
 test "canceling a booking asks again if another tab has booked more of its days" {
   (first, second) = (open_tab("/shoots/3"), open_tab("/shoots/3"))
-  for target in ["Hold on Priya Raman", "Thu, Mar 11", "Book", "Thu, Mar 11", "Release"] {
-    first.click(target)
-  }
-
+  click_each(first, ["Hold on Priya Raman", "Thu, Mar 11", "Book", "Thu, Mar 11", "Release"])
   expect first.is_visible("It's for Mar 12–13. There's no fee.")
-  for target in ["Hold on Priya Raman", "Book"] { second.click(target) }
+  click_each(second, ["Hold on Priya Raman", "Book"])
   first.click("Cancel booking")
   expect first.is_visible("It's for Mar 11–13. There's no fee.")
 }

@@ -2,7 +2,9 @@
 import json
 import test_tabs { BrowserTab, css, open_tab, wait }
 import ./helpers/cast { field_notes, harbor_news, night_market, rosa }
-import ./helpers/doing { backup, choose_backup, move_harbor, on_job, release_rosa, tell }
+import ./helpers/doing {
+  backup, choose_backup, click_each, move_harbor, on_job, release_rosa, tell,
+}
 import ./helpers/opening { open_just_before_midnight }
 import ./helpers/reading { callees, said_to, saved_book }
 import ./rules/basics { JobId, PersonId }
@@ -50,7 +52,7 @@ test "one call covers all our shoots, and survives a reload and a backup" {
   tab = open_tab("/shoots")
   tab.click("New shoot")
   tab.type("Title", "Low Tide")
-  for target in ["Mar 8", "Save", "Board", "Add hold"] { tab.click(target) }
+  click_each(tab, ["Mar 8", "Save", "Board", "Add hold"])
   tab.type("For", "Low Tide, Mar 8")
   tab.type("Person", "Priya Raman · First AD · held elsewhere")
   tab.click("Place hold")
@@ -75,9 +77,9 @@ test "telling everyone takes a yes, logs each message, and changes no line or fe
   move_harbor(tab)
   _ = callees(tab)
   (before, messages) = (saved_book(tab), tab.texts(css(".message")))
-  for target in ["Told everyone", "Cancel"] { tab.click(target) }
+  click_each(tab, ["Told everyone", "Cancel"])
   expect saved_book(tab) == before
-  for target in ["Told everyone", "Mark them told"] { tab.click(target) }
+  click_each(tab, ["Told everyone", "Mark them told"])
   expect callees(tab) == [] and tab.is_disabled("Told everyone")
   after = saved_book(tab).book
   expect after.diary == before.book.diary and after.fees == before.book.fees
@@ -91,7 +93,7 @@ test "the log sets each message apart, and keeps other details together" {
   tab = open_tab("/")
   move_harbor(tab)
   _ = callees(tab)
-  for target in ["Told everyone", "Mark them told", "Log"] { tab.click(target) }
+  click_each(tab, ["Told everyone", "Mark them told", "Log"])
   expect tab.texts(css("main .message")).map(it => Text(it.cut(',').0)) == [
     "Hi Ana Okafor", "Hi Kofi Mensah", "Hi Marco Bellini", "Hi Priya Raman", "Hi Rosa Delgado",
     "Hi Noor Haddad",
@@ -186,7 +188,7 @@ test "someone with an open call can't be removed, and the form says why" {
   expect tab.is_visible(why) and not tab.is_visible("Remove")
   tab.click("Cancel")
   tell(tab, "Noor Haddad")
-  for target in ["Crew", "Edit Noor Haddad"] { tab.click(target) }
+  click_each(tab, ["Crew", "Edit Noor Haddad"])
   expect not tab.is_visible(why)
   tab.click("Remove")
   expect tab.count(css("tbody b")) == 7
@@ -199,7 +201,7 @@ test "a shoot that's called off can't be removed until everyone is told, and the
   expect tab.is_visible(why) and not tab.is_visible("Remove")
   tab.click("Cancel")
   expect callees(tab) == ["Ana", "Jonas", "Kofi", "Marco", "Priya"]
-  for target in ["Told everyone", "Mark them told"] { tab.click(target) }
+  click_each(tab, ["Told everyone", "Mark them told"])
   on_job(tab, "Field Notes", ["Edit"])
   expect not tab.is_visible(why)
   tab.click("Remove")

@@ -2,7 +2,9 @@
 import json
 import test_tabs { BrowserTab, css, open_tab, wait }
 import ./helpers/cast { harbor_news }
-import ./helpers/doing { backup, choose_backup, move_harbor, on_job, release_rosa, tell }
+import ./helpers/doing {
+  backup, choose_backup, click_each, move_harbor, on_job, release_rosa, tell,
+}
 import ./helpers/reading { callees, holds_on, saved_book }
 
 with test_tabs
@@ -47,7 +49,7 @@ test "the keyboard's undo asks too, and names everyone who was told" {
   tab = open_tab("/")
   move_harbor(tab)
   tell(tab, "Marco Bellini")
-  for target in ["Told everyone", "Mark them told"] { tab.click(target) }
+  click_each(tab, ["Told everyone", "Mark them told"])
   tab.press("ctrl+z")
   who = "Ana Okafor, Kofi Mensah, Priya Raman, Rosa Delgado, and Noor Haddad were told."
   expect tab.has_text(css("dialog"), who)

@@ -2,6 +2,7 @@
 import json
 import test_tabs { css, open_blank_tab, open_tab, wait }
 import time { Date }
+import ./helpers/doing { click_each }
 import ./helpers/opening { open_days_later }
 import ./rules/basics { Day }
 import ./rules/book { Book }
@@ -45,9 +46,9 @@ test "every list and heading gives a job's dates in the same way" {
   tab.click("Move")
   expect tab.texts(css(".modal hgroup p")) == [about]
   if when is :last_year { return }
-  for target in ["Cancel", "Call off"] { tab.click(target) }
+  click_each(tab, ["Cancel", "Call off"])
   expect tab.texts(css(".modal hgroup p")) == [about]
-  for target in ["Keep it", "Board", "Add hold"] { tab.click(target) }
+  click_each(tab, ["Keep it", "Board", "Add hold"])
   expect tab.texts(css("label:first-child option"))[0] == "Pilot, {when.shown}"
 }
 

@@ -2,15 +2,23 @@
 import test_tabs { BrowserTab, css, wait }
 import ./reading { callees, question }
 
-// Goes to a job's page, and clicks each of these.
-pub fn on_job(tab: BrowserTab, title: Str, targets: [Str]) {
-  wait(1s)
-  for target in ["Shoots", title] { tab.click(target) }
+pub fn click_each(tab: BrowserTab, targets: [Str]) {
   for target in targets { tab.click(target) }
 }
 
-pub fn add_entry(tab: BrowserTab, name: Str, role: Str, rate: Str) {
-  for target in ["Crew", "Add person"] { tab.click(target) }
+// Goes to a job's page, and clicks each of these.
+pub fn on_job(tab: BrowserTab, title: Str, targets: [Str]) {
+  wait(1s)
+  click_each(tab, ["Shoots", title])
+  click_each(tab, targets)
+}
+
+pub fn add_person(tab: BrowserTab, name: Str, role: Str, rate: Str) {
+  click_each(tab, ["Crew", "Add person"])
+  save_person_form(tab, name, role, rate)
+}
+
+pub fn save_person_form(tab: BrowserTab, name: Str, role: Str, rate: Str) {
   for (field, typed) in [("Full name", name), ("Usual role", role), ("Rate for a day", rate)] {
     tab.type(field, typed)
   }
@@ -20,10 +28,10 @@ pub fn add_entry(tab: BrowserTab, name: Str, role: Str, rate: Str) {
 
 // `job` and `person` are as Add hold lists them.
 pub fn place_hold(tab: BrowserTab, job: Str, person: Str, unticked: [Str] = []) {
-  for target in ["Board", "Add hold"] { tab.click(target) }
+  click_each(tab, ["Board", "Add hold"])
   tab.type("For", job)
   tab.type("Person", person)
-  for day in unticked { tab.click(day) }
+  click_each(tab, unticked)
   tab.click("Place hold")
 }
 
@@ -46,7 +54,7 @@ pub fn tell(tab: BrowserTab, name: Str) {
 
 pub fn pick_to_merge(tab: BrowserTab, from: Str, into: Str) {
   wait(1s)
-  for target in ["Crew", "Edit {from}", "Merge into…"] { tab.click(target) }
+  click_each(tab, ["Crew", "Edit {from}", "Merge into…"])
   tab.type("Entry to keep", into)
 }
 
