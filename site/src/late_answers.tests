@@ -1,11 +1,11 @@
 // A yes to a question about something that has gone since it was asked.
-import json
 import test_tabs { BrowserTab, css, open_tab }
 import ./helpers/cast { harbor, priya }
 import ./helpers/doing {
   add_person, ask_to_merge, click_each, move_harbor, on_job, release_rosa, tell,
 }
-import ./helpers/reading { callees, fees_listed, holds_on, question, saved_book }
+import ./helpers/other_tab { in_another_tab }
+import ./helpers/reading { callees, fees_listed, holds_on, saved_book }
 import ./rules/basics { Day }
 import ./rules/book { Book }
 import ./rules/fixtures { confirm, hold, monday }
@@ -22,10 +22,12 @@ fn ask_to_cancel_priya() -> BrowserTab {
   tab
 }
 
-fn expect_nothing_canceled(tab: BrowserTab) {
+// The yes has to close the question, say this, and leave the book as another tab saved it.
+fn expect_yes_to_do_nothing(tab: BrowserTab, yes: Str, answer: Str) {
   theirs = saved_book(tab)
-  tab.click("Cancel booking")
-  expect tab.has_text(css(".toasts"), nothing_canceled) and saved_book(tab) == theirs
+  tab.click(yes)
+  expect saved_book(tab) == theirs and tab.count(css("dialog:not(.modal)")) == 0
+  expect tab.has_text(css(".toasts"), answer)
 }
 
 test "canceling says that it did nothing if another tab has merged that person" {
@@ -33,7 +35,7 @@ test "canceling says that it did nothing if another tab has merged that person" 
   (first, second) = (ask_to_cancel_priya(), open_tab("/"))
   _ = ask_to_merge(second, "Priya Raman", "P. Raman · First AD")
   second.click("Merge them")
-  expect_nothing_canceled(first)
+  expect_yes_to_do_nothing(first, "Cancel booking", nothing_canceled)
   first.visit("/")
   expect holds_on(first, "P. Raman").has("Harbor Lights: booking, Mar 3–5")
   expect saved_book(first).book.fees == []
@@ -43,7 +45,7 @@ test "canceling says that it did nothing if another tab has moved the shoot" {
   set_time_limit(120s)
   (first, second) = (ask_to_cancel_priya(), open_tab("/"))
   move_harbor(second)
-  expect_nothing_canceled(first)
+  expect_yes_to_do_nothing(first, "Cancel booking", nothing_canceled)
   first.visit("/")
   first.click("Next week")
   expect holds_on(first, "Priya Raman").has("Harbor Lights: 1st hold, Mar 15–17")
@@ -51,15 +53,6 @@ test "canceling says that it did nothing if another tab has moved the shoot" {
 }
 
 const march_3: Day = monday + 2
-
-// Another tab makes a change, which this one may miss. The yes has to leave that book as it is.
-fn say_yes_after(tab: BrowserTab, yes: Str, is_heard: Bool, make_change: fn(edit Book)) {
-  var theirs = saved_book(tab)
-  make_change(edit theirs.book)
-  tab.store(:local, "book", json.encode(theirs), is_heard: is_heard)
-  tab.click(yes)
-  expect saved_book(tab) == theirs and tab.count(css("dialog:not(.modal)")) == 0
-}
 
 type Loss = merged | moved | moved_and_back | canceled | held_again | other_day_booked | new_book
 
@@ -85,15 +78,16 @@ test "however a booking has gone, a yes lets nothing else go in its place, and s
   tab.click("Harbor Lights books")
 
   // She's only held on March 5.
-  var saved = saved_book(tab)
-  saved.book.act(harbor, priya, [march_3 + 2], :release, monday)
-  hold(edit saved.book, harbor, priya, [march_3 + 2], role: "First AD")
-  tab.store(:local, "book", json.encode(saved))
+  in_another_tab(tab, it => {
+    it.act(harbor, priya, [march_3 + 2], :release, monday)
+    hold(edit it, harbor, priya, [march_3 + 2], role: "First AD")
+  })
+
   on_job(tab, "Harbor Lights", ["Hold on Priya Raman", "Release"])
   expect tab.has_text(css("dialog:not(.modal)"), "It's for Mar 3–4.")
   loss = each(Loss.all)
-  say_yes_after(tab, "Cancel booking", each(true, false), it => loss.happen(edit it))
-  expect tab.has_text(css(".toasts"), nothing_canceled)
+  in_another_tab(tab, it => loss.happen(edit it), is_heard: each(true, false))
+  expect_yes_to_do_nothing(tab, "Cancel booking", nothing_canceled)
 }
 
 table Question | steps: List<Text>                               | yes: Str                      | answer: Str {
@@ -104,10 +98,10 @@ table Question | steps: List<Text>                               | yes: Str     
 
 test "no yes is met with silence when there's nothing left for it to do" {
   set_time_limit(120s)
-  (question, tab) = (each(Question.all), open_tab("/"))
+  (asked, tab) = (each(Question.all), open_tab("/"))
   release_rosa(tab)
   _ = callees(tab)
-  click_each(tab, question.steps)
-  say_yes_after(tab, question.yes, each(true, false), it => it = Book())
-  expect tab.has_text(css(".toasts"), question.answer)
+  click_each(tab, asked.steps)
+  in_another_tab(tab, it => it = Book(), is_heard: each(true, false))
+  expect_yes_to_do_nothing(tab, asked.yes, asked.answer)
 }

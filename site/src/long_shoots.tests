@@ -1,20 +1,19 @@
 // Moving a long shoot. A test's clock doesn't count work, so its time limit stands in for one.
-import json
 import test_tabs { BrowserTab, css, open_tab, wait }
 import ./helpers/doing { click_each }
 import ./helpers/opening { open_just_before_midnight }
+import ./helpers/other_tab { put_book }
 import ./helpers/reading { saved_book }
 import ./rules/basics { Day, PersonId }
 import ./rules/book { Book }
 import ./rules/fees
 import ./rules/fixtures { april_5, confirm, monday, season, season_book }
 import ./rules/forecast
-import ./store { Saved }
 
 with test_tabs
 
 fn open_move(tab: BrowserTab, book: Book) {
-  tab.store(:local, "book", json.encode(Saved { book }))
+  put_book(tab, book)
   tab.click("Move")
 }
 
@@ -86,7 +85,7 @@ test "the comparison shows no figure from before the days, the book or the date 
     }
     :other_book => {
       confirm(edit book, season, PersonId(2), days)
-      tab.store(:local, "book", json.encode(Saved { book }))
+      put_book(tab, book)
     }
     :midnight => {
       tab.hide()
@@ -110,7 +109,7 @@ test "the comparison stops if another tab removes the shoot" {
   tab = open_tab("/shoots/1")
   open_move(tab, season_book(20, 15))
   wait(50ms)
-  tab.store(:local, "book", json.encode(Saved { book: Book() }))
+  put_book(tab, Book())
   wait(1s)
   expect tab.count(css("dialog")) == 0 and tab.is_visible("See all shoots")
 }

@@ -1,18 +1,17 @@
 // Merges of entries that are wanted on the same day, and merges that another tab gets in the way
 // of.
-import json
 import test_tabs { BrowserTab, css, open_tab, wait }
 import ./helpers/cast {
   ana, ana_option, blue_door, harbor, night_market, noor_option, redwing, tess, tess_option,
 }
 import ./helpers/doing { ask_to_merge, click_each, pick_to_merge }
+import ./helpers/other_tab { in_another_tab, put_book }
 import ./helpers/reading { holds_on, question, said_to, saved_book }
 import ./rules/basics { JobId, PersonId }
 import ./rules/book { Book }
 import ./rules/fixtures { confirm, hold, monday }
 import ./rules/histories { start }
 import ./sample
-import ./store { Saved }
 
 with test_tabs
 
@@ -24,7 +23,7 @@ fn open_with(prepare: fn(edit Book)) -> BrowserTab {
   _ = book.add_person("Double", "Gaffer", 600_00)
   prepare(edit book)
   tab = open_tab("/")
-  tab.store(:local, "book", json.encode(Saved { book }))
+  put_book(tab, book)
   tab
 }
 
@@ -112,16 +111,9 @@ test "a merge needs someone else to keep" {
   expect tab.is_visible("Choose the entry to keep.")
   var book = Book()
   _ = book.add_person("Io Park", "Editor", 500_00)
-  tab.store(:local, "book", json.encode(Saved { book }))
+  put_book(tab, book)
   click_each(tab, ["Cancel", "Edit Io Park"])
   expect tab.is_visible("Remove") and not tab.is_visible("Merge into…")
-}
-
-fn in_another_tab(tab: BrowserTab, is_heard: Bool, make_change: fn(edit Book)) -> Saved {
-  var theirs = saved_book(tab)
-  make_change(edit theirs.book)
-  tab.store(:local, "book", json.encode(theirs), is_heard: is_heard)
-  theirs
 }
 
 test "a merge says why if another tab has removed either entry, and changes nothing" {
@@ -135,7 +127,7 @@ test "a merge says why if another tab has removed either entry, and changes noth
   }
 
   if is_asking { tab.click("Merge") }
-  theirs = in_another_tab(tab, each(false, true), it => it.remove_person(double, monday))
+  theirs = in_another_tab(tab, it => it.remove_person(double, monday), is_heard: each(false, true))
   if not is_asking { tab.click("Merge") }
   if tab.is_visible("Merge them") { tab.click("Merge them") }
   which = if is_kept_one { "to keep" } else { "that you were editing" }
@@ -158,7 +150,7 @@ test "two tabs that merge a pair in opposite directions keep one of them" {
 test "a merge asks again if another tab has changed what would go across" {
   tab = open_with(_ => {})
   _ = ask_to_merge(tab, "Double", tess_option)
-  theirs = in_another_tab(tab, each(false, true), it => owe(edit it, double, 3))
+  theirs = in_another_tab(tab, it => owe(edit it, double, 3), is_heard: each(false, true))
   tab.click("Merge them")
   expect saved_book(tab) == theirs
   expect question(tab).contains("The book has changed") and question(tab).contains(" $300.00 in")
@@ -170,7 +162,11 @@ test "a merge asks again if another tab has changed what would go across" {
 test "a yes doesn't go ahead if another tab has made a clash" {
   tab = open_with(_ => {})
   _ = ask_to_merge(tab, "Double", noor_option)
-  theirs = in_another_tab(tab, each(false, true), it => hold(edit it, harbor, double, [monday + 4]))
+  theirs = in_another_tab(
+    tab,
+    it => hold(edit it, harbor, double, [monday + 4]),
+    is_heard: each(false, true),
+  )
   tab.click("Merge them")
   expect saved_book(tab) == theirs
   expect tab.has_text(css(".problem"), "Harbor Lights has both entries for Mar 5")

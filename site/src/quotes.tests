@@ -1,11 +1,12 @@
 // Whatever happens between a quote and the click that accepts it, the bookings that go and the
 // fees that are run up are the last ones that the page showed.
-import json
 import test_tabs { BrowserTab, css, open_tab, wait }
 import ./helpers/cast { ana, field_notes, harbor, priya, redwing }
 import ./helpers/doing { click_each }
 import ./helpers/opening { open_just_before_midnight }
+import ./helpers/other_tab { in_another_tab }
 import ./helpers/reading { saved_book }
+import ./rules/book { Book }
 import ./rules/diary { Step }
 import ./rules/fees
 import ./rules/fixtures { monday, tuesday }
@@ -21,22 +22,21 @@ table Way  | steps: List<Text>                 | quote: Str           | accept: 
 type Surprise = nothing | midnight | new_terms(is_heard: Bool) | rebooked(is_heard: Bool)
 
 fn Surprise.happen(self, tab: BrowserTab) {
-  var theirs = saved_book(tab)
   match self {
     :nothing => {}
     :midnight => wait(6s)
-    :new_terms(is_heard) => {
-      theirs.book.terms.part_percent = 80
-      tab.store(:local, "book", json.encode(theirs), is_heard: is_heard)
-    }
-    :rebooked(is_heard) => {
-      theirs.book.act(harbor, ana, [monday + 2], :release, monday - 30)
-      theirs.book.act(harbor, ana, [monday + 2], :hold("Cinematographer"), monday)
-      theirs.book.act(redwing, ana, [monday + 2], :give_way, monday)
-      theirs.book.act(harbor, ana, [monday + 2], :book(2000_00), monday)
-      tab.store(:local, "book", json.encode(theirs), is_heard: is_heard)
-    }
+    :new_terms(is_heard) =>
+      in_another_tab(tab, it => it.terms.part_percent = 80, is_heard: is_heard)
+    :rebooked(is_heard) => in_another_tab(tab, it => rebook_ana(edit it), is_heard: is_heard)
   }
+}
+
+// Her March 3 is canceled for free, and booked again at a higher rate.
+fn rebook_ana(edit book: Book) {
+  book.act(harbor, ana, [monday + 2], :release, monday - 30)
+  book.act(harbor, ana, [monday + 2], :hold("Cinematographer"), monday)
+  book.act(redwing, ana, [monday + 2], :give_way, monday)
+  book.act(harbor, ana, [monday + 2], :book(2000_00), monday)
 }
 
 test "the fees that are charged are the last that were quoted, as of that day" {
@@ -80,10 +80,12 @@ test "the bookings that are canceled are the last that were asked about" {
   click_each(tab, ["Hold on Priya Raman", "Fri, Mar 12", "Book", "Fri, Mar 12", "Release"])
 
   // She's booked on March 11 and 13, and held on the 12th. Canceling is free on all three.
-  var theirs = saved_book(tab)
   (step, day) = (each(Step.book(900_00), :release), each(11..=13))
-  theirs.book.act(field_notes, priya, [monday + day - 1], step, monday)
-  tab.store(:local, "book", json.encode(theirs), is_heard: each(true, false))
+  theirs = in_another_tab(
+    tab,
+    it => it.act(field_notes, priya, [monday + day - 1], step, monday),
+    is_heard: each(true, false),
+  )
 
   var asked = ""
   for _ in 0..2 {

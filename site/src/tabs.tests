@@ -1,24 +1,16 @@
 // What happens when the saved book isn't the one on the screen.
-import json
 import test_tabs { BrowserTab, css, open_tab, wait }
 import ./helpers/cast { ana, harbor, marco, redwing, rosa }
 import ./helpers/doing { click_each }
+import ./helpers/other_tab { in_another_tab, save_from_another_tab }
 import ./helpers/reading { saved_book }
 import ./rules/fixtures { monday }
 import ./store { Entry, Saved }
 
 with test_tabs
 
-// Another tab saves, and this one isn't told, as when it's frozen in the background.
-fn change_unheard(tab: BrowserTab, make_change: fn(edit Saved)) -> Saved {
-  var theirs = saved_book(tab)
-  make_change(edit theirs)
-  tab.store(:local, "book", json.encode(theirs), is_heard: false)
-  theirs
-}
-
 fn add_io_unheard(tab: BrowserTab) -> Saved {
-  change_unheard(tab, it => _ = it.book.add_person("Io Park", "Editor", 500_00))
+  in_another_tab(tab, it => _ = it.add_person("Io Park", "Editor", 500_00), is_heard: false)
 }
 
 // The board, once Harbor Lights has answered the challenge for Kofi.
@@ -74,7 +66,11 @@ test "a tab that missed a booking while it was hidden asks before canceling it" 
   tab = open_with_a_change()
   tab.click("Harbor Lights: 1st hold on Rosa Delgado, Mar 3–5")
   tab.hide()
-  theirs = change_unheard(tab, it => it.book.act(harbor, rosa, [monday + 2], :book(550_00), monday))
+  theirs = in_another_tab(
+    tab,
+    it => it.act(harbor, rosa, [monday + 2], :book(550_00), monday),
+    is_heard: false,
+  )
   tab.show()
   tab.click("Release")
   expect tab.is_visible("It's for Mar 3. Cancellation fees come to $275.00.")
@@ -117,9 +113,10 @@ test "booking first holds says so if another tab has called the shoot off" {
 
 test "a step that the other tab has made impossible isn't logged as done" {
   tab = open_with_a_change()
-  theirs = change_unheard(
+  theirs = in_another_tab(
     tab,
-    it => it.book.act(redwing, marco, [monday + 2, monday + 3], :release, monday),
+    it => it.act(redwing, marco, [monday + 2, monday + 3], :release, monday),
+    is_heard: false,
   )
   wait(1s)
   tab.click("Redwing books")
@@ -128,11 +125,9 @@ test "a step that the other tab has made impossible isn't logged as done" {
 
 test "a full log drops its oldest entry" {
   tab = open_with_a_change()
-  _ = change_unheard(tab, it => {
-    entry = copy it.log[0]
-    it.log = List.filled_by(500, i => Entry { ..entry, summary: "Entry {i}" })
-  })
-
+  saved = saved_book(tab)
+  full = List.filled_by(500, i => Entry { ..saved.log[0], summary: "Entry {i}" })
+  save_from_another_tab(tab, Saved { ..saved, log: full }, is_heard: false)
   wait(1s)
   tab.click("Redwing books")
   log = saved_book(tab).log.map(entry => entry.summary)

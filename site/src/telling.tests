@@ -1,14 +1,14 @@
 // Marking people told.
-import json
 import test_tabs { BrowserTab, css, open_tab, wait }
 import ./helpers/cast { field_notes, harbor_news, night_market, rosa }
 import ./helpers/doing {
   backup, choose_backup, click_each, move_harbor, on_job, release_rosa, tell,
 }
 import ./helpers/opening { open_just_before_midnight }
+import ./helpers/other_tab { in_another_tab, put_book }
 import ./helpers/reading { callees, said_to, saved_book }
-import ./rules/basics { JobId, PersonId }
-import ./rules/fixtures { monday }
+import ./rules/book { Book }
+import ./rules/fixtures { hold, monday }
 
 with test_tabs
 
@@ -110,18 +110,16 @@ fn gap_below(tab: BrowserTab, entry: Int, detail: Int) -> F64 {
   below.y - (above.y + above.height)
 }
 
-// Another tab releases Rosa from Night Market.
-fn add_to_rosas_news(tab: BrowserTab, is_heard: Bool) {
-  var theirs = saved_book(tab)
-  theirs.book.act(night_market, rosa, [monday + 7], :release, monday)
-  tab.store(:local, "book", json.encode(theirs), is_heard: is_heard)
+// Night Market lets Rosa go on March 8.
+fn add_to_rosas_news(edit book: Book) {
+  book.act(night_market, rosa, [monday + 7], :release, monday)
 }
 
 test "Told doesn't cover news that wasn't on the screen" {
   tab = open_tab("/")
   release_rosa(tab)
   _ = callees(tab)
-  add_to_rosas_news(tab, false)
+  in_another_tab(tab, it => add_to_rosas_news(edit it), is_heard: false)
   tab.click("Told Rosa Delgado")
   expect tab.has_text(css(".toasts"), "another tab has just changed")
   expect said_to(tab, "Rosa Delgado").contains("Night Market")
@@ -135,7 +133,7 @@ test "telling everyone asks again if another tab has changed the news" {
   _ = callees(tab)
   tab.click("Told everyone")
   expect tab.is_visible("This closes the call for Rosa Delgado.")
-  add_to_rosas_news(tab, each(true, false))
+  in_another_tab(tab, it => add_to_rosas_news(edit it), is_heard: each(true, false))
   tab.click("Mark them told")
   expect tab.has_text(css("dialog"), "The news has changed") and tab.count(css(".call")) == 1
   wait(1s)
@@ -146,10 +144,10 @@ test "telling everyone asks again if another tab has changed the news" {
 test "telling everyone asks again after midnight just if that has changed the news" {
   tab = open_just_before_midnight("/")
   day = each(monday, monday + 1)
-  var saved = store.Saved { book: fixtures.small_book() }
-  saved.book.act(JobId(1), PersonId(1), [monday + 1], :hold("Gaffer"), monday)
-  saved.book.act(JobId(1), PersonId(2), [day], :hold("Gaffer"), monday)
-  tab.store(:local, "book", json.encode(saved))
+  var book = fixtures.small_book()
+  hold(edit book, fixtures.harbor, fixtures.ana, [monday + 1])
+  hold(edit book, fixtures.harbor, fixtures.ben, [day])
+  put_book(tab, book)
   _ = callees(tab)
   tab.click("Told everyone")
   wait(6s)

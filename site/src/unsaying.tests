@@ -1,10 +1,10 @@
 // Undo asks before it takes a marking back, and at no other time.
-import json
 import test_tabs { BrowserTab, css, open_tab, wait }
 import ./helpers/cast { harbor_news }
 import ./helpers/doing {
   backup, choose_backup, click_each, move_harbor, on_job, release_rosa, tell,
 }
+import ./helpers/other_tab { in_another_tab }
 import ./helpers/reading { callees, holds_on, saved_book }
 
 with test_tabs
@@ -80,9 +80,11 @@ test "undoing a restore asks nothing, even if the backup ends with a marking" {
 test "a yes doesn't erase what another tab saved while the question was open" {
   tab = open_with_rosa_told()
   expect undo_asks(tab)
-  var theirs = saved_book(tab)
-  _ = theirs.book.add_person("Io Park", "Editor", 500_00)
-  tab.store(:local, "book", json.encode(theirs), is_heard: each(true, false))
+  theirs = in_another_tab(
+    tab,
+    it => _ = it.add_person("Io Park", "Editor", 500_00),
+    is_heard: each(true, false),
+  )
   tab.click("Reopen")
   expect saved_book(tab) == theirs and tab.has_text(css(".toasts"), "That wasn't")
   tab.press("ctrl+z")

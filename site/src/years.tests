@@ -1,12 +1,11 @@
 // A job's dates and the board's heading give the year, unless all their days are in this one.
-import json
 import test_tabs { css, open_blank_tab, open_tab, wait }
 import time { Date }
 import ./helpers/doing { click_each }
 import ./helpers/opening { open_days_later }
+import ./helpers/other_tab { put_book }
 import ./rules/basics { Day }
 import ./rules/book { Book }
-import ./store { Saved }
 
 with test_tabs
 
@@ -38,7 +37,7 @@ test "every list and heading gives a job's dates in the same way" {
   _ = book.add_person("Io Park", "Editor", 500_00)
   _ = book.add_job("Pilot", "Pilot", when.days.map(it => day(it)), is_outside: is_outside)
   tab = open_tab("/shoots")
-  tab.store(:local, "book", json.encode(Saved { book }))
+  put_book(tab, book)
   about = "Pilot · {when.shown}"
   expect tab.is_visible(about)
   tab.click("Pilot")
