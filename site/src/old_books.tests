@@ -1,23 +1,16 @@
 // What's read back from a saved book, whether it was saved before fees could be credited or since.
 import json
-import ./rules/histories { Pair }
+import ./rules/histories { after_each_event }
 import ./rules/rebooking { fickle_history }
 import ./store { Saved }
-
-fn after_each_event(seed: Int, check: fn(Pair, Text)) {
-  var pair = Pair()
-  for event in fickle_history(seed) {
-    pair.play(event)
-    check(pair, json.encode(Saved { book: pair.book }))
-  }
-}
 
 fn as_saved_before_credits(text: Str) -> Text {
   text.replace(`,"is_credited":true`, "").replace(`,"is_credited":false`, "")
 }
 
 test "an old fee is credited just if its day is booked now, or was charged again" (seed: Int) {
-  after_each_event(seed, (pair, text) => {
+  after_each_event(fickle_history(seed), pair => {
+    text = json.encode(Saved { book: pair.book })
     opened = json.decode_saved<Saved>(as_saved_before_credits(text)).book
     expect as_saved_before_credits(json.encode(Saved { book: opened }))
       == as_saved_before_credits(text)
@@ -31,5 +24,7 @@ test "an old fee is credited just if its day is booked now, or was charged again
 
 // A fee whose new booking was canceled for free would be owed again if credits were worked out.
 test "a book that's saved now reads back with just the credits that it had" (seed: Int) {
-  after_each_event(seed, (pair, text) => { expect json.try_decode<Saved>(text)?.book == pair.book })
+  after_each_event(fickle_history(seed), pair => {
+    expect json.try_decode<Saved>(json.encode(Saved { book: pair.book }))?.book == pair.book
+  })
 }

@@ -5,7 +5,9 @@ import ./basics { PersonId }
 import ./book { Book }
 import ./fixtures { monday }
 import ./merge { Merge }
-import ./histories { Event, JobNumber, Offset, Pair, PersonNumber, Verb, busy_history }
+import ./histories {
+  Event, JobNumber, Offset, Pair, PersonNumber, Verb, after_each_event, busy_history,
+}
 
 // The lines are kept short, or few of these could be merged.
 pub fn duplicate_history(edit rng: Rng) -> List<Event> {
@@ -33,16 +35,14 @@ pub fn duplicate_history(edit rng: Rng) -> List<Event> {
 
 // After each event, `check` is given the pair before and after a merge is tried in each direction.
 fn try_each_merge(events: [Event], check: fn(Pair, Pair)) {
-  var pair = Pair()
-  for event in events {
-    pair.play(event)
+  after_each_event(events, pair => {
     for merge in [Event.merge(1, 2), :merge(2, 1)] {
       var merged = copy pair
       merged.play(merge)
       merged.compare()
       check(pair, merged)
     }
-  }
+  })
 }
 
 test "a merge matches the model and reads back, and one that's refused changes nothing" (

@@ -8,25 +8,17 @@ import ./effects { Place }
 import ./fees
 import ./fixtures { monday }
 import ./forecast
-import ./histories { Pair, as_days, as_offsets, busy_history, start }
+import ./histories { after_each_event, as_days, as_offsets, busy_history, start }
 import ./model { Dispute, Model, all_days, all_jobs, all_people }
 import ./security { security }
 import ./timeline { Stretch }
-
-fn after_each_event(seed: Int, check: fn(Pair)) {
-  var pair = Pair()
-  for event in busy_history(seed) {
-    pair.play(event)
-    check(pair)
-  }
-}
 
 fn ratings(plain: Model, job: Int) -> List<Text> {
   plain.posts.filter(it => it.job == job).filter_map(it => plain.rating(it))
 }
 
 test "each role is rated as in the model" (seed: Int) {
-  after_each_event(seed, pair => {
+  after_each_event(busy_history(seed), pair => {
     for job in all_jobs {
       found = security(pair.book, pair.book.jobs[JobId(job)], pair.today())
       expected = ratings(pair.model, job)
@@ -37,7 +29,7 @@ test "each role is rated as in the model" (seed: Int) {
 }
 
 test "booking first holds chooses the model's people and days" (seed: Int) {
-  after_each_event(seed, pair => {
+  after_each_event(busy_history(seed), pair => {
     for job in all_jobs {
       ready = crew.ready_to_book(pair.book, pair.book.jobs[JobId(job)], pair.today())
       expected = pair.model.posts.filter(it => it.job == job).map(it => pair.model.bookable(it))
@@ -48,7 +40,7 @@ test "booking first holds chooses the model's people and days" (seed: Int) {
 }
 
 test "each challenge is listed once until its day is over, with the most urgent first" (seed: Int) {
-  after_each_event(seed, pair => {
+  after_each_event(busy_history(seed), pair => {
     open = open_challenges(pair.book.diary, pair.today())
     listed = open.flat_map(it => as_offsets(it.days).map(day => Dispute {
       person: Int(it.person),
@@ -66,7 +58,7 @@ test "each challenge is listed once until its day is over, with the most urgent 
 }
 
 test "a job's sums of money match the model" (seed: Int) {
-  after_each_event(seed, pair => {
+  after_each_event(busy_history(seed), pair => {
     for job in all_jobs {
       tickets = pair.model.tickets.filter(it => it.job == job)
       expect crew.booked_pay(pair.book, JobId(job)) == tickets.sum(it => it.booked_rate else 0)
@@ -79,7 +71,7 @@ test "a job's sums of money match the model" (seed: Int) {
 }
 
 test "each person's bars and counts of days match the model" (seed: Int) {
-  after_each_event(seed, pair => {
+  after_each_event(busy_history(seed), pair => {
     for person in all_people {
       tickets = pair.model.tickets.filter(it => it.person == person)
       bars = timeline.bars(pair.book, PersonId(person), Stretch { first: monday, length: 5 })
@@ -118,7 +110,7 @@ fn unfilled(plain: Model, job: Int) -> List<(Text, List<Int>)> {
 
 test "a preview has the model's places, fees, ratings and gaps" (seed: Int, to: [Bool; 5]) {
   days = all_days.filter(day => to[day])
-  after_each_event(seed, pair => {
+  after_each_event(busy_history(seed), pair => {
     var moved = copy pair.model
     moved.move(1, days)
     preview = forecast.of_move(pair.book, JobId(1), as_days(days), pair.today())
@@ -141,7 +133,7 @@ test "a preview has the model's places, fees, ratings and gaps" (seed: Int, to: 
 }
 
 test "every book that can be reached reads back from its JSON" (seed: Int) {
-  after_each_event(seed, pair => {
+  after_each_event(busy_history(seed), pair => {
     expect json.try_decode<Book>(json.encode(pair.book)) == pair.book
   })
 }

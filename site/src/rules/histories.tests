@@ -165,12 +165,16 @@ fn Pair.compare_job(self, job: Int) {
     == @model.posts.filter(it => it.job == job).map(it => (it.role, it.days_off.sorted()))
 }
 
-test "every line, challenge, role and fee matches the model" (events: List<Event>) {
+pub fn after_each_event(events: [Event], check: fn(Pair)) {
   var pair = Pair()
   for event in events {
     pair.play(event)
-    pair.compare()
+    check(pair)
   }
+}
+
+test "every line, challenge, role and fee matches the model" (events: List<Event>) {
+  after_each_event(events, pair => pair.compare())
 }
 
 // Generated lists are short, and seldom build up a line. These histories are long, and favor holds,
@@ -210,11 +214,7 @@ fn draw_event(edit rng: Rng) -> Event {
 }
 
 test "a long and busy history matches the model" (seed: Int) {
-  var pair = Pair()
-  for event in busy_history(seed) {
-    pair.play(event)
-    pair.compare()
-  }
+  after_each_event(busy_history(seed), pair => pair.compare())
 }
 
 fn every_choice_of(days: [Offset]) -> List<List<Offset>> {

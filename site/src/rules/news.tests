@@ -126,7 +126,7 @@ fn with_days_passing(events: [Event]) -> List<Event> {
 
 // Plays a history in which someone is told now and then. After each event, `check` is given the
 // book, the date, what everyone was last told and what's so.
-pub fn after_each_event(seed: Int, check: fn(Book, Day, Knowledge, Knowledge)) {
+pub fn play_with_calls(seed: Int, check: fn(Book, Day, Knowledge, Knowledge)) {
   var pair = Pair(), rng = random.new(seed), told = truth_of(pair.model)
   events = match rng.below(5) {
     0 => busy_history(seed)
@@ -159,7 +159,7 @@ pub fn after_each_event(seed: Int, check: fn(Book, Day, Knowledge, Knowledge)) {
 
 test "the news is just what differs from what each person was last told" (seed: Int) {
   set_time_limit(120s)
-  after_each_event(seed, (book, today, told, truth) => {
+  play_with_calls(seed, (book, today, told, truth) => {
     found = book.untold(today)
     differing = truth.filter(
       (topic, now) => told[topic].fee != now.fee or (topic.spot.day >= today and told[topic] != now)
@@ -209,7 +209,7 @@ test "whoever may believe in a hold, a booking or a deadline that isn't so has a
 
 test "a tidied book keeps nothing but its news" (seed: Int) {
   set_time_limit(120s)
-  after_each_event(seed, (book, today, _, _) => {
+  play_with_calls(seed, (book, today, _, _) => {
     var tidied = copy book
     tidied.tidy(today)
     expect tidied.untold(today) == book.untold(today)

@@ -2,7 +2,7 @@
 import ./basics { max_cents }
 import ./diary { Spot }
 import ./histories { start }
-import ./news { Topic, after_each_event, told_between }
+import ./news { Topic, play_with_calls, told_between }
 
 fn hear(edit belief: Facts, point: Point, fee: Cents) {
   match point {
@@ -35,7 +35,7 @@ fn hear(edit belief: Facts, point: Point, fee: Cents) {
 
 test "a call brings someone up to date, and every point in it is new to them" (seed: Int) {
   set_time_limit(120s)
-  after_each_event(seed, (book, today, told, truth) => {
+  play_with_calls(seed, (book, today, told, truth) => {
     var beliefs = copy told, has_heard_tie = Set<Topic>()
     for person, news in book.untold(today).group_by(it => it.topic.spot.person) {
       for section in sections(news) {
@@ -70,7 +70,7 @@ test "a call brings someone up to date, and every point in it is new to them" (s
 test "the histories make every kind of point" {
   var kinds = Set<Text>()
   for seed in 0..60 {
-    after_each_event(seed, (book, today, _, _) => {
+    play_with_calls(seed, (book, today, _, _) => {
       for it in book.untold(today) {
         for point in points_between(it.was, it.now) { kinds.add(point.name) }
       }

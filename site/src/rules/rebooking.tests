@@ -4,7 +4,7 @@ import random { Rng }
 import ./basics { JobId }
 import ./crew
 import ./fees { Terms }
-import ./histories { Event, JobNumber, Offset, Pair, PersonNumber }
+import ./histories { Event, JobNumber, Offset, PersonNumber, after_each_event }
 import ./model { all_jobs }
 
 pub fn fickle_history(seed: Int) -> List<Event> {
@@ -34,26 +34,22 @@ fn draw_event(edit rng: Rng) -> Event {
 }
 
 test "a shoot owes at most one fee for a person's day, and none while it's booked" (seed: Int) {
-  var pair = Pair()
-  for event in fickle_history(seed) {
-    pair.play(event)
+  after_each_event(fickle_history(seed), pair => {
     for fee in pair.book.fees {
       alike = pair.book.fees.filter(it => (it.job, it.spot) == (fee.job, fee.spot))
       is_booked = pair.book.diary.at(fee.spot).hold_of(fee.job)?.booked_rate is not none
       owed = fees.total(alike)
       expect owed == 0 or (not is_booked and owed == alike.last()?.amount)
     }
-  }
+  })
 }
 
 test "the fees that are credited, and each job's sum, match the model" (seed: Int) {
-  var pair = Pair()
-  for event in fickle_history(seed) {
-    pair.play(event)
+  after_each_event(fickle_history(seed), pair => {
     pair.compare()
     for job in all_jobs {
       expect crew.fees_so_far(pair.book, JobId(job))
         == pair.model.owed().filter(it => it.job == job).sum(it => it.amount)
     }
-  }
+  })
 }
