@@ -2,14 +2,16 @@
 import json
 import test_tabs { BrowserTab, css, open_tab, wait }
 import ./helpers/cast {
-  ana_option, field_option, harbor_news, harbor_option, noor_option, tess_option,
+  ana_option, blue_door, double, field_option, harbor_news, harbor_option, noor_option, tess_option,
 }
 import ./helpers/doing {
   add_person, ask_to_merge, backup, choose_backup, click_each, on_job, place_hold, tell,
 }
+import ./helpers/opening { open_with_double }
 import ./helpers/reading {
   callees, fees_by_name, fees_listed, holds_on, in_register, question, said_to, saved_book,
 }
+import ./rules/fixtures { book_for, hold, march }
 import ./store { Saved }
 
 with test_tabs
@@ -82,6 +84,30 @@ test "another company's hold goes across, and so does a challenge with its deadl
   expect said_to(tab, "Tess Lindqvist").contains("by 3:00 PM on Mar 2.")
   on_job(tab, "Redwing", ["Hold on Tess Lindqvist", "Release", "Board"])
   expect holds_on(tab, "Tess Lindqvist").has("Harbor Lights: 1st hold, Mar 3–4")
+}
+
+test "the question and the log list the holds that drop back, and ours make a call" {
+  tab = open_with_double(it => {
+    book_for(edit it, blue_door, double, march(8))
+    hold(edit it, blue_door, double, [march(9)])
+  })
+
+  drops: List<Text> = [
+    "Night Market drops to 2nd hold on Tess Lindqvist, Mar 8.",
+    "Blue Door drops to 2nd hold on Tess Lindqvist, Mar 9.",
+  ]
+
+  expect ask_to_merge(tab, "Double", tess_option).ends_with("go across. {drops.join(" ")}")
+  tab.click("Merge them")
+  expect saved_book(tab).log[0].details[1..] == drops
+  tab.click("Board")
+  expect holds_on(tab, "Tess Lindqvist").sorted() == [
+    "Blue Door: 2nd hold, Mar 9", "Blue Door: booking, Mar 8", "Night Market: 1st hold, Mar 9",
+    "Night Market: 2nd hold, Mar 8", "Parallax: 1st hold, Mar 10–12",
+  ]
+
+  expect said_to(tab, "Tess Lindqvist")
+    == "Here's the latest on Night Market. We now have second hold on you as Gaffer for Mar 8."
 }
 
 // Tess L is owed $900 by Harbor Lights, and Night Market has released Tess Lindqvist.

@@ -14,6 +14,9 @@ pub const tess = PersonId(5)
 pub const rosa = PersonId(7)
 pub const noor = PersonId(8)
 
+// The entry that `open_with_double` adds.
+pub const double = PersonId(9)
+
 // A shoot, as Add hold lists it.
 pub const harbor_option = "Harbor Lights, Mar 3–5"
 pub const field_option = "Field Notes, Mar 11–13"

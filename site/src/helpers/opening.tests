@@ -1,6 +1,11 @@
-// Ways for the page tests to open a tab at another time. Their clock starts at 9:00 on Monday,
-// March 1, 2027.
+// Ways for the page tests to open a tab at another time, or on another book. Their clock starts at
+// 9:00 on Monday, March 1, 2027.
 import test_tabs { BrowserTab, open_blank_tab, open_tab, wait }
+import ../rules/book { Book }
+import ../rules/fixtures { monday }
+import ../rules/histories { start }
+import ../sample
+import ./other_tab { put_book }
 
 // It's 11 at night there, while the date in UTC has 15 hours to go.
 pub fn open_an_hour_before_midnight() -> BrowserTab {
@@ -25,4 +30,14 @@ pub fn open_days_later(days: Int, address: Str) -> BrowserTab {
   first.close()
   wait(days * 24h)
   open_tab(address)
+}
+
+// The sample, with a ninth entry called Double.
+pub fn open_with_double(prepare: fn(edit Book)) -> BrowserTab {
+  var book = sample.book(monday, start)
+  _ = book.add_person("Double", "Gaffer", 600_00)
+  prepare(edit book)
+  tab = open_tab("/")
+  put_book(tab, book)
+  tab
 }

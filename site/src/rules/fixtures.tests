@@ -10,6 +10,8 @@ pub const wednesday: Day = monday + 2
 pub const thursday: Day = monday + 3
 pub const long_before: Day = monday - 30
 
+pub fn march(day: Int) -> Day { monday + day - 1 }
+
 pub const ana = PersonId(1)
 pub const ben = PersonId(2)
 pub const harbor = JobId(1)
@@ -31,6 +33,17 @@ pub fn hold(edit book: Book, job: JobId, person: PersonId, days: [Day], role: St
 
 pub fn confirm(edit book: Book, job: JobId, person: PersonId, days: [Day]) {
   book.act(job, person, days, :book(book.people[person].rate), long_before)
+}
+
+pub fn book_for(edit book: Book, job: JobId, person: PersonId, day: Day) {
+  hold(edit book, job, person, [day])
+  confirm(edit book, job, person, [day])
+}
+
+// The job books them for this day, and cancels on Monday.
+pub fn owe(edit book: Book, job: JobId, person: PersonId, day: Day) {
+  book_for(edit book, job, person, day)
+  book.act(job, person, [day], :release, monday)
 }
 
 pub fn jobs_in_line(book: Book, person: PersonId, day: Day) -> List<JobId> {

@@ -1,23 +1,12 @@
 import json
 import ./book { Book }
 import ./fixtures {
-  acme, ana, ben, confirm, harbor, hold, long_before, monday, small_book, tuesday,
+  acme, ana, ben, book_for, confirm, harbor, hold, long_before, monday, owe, small_book, tuesday,
 }
 import ./histories { start }
 
 const ben_into_ana = Merge { from: ben, into: ana }
 const ana_into_ben = Merge { from: ana, into: ben }
-
-fn book_for(edit book: Book, job: JobId, person: PersonId) {
-  hold(edit book, job, person, [monday])
-  confirm(edit book, job, person, [monday])
-}
-
-// Harbor books them for Monday, and cancels on the day.
-fn owe(edit book: Book, person: PersonId) {
-  book_for(edit book, harbor, person)
-  book.act(harbor, person, [monday], :release, monday)
-}
 
 fn clashes(book: Book, merge: Merge) -> List<(Clash, Day)> { merge.clashes(book.diary, book.fees) }
 
@@ -32,7 +21,7 @@ test "holds on one day only clash if one job has both entries" {
 
 test "a booking clashes with another job's booking, and not with its hold" {
   var book = small_book()
-  book_for(edit book, harbor, ana)
+  book_for(edit book, harbor, ana, monday)
   hold(edit book, acme, ben, [monday])
   expect clashes(book, each(ben_into_ana, ana_into_ben)) == []
   confirm(edit book, acme, ben, [monday])
@@ -42,7 +31,7 @@ test "a booking clashes with another job's booking, and not with its hold" {
 test "a challenge clashes with the other entry's booking" {
   var book = small_book()
   moth = book.add_job("", "Moth", [monday], is_outside: true)
-  book_for(edit book, harbor, ana)
+  book_for(edit book, harbor, ana, monday)
   for job in [acme, moth] { hold(edit book, job, ben, [monday]) }
   book.act(moth, ben, [monday], :challenge(start), monday)
   expect clashes(book, each(ben_into_ana, ana_into_ben)) == [(:challenge(moth), monday)]
@@ -51,11 +40,11 @@ test "a challenge clashes with the other entry's booking" {
 test "a fee that's owed clashes with its own shoot's fee for the other entry, and no booking" {
   merge = each(ben_into_ana, ana_into_ben)
   var book = small_book()
-  owe(edit book, ana)
-  book_for(edit book, acme, ben)
+  owe(edit book, harbor, ana, monday)
+  book_for(edit book, acme, ben, monday)
   expect clashes(book, merge) == []
   book.act(acme, ben, [monday], :release, monday)
-  book_for(edit book, harbor, ben)
+  book_for(edit book, harbor, ben, monday)
   expect clashes(book, merge) == []
   book.act(harbor, ben, [monday], :release, monday)
   expect clashes(book, merge) == [(:two_fees(harbor), monday)]
@@ -65,8 +54,8 @@ test "a merge credits a fee only if its own shoot has booked that person" {
   (job, person) = (each(harbor, acme), each(ben, PersonId(3)))
   var book = small_book()
   _ = book.add_person("Cy", "Grip", 300_00)
-  owe(edit book, ana)
-  book_for(edit book, job, person)
+  owe(edit book, harbor, ana, monday)
+  book_for(edit book, job, person, monday)
   book.merge_people(each(ben_into_ana, ana_into_ben))
   expect book.people.size == 2
   expect book.fees.map(it => it.is_credited) == [job == harbor and person == ben]
@@ -74,8 +63,8 @@ test "a merge credits a fee only if its own shoot has booked that person" {
 
 test "a fee is still owed after a reload, though the other entry has a later one that's credited" {
   var book = small_book()
-  for person in [ana, ben] { owe(edit book, person) }
-  book_for(edit book, harbor, ben)
+  for person in [ana, ben] { owe(edit book, harbor, person, monday) }
+  book_for(edit book, harbor, ben, monday)
   book.act(harbor, ben, [monday], :release, long_before)
   book.merge_people(each(ben_into_ana, ana_into_ben))
   expect book.people.size == 1
@@ -123,7 +112,7 @@ test "a hold of ours that drops back in a merge is news" {
   var book = small_book()
   hold(edit book, harbor, ana, [monday])
   book.mark_told(ana)
-  book_for(edit book, acme, ben)
+  book_for(edit book, acme, ben, monday)
   book.merge_people(ben_into_ana)
   expect book.untold(monday).map(it => (it.was.tie, it.now.tie))
     == [(:held(1, "Gaffer"), :held(2, "Gaffer"))]
