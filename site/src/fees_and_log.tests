@@ -1,4 +1,7 @@
 import test_tabs { css, open_tab }
+import ./helpers/cast { harbor_news }
+import ./helpers/doing { on_job, tell }
+import ./helpers/reading { callees, fees_listed, said_to }
 
 with test_tabs
 
@@ -49,4 +52,27 @@ test "a part can't be more than the whole" {
   tab.type("Percentage", "150")
   tab.press("enter")
   expect tab.is_disabled("Undo")
+}
+
+test "a new currency converts nothing, and makes no call" {
+  tab = open_tab("/")
+  on_job(tab, "Harbor Lights", ["Hold on Priya Raman", "Release", "Cancel booking"])
+  tell(tab, "Priya Raman")
+  tab.click("Fees")
+  tab.type("Currency", "GBP")
+  tab.click("Save terms")
+  expect fees_listed(tab).last() == "£1,350.00 in all" and callees(tab) == []
+}
+
+test "giving way logs the hold that moves up before the one that drops, and makes a call" {
+  tab = open_tab("/")
+  on_job(tab, "Harbor Lights", ["Hold on Kofi Mensah", "Give way", "Close", "Log"])
+  expect tab.texts(css("li div > *")) == [
+    "Harbor Lights gave way on Kofi Mensah",
+    "Redwing moves up to 1st hold on Kofi Mensah, Mar 3–4.",
+    "Harbor Lights drops to 2nd hold on Kofi Mensah, Mar 3–4.",
+  ]
+
+  expect said_to(tab, "Kofi Mensah")
+    == "{harbor_news} We now have second hold on you as Sound mixer for Mar 3–4."
 }

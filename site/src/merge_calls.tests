@@ -2,7 +2,7 @@
 import test_tabs { BrowserTab, open_tab }
 import ./helpers/cast { ana_option, field_news, field_option, priya_option }
 import ./helpers/doing { add_person, ask_to_merge, on_job, place_hold, tell }
-import ./helpers/reading { callees, said_to }
+import ./helpers/reading { callees, said_to, saved_book }
 
 with test_tabs
 
@@ -38,6 +38,30 @@ test "someone who was told of two rates has a call that gives the right one" {
 
   tell(tab, kept)
   expect callees(tab) == []
+}
+
+test "that call outlasts a second merge, and a reload" {
+  set_time_limit(120s)
+  tab = open_with_two_priyas("1200")
+  _ = ask_to_merge(tab, "P. Raman", priya_option)
+  tab.click("Merge them")
+  add_person(tab, "Priya R", "First AD", "950")
+  _ = ask_to_merge(tab, "Priya Raman", "Priya R · First AD")
+  tab.click("Merge them")
+  tab.reload()
+  expect callees(tab) == ["Priya"]
+  expect said_to(tab, "Priya R")
+    == "{field_news} You're now booked as First AD at $900.00 a day for Mar 11–13."
+}
+
+test "that call only says that the booking is canceled, once it is" {
+  set_time_limit(120s)
+  tab = open_with_two_priyas("1200")
+  _ = ask_to_merge(tab, "P. Raman", priya_option)
+  tab.click("Merge them")
+  on_job(tab, "Field Notes", ["Hold on Priya Raman", "Release", "Cancel booking"])
+  expect said_to(tab, "Priya Raman") == "{field_news} We've canceled your booking for Mar 11–13."
+  expect saved_book(tab).book.fees == []
 }
 
 test "someone who was told of the same booking twice has no call" {

@@ -96,3 +96,17 @@ test "a new spelling is kept just if nothing else has the role" {
   io = saved_book(tab).book.people.values().first_where(it => it.name == "Io Park")
   expect io?.role == if sharer is :nobody { retyped } else { known }
 }
+
+// The first names in the list inside this element, after its "Choose someone".
+fn offered(tab: BrowserTab, around: Str) -> List<Text> {
+  tab.texts(css("{around} option"))[1..].map(it => Text(it.cut(' ').0))
+}
+
+test "people are offered by name, and for a hold those in its role come first" {
+  tab = open_tab("/shoots/3")
+  tab.click("Hold someone as Gaffer")
+  expect offered(tab, "label:nth-child(2)")
+    == ["Marco", "Tess", "Ana", "Jonas", "Kofi", "Noor", "Priya", "Rosa"]
+  click_each(tab, ["Cancel", "Crew", "Edit Marco Bellini", "Merge into…"])
+  expect offered(tab, ".modal") == ["Ana", "Jonas", "Kofi", "Noor", "Priya", "Rosa", "Tess"]
+}

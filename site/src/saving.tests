@@ -1,7 +1,7 @@
 import json
 import test_tabs { BrowserTab, css, open_tab, role, wait }
 import ./helpers/doing { backup, choose_backup, click_each, save_person_form }
-import ./helpers/reading { callees, fees_listed, holds_on, said_to }
+import ./helpers/reading { callees, fees_listed, holds_on, said_to, saved_book }
 import ./rules/book { Book }
 import ./store { Saved }
 
@@ -216,4 +216,19 @@ test "a backup has the changes that couldn't be saved, unless what's saved can't
   empty = json.encode(Saved { book: Book() })
   expect tab.downloads().map(it => it.text()) == [empty]
   expect backup(tab) == if is_damaged { "damaged" } else { empty }
+}
+
+test "Undo goes back 50 steps, even after the book is replaced" {
+  set_time_limit(120s)
+  (changes, people) = each((49, 8), (50, 0))
+  tab = open_tab("/fees")
+  click_each(tab, ["Start your own book", "Replace"])
+  for percent in 0..changes {
+    tab.type("Percentage", "{percent}")
+    tab.click("Save terms")
+  }
+
+  expect saved_book(tab).log.size == changes
+  for _ in 0..50 { tab.click("Undo") }
+  expect saved_book(tab).book.people.size == people and tab.is_disabled("Undo")
 }

@@ -1,5 +1,5 @@
 import test_tabs { css, open_tab, wait }
-import ./helpers/doing { click_each }
+import ./helpers/doing { click_each, on_job, place_hold }
 import ./helpers/opening { open_an_hour_before_midnight }
 
 with test_tabs
@@ -103,6 +103,20 @@ test "confirming a shoot that's under way leaves out a day that ends while it's 
   expect tab.is_visible("This books Kofi Mensah, Rosa Delgado, and Noor Haddad, for $3,600.00.")
   tab.click("Book them")
   expect tab.texts(css(".figure"))[0] == "$10,500.00"
+}
+
+test "a role that two people share is secure, but isn't booked with the first holds" {
+  tab = open_tab("/shoots")
+  tab.click("New shoot")
+  tab.type("Title", "Salt Flats")
+  click_each(tab, ["Mar 22", "Mar 23", "Save"])
+  for (name, other_day) in [("Marco Bellini", "Tue, Mar 23"), ("Tess Lindqvist", "Mon, Mar 22")] {
+    place_hold(tab, "Salt Flats, Mar 22–23", "{name} · Gaffer · free", unticked: [other_day])
+  }
+
+  on_job(tab, "Salt Flats", [])
+  expect tab.texts(css(".verdict")) == ["Ready to book"] and tab.is_visible("1 of 1 role secure")
+  expect tab.is_disabled("Book first holds")
 }
 
 test "saying no to confirming a shoot books nobody" {
