@@ -123,7 +123,7 @@ pub fn change(
   make_change(edit after.book)
   if after.book == before.saved.book { return true }
 
-  after.book.tidy(clock.today)
+  after.book.drop_old_news(clock.today)
   found = if outcome is none {
     effects.between(before.saved.book, after.book)
   } else {

@@ -50,7 +50,7 @@ pub type Book {
   claim every method except [merge_people] { keeps_every_fee(old @fees, old @diary, @fees, @diary) }
   // Only a marking changes what anyone was told. A merge joins what two entries were told, the
   // other three here forget days that are over, and each claims that it does no more.
-  claim every method except [mark_told, merge_people, tidy, remove_person, remove_job] {
+  claim every method except [mark_told, merge_people, drop_old_news, remove_person, remove_job] {
     every topic: Topic {
       if is_ours(@jobs, topic.job) {
         news.last_heard(topic, @last_told, @diary, @fees)

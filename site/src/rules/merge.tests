@@ -103,7 +103,7 @@ test "someone who was told two things has a call, whichever of them the book com
   book.merge_people(ben_into_ana)
   expect book.untold(monday).map(it => it.now.tie) == [:held(2, "Gaffer")]
   book.act(acme, ana, [monday], :release, monday)
-  book.tidy(monday)
+  book.drop_old_news(monday)
   expect book.untold(monday).map(it => it.now.tie) == [:held(1, "Gaffer")]
   expect book.untold(tuesday) == []
 }

@@ -151,7 +151,7 @@ pub fn play_with_calls(seed: Int, check: fn(Book, Day, Knowledge, Knowledge)) {
       }
     }
 
-    if rng.chance(0.5) { pair.book.tidy(pair.today()) }
+    if rng.chance(0.5) { pair.book.drop_old_news(pair.today()) }
     pair.compare()
     check(pair.book, pair.today(), told, truth)
   }
@@ -188,7 +188,7 @@ test "whoever may believe in a hold, a booking or a deadline that isn't so has a
       }
     }
 
-    pair.book.tidy(pair.today())
+    pair.book.drop_old_news(pair.today())
     open = Set.of(pair.book.untold(pair.today()).map(it => it.topic))
     for (topic, belief) in beliefs {
       if open.has(topic) or topic.spot.day < pair.today() { continue }
@@ -207,13 +207,13 @@ test "whoever may believe in a hold, a booking or a deadline that isn't so has a
   }
 }
 
-test "a tidied book keeps nothing but its news" (seed: Int) {
+test "once its old news is dropped, a book keeps nothing but its news" (seed: Int) {
   set_time_limit(120s)
   play_with_calls(seed, (book, today, _, _) => {
-    var tidied = copy book
-    tidied.tidy(today)
-    expect tidied.untold(today) == book.untold(today)
-    expect tidied.last_told.size == book.untold(today).size
+    var trimmed = copy book
+    trimmed.drop_old_news(today)
+    expect trimmed.untold(today) == book.untold(today)
+    expect trimmed.last_told.size == book.untold(today).size
   })
 }
 

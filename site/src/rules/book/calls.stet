@@ -70,7 +70,7 @@ pub fn Book.mark_told(edit self, person: PersonId) {
 }
 
 // Frees the room of changes that have canceled out, or whose days are over.
-pub fn Book.tidy(edit self, today: Day) {
+pub fn Book.drop_old_news(edit self, today: Day) {
   claim keeps_all_but_what_was_told(old self, self) and forgets_only_the_past(old self, self, today)
   claim every topic, _ in @last_told { @has_news(topic, today) }
 
