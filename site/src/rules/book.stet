@@ -11,7 +11,7 @@ import ./news { Facts, LastTold, News, Topic }
 import ./records { Job, Person, Role, in_order }
 
 part book/people, book/jobs, book/steps, book/moves, book/merges, book/calls
-part book/saved, book/specs
+part book/saved, book/specs, book/merge_proofs
 
 pub type Book {
   pub readonly people: Map<PersonId, Person> = Map(),
