@@ -17,6 +17,11 @@ pub fn message(book: Book, name: Str, news: [News], today: Day) -> Text {
   "Hi {name},\n\n{paragraphs.join("\n\n")}"
 }
 
+// Whether one of the log's details is a message, which has its greeting on a line of its own. Any
+// other is a single line. The log can't mark them instead, since a detail is saved as plain text,
+// and the messages in books and backups that are already saved would have no mark.
+pub fn is_message(detail: Str) -> Bool { detail.has('\n') }
+
 fn sentence(book: Book, item: Item, today: Day) -> Text {
   (days, sum) = (words.full_dates(item.days, today), words.money(book, item.fees))
   match item.point {

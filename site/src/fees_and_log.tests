@@ -1,6 +1,6 @@
 import test_tabs { css, open_tab }
 import ./helpers/cast { harbor_news }
-import ./helpers/doing { on_job, tell }
+import ./helpers/doing { click_each, on_job, tell }
 import ./helpers/reading { callees, fees_listed, said_to }
 
 with test_tabs
@@ -75,4 +75,22 @@ test "giving way logs the hold that moves up before the one that drops, and make
 
   expect said_to(tab, "Kofi Mensah")
     == "{harbor_news} We now have second hold on you as Sound mixer for Mar 3–4."
+}
+
+test "a toast gives a change's summary, and the holds that move up" {
+  (steps, toast) = each(
+    (["Hold on Rosa Delgado", "Release"], "Harbor Lights released Rosa Delgado."),
+    (
+      ["Hold on Kofi Mensah", "Release"],
+      "Harbor Lights released Kofi Mensah. Redwing moves up to 1st hold on Kofi Mensah, Mar 3–4.",
+    ),
+    (
+      ["Call off", "Call off and release everyone"],
+      "Harbor Lights was called off. 2 waiting holds move up.",
+    ),
+  )
+
+  tab = open_tab("/shoots/1")
+  click_each(tab, steps)
+  expect tab.is_visible(toast)
 }

@@ -34,14 +34,14 @@ fn expect_all_credited(tab: BrowserTab, name: Str) {
 test "a merge credits the fees for days that the other entry is booked, and says so" {
   set_time_limit(120s)
   tab = open_with_two_tesses()
-  outcome: List<Text> = [
+  details: List<Text> = [
     "0 held or booked days and $0.00 in owed fees go across.",
     "$900.00 {is_credited}, and $0.00 is still owed.",
   ]
 
-  expect ask_to_merge(tab, "Tess L", tess_option).ends_with(outcome.join(" "))
+  expect ask_to_merge(tab, "Tess L", tess_option).ends_with(details.join(" "))
   tab.click("Merge them")
-  expect saved_book(tab).log[0].details == outcome
+  expect saved_book(tab).log[0].details == details
   for _ in 0..2 {
     expect_all_credited(tab, "Tess Lindqvist")
     on_job(tab, "Harbor Lights", [])

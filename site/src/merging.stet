@@ -8,7 +8,7 @@ import ./rules/effects
 import ./rules/fees { Fee }
 import ./rules/merge { Clash, Merge }
 import ./rules/records { Person }
-import ./store
+import ./store { Report }
 import ./words
 
 // Why it can't go ahead, if it can't.
@@ -36,8 +36,8 @@ fn reason(clash: Clash, on_days: [Day]) -> Text {
   }
 }
 
-// All that the question says.
-data Preview { from: Person, into: Person, outcome: List<Text> }
+// All that the question says. The log keeps its `details`.
+data Preview { from: Person, into: Person, details: List<Text> }
 
 // It's none if the merge can't go ahead.
 fn preview(merge: Merge) -> Preview? {
@@ -51,7 +51,7 @@ fn preview(merge: Merge) -> Preview? {
   Preview {
     from: store.book.people[merge.from],
     into: store.book.people[merge.into],
-    outcome: [across] + credits(merge, settled) + drops,
+    details: [across] + credits(merge, settled) + drops,
   }
 }
 
@@ -79,7 +79,8 @@ pub action ask_to_merge(merge: Merge) {
     has_changed = latest != agreed
     if has_changed { continue }
     summary = "{agreed.from.name} was merged into {agreed.into.name}"
-    if store.change(summary, it => it.merge_people(merge), outcome: agreed.outcome) {
+    report = Report { details: agreed.details }
+    if store.change_and_report(summary, it => it.merge_people(merge), (_, _) => report) {
       dialogs.close()
     }
 
@@ -93,7 +94,7 @@ fn agrees_to_merge(asked: Preview, has_changed: Bool) -> Bool {
   warning = if has_changed { "The book has changed since you were asked. " } else { "" }
   await dialog.confirm(
     "Merge {asked.from.name} into {asked.into.name}?",
-    detail: "{warning}{entry(asked.into)} is kept, and {entry(asked.from)} leaves the register. {asked.outcome.join(" ")}",
+    detail: "{warning}{entry(asked.into)} is kept, and {entry(asked.from)} leaves the register. {asked.details.join(" ")}",
     accept: "Merge them",
   )
 }

@@ -9,7 +9,7 @@ import widgets/dialog
 import widgets/toasts
 import ./clock
 import ./rules/book { Book }
-import ./rules/effects { Effects }
+import ./rules/effects
 import ./sample
 import ./words
 
@@ -22,8 +22,9 @@ pub data Entry { at: Moment, summary: Text, details: List<Text> }
 pub data Saved { book: Book, log: List<Entry> = [], is_sample: Bool = false }
 pub Saved is Json
 
-// What someone was told.
-pub data Said { name: Text, message: Text }
+// What a change has to say after its summary: the `details` for the log, a `remark` for the toast,
+// and the names of those whom it marked told, for Undo's question.
+pub data Report { details: List<Text>, remark: Text? = none, just_told: List<Text> = [] }
 
 // A book that Undo or Redo can go to, and whom the step that led to it marked told.
 data Version { saved: Saved, just_told: List<Text> }
@@ -107,15 +108,19 @@ pub fn replace_all(next: Saved) {
   go_to(Version { saved: next, just_told: [] })
 }
 
-// Every change goes through here, so that it's logged, announced and can be undone. It returns
-// false if it's refused, so that a form can stay open with what was typed. A change that marks
-// people told gives what was `said` to them. A merge gives its own `outcome` for the log, since
-// comparing the books would show each of its holds as given up and taken again.
-pub fn change(
+// Makes a change, and reports the holds and fees that it affected. It isn't for a merge, which
+// `effects.between` can't describe.
+pub fn change(summary: Str, make_change: fn(edit Book)) -> ignorable Bool {
+  change_and_report(summary, make_change, report_effects)
+}
+
+// Every change goes through here, so that it's logged, announced and can be undone. `report` is
+// given the book before and after. It returns false if the change is refused, so that a form can
+// stay open with what was typed.
+pub fn change_and_report(
   summary: Str,
   make_change: fn(edit Book),
-  said: [Said] = [],
-  outcome: [Text]? = none,
+  report: fn(Book, Book) -> Report,
 ) -> ignorable Bool {
   if not may_change() { return false }
   before = current()
@@ -124,27 +129,24 @@ pub fn change(
   if after.book == before.saved.book { return true }
 
   after.book.drop_old_news(clock.today)
-  found = if outcome is none {
-    effects.between(before.saved.book, after.book)
-  } else {
-    Effects { shifts: [], fees: [], credits: [] }
-  }
-
-  details = words.effects(after.book, found) + (outcome else []) + said.map(it => it.message)
+  Report { details, remark, just_told: told } = report(before.saved.book, after.book)
   after.log.insert(0, Entry { at: clock.now, summary, details })
   after.log.truncate(max_log_entries)
-  toasts.show("{summary}.{promotions(after.book, found)}")
+  toasts.show(if remark is some(text) { "{summary}. {text}" } else { "{summary}." })
   @history.record(before)
-  go_to(Version { saved: after, just_told: said.map(it => it.name) })
+  go_to(Version { saved: after, just_told: told })
   true
 }
 
-fn promotions(changed: Book, found: Effects) -> Text {
-  match found.of_kind(:promoted) {
-    [] => ""
-    [only] => " {words.shift(changed, only)}"
-    several => " {several.size} waiting holds move up."
+fn report_effects(before: Book, after: Book) -> Report {
+  found = effects.between(before, after)
+  remark: Text? = match found.of_kind(:promoted) {
+    [] => none
+    [only] => words.shift(after, only)
+    several => "{several.size} waiting holds move up."
   }
+
+  Report { details: words.effects(after, found), remark }
 }
 
 pub action undo_change() {

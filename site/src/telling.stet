@@ -7,7 +7,7 @@ import ./clock
 import ./rules/basics { JobId, PersonId }
 import ./rules/news { News }
 import ./rules/records { Person }
-import ./store { Said }
+import ./store { Report }
 
 // Everyone who has an open call, with what they have yet to hear.
 pub live news_for = store.book.untold(clock.today).group_by(it => it.topic.spot.person)
@@ -40,12 +40,17 @@ pub fn mark_told(calls: [Call]) {
     "{calls.size} people were told"
   }
 
-  store.change(
+  report = Report {
+    details: calls.map(call => call.message),
+    just_told: calls.map(call => call.person.name),
+  }
+
+  store.change_and_report(
     summary,
     it => {
       for call in calls { it.mark_told(call.person.id) }
     },
-    said: calls.map(call => Said { name: call.person.name, message: call.message }),
+    (_, _) => report,
   )
 }
 

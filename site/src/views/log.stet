@@ -1,6 +1,7 @@
 // What has been done to the book and what followed from it, with the newest first.
 import locale
 import text_search
+import ../call_words
 import ../store { Entry }
 import ./layout { Layout }
 
@@ -34,7 +35,7 @@ view LogOfChanges(edit search: Text = "") at "/log" in Layout {
           <div>
             <b>{entry.summary}</b>
             for j, detail in entry.details key j {
-              <p class="muted" class.message={is_message(detail)}>{detail}</p>
+              <p class="muted" class.message={call_words.is_message(detail)}>{detail}</p>
             }
           </div>
         </li>
@@ -42,9 +43,6 @@ view LogOfChanges(edit search: Text = "") at "/log" in Layout {
     </ol>
   </div>
 }
-
-// A message has its greeting on a line of its own, and any other detail is a single line.
-fn is_message(detail: Str) -> Bool { detail.has('\n') }
 
 fn mentions(entry: Entry, search: Str) -> Bool {
   text_search.contains(entry.summary, search)
