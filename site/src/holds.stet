@@ -2,6 +2,7 @@
 import locale
 import widgets/dialog
 import widgets/toasts
+import ./asking
 import ./clock
 import ./rules/basics { Day, JobId, PersonId }
 import ./rules/crew
@@ -41,33 +42,32 @@ pub fn book(held: HeldDays) {
   take_step(held, :book(rate), "booked")
 }
 
-// When a job confirms, every role that has a clear first hold is booked in one step.
+// When a job confirms, every role that has a clear first hold is booked in one step. It asks again
+// if any of those people's details or days have changed.
 pub action book_crew(job: Job) {
   skip if running
 
-  var ready = ready_now(job.id)
-  while not ready.is_empty() {
-    if not await agrees_to_book(job.title, ready) { return }
+  answer = await asking.until_settled(
+    ready_now(job.id),
+    (ready, _) => await agrees_to_book(job.title, ready),
+    _ => ready_now(job.id),
+  )
 
-    // Midnight or another tab may have changed the choice while the question was open.
-    store.catch_up()
-    agreed = replace(edit ready, ready_now(job.id))
-    if ready != agreed { continue }
-    store.change("{job.title} booked its first holds", it => {
-      for (person, days) in agreed {
+  match answer {
+    :yes(ready) => store.change("{job.title} booked its first holds", it => {
+      for (person, days) in ready {
         it.act(job.id, person.id, days, :book(person.rate), clock.today)
       }
     })
-
-    return
+    :no => {}
+    :gone => toasts.show("{job.title} has no first holds left to book.")
   }
-
-  toasts.show("{job.title} has no first holds left to book.")
 }
 
-fn ready_now(id: JobId) -> List<(Person, List<Day>)> {
-  job = store.book.jobs.get(id) else return []
-  crew.ready_to_book(store.book, job, clock.today)
+// It's none if there's nobody to book.
+fn ready_now(id: JobId) -> List<(Person, List<Day>)>? {
+  ready = crew.ready_to_book(store.book, try store.book.jobs.get(id), clock.today)
+  if ready.is_empty() { none } else { ready }
 }
 
 fn agrees_to_book(title: Str, ready: [(Person, List<Day>)]) -> Bool {
@@ -95,29 +95,41 @@ fn HeldDays.cancellation(self) -> Cancellation? {
   Cancellation { name: words.person(store.book, @person), days, fee: @fee() }
 }
 
+// It's none unless a day that was asked about is still booked. If only other days are, that's
+// another booking, which nobody has chosen to cancel.
+fn HeldDays.left_of(self, asked: Cancellation) -> Cancellation? {
+  left = try @cancellation()
+  if left.days.any(day => asked.days.has(day)) { left } else { none }
+}
+
 // A tentative hold goes at once, since that's free and can be undone. A booking is asked about.
 pub action release(held: HeldDays) {
   skip if running
 
-  var latest = held.cancellation()
-  while latest is some(asked) {
-    if not await agrees_to_cancel(asked) { return }
-
-    // Midnight or another tab may have changed the days or the fee while the question was open.
-    store.catch_up()
-    agreed = copy asked
-    latest = held.cancellation()
-    if latest == agreed { break }
-    if not (latest is some(left) and left.days.any(day => agreed.days.has(day))) {
-      toasts.show(
-        "Nothing was canceled, since that booking is no longer in the book.",
-        kind: :warning,
-      )
-      return
-    }
+  match held.cancellation() {
+    none => let_go(held)
+    some(booking) => await ask_to_cancel(held, booking)
   }
+}
 
-  take_step(held, :release, "released")
+fn let_go(held: HeldDays) { take_step(held, :release, "released") }
+
+// It asks again if the name, the booked days or the fee has changed.
+fn ask_to_cancel(held: HeldDays, booking: Cancellation) {
+  answer = await asking.until_settled(
+    booking,
+    (asked, _) => await agrees_to_cancel(asked),
+    asked => held.left_of(asked),
+  )
+
+  match answer {
+    :yes(_) => let_go(held)
+    :no => {}
+    :gone => toasts.show(
+      "Nothing was canceled, since that booking is no longer in the book.",
+      kind: :warning,
+    )
+  }
 }
 
 fn agrees_to_cancel(asked: Cancellation) -> Bool {

@@ -1,6 +1,7 @@
 // Merging two entries for one person: why it's refused, what it asks and what it logs.
 import widgets/dialog
 import widgets/toasts
+import ./asking
 import ./clock
 import ./dialogs
 import ./rules/basics { Day }
@@ -65,29 +66,25 @@ fn credits(merge: Merge, settled: [Fee]) -> List<Text> {
   ]
 }
 
+// It asks again if anything in the question has changed, and says that the book has.
 pub action ask_to_merge(merge: Merge) {
   skip if running
 
-  var latest = preview(merge), has_changed = false
-  while latest is some(asked) {
-    if not await agrees_to_merge(asked, has_changed) { return }
-
-    // Another tab may have changed either entry while the question was open.
-    store.catch_up()
-    agreed = copy asked
-    latest = preview(merge)
-    has_changed = latest != agreed
-    if has_changed { continue }
-    summary = "{agreed.from.name} was merged into {agreed.into.name}"
-    report = Report { details: agreed.details }
-    if store.change_and_report(summary, it => it.merge_people(merge), (_, _) => report) {
-      dialogs.close()
+  match await asking.until_settled(preview(merge), agrees_to_merge, _ => preview(merge)) {
+    :yes(agreed) => carry_out(merge, agreed)
+    :no => {}
+    :gone => if problem(merge) is some(why) {
+      toasts.show("That wasn't done. {why}", kind: :warning)
     }
-
-    return
   }
+}
 
-  if problem(merge) is some(why) { toasts.show("That wasn't done. {why}", kind: :warning) }
+fn carry_out(merge: Merge, agreed: Preview) {
+  summary = "{agreed.from.name} was merged into {agreed.into.name}"
+  report = Report { details: agreed.details }
+  if store.change_and_report(summary, it => it.merge_people(merge), (_, _) => report) {
+    dialogs.close()
+  }
 }
 
 fn agrees_to_merge(asked: Preview, has_changed: Bool) -> Bool {

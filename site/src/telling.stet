@@ -2,6 +2,7 @@
 import locale
 import widgets/dialog
 import widgets/toasts
+import ./asking
 import ./call_words
 import ./clock
 import ./rules/basics { JobId, PersonId }
@@ -54,24 +55,30 @@ pub fn mark_told(calls: [Call]) {
   )
 }
 
+// It asks again if the news has changed, and says so.
 pub action mark_everyone_told() {
   skip if running
 
-  var calls = open_calls(), has_changed = false
-  while not calls.is_empty() {
-    if not await agrees_all_were_told(calls, has_changed) { return }
-
-    // Midnight or another tab may have changed the news while the question was open.
-    store.catch_up()
-    agreed = replace(edit calls, open_calls())
-    has_changed = calls.map(call => call.news) != agreed.map(call => call.news)
-    if not has_changed { return mark_told(agreed) }
+  match await asking.until_settled(calls_left(), agrees_all_were_told, calls_in_place_of) {
+    :yes(calls) => mark_told(calls)
+    :no => {}
+    :gone => toasts.show("Nobody was marked told, since there are no calls left.")
   }
-
-  toasts.show("Nobody was marked told, since there are no calls left.")
 }
 
-fn agrees_all_were_told(calls: [Call], has_changed: Bool) -> Bool {
+fn calls_left() -> List<Call>? {
+  calls = open_calls()
+  if calls.is_empty() { none } else { calls }
+}
+
+// A new name or currency rewords a message, but isn't news. So while the news is the same, the
+// calls stand as they were shown, which is what people were told and what the log keeps.
+fn calls_in_place_of(agreed: List<Call>) -> List<Call>? {
+  calls = try calls_left()
+  if calls.map(call => call.news) == agreed.map(call => call.news) { agreed } else { calls }
+}
+
+fn agrees_all_were_told(calls: List<Call>, has_changed: Bool) -> Bool {
   warning = if has_changed { "The news has changed since you were asked. " } else { "" }
   who = locale.list(calls.map(call => call.person.name))
   detail = "{warning}This closes the {if calls.size == 1 { "call" } else { "calls" }} for {who}."

@@ -1,6 +1,6 @@
 // Marking people told.
 import test_tabs { BrowserTab, css, open_tab, wait }
-import ./helpers/cast { field_notes, harbor_news, night_market, rosa }
+import ./helpers/cast { field_notes, harbor, harbor_news, night_market, rosa }
 import ./helpers/doing {
   backup, choose_backup, click_each, move_harbor, on_job, release_rosa, tell,
 }
@@ -139,6 +139,17 @@ test "telling everyone asks again if another tab has changed the news" {
   wait(1s)
   tab.click("Mark them told")
   expect callees(tab) == [] and saved_book(tab).log[0].details[0].contains("Night Market")
+}
+
+test "telling everyone doesn't ask again for a new title, and logs the message that was shown" {
+  tab = open_tab("/")
+  release_rosa(tab)
+  _ = callees(tab)
+  tab.click("Told everyone")
+  in_another_tab(tab, it => it.rename_job(harbor, "Harbor Nights", ""), is_heard: each(true, false))
+  tab.click("Mark them told")
+  expect tab.count(css("dialog")) == 0 and callees(tab) == []
+  expect saved_book(tab).log[0].details[0].contains(harbor_news)
 }
 
 test "telling everyone asks again after midnight just if that has changed the news" {
