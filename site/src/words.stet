@@ -146,7 +146,7 @@ pub fn shift(book: Book, change: Shift) -> Text {
     :joined => "{name} gets {place(change.to)} on {who}, {when}."
     :booked => "{name} books {who}, {when}."
     :promoted => "{name} moves up to {place(change.to)} on {who}, {when}."
-    :gave_way => "{name} drops to {place(change.to)} on {who}, {when}."
+    :dropped_back => "{name} drops to {place(change.to)} on {who}, {when}."
   }
 }
 

@@ -58,6 +58,14 @@ test "a release is told with its promotion and its fee" {
   ]
 }
 
+test "days that only differ in their role make one sentence" {
+  before = small_book()
+  var after = copy before
+  hold(edit after, harbor, ana, [monday])
+  hold(edit after, harbor, ana, [tuesday], role: "Grip")
+  expect effects(after, between(before, after)) == ["Harbor gets 1st hold on Ana, Mar 1–2."]
+}
+
 test "a name is shortened without cutting a character" {
   expect short_name("Harbor  Lights") == "HL" and short_name("Éclair") == "Écl"
 }

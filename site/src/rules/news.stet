@@ -11,7 +11,8 @@ pub fn Topic.for_person(self, person: PersonId) -> Topic {
   Topic { job: @job, spot: Spot { person, day: @spot.day } }
 }
 
-// The first hold has rank 1.
+// What a shoot of ours has with someone, in all the detail that they're told. The first hold has
+// rank 1. It's saved, unlike effects.stet's `Place`, which only words the log and the previews.
 pub type Tie = neither | held(rank: Int, role: Text) | booked(role: Text, rate: Cents)
 
 // All that there is to know of a topic. The deadline is that of the shoot's own challenge, and the
