@@ -10,13 +10,9 @@ pub fn Move.dropped(self) -> List<Day> { @from.filter(day => not @to.has(day)) }
 
 pub fn Move.added(self) -> List<Day> { @to.filter(day => not @from.has(day)) }
 
-// The old days that a new day stands in for. The first new day replaces the first dropped day, and
-// so on, so someone who was wanted for one day is still wanted for one. A day that lengthens the
-// shoot is for those who were on all of it.
-fn Move.days_replaced_by(self, new_day: Day) -> List<Day> {
-  place = @added().find(new_day) else return []
-  if @dropped().get(place) is some(day) { [day] } else { @from }
-}
+// The dropped day that a new day replaces. The first new day replaces the first dropped day, and so
+// on. It's none for a day that lengthens the shoot.
+fn Move.day_replaced_by(self, new_day: Day) -> Day? { @dropped().get(try @added().find(new_day)) }
 
 // A role's days off move with the shoot, as its people do, and a day that lengthens the shoot needs
 // every role. If a role that's still needed would be left with no day to come, nobody would see
@@ -42,8 +38,8 @@ pub fn Move.carry(self, role: Role, today: Day) -> Role {
 fn Move.follows_day_off(self, role: Role, day: Day) -> Bool {
   claim result == @was_day_off(role, day)
 
-  place = @added().find(day) else return @from.has(day) and role.days_off.has(day)
-  @dropped().get(place) is some(replaced) and role.days_off.has(replaced)
+  if @from.has(day) { return role.days_off.has(day) }
+  @day_replaced_by(day) is some(replaced) and role.days_off.has(replaced)
 }
 
 spec fn Move.was_day_off(self, role: Role, day: Day) -> Bool {
@@ -76,7 +72,7 @@ pub spec fn Move.was_on_every_day(self, diary: Diary, person: PersonId) -> Bool 
 }
 
 // Who should follow the job to a new day, and as what. This is for the claims, so it uses none of
-// the helpers above.
+// the code's helpers.
 pub spec fn Move.role_due(self, diary: Diary, spot: Spot) -> Text? {
   place = try @to.filter(day => not @from.has(day)).find(spot.day)
   match @from.filter(day => not @to.has(day)).get(place) {
@@ -86,33 +82,42 @@ pub spec fn Move.role_due(self, diary: Diary, spot: Spot) -> Text? {
   }
 }
 
-// The role in which this person follows the job to this new day, or none if they don't. `days` are
-// those that it replaces, which are slow to find and the same for everyone.
-fn Move.role_on(self, diary: Diary, spot: Spot, days: [Day]) -> Text? {
-  proved require days == @days_replaced_by(spot.day)
-  claim result == @role_due(diary, spot)
-  claim result is none or @is_on_crew(diary, spot.person)
+// The old days on which someone has to be held, to follow the job to this new one. Someone who was
+// wanted for one day is still wanted for one, and a day that lengthens the shoot is for those who
+// were on all of it.
+fn Move.days_leading_to(self, new_day: Day) -> List<Day> {
+  if @day_replaced_by(new_day) is some(day) { [day] } else { @from }
+}
 
-  // Nobody follows in a role that they didn't have with this job.
-  claim result is none or any day in @from { diary.role_of(@job, spot.person, day) == result }
-
-  // Someone who was on every old day follows the job to every new one.
-  claim if @is_new_day(spot.day) and @was_on_every_day(diary, spot.person) { result is not none }
-
-  first = Spot { person: spot.person, day: try days.first() }
-  if not days.all(day => diary.at(Spot { person: spot.person, day }).has(@job)) { return none }
+// This person's role with the job on the first of these days, if it holds them on all of them.
+fn Move.role_over(self, diary: Diary, person: PersonId, days: [Day]) -> Text? {
+  first = Spot { person, day: try days.first() }
+  if not days.all(day => diary.at(Spot { person, day }).has(@job)) { return none }
   diary.at(first).hold_of(@job)?.role
 }
 
 // The lines that the job joins, each with its role there.
 pub fn Move.arrivals(self, diary: Diary) -> Map<Spot, Text> {
   claim every spot: Spot {
-    role = @role_on(diary, spot, @days_replaced_by(spot.day))
-    result.get(spot) == if @is_new_day(spot.day) { role } else { none }
+    result.get(spot) == if @is_new_day(spot.day) { @role_due(diary, spot) } else { none }
   }
 
+  claim every spot: Spot { not result.has(spot) or @is_on_crew(diary, spot.person) }
+
+  // Nobody follows in a role that they didn't have with this job.
+  claim every spot: Spot {
+    role = result.get(spot)
+    role is none or any day in @from { diary.role_of(@job, spot.person, day) == role }
+  }
+
+  // Someone who was on every old day follows the job to every new one.
+  claim every spot: Spot {
+    if @is_new_day(spot.day) and @was_on_every_day(diary, spot.person) { result.has(spot) }
+  }
+
+  // Pairing the days is slow on a long shoot, so it's done once for everyone.
   added = @added()
-  replaced = Map.of(added, day => (day, @days_replaced_by(day)))
+  old_days = Map.of(added, day => (day, @days_leading_to(day)))
   crew = Set.of(diary.spots_of(@job).map(spot => spot.person)).keys()
   spots = crew.flat_map(person => added.map(day => Spot { person, day }))
   prove every spot: Spot { not diary.at(spot).has(@job) or crew.has(spot.person) }
@@ -123,11 +128,10 @@ pub fn Move.arrivals(self, diary: Diary) -> Map<Spot, Text> {
   var arrivals = Map<Spot, Text>()
   for at, spot in spots {
     invariant every other: Spot {
-      role = @role_on(diary, other, @days_replaced_by(other.day))
-      arrivals.get(other) == if spots[..at].has(other) { role } else { none }
+      arrivals.get(other) == if spots[..at].has(other) { @role_due(diary, other) } else { none }
     }
 
-    if @role_on(diary, spot, replaced[spot.day]) is some(role) { arrivals[spot] = role }
+    if @role_over(diary, spot.person, old_days[spot.day]) is some(role) { arrivals[spot] = role }
   }
 
   arrivals
