@@ -88,7 +88,7 @@ test "calling off a shoot that's under way doesn't cancel the days that were wor
   expect later.texts(css("tbody tr:first-child > *"))[4..6] == ["0", "4"]
 }
 
-test "each start date shows its prospects, and picking one slides the whole shoot" {
+test "each start date shows its forecast, and picking one slides the whole shoot" {
   tab = open_tab("/shoots/1")
   tab.click("Move")
   expect tab.is_visible("Start Mar 3: 4 of 6 secure, $0.00 in fees")

@@ -9,7 +9,7 @@ import ./day_picker { DayPicker }
 import ./marks { hue }
 import ./modal { Modal }
 import ./move_preview { MovePreview }
-import ./outlook { Outlook }
+import ./start_dates { StartDates }
 
 fn move(job: Job, days: [Day], summary: Str) {
   if store.change(summary, it => it.move_job(job.id, days, clock.today)) { dialogs.close() }
@@ -21,7 +21,7 @@ pub view MoveDialog(job: Job) {
 
   <Modal title="Move {job.name()}" subtitle={words.about_job(job, clock.today)} is_wide={true}>
     <div class="mover" data-hue={hue(job.id)}>
-      <Outlook job={job} days={edit @days}/>
+      <StartDates job={job} days={edit @days}/>
       <DayPicker picked={edit @days} current={job.days}/>
       if @is_changed {
         <MovePreview job={job} days={@days}/>

@@ -18,7 +18,7 @@ data Row { id: Int, name: Text, fee: Int }
 Row is fields.Fields
 
 pub view MovePreview(job: Job, days: [Day]) {
-  live outcome = forecast.of_move(store.book, job.id, days, clock.today)
+  live forecast = forecast.of_move(store.book, job.id, days, clock.today)
   live gaps = forecast.gaps_after_move(store.book, job.id, days, clock.today)
   live kept = job.days.filter(day => days.has(day))
 
@@ -30,13 +30,13 @@ pub view MovePreview(job: Job, days: [Day]) {
             <span class="eyebrow">"Now"</span>
             <Meter security={security(store.book, job, clock.today)}/>
             <span class="eyebrow">"After"</span>
-            <Meter security={@outcome.security}/>
+            <Meter security={@forecast.security}/>
           </div>
         }
         <div>
           <span class="eyebrow">"Cancellation fees"</span>
-          <p class="figure" class.danger={not @outcome.effects.fees.is_empty()}>
-            {words.money(store.book, fees.total(@outcome.effects.fees))}
+          <p class="figure" class.danger={not @forecast.effects.fees.is_empty()}>
+            {words.money(store.book, fees.total(@forecast.effects.fees))}
           </p>
         </div>
       </div>
@@ -48,7 +48,7 @@ pub view MovePreview(job: Job, days: [Day]) {
         }
       </div>
     }
-    <People job={job} found={@outcome.effects}/>
+    <People job={job} found={@forecast.effects}/>
     if not @kept.is_empty() {
       <p class="muted">"Every place and booking on {words.dates(@kept)} is kept."</p>
     }

@@ -1,4 +1,4 @@
-.outlook { display: grid; grid-column: 1 / -1; gap: 6px }
+.start-dates { display: grid; grid-column: 1 / -1; gap: 6px }
 .eyebrow { margin-inline-end: 6px }
 .starts { display: flex; gap: 2px; overflow-x: auto }
 button { display: grid; flex: 1 0 2.5rem; grid-template-columns: 1fr; gap: 0; padding: 5px 4px 3px; border: 1.5px solid transparent; border-radius: 8px; line-height: 1.3; text-align: center }
